@@ -1,0 +1,41 @@
+# Notes
+
+## Open questions
+The brief doesn't settle these. Each says what the app does today.
+
+- **May a clerk read the reason for an absence?** The brief only hides it from other members. Clerks can read it, and the form says so. A reason is optional.
+- **May a pair be made after the cutoff?** The brief only stops a cancellation. So a member who falls ill on the day can still pair, until the vote is held. Such a pair binds at once, and both are warned.
+- **May a member who would be present stay away as a favor?** Not without entering an absence. Both members of a pair have to be away.
+- **What if a clerk changes a vote that has pairs?** A pair lapses, even after the cutoff, if the vote is withdrawn, stops allowing pairs, or moves to a time when either member isn't away. Otherwise it stands, under the new cutoff.
+- **May members see the margin?** The brief gives it to the clerk, so they can't.
+
+## Rules that always hold
+
+### Who may see and do what
+- **Someone who has joined but has no seat** sees only their own account.
+- **A member** has a seat on the Government or the Opposition side. They see the votes, and their own absences, offers and pairs. They enter their own absences, and offer, accept and cancel their own pairs.
+- **A clerk** lists the votes and seats the members. They see every absence and pair, and the expected margins. They can't enter an absence or agree to a pair for anyone.
+- **An admin** is a clerk who can also appoint clerks and admins.
+- Nobody is both a clerk and a member.
+
+### Pairs
+1. Nobody has two partners for one vote.
+2. A partner is always from the other side, and both are away for the vote. So a pair never changes the margin.
+3. Nobody is paired on a vote that doesn't allow it.
+4. Nobody is paired without agreeing to it: one member offers, and the other accepts.
+5. Before a vote's cutoff, either partner can cancel. From the cutoff on, neither can cancel alone, and nor can they get out of it by changing their absence.
+6. Once a vote has been held, neither it nor its pairs can change.
+
+### Privacy
+7. No member is ever shown another member's reason for being away.
+8. All that a member learns of someone else's absence is that an opponent will miss a vote on which the two could pair.
+
+## Other rules that a user would notice
+- Every date and time is the House's, wherever the reader is.
+- The margin is the Government's votes less the Opposition's, if everyone who isn't away votes with their side. An invited member counts from when they're given a seat.
+- An absence covers whole days, unless it has a time of leaving or of return. A vote at the very time of leaving is missed, and one at the time of return isn't.
+- A member's absences can't overlap, and one that's entered or changed can't have ended already.
+- Suggestions are ranked by how many votes the two could still pair on, and then by name.
+- If two members each offer the other a pair on the same vote, they've both agreed, and are paired.
+- An offer ends when it can no longer be accepted, as when either member pairs with someone else.
+- A member who changes sides, gives up their seat or is disabled loses their pairs on the votes to come.
