@@ -1,0 +1,34 @@
+// These tests break each rule on purpose. The mutations never do, so nothing else would notice if a
+// rule were weakened or removed.
+import server/saved_state
+
+// Ann and Amy sit with the Government, and Bo and Ben with the Opposition.
+fn house() -> State {
+  var db = State {}
+  for id in ["ann", "amy"] { db.seats.put(id, :government) }
+  for id in ["bo", "ben"] { db.seats.put(id, :opposition) }
+  db
+}
+
+// Returns the name of the rule that `user_id` would break by this edit, or "" if it's allowed.
+// "clerk" has a clerk's role, and so has Amy, who shouldn't.
+fn broken_by(user_id: Str, before: State = house(), make_edit: fn(edit State)) -> Text {
+  role = if user_id is "clerk" | "amy" { Role.clerk } else { Role.member }
+  var after = copy before, tx = saved_state.fake_tx(user_id, Moment.epoch(), role.rank())
+  make_edit(edit after)
+  saved_state.run_rules(before, after, edit tx)
+  tx.broken_rule.map(error => "{error.text()}") else ""
+}
+
+test "only a clerk names someone else" {
+  expect broken_by(each("ann", "clerk"), db => db.names.put("ann", "Ann")) == ""
+  expect broken_by("bo", db => db.names.put("ann", "Ann")) == "only a clerk names someone else"
+}
+
+test "only a clerk gives out seats, and a member is never a clerk" {
+  rule = "only a clerk gives out seats"
+  expect broken_by("clerk", db => db.seats.put("ann", :opposition)) == ""
+  expect broken_by(each("ann", "amy"), db => db.seats.put("ann", :opposition)) == rule
+  expect broken_by("stranger", db => db.seats.put("stranger", :opposition)) == rule
+  expect broken_by("ann", db => db.seats.remove("bo")) == rule
+}

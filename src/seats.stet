@@ -1,0 +1,30 @@
+// Which side each member sits on.
+import calls
+import server/backend { Staff, Tx }
+import ../share/sides { Side }
+import ./access
+import ./access { Clerk }
+import ./roles { Role }
+import ./state { State }
+
+// With no side, this takes their seat away.
+export mutation set(_: Staff, edit db: State, edit tx: Tx, id: Text, side: Side?) {
+  assign(edit db, edit tx, access.acting_clerk(db, tx), id, side)
+}
+
+pub fn assign(edit db: State, edit tx: Tx, _clerk: Clerk, id: Str, side: Side?) {
+  account = tx.members.get(id) else fail calls.not_found("That account has been removed.")
+  if side is some(new_side) {
+    if account.role >= Role.clerk.rank() {
+      fail calls.invalid("A clerk can't have a seat, since clerks take no side.")
+    }
+
+    if account.disabled {
+      fail calls.invalid("Enable their account before you seat them.")
+    }
+
+    db.seats.put(id, new_side)
+  } else {
+    db.seats.remove(id)
+  }
+}

@@ -1,0 +1,66 @@
+import test_tabs { css }
+import server/scenarios { becomes_true }
+import ./account { joined, signed_in }
+import ./main { play }
+import ./people { invited }
+
+test "someone who joins waits until a clerk seats them" with scenarios, test_tabs {
+  play(() => {
+    newcomer = joined("ann").open_tab("/")
+    expect newcomer.has_text(css("main"), "You don't have a seat yet.")
+
+    office = invited("clerk", :clerk).0.open_tab("/people")
+    office.click("Change ann")
+    office.click("Seat with the Opposition")
+    expect office.is_visible("Seats: 0 Government, 1 Opposition")
+    expect becomes_true(15s, () => not newcomer.has_text(css("main"), "You don't have a seat"))
+  })
+}
+
+test "a clerk invites a member to a side, and later vacates the seat" with scenarios, test_tabs {
+  play(() => {
+    office = invited("Clerk", :clerk).0.open_tab("/people")
+    office.click("Invite someone")
+    office.type("Their name", "Ann")
+    office.type("Their email", "ann@example.com")
+    office.click("Government")
+    office.click("Send invitation")
+    expect office.texts(css("tbody td:nth-child(3)")) == ["Admin", "Government", "Clerk"]
+    expect office.texts(css("tbody td:nth-child(4)")) == ["Active", "Invited", "Active"]
+
+    office.click("Change Ann")
+    office.click("Vacate seat")
+    office.click("Change seat")
+    expect office.texts(css("tbody td:nth-child(3)")) == ["Admin", "No seat", "Clerk"]
+  })
+}
+
+test "nobody is both a clerk and a member" with scenarios {
+  play(() => {
+    admin = signed_in("admin")
+    ((_, ann_id), (_, clerk_id)) = (invited("ann", side: :government), invited("clerk", :clerk))
+    expect admin.send(Server.people.set_role(ann_id, each(:clerk, :admin))) fails e
+      and e.message == "A member can't be a clerk. Vacate their seat first."
+    refusal = "A clerk can't have a seat, since clerks take no side."
+    expect admin.send(Server.seats.set(clerk_id, :government)) fails e and e.message == refusal
+    expect admin.send(Server.people.invite(:clerk, "Cy", "cy@example.com", :opposition)) fails e
+      and e.message == refusal
+  })
+}
+
+test "a member can't choose their own side" with scenarios {
+  play(() => {
+    (ann, ann_id) = invited("ann", side: :government)
+    expect ann.send(Server.seats.set(ann_id, :opposition)) fails e and e.kind is :forbidden
+  })
+}
+
+test "a disabled account loses its seat, and can't be given another" with scenarios {
+  play(() => {
+    (admin, (_, ann_id)) = (signed_in("admin"), invited("ann", side: :government))
+    admin.send(Server.people.set_disabled(ann_id, true))
+    expect admin.send(Server.people.list()).all(person => person.side is none)
+    expect admin.send(Server.seats.set(ann_id, :government)) fails e
+      and e.message == "Enable their account before you seat them."
+  })
+}
