@@ -25,6 +25,21 @@
   background: var(--side);
 }
 
+.field-pair { display: grid; grid-template-columns: 1fr 1fr; gap: 1rem }
+.problem { max-width: 36rem; margin: 12vh auto; padding-inline: 1rem; text-align: center }
+
+/* The order paper */
+.sitting { display: grid; grid-template-columns: 11rem 1fr; gap: 0 1.5rem; padding-block: 0.75rem }
+.sitting + .sitting { border-top: 1px solid var(--border) }
+.sitting h2 { padding-top: 0.6rem; font-family: var(--font-heading); font-size: 1.2rem }
+.sitting h2 small { display: block; color: var(--muted-foreground); font: 0.9rem/1.6 var(--font-sans) }
+.sitting li > time { align-self: start; min-width: 3rem; font-variant-numeric: tabular-nums }
+.sitting li > div { flex: 1; overflow-wrap: anywhere }
+
+@media (max-width: 48rem) {
+  .sitting { grid-template-columns: 1fr }
+}
+
 /* Signing in */
 .lobby { padding-top: 8vh }
 .welcome { max-width: 24rem; margin-inline: auto; text-align: center }

@@ -1,10 +1,10 @@
 // The rules that every change has to keep, which `State.rules` enforces. They read the tables for
 // themselves, and share no code with the mutations, so that one slip can't change both.
 import ./roles { Role }
-import ./state { State }
+import ./state { State, Vote }
 
-// A change to the State, and who made it.
-pub data Change { before: read State, after: read State, user_id: Text, role: Int }
+// A change to the State, with who made it and when.
+pub data Change { before: read State, after: read State, user_id: Text, role: Int, now: Moment }
 
 // Someone who has a seat is never a clerk, whatever their role.
 fn Change.is_by_clerk(self) -> Bool {
@@ -17,4 +17,15 @@ pub fn Change.keeps_names(self) -> Bool {
 
 pub fn Change.keeps_seats(self) -> Bool {
   @is_by_clerk() or @after.seats.all_changes(@before.seats, (_, _, _) => false)
+}
+
+pub fn Change.keeps_votes(self) -> Bool {
+  @after.votes.all_changes(@before.votes, (_, old_vote, new_vote) => {
+    @is_by_clerk() and @is_to_come(old_vote) and @is_to_come(new_vote)
+  })
+}
+
+// This is also true if there's no such vote.
+fn Change.is_to_come(self, vote: Vote?) -> Bool {
+  if vote is some(listed) { @now < listed.at } else { true }
 }

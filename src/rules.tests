@@ -2,19 +2,35 @@
 // rule were weakened or removed.
 import server/saved_state
 
-// Ann and Amy sit with the Government, and Bo and Ben with the Opposition.
+// Ann and Amy sit with the Government, and Bo and Ben with the Opposition. The time is hour 0.
 fn house() -> State {
   var db = State {}
   for id in ["ann", "amy"] { db.seats.put(id, :government) }
   for id in ["bo", "ben"] { db.seats.put(id, :opposition) }
+  db.votes.put("held", vote_at(0))
+  db.votes.put("soon", vote_at(24))
+  db.votes.put("later", vote_at(48))
   db
+}
+
+fn hour(number: Int) -> Moment { Moment.epoch() + 1h * number }
+
+// Its cutoff is 24 hours before it.
+fn vote_at(number: Int) -> Vote {
+  Vote {
+    title: "Roads",
+    note: "",
+    at: hour(number),
+    cutoff: hour(number - 24),
+    allows_pairing: true,
+  }
 }
 
 // Returns the name of the rule that `user_id` would break by this edit, or "" if it's allowed.
 // "clerk" has a clerk's role, and so has Amy, who shouldn't.
 fn broken_by(user_id: Str, before: State = house(), make_edit: fn(edit State)) -> Text {
   role = if user_id is "clerk" | "amy" { Role.clerk } else { Role.member }
-  var after = copy before, tx = saved_state.fake_tx(user_id, Moment.epoch(), role.rank())
+  var after = copy before, tx = saved_state.fake_tx(user_id, hour(0), role.rank())
   make_edit(edit after)
   saved_state.run_rules(before, after, edit tx)
   tx.broken_rule.map(error => "{error.text()}") else ""
@@ -31,4 +47,13 @@ test "only a clerk gives out seats, and a member is never a clerk" {
   expect broken_by(each("ann", "amy"), db => db.seats.put("ann", :opposition)) == rule
   expect broken_by("stranger", db => db.seats.put("stranger", :opposition)) == rule
   expect broken_by("ann", db => db.seats.remove("bo")) == rule
+}
+
+test "only a clerk changes a vote, until it's held" {
+  rule = "only a clerk changes a vote, until it's held"
+  expect broken_by("clerk", db => db.votes.put(each("new", "soon"), vote_at(30))) == ""
+  expect broken_by(each("ann", "amy"), db => db.votes.put(each("new", "soon"), vote_at(30))) == rule
+  expect broken_by("clerk", db => db.votes.put("held", vote_at(30))) == rule
+  expect broken_by("clerk", db => db.votes.remove("held")) == rule
+  expect broken_by("clerk", db => db.votes.put("soon", vote_at(0))) == rule
 }

@@ -11,9 +11,24 @@ import ./rules
 pub type UserName = Text
   where not it.is_blank() and it.char_count() <= 100, "Enter a name of up to 100 characters."
 
+pub type Title = Text
+  where not it.is_blank() and it.char_count() <= 120, "Enter a title of up to 120 characters."
+
+pub type Note = Text where it.char_count() <= 300, "Keep this to 300 characters."
+
+// From its cutoff on, a pair on the vote binds both members.
+pub data Vote { title: Title, note: Note, at: Moment, cutoff: Moment, allows_pairing: Bool }
+
+pub data VoteIndexes { at: store.Index<Moment> }
+
+pub VoteIndexes is store.Indexes<Text, Vote> {
+  fn add_keys(edit self, _id: Text, vote: Vote) { @at.add(vote.at) }
+}
+
 pub type State {
   pub names: store.Table<Text, UserName> = store.Table(),  // by account id
   pub seats: store.Table<Text, Side> = store.Table(),      // by account id
+  pub votes: store.Table<Text, Vote, store.InMemory, VoteIndexes> = store.Table(),
 }
 
 pub State is store.Tables
@@ -38,13 +53,16 @@ pub State is saved_state.Stored {
   // nothing is saved. `stet prove` shows that no mutation breaks one that has a `proved require`.
   fn rules(before: State, after: State, edit tx: saved_state.Tx) {
     // A new table won't compile until it's listed here, so that it isn't left without a rule.
-    State { names: _, seats: _ } = after
-    change = rules.Change { before, after, user_id: tx.user_id, role: tx.role }
+    State { names: _, seats: _, votes: _ } = after
+    change = rules.Change { before, after, user_id: tx.user_id, role: tx.role, now: tx.now }
 
     kept_names = tx.keeps_rule("only a clerk names someone else", change.keeps_names())
     proved require kept_names
 
     kept_seats = tx.keeps_rule("only a clerk gives out seats", change.keeps_seats())
     proved require kept_seats
+
+    kept_votes = tx.keeps_rule("only a clerk changes a vote, until it's held", change.keeps_votes())
+    proved require kept_votes
   }
 }

@@ -2,24 +2,27 @@
 // import that file here.
 import calls { CallError }
 import site
-import ./layout { Lobby }
+import ./layout { Layout }
 import ./account_screen
 import ./home_screen
 import ./people_screen
 import ./reset_screens
 import ./sign_in { Welcome }
+import ./votes_screen
 
 // The page's settings, which an ordinary app leaves as they are.
 const config = site.Config {}
 
 // This takes a screen's place if there's no such address, or if a query that the screen awaits is
 // refused.
-view ErrorPage(error: CallError) at else in Lobby {
+view ErrorPage(error: CallError) at else in Layout {
   // If a session has just ended, the layout is already offering a sign-in.
   if error.kind is :signed_out and not Server.session_ended {
-    <Welcome/>
+    <main class="flow narrow lobby"><Welcome/></main>
   } else {
-    <h1>{error.message}</h1>
-    <a href="/">"Go to the first screen"</a>
+    <div class="problem stack">
+      <h1>{error.message}</h1>
+      <a href="/">"Go to the first screen"</a>
+    </div>
   }
 }

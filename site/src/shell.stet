@@ -14,10 +14,21 @@ pub view Shell(children: view()) in Layout {
 
   task live { await Server.follow_changes() }
 
+  // Cutoffs pass and votes are held without anyone saving anything.
+  task keep_time {
+    loop {
+      await sleep(1m)
+      Server.refresh()
+    }
+  }
+
   <div class="shell">
     <header>
       <a class="brand" href="/"><Icon name={icons.scale}/>"Paired Absences"</a>
       <nav>
+        if @me.is_clerk or @me.side is not none {
+          <NavLink section="votes"><Icon name={icons.scroll_text}/>"Votes"</NavLink>
+        }
         if @me.is_clerk {
           <NavLink section="people"><Icon name={icons.users}/>"People"</NavLink>
         }

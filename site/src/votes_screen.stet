@@ -1,0 +1,83 @@
+// The order paper: every vote that's listed, day by day.
+import locale
+import time
+import widgets/tabs
+import ../../src/account
+import ../../src/votes { ListedVote }
+import ./dates
+import ./shell { Shell }
+import ./vote_form { NewVoteButton, VoteMenu }
+
+view VotesScreen(edit held: Bool = false) at "/votes" in Shell {
+  live me = await Server.account.me()
+  live listing = await Server.votes.list(@held)
+  live days = days_of(@listing)
+
+  <title>"Votes"</title>
+  <header>
+    <hgroup>
+      <h1>"Votes"</h1>
+      <p>"All times are the House's."</p>
+    </hgroup>
+    if @me.is_clerk { <NewVoteButton/> }
+  </header>
+  <tabs.Tabs
+    id="votes"
+    aria-label="Which votes"
+    items={[false, true]}
+    selected={@held}
+    on.select={@held = value}
+  >
+    view label(is_held) {
+      if is_held { "Recently held" } else { "To come" }
+    }
+  </tabs.Tabs>
+  <tabs.Panel id="votes">
+    if @listing.is_empty() {
+      <p class="empty">
+        if @held { "No vote has been held yet." } else { "No votes are listed yet." }
+      </p>
+    }
+    for date in @days key "{date}" {
+      <div class="sitting">
+        <h2>{locale.date(date, :weekday)} <small>{locale.date(date, :long)}</small></h2>
+        <ul class="list">
+          for vote in @listing if vote.details.date == date {
+            <VoteRow vote={vote} is_clerk={@me.is_clerk}/>
+          }
+        </ul>
+      </div>
+    }
+  </tabs.Panel>
+}
+
+// The votes come in order of time, so each day's are together.
+fn days_of(listing: [ListedVote]) -> List<time.Date> {
+  var days = List<time.Date>()
+  for vote in listing {
+    if days.last() != vote.details.date { days.push(vote.details.date) }
+  }
+
+  days
+}
+
+view VoteRow(vote: ListedVote, is_clerk: Bool) {
+  <li>
+    <time>{dates.clock(vote.details.time)}</time>
+    <div>
+      <strong>{vote.details.title}</strong>
+      if not vote.details.note.is_blank() { <p>{vote.details.note}</p> }
+      <small>{pairing_terms(vote)}</small>
+    </div>
+    if is_clerk and vote.stage is not :held { <VoteMenu vote={vote}/> }
+  </li>
+}
+
+pub fn pairing_terms(vote: ListedVote) -> Text {
+  if not vote.details.allows_pairing { return "No pairing" }
+  match vote.stage {
+    :before_cutoff => "Pairing allowed · Cutoff {dates.moment(vote.cutoff)}"
+    :after_cutoff => "Pairing allowed · Cutoff has passed"
+    :held => "Pairing was allowed"
+  }
+}
