@@ -36,6 +36,12 @@
 .sitting li > time { align-self: start; min-width: 3rem; font-variant-numeric: tabular-nums }
 .sitting li > div { flex: 1; overflow-wrap: anywhere }
 
+/* Absences */
+.absence > header { align-items: start }
+.absence hgroup { flex: 1; min-width: 12rem }
+.reason { display: flex; gap: 0.4em; align-items: baseline; overflow-wrap: anywhere }
+.reason svg { flex: none; width: 0.85em; height: 0.85em }
+
 @media (max-width: 48rem) {
   .sitting { grid-template-columns: 1fr }
 }

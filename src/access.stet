@@ -2,15 +2,27 @@
 // themselves.
 import calls
 import server/backend { Staff, Tx, User }
+import server/private_rows
+import ../share/sides { Side }
+import ./attendance
 import ./roles
 import ./roles { Role }
-import ./state { State, Vote }
+import ./state { Absence, Note, State, Vote }
 
 // ## Who is calling
 
-// A caller who is a clerk. Only this module can make one, so a function that takes one can't be
-// reached without the check.
+// Only this module can make a Member or a Clerk, so a function that takes one can't be reached
+// without the check, or on behalf of someone other than the caller.
+pub check Member { pub readonly id: Text, pub readonly side: Side }
 pub check Clerk { pub readonly id: Text }
+
+pub fn member(db: State, user: User) -> Member {
+  claim if succeeds {
+    result.id == user.id and db.seats.row(user.id) == result.side
+  }
+
+  Member { id: user.id, side: db.seats.get(user.id) else fail no_seat() }
+}
 
 pub fn clerk(db: State, staff: Staff) -> Clerk { check_clerk(db, staff.id, staff.role) }
 
@@ -25,6 +37,8 @@ fn check_clerk(db: State, id: Str, rank: Int) -> Clerk {
   Clerk { id }
 }
 
+fn no_seat() -> calls.CallError { calls.forbidden("That's only for members who have a seat.") }
+
 // ## Votes
 
 const held_votes_shown = 100
@@ -32,12 +46,8 @@ const held_votes_shown = 100
 // Members and clerks see the same votes, each with its id.
 pub fn votes(db: State, user: User, now: Moment, are_held: Bool) -> List<(Text, Vote)> {
   if not db.seats.has(user.id) and user.role < Role.clerk.rank() { fail no_seat() }
-  by_time = db.votes.all_by(it => it.at)
-  if are_held {
-    by_time.through(now).reversed().limit(held_votes_shown).to_list()
-  } else {
-    by_time.after(now).to_list()
-  }
+  if not are_held { return attendance.votes_to_come(db, now) }
+  db.votes.all_by(it => it.at).through(now).reversed().limit(held_votes_shown).to_list()
 }
 
 pub fn vote_to_change(db: State, tx: Tx, id: Str) -> Vote {
@@ -47,4 +57,20 @@ pub fn vote_to_change(db: State, tx: Tx, id: Str) -> Vote {
   vote
 }
 
-fn no_seat() -> calls.CallError { calls.forbidden("That's only for members who have a seat.") }
+// ## Absences
+
+pub fn own_absences(db: State, me: Member) -> List<(Text, Absence)> {
+  attendance.absences_of(db, me.id)
+}
+
+pub fn own_absence(db: State, me: Member, id: Str) -> Absence {
+  if db.absences.get(id) is some(absence) and absence.member_id == me.id { return absence }
+  fail calls.not_found("That absence has been removed.")
+}
+
+pub fn own_reason(db: State, me: Member, absence_id: Str) -> Note {
+  claim result == "" or db.reasons.row((me.id, absence_id))?.owner == me.id
+
+  stored = db.reasons.get((me.id, absence_id)) else return ""
+  stored.read(private_rows.read_as(me.id))?.text else ""
+}

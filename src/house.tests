@@ -2,7 +2,9 @@
 import time
 import server/scenarios { TestClient }
 import ../share/sides { Side }
+import ./absences { AbsenceDetails }
 import ./people { invited }
+import ./spans { Span }
 import ./votes { VoteDetails }
 
 pub data Person { client: TestClient, id: Text }
@@ -23,4 +25,12 @@ pub fn o_clock(hour: Int) -> time.TimeOfDay {
 // A vote on that day of March, whose cutoff is 24 hours before it.
 pub fn vote_on(title: Str, day: Int, hour: Int = 14) -> VoteDetails {
   VoteDetails { title, date: march(day), time: o_clock(hour) }
+}
+
+pub fn days(first: Int, last: Int) -> Span {
+  Span { first_day: march(first), last_day: march(last) }
+}
+
+pub fn away(person: Person, first: Int, last: Int, reason: Str = "") {
+  _ = person.client.send(Server.absences.add(AbsenceDetails { span: days(first, last), reason }))
 }

@@ -29,3 +29,15 @@ pub fn Change.keeps_votes(self) -> Bool {
 fn Change.is_to_come(self, vote: Vote?) -> Bool {
   if vote is some(listed) { @now < listed.at } else { true }
 }
+
+pub fn Change.keeps_absences(self) -> Bool {
+  @after.absences.all_changes(@before.absences, (_, old_absence, new_absence) => {
+    @is_own(old_absence?.member_id) and @is_own(new_absence?.member_id)
+  })
+    and @after.reasons.all_changes(@before.reasons, ((member_id, _), _, reason) => {
+      @is_own(member_id) and @is_own(reason?.owner)
+    })
+}
+
+// This is also true if there's no row to have an owner.
+fn Change.is_own(self, owner_id: Text?) -> Bool { owner_id is none or owner_id == @user_id }

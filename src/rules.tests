@@ -1,8 +1,11 @@
 // These tests break each rule on purpose. The mutations never do, so nothing else would notice if a
 // rule were weakened or removed.
+import server/private_rows { Private }
 import server/saved_state
+import ./state { Absence, Reason }
 
-// Ann and Amy sit with the Government, and Bo and Ben with the Opposition. The time is hour 0.
+// Ann and Amy sit with the Government, and Bo and Ben with the Opposition. All four are away
+// for three days, and the time is hour 0.
 fn house() -> State {
   var db = State {}
   for id in ["ann", "amy"] { db.seats.put(id, :government) }
@@ -10,7 +13,13 @@ fn house() -> State {
   db.votes.put("held", vote_at(0))
   db.votes.put("soon", vote_at(24))
   db.votes.put("later", vote_at(48))
+  for id in ["ann", "amy", "bo", "ben"] { db.absences.put(id, absence(id, 0, 72)) }
+  db.reasons.put(("ann", "ann"), Private("ann", Reason { text: "Dentist" }))
   db
+}
+
+fn absence(member_id: Str, from: Int, until: Int) -> Absence {
+  Absence { member_id, from: hour(from), until: hour(until) }
 }
 
 fn hour(number: Int) -> Moment { Moment.epoch() + 1h * number }
@@ -56,4 +65,17 @@ test "only a clerk changes a vote, until it's held" {
   expect broken_by("clerk", db => db.votes.put("held", vote_at(30))) == rule
   expect broken_by("clerk", db => db.votes.remove("held")) == rule
   expect broken_by("clerk", db => db.votes.put("soon", vote_at(0))) == rule
+}
+
+test "only a member changes their absences" {
+  (rule, other) = ("only a member changes their absences", each("bo", "clerk"))
+  expect broken_by("ann", db => db.absences.put(each("ann", "new"), absence("ann", 80, 90))) == ""
+  expect broken_by(other, db => db.absences.put("new", absence("ann", 80, 90))) == rule
+  expect broken_by(other, db => db.absences.put("ann", absence(other, 80, 90))) == rule
+  expect broken_by(other, db => db.absences.remove("ann")) == rule
+
+  expect broken_by("ann", db => db.reasons.remove(("ann", "ann"))) == ""
+  expect broken_by(other, db => db.reasons.remove(("ann", "ann"))) == rule
+  given_away = Private(other, Reason { text: "Dentist" })
+  expect broken_by("ann", db => db.reasons.put(("ann", "ann"), given_away)) == rule
 }

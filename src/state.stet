@@ -1,6 +1,7 @@
 // What the server saves. Rows are held in memory, and each change is synced to a log on disk before
 // the reply is sent. rules.stet says what every change has to keep.
 import server/members
+import server/private_rows { Private }
 import server/saved_state
 import server/store
 import ../share/sides { Side }
@@ -25,10 +26,29 @@ pub VoteIndexes is store.Indexes<Text, Vote> {
   fn add_keys(edit self, _id: Text, vote: Vote) { @at.add(vote.at) }
 }
 
+// The member is away from `from` up to, but not including, `until`.
+pub data Absence { member_id: Text, from: Moment, until: Moment } where from < until
+
+pub data AbsenceIndexes { member: store.Index<Text>, until: store.Index<Moment> }
+
+pub AbsenceIndexes is store.Indexes<Text, Absence> {
+  fn add_keys(edit self, _id: Text, absence: Absence) {
+    @member.add(absence.member_id)
+    @until.add(absence.until)
+  }
+}
+
+pub data Reason { text: Note }
+
 pub type State {
   pub names: store.Table<Text, UserName> = store.Table(),  // by account id
   pub seats: store.Table<Text, Side> = store.Table(),      // by account id
   pub votes: store.Table<Text, Vote, store.InMemory, VoteIndexes> = store.Table(),
+  pub absences: store.Table<Text, Absence, store.InMemory, AbsenceIndexes> = store.Table(),
+
+  // By the member's id and the absence's. These are kept apart from the absences, so that code
+  // which matches members never has one in hand.
+  pub reasons: store.Table<(Text, Text), Private<Reason>> = store.Table(),
 }
 
 pub State is store.Tables
@@ -53,7 +73,7 @@ pub State is saved_state.Stored {
   // nothing is saved. `stet prove` shows that no mutation breaks one that has a `proved require`.
   fn rules(before: State, after: State, edit tx: saved_state.Tx) {
     // A new table won't compile until it's listed here, so that it isn't left without a rule.
-    State { names: _, seats: _, votes: _ } = after
+    State { names: _, seats: _, votes: _, absences: _, reasons: _ } = after
     change = rules.Change { before, after, user_id: tx.user_id, role: tx.role, now: tx.now }
 
     kept_names = tx.keeps_rule("only a clerk names someone else", change.keeps_names())
@@ -64,5 +84,8 @@ pub State is saved_state.Stored {
 
     kept_votes = tx.keeps_rule("only a clerk changes a vote, until it's held", change.keeps_votes())
     proved require kept_votes
+
+    kept_absences = tx.keeps_rule("only a member changes their absences", change.keeps_absences())
+    proved require kept_absences
   }
 }

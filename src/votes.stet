@@ -4,6 +4,7 @@ import time
 import zone { LocalTime, Zone }
 import server/backend { Now, ServerZone, Staff, Tx, User }
 import ./access
+import ./attendance
 import ./house_time
 import ./state { Note, State, Title, Vote }
 
@@ -23,6 +24,16 @@ pub type Stage = before_cutoff | after_cutoff | held
 
 // A vote as anyone in the House sees it.
 pub data ListedVote { key id: Text, details: VoteDetails, cutoff: LocalTime, stage: Stage }
+
+// A vote, and where the caller stands on it.
+pub data VoteEntry { vote: ListedVote, is_away: Bool }
+
+pub fn entry(db: State, user: User, id: Str, vote: Vote, now: Moment, house: Zone) -> VoteEntry {
+  VoteEntry {
+    vote: listed(id, vote, now, house),
+    is_away: attendance.is_away(db, user.id, vote.at),
+  }
+}
 
 pub fn listed(id: Str, vote: Vote, now: Moment, house: Zone) -> ListedVote {
   stage = if now >= vote.at {
@@ -63,8 +74,8 @@ export query list(
   now: Now,
   house: ServerZone,
   are_held: Bool,
-) -> List<ListedVote> {
-  access.votes(db, user, now, are_held).map(((id, vote)) => listed(id, vote, now, house))
+) -> List<VoteEntry> {
+  access.votes(db, user, now, are_held).map(((id, vote)) => entry(db, user, id, vote, now, house))
 }
 
 export mutation add(

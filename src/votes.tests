@@ -57,7 +57,7 @@ test "a vote leaves an open screen once it's held, and then can't be changed" wi
   play(() => {
     office = clerk()
     id = office.send(Server.votes.add(vote_on("Roads", 1, 10)))
-    seen = copy office.send(Server.votes.list(false))[0]
+    seen = copy office.send(Server.votes.list(false))[0].vote
     tab = office.open_tab("/votes")
     wait(62m)
     expect tab.is_visible("No votes are listed yet.")
@@ -75,7 +75,7 @@ test "a clerk whose screen is out of date can't overwrite or withdraw another's 
   play(() => {
     office = clerk()
     id = office.send(Server.votes.add(vote_on("Roads", 3)))
-    seen = copy office.send(Server.votes.list(false))[0]
+    seen = copy office.send(Server.votes.list(false))[0].vote
     _ = office.send(Server.votes.update(id, Edit.of(seen.details, vote_on("Roads", 4))))
     expect office.send(Server.votes.update(id, Edit.of(seen.details, vote_on("Rails", 3)))) fails e
       and e.code == "changed_elsewhere"

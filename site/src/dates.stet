@@ -2,6 +2,8 @@
 import locale
 import time
 import zone { LocalTime }
+import ../../src/spans { Span }
+import ../../src/votes { ListedVote }
 
 // As in "Tue, Mar 2".
 pub fn day(date: time.Date) -> Text {
@@ -9,12 +11,30 @@ pub fn day(date: time.Date) -> Text {
 }
 
 // As in "Tue, Mar 2, 14:30". The House keeps a 24-hour clock.
-pub fn day_and_time(date: time.Date, of_day: time.TimeOfDay) -> Text {
-  "{day(date)}, {clock(of_day)}"
-}
+fn day_and_time(date: time.Date, of_day: time.TimeOfDay) -> Text { "{day(date)}, {clock(of_day)}" }
 
 pub fn moment(at: LocalTime) -> Text { day_and_time(at.date, at.time) }
 
 pub fn clock(of_day: time.TimeOfDay) -> Text {
   "{of_day.hour.zero_pad(2)}:{of_day.minute.zero_pad(2)}"
+}
+
+pub fn vote_time(vote: ListedVote) -> Text { day_and_time(vote.details.date, vote.details.time) }
+
+// As in "Tue, Mar 2", "Tue, Mar 2, from 12:00" or "Tue, Mar 2 – Thu, Mar 4, 16:00".
+pub fn span(away: Span) -> Text {
+  if away.first_day != away.last_day {
+    return "{end_of_span(away.first_day, away.leaves)} – {end_of_span(away.last_day, away.returns)}"
+  }
+
+  day(away.first_day) + match (away.leaves, away.returns) {
+    (none, none) => ""
+    (some(leaves), none) => ", from {clock(leaves)}"
+    (none, some(returns)) => ", until {clock(returns)}"
+    (some(leaves), some(returns)) => ", {clock(leaves)} – {clock(returns)}"
+  }
+}
+
+fn end_of_span(date: time.Date, of_day: time.TimeOfDay?) -> Text {
+  if of_day is some(at) { day_and_time(date, at) } else { day(date) }
 }

@@ -26,6 +26,9 @@ pub view Shell(children: view()) in Layout {
     <header>
       <a class="brand" href="/"><Icon name={icons.scale}/>"Paired Absences"</a>
       <nav>
+        if @me.side is not none {
+          <NavLink section="absences"><Icon name={icons.calendar_off}/>"Absences"</NavLink>
+        }
         if @me.is_clerk or @me.side is not none {
           <NavLink section="votes"><Icon name={icons.scroll_text}/>"Votes"</NavLink>
         }

@@ -3,8 +3,9 @@ import locale
 import time
 import widgets/tabs
 import ../../src/account
-import ../../src/votes { ListedVote }
+import ../../src/votes { ListedVote, VoteEntry }
 import ./dates
+import ./labels { Standing }
 import ./shell { Shell }
 import ./vote_form { NewVoteButton, VoteMenu }
 
@@ -42,8 +43,8 @@ view VotesScreen(edit held: Bool = false) at "/votes" in Shell {
       <div class="sitting">
         <h2>{locale.date(date, :weekday)} <small>{locale.date(date, :long)}</small></h2>
         <ul class="list">
-          for vote in @listing if vote.details.date == date {
-            <VoteRow vote={vote} is_clerk={@me.is_clerk}/>
+          for entry in @listing if entry.vote.details.date == date key entry.vote.id {
+            <VoteRow entry={entry} is_clerk={@me.is_clerk}/>
           }
         </ul>
       </div>
@@ -52,16 +53,19 @@ view VotesScreen(edit held: Bool = false) at "/votes" in Shell {
 }
 
 // The votes come in order of time, so each day's are together.
-fn days_of(listing: [ListedVote]) -> List<time.Date> {
+fn days_of(listing: [VoteEntry]) -> List<time.Date> {
   var days = List<time.Date>()
-  for vote in listing {
-    if days.last() != vote.details.date { days.push(vote.details.date) }
+  for entry in listing {
+    date = entry.vote.details.date
+    if days.last() != date { days.push(date) }
   }
 
   days
 }
 
-view VoteRow(vote: ListedVote, is_clerk: Bool) {
+view VoteRow(entry: VoteEntry, is_clerk: Bool) {
+  vote = entry.vote
+
   <li>
     <time>{dates.clock(vote.details.time)}</time>
     <div>
@@ -69,6 +73,7 @@ view VoteRow(vote: ListedVote, is_clerk: Bool) {
       if not vote.details.note.is_blank() { <p>{vote.details.note}</p> }
       <small>{pairing_terms(vote)}</small>
     </div>
+    <Standing entry={entry}/>
     if is_clerk and vote.stage is not :held { <VoteMenu vote={vote}/> }
   </li>
 }

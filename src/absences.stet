@@ -1,0 +1,105 @@
+// A member's own absences.
+import calls { Edit, Seen }
+import zone { Zone }
+import server/backend { Now, ServerZone, Tx, User }
+import server/private_rows { Private }
+import ./access
+import ./access { Member }
+import ./attendance
+import ./spans { Span }
+import ./state { Absence, Note, Reason, State }
+import ./votes
+import ./votes { VoteEntry }
+
+pub data AbsenceDetails { span: Span, reason: Note = "" }
+pub data OwnAbsence { key id: Text, details: AbsenceDetails }
+
+// `missed` has the votes to come that fall within the absence.
+pub data AbsenceEntry { absence: OwnAbsence, has_ended: Bool, missed: List<VoteEntry> }
+
+// Earliest first.
+export query mine(user: User, db: State, now: Now, house: ServerZone) -> List<AbsenceEntry> {
+  me = access.member(db, user)
+  access.own_absences(db, me)
+    .sorted_by(((_, absence)) => absence.from)
+    .map(((id, absence)) => AbsenceEntry {
+      absence: shown(db, me, id, absence, house),
+      has_ended: absence.until <= now,
+      missed: attendance.votes_during(db, absence, now)
+        .map(((vote_id, vote)) => votes.entry(db, user, vote_id, vote, now, house)),
+    })
+}
+
+// For a form that's being filled in, so a span that makes no sense yet isn't refused.
+export query titles_missed(
+  user: User,
+  db: State,
+  now: Now,
+  house: ServerZone,
+  span: Span?,
+) -> List<Text>? {
+  me = access.member(db, user)
+  absence = (try span).to_absence(me.id, house) catch _ { return none }
+  attendance.votes_during(db, absence, now).map(((_, vote)) => Text(vote.title))
+}
+
+export mutation add(
+  user: User,
+  edit db: State,
+  edit tx: Tx,
+  house: ServerZone,
+  details: AbsenceDetails,
+) -> Text {
+  id = tx.new_id()
+  _ = save(edit db, tx, access.member(db, user), id, details, house)
+  id
+}
+
+export mutation update(
+  user: User,
+  edit db: State,
+  edit tx: Tx,
+  house: ServerZone,
+  id: Text,
+  change: Edit<AbsenceDetails>,
+) -> AbsenceDetails {
+  me = access.member(db, user)
+  saved = shown(db, me, id, access.own_absence(db, me, id), house)
+  absence = save(edit db, tx, me, id, change.over(saved.details), house)
+  shown(db, me, id, absence, house).details
+}
+
+export mutation withdraw(user: User, edit db: State, house: ServerZone, seen: Seen<OwnAbsence>) {
+  (me, id) = (access.member(db, user), seen.value.id)
+  seen.check_unchanged(shown(db, me, id, access.own_absence(db, me, id), house))
+  db.absences.remove(id)
+  db.reasons.remove((me.id, id))
+}
+
+fn shown(db: State, me: Member, id: Str, absence: Absence, house: Zone) -> OwnAbsence {
+  details = AbsenceDetails { span: Span.of(absence, house), reason: access.own_reason(db, me, id) }
+  OwnAbsence { id, details }
+}
+
+fn save(
+  edit db: State,
+  tx: Tx,
+  me: Member,
+  id: Str,
+  details: AbsenceDetails,
+  house: Zone,
+) -> Absence {
+  absence = details.span.to_absence(me.id, house)
+  if absence.until <= tx.now { fail calls.invalid("Those dates have already passed.") }
+  overlaps = access.own_absences(db, me).any(((other_id, other)) => {
+    other_id != id and other.from < absence.until and absence.from < other.until
+  })
+
+  if overlaps {
+    fail calls.invalid("You're already away for some of that time. Edit that absence instead.")
+  }
+
+  db.absences.put(id, absence)
+  db.reasons.put((me.id, id), Private(me.id, Reason { text: details.reason }))
+  absence
+}

@@ -1,0 +1,22 @@
+// Who is away, and when. Nothing here tests who is asking, so queries come by way of access.stet.
+import ./state { Absence, State, Vote }
+
+pub fn covers(absence: Absence, at: Moment) -> Bool { absence.from <= at < absence.until }
+
+pub fn absences_of(db: State, member_id: Str) -> List<(Text, Absence)> {
+  db.absences.all_with_key(it => it.member, member_id).to_list()
+}
+
+pub fn is_away(db: State, member_id: Str, at: Moment) -> Bool {
+  db.absences.all_with_key(it => it.member, member_id).values().any(absence => covers(absence, at))
+}
+
+// Soonest first, each with its id.
+pub fn votes_to_come(db: State, now: Moment) -> List<(Text, Vote)> {
+  db.votes.all_by(it => it.at).after(now).to_list()
+}
+
+// The votes to come that fall within the absence.
+pub fn votes_during(db: State, absence: Absence, now: Moment) -> List<(Text, Vote)> {
+  votes_to_come(db, now).filter(((_, vote)) => covers(absence, vote.at))
+}
