@@ -36,6 +36,6 @@ The brief doesn't settle these. Each says what the app does today.
 - An absence covers whole days, unless it has a time of leaving or of return. A vote at the very time of leaving is missed, and one at the time of return isn't.
 - A member's absences can't overlap, and one that's entered or changed can't have ended already.
 - Suggestions are ranked by how many votes the two could still pair on, and then by name.
-- If two members each offer the other a pair on the same vote, they've both agreed, and are paired.
+- An offer can be for several votes. Accepting some of them declines the rest.
 - An offer ends when it can no longer be accepted, as when either member pairs with someone else.
 - A member who changes sides, gives up their seat or is disabled loses their pairs on the votes to come.

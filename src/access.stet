@@ -5,6 +5,7 @@ import server/backend { Staff, Tx, User }
 import server/private_rows
 import ../share/sides { Side }
 import ./attendance
+import ./pairing
 import ./roles
 import ./roles { Role }
 import ./state { Absence, Note, State, Vote }
@@ -73,4 +74,19 @@ pub fn own_reason(db: State, me: Member, absence_id: Str) -> Note {
 
   stored = db.reasons.get((me.id, absence_id)) else return ""
   stored.read(private_rows.read_as(me.id))?.text else ""
+}
+
+// ## Finding a partner
+
+pub fn opponents(db: State, me: Member) -> List<Text> {
+  db.seats.all().keys().filter(id => db.seats.get(id) != me.side)
+}
+
+pub fn votes_needing_partner(db: State, me: Member, now: Moment) -> List<(Text, Vote)> {
+  attendance.votes_to_come(db, now).filter(((id, _)) => pairing.needs_partner(db, id, me.id, now))
+}
+
+// This is all that a member may learn of someone else's absences.
+pub fn can_pair_with(db: State, me: Member, opponent_id: Str, vote_id: Str, now: Moment) -> Bool {
+  pairing.can_pair(db, vote_id, me.id, opponent_id, now)
 }

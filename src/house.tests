@@ -1,8 +1,10 @@
 // What the scenes share. Each begins on Monday, March 1, 2027, just after 09:00.
+import calls { Seen }
 import time
 import server/scenarios { TestClient }
 import ../share/sides { Side }
 import ./absences { AbsenceDetails }
+import ./offers { Proposal }
 import ./people { invited }
 import ./spans { Span }
 import ./votes { VoteDetails }
@@ -33,4 +35,43 @@ pub fn days(first: Int, last: Int) -> Span {
 
 pub fn away(person: Person, first: Int, last: Int, reason: Str = "") {
   _ = person.client.send(Server.absences.add(AbsenceDetails { span: days(first, last), reason }))
+}
+
+// Returns a clerk, Ann of the Government and Bo of the Opposition, who are both away all week.
+// There are votes at 14:00 from Tuesday to Friday, and the last, the Budget, allows no pairs.
+pub fn sitting_week() -> (TestClient, Person, Person) {
+  (office, ann, bo) = (clerk(), member("Ann", :government), member("Bo", :opposition))
+  budget = VoteDetails { ..vote_on("Budget", 5), allows_pairing: false }
+  for vote in [vote_on("Roads", 2), vote_on("Ferries", 3), vote_on("Schools", 4), budget] {
+    _ = office.send(Server.votes.add(vote))
+  }
+
+  away(ann, 1, 5, "Surgery")
+  away(bo, 1, 5, "Trade mission")
+  (office, ann, bo)
+}
+
+pub fn vote_ids(person: Person, titles: [Str]) -> List<Text> {
+  entries = person.client.send(Server.votes.list(false))
+  entries.filter(it => titles.has(it.vote.details.title)).map(it => copy it.vote.id)
+}
+
+pub fn proposal_with(opponent: Person, proposals: [Proposal]) -> Proposal {
+  proposals.first_where(it => it.opponent_id == opponent.id) else panic("there's no such proposal")
+}
+
+pub fn offer(from: Person, to: Person, titles: [Str]) {
+  seen = proposal_with(to, from.client.send(Server.offers.list()).suggested)
+  from.client.send(Server.offers.make(Seen.of(seen), vote_ids(from, titles)))
+}
+
+pub fn accept(to: Person, from: Person, titles: [Str]) {
+  seen = proposal_with(from, to.client.send(Server.offers.list()).received)
+  to.client.send(Server.offers.accept(Seen.of(seen), vote_ids(to, titles)))
+}
+
+// The member's pairs on the votes to come, as in "Roads: Bo".
+pub fn partners(person: Person) -> List<Text> {
+  entries = person.client.send(Server.votes.list(false))
+  entries.filter_map(it => it.partner.map(partner => "{it.vote.details.title}: {partner}"))
 }

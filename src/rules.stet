@@ -1,7 +1,7 @@
 // The rules that every change has to keep, which `State.rules` enforces. They read the tables for
 // themselves, and share no code with the mutations, so that one slip can't change both.
 import ./roles { Role }
-import ./state { State, Vote }
+import ./state { Pair, State, Vote }
 
 // A change to the State, with who made it and when.
 pub data Change { before: read State, after: read State, user_id: Text, role: Int, now: Moment }
@@ -41,3 +41,54 @@ pub fn Change.keeps_absences(self) -> Bool {
 
 // This is also true if there's no row to have an owner.
 fn Change.is_own(self, owner_id: Text?) -> Bool { owner_id is none or owner_id == @user_id }
+
+// ## Pairs
+
+// A pair's vote, its Government member and its Opposition member.
+type Terms = (Text, Text, Text)
+
+fn terms(pair: Pair) -> Terms { (pair.vote_id, pair.government_id, pair.opposition_id) }
+
+// Only its sender can make an offer, and a pair is only made by a member who had the other's.
+pub fn Change.keeps_consent(self) -> Bool {
+  @after.offers.all_changes(
+    @before.offers,
+    ((_, from_id, _), _, offer) => offer is none or from_id == @user_id,
+  )
+    and @after.pairs.all_new_values(
+      @before.pairs,
+      terms,
+      ((vote_id, government_id, opposition_id)) => {
+        (@user_id == government_id and @before.offers.has((vote_id, opposition_id, government_id)))
+          or (@user_id == opposition_id
+            and @before.offers.has((vote_id, government_id, opposition_id)))
+      },
+    )
+}
+
+pub fn Change.makes_fair_pairs(self) -> Bool {
+  @after.pairs.all_new_values(@before.pairs, terms, new_terms => @is_fair(new_terms))
+}
+
+fn Change.is_fair(self, pair_terms: Terms) -> Bool {
+  (vote_id, government_id, opposition_id) = pair_terms
+  vote = @after.votes.get(vote_id) else return false
+  vote.allows_pairing
+    and @now < vote.at
+    and @after.seats.get(government_id) == :government
+    and @after.seats.get(opposition_id) == :opposition
+    and @is_away(government_id, vote.at)
+    and @is_away(opposition_id, vote.at)
+}
+
+fn Change.is_away(self, member_id: Str, at: Moment) -> Bool {
+  absences = @after.absences.all_with_key(it => it.member, member_id).values()
+  absences.any(absence => absence.from <= at and at < absence.until)
+}
+
+pub fn keeps_one_partner(before: State, after: State) -> Bool {
+  after.pairs.all_new_values(before.pairs, terms, ((vote_id, government_id, opposition_id)) => {
+    after.pairs.count_by(it => it.place, (vote_id, government_id)) <= 1
+      and after.pairs.count_by(it => it.place, (vote_id, opposition_id)) <= 1
+  })
+}

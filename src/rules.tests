@@ -2,7 +2,7 @@
 // rule were weakened or removed.
 import server/private_rows { Private }
 import server/saved_state
-import ./state { Absence, Reason }
+import ./state { Absence, Offer, Reason }
 
 // Ann and Amy sit with the Government, and Bo and Ben with the Opposition. All four are away
 // for three days, and the time is hour 0.
@@ -78,4 +78,55 @@ test "only a member changes their absences" {
   expect broken_by(other, db => db.reasons.remove(("ann", "ann"))) == rule
   given_away = Private(other, Reason { text: "Dentist" })
   expect broken_by("ann", db => db.reasons.put(("ann", "ann"), given_away)) == rule
+}
+
+// ## Pairs
+
+fn pair(vote_id: Str, government_id: Str, opposition_id: Str) -> Pair {
+  Pair { vote_id, government_id, opposition_id, agreed: hour(0) }
+}
+
+fn with_offer(vote_id: Str, from_id: Str, to_id: Str, take db: State = house()) -> State {
+  db.offers.put((vote_id, from_id, to_id), Offer { made: hour(0) })
+  db
+}
+
+test "nobody is paired without agreeing" {
+  (rule, offered) = ("nobody is paired without agreeing", with_offer("later", "ann", "bo"))
+  expect broken_by("bo", offered, db => db.pairs.put("1", pair("later", "ann", "bo"))) == ""
+  expect broken_by(
+    each("ann", "ben", "clerk"),
+    offered,
+    db => db.pairs.put("1", pair("later", "ann", "bo")),
+  ) == rule
+  expect broken_by("bo", offered, db => db.pairs.put("1", pair("soon", "ann", "bo"))) == rule
+  expect broken_by("bo", db => db.offers.put(("later", "ann", "bo"), Offer { made: hour(0) }))
+    == rule
+}
+
+test "a new pair is of two absent opponents, on a vote that allows it" {
+  var before = house()
+  match each(0..8) {
+    0 => before.seats.put("bo", :government)
+    1 => before.seats.put("ann", :opposition)
+    2 => before.seats.remove("ann")
+    3 => before.absences.put("ann", absence("ann", 0, 48))
+    4 => before.absences.put("bo", absence("bo", 49, 72))
+    5 => before.votes.put("later", Vote { ..vote_at(48), allows_pairing: false })
+    6 => before.votes.put("later", vote_at(0))
+    else => before.votes.remove("later")
+  }
+
+  offered = with_offer("later", "ann", "bo", before)
+  expect broken_by("bo", offered, db => db.pairs.put("1", pair("later", "ann", "bo")))
+    == "a new pair is of two absent opponents, on a vote that allows it"
+}
+
+test "nobody has two partners for a vote" {
+  (government_id, opposition_id) = each(("ann", "ben"), ("amy", "bo"))
+  var before = with_offer("later", government_id, opposition_id)
+  before.pairs.put("1", pair("later", "ann", "bo"))
+  second = pair("later", government_id, opposition_id)
+  expect broken_by(opposition_id, before, db => db.pairs.put("2", second))
+    == "nobody has two partners for a vote"
 }

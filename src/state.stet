@@ -40,11 +40,36 @@ pub AbsenceIndexes is store.Indexes<Text, Absence> {
 
 pub data Reason { text: Note }
 
+// The vote's id, the id of the member who offers to pair on it, and the id of their opponent.
+pub type OfferKey = (Text, Text, Text)
+
+pub data Offer { made: Moment }
+
+// An agreement that two members will both stay away from one vote.
+pub data Pair { vote_id: Text, government_id: Text, opposition_id: Text, agreed: Moment }
+  where government_id != opposition_id
+
+pub fn Pair.partner_of(self, member_id: Str) -> Text {
+  if member_id == @government_id { @opposition_id } else { @government_id }
+}
+
+// A `place` is a vote's id and a member's.
+pub data PairIndexes { place: store.Index<(Text, Text)> }
+
+pub PairIndexes is store.Indexes<Text, Pair> {
+  fn add_keys(edit self, _id: Text, pair: Pair) {
+    @place.add_unique((pair.vote_id, pair.government_id))
+    @place.add_unique((pair.vote_id, pair.opposition_id))
+  }
+}
+
 pub type State {
   pub names: store.Table<Text, UserName> = store.Table(),  // by account id
   pub seats: store.Table<Text, Side> = store.Table(),      // by account id
   pub votes: store.Table<Text, Vote, store.InMemory, VoteIndexes> = store.Table(),
   pub absences: store.Table<Text, Absence, store.InMemory, AbsenceIndexes> = store.Table(),
+  pub offers: store.Table<OfferKey, Offer> = store.Table(),
+  pub pairs: store.Table<Text, Pair, store.InMemory, PairIndexes> = store.Table(),
 
   // By the member's id and the absence's. These are kept apart from the absences, so that code
   // which matches members never has one in hand.
@@ -73,7 +98,7 @@ pub State is saved_state.Stored {
   // nothing is saved. `stet prove` shows that no mutation breaks one that has a `proved require`.
   fn rules(before: State, after: State, edit tx: saved_state.Tx) {
     // A new table won't compile until it's listed here, so that it isn't left without a rule.
-    State { names: _, seats: _, votes: _, absences: _, reasons: _ } = after
+    State { names: _, seats: _, votes: _, absences: _, reasons: _, offers: _, pairs: _ } = after
     change = rules.Change { before, after, user_id: tx.user_id, role: tx.role, now: tx.now }
 
     kept_names = tx.keeps_rule("only a clerk names someone else", change.keeps_names())
@@ -87,5 +112,23 @@ pub State is saved_state.Stored {
 
     kept_absences = tx.keeps_rule("only a member changes their absences", change.keeps_absences())
     proved require kept_absences
+
+    kept_consent = tx.keeps_rule("nobody is paired without agreeing", change.keeps_consent())
+    proved require kept_consent
+
+    kept_fairness = tx.keeps_rule(
+      "a new pair is of two absent opponents, on a vote that allows it",
+      change.makes_fair_pairs(),
+    )
+    proved require kept_fairness
+  }
+
+  // This is also tested on all the rows that a new release starts with.
+  fn invariants(before: State, after: State, edit checks: saved_state.Checks) {
+    kept_one_partner = checks.keeps_rule(
+      "nobody has two partners for a vote",
+      rules.keeps_one_partner(before, after),
+    )
+    proved require kept_one_partner
   }
 }

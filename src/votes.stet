@@ -4,8 +4,10 @@ import time
 import zone { LocalTime, Zone }
 import server/backend { Now, ServerZone, Staff, Tx, User }
 import ./access
+import ./account
 import ./attendance
 import ./house_time
+import ./pairing
 import ./state { Note, State, Title, Vote }
 
 pub type CutoffHours = Int where 0 <= it <= 720, "Enter from 0 to 720 hours."
@@ -26,12 +28,14 @@ pub type Stage = before_cutoff | after_cutoff | held
 pub data ListedVote { key id: Text, details: VoteDetails, cutoff: LocalTime, stage: Stage }
 
 // A vote, and where the caller stands on it.
-pub data VoteEntry { vote: ListedVote, is_away: Bool }
+pub data VoteEntry { vote: ListedVote, is_away: Bool, partner: Text? }
 
 pub fn entry(db: State, user: User, id: Str, vote: Vote, now: Moment, house: Zone) -> VoteEntry {
+  partner_id = pairing.pair_of(db, id, user.id).map(((_, pair)) => pair.partner_of(user.id))
   VoteEntry {
     vote: listed(id, vote, now, house),
     is_away: attendance.is_away(db, user.id, vote.at),
+    partner: partner_id.map(it => account.name_of(db, it)),
   }
 }
 

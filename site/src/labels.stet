@@ -6,10 +6,11 @@ pub view SideLabel(side: Side) { <span class="side-label {side.name}">{side.labe
 
 // Where a member stands on a vote. There's nothing to say if they'll be there.
 pub view Standing(entry: VoteEntry) {
-  if not entry.is_away { return }
-  if entry.vote.details.allows_pairing {
+  if entry.partner is some(partner) {
+    <span class="badge success">"Paired with {partner}"</span>
+  } else if entry.is_away and entry.vote.details.allows_pairing {
     <span class="badge warning">"Away, unpaired"</span>
-  } else {
+  } else if entry.is_away {
     <span class="badge danger">"Away, can't pair"</span>
   }
 }

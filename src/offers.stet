@@ -1,0 +1,180 @@
+// How two members come to a pair. The app suggests opponents, one member offers, and the other
+// accepts.
+import calls { Seen }
+import unicode
+import zone { Zone }
+import server/backend { Now, ServerZone, Tx, User }
+import ./access
+import ./access { Member }
+import ./account
+import ./pairing
+import ./state { Offer, Pair, State }
+import ./votes
+import ./votes { ListedVote }
+
+// An opponent, and votes on which the caller could pair with them. A mutation is given one as the
+// caller saw it, so nobody agrees to a vote that has since moved, or passed its cutoff.
+pub data Proposal { key opponent_id: Text, opponent: Text, votes: List<ListedVote> }
+
+// `suggested` leaves out the votes on which either of the two has made an offer.
+pub data Proposals { received: List<Proposal>, sent: List<Proposal>, suggested: List<Proposal> }
+
+type Kind = received | sent | suggested
+
+export query list(user: User, db: State, now: Now, house: ServerZone) -> Proposals {
+  me = access.member(db, user)
+  Proposals {
+    received: ranked(db, me, :received, now, house),
+    sent: ranked(db, me, :sent, now, house),
+    suggested: ranked(db, me, :suggested, now, house),
+  }
+}
+
+export mutation make(
+  user: User,
+  edit db: State,
+  edit tx: Tx,
+  house: ServerZone,
+  seen: Seen<Proposal>,
+  vote_ids: List<Text>,
+) {
+  me = access.member(db, user)
+  check_choice(seen, current(db, me, seen.value.opponent_id, :suggested, tx.now, house), vote_ids)
+  for vote_id in vote_ids {
+    db.offers.put((vote_id, me.id, seen.value.opponent_id), Offer { made: tx.now })
+  }
+}
+
+// Any of the offered votes that aren't chosen are declined.
+export mutation accept(
+  user: User,
+  edit db: State,
+  edit tx: Tx,
+  house: ServerZone,
+  seen: Seen<Proposal>,
+  vote_ids: List<Text>,
+) {
+  (me, opponent_id) = (access.member(db, user), seen.value.opponent_id)
+  check_choice(seen, current(db, me, opponent_id, :received, tx.now, house), vote_ids)
+  for vote in seen.value.votes {
+    if vote_ids.has(vote.id) {
+      add_pair(edit db, edit tx, me, opponent_id, vote.id)
+    } else {
+      db.offers.remove((vote.id, opponent_id, me.id))
+    }
+  }
+}
+
+export mutation decline(
+  user: User,
+  edit db: State,
+  edit tx: Tx,
+  house: ServerZone,
+  seen: Seen<Proposal>,
+) {
+  (me, opponent_id) = (access.member(db, user), seen.value.opponent_id)
+  check_current(seen, current(db, me, opponent_id, :received, tx.now, house))
+  for vote in seen.value.votes { db.offers.remove((vote.id, opponent_id, me.id)) }
+}
+
+// This is refused if the offer has just been accepted, so that the member doesn't think they're
+// free.
+export mutation withdraw(
+  user: User,
+  edit db: State,
+  edit tx: Tx,
+  house: ServerZone,
+  seen: Seen<Proposal>,
+) {
+  (me, opponent_id) = (access.member(db, user), seen.value.opponent_id)
+  check_current(seen, current(db, me, opponent_id, :sent, tx.now, house))
+  for vote in seen.value.votes { db.offers.remove((vote.id, me.id, opponent_id)) }
+}
+
+// ## Finding proposals
+
+// Those with the most votes come first.
+fn ranked(db: State, me: Member, kind: Kind, now: Moment, house: Zone) -> List<Proposal> {
+  open_votes = open_votes_of(db, me, now, house)
+  access.opponents(db, me)
+    .filter_map(opponent_id => proposal(db, me, opponent_id, kind, open_votes, now))
+    .sorted_by(it => (-it.votes.size, unicode.name_key(it.opponent)))
+}
+
+fn current(
+  db: State,
+  me: Member,
+  opponent_id: Str,
+  kind: Kind,
+  now: Moment,
+  house: Zone,
+) -> Proposal? {
+  proposal(db, me, opponent_id, kind, open_votes_of(db, me, now, house), now)
+}
+
+fn open_votes_of(db: State, me: Member, now: Moment, house: Zone) -> List<ListedVote> {
+  access.votes_needing_partner(db, me, now).map(((id, vote)) => votes.listed(id, vote, now, house))
+}
+
+fn proposal(
+  db: State,
+  me: Member,
+  opponent_id: Str,
+  kind: Kind,
+  open_votes: [ListedVote],
+  now: Moment,
+) -> Proposal? {
+  shared = open_votes.filter(vote => {
+    kind_of(db, me, opponent_id, vote.id) == kind
+      and access.can_pair_with(db, me, opponent_id, vote.id, now)
+  })
+
+  if shared.is_empty() { return none }
+  Proposal { opponent_id, opponent: account.name_of(db, opponent_id), votes: shared }
+}
+
+fn kind_of(db: State, me: Member, opponent_id: Str, vote_id: Str) -> Kind {
+  if db.offers.has((vote_id, opponent_id, me.id)) { return :received }
+  if db.offers.has((vote_id, me.id, opponent_id)) { :sent } else { :suggested }
+}
+
+// ## Acting on one
+
+fn check_current(seen: Seen<Proposal>, current_proposal: Proposal?) {
+  message = "Things have changed between you and {seen.value.opponent} since you looked, so nothing was saved."
+  seen.check_unchanged(current_proposal else fail calls.invalid(message), message)
+}
+
+fn check_choice(seen: Seen<Proposal>, current_proposal: Proposal?, vote_ids: [Text]) {
+  check_current(seen, current_proposal)
+  if vote_ids.is_empty() { fail calls.invalid("Tick at least one vote.") }
+  if not vote_ids.all(id => seen.value.votes.any(vote => vote.id == id)) {
+    fail calls.invalid("You two can't pair on that vote.")
+  }
+}
+
+// Every pair is made here, so this tests all that a pair needs, whatever its caller has.
+fn add_pair(edit db: State, edit tx: Tx, me: Member, opponent_id: Str, vote_id: Str) {
+  if not db.offers.has((vote_id, opponent_id, me.id))
+      or not pairing.can_pair(db, vote_id, me.id, opponent_id, tx.now) {
+    fail calls.invalid("That offer is no longer open.")
+  }
+
+  pair = match me.side {
+    :government => Pair {
+      vote_id,
+      government_id: me.id,
+      opposition_id: opponent_id,
+      agreed: tx.now,
+    }
+    :opposition => Pair {
+      vote_id,
+      government_id: opponent_id,
+      opposition_id: me.id,
+      agreed: tx.now,
+    }
+  }
+
+  db.pairs.insert(tx.new_id(), pair)
+  pairing.drop_dead_offers(edit db, db.offers.all().under(vote_id).keys(), tx.now)
+}

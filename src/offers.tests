@@ -1,0 +1,162 @@
+import tasks
+import server/scenarios { kill, start, wait }
+import ./house {
+  Person, accept, away, clerk, member, offer, partners, proposal_with, sitting_week, vote_ids,
+}
+import ./main { play }
+
+with scenarios
+
+fn summary(proposals: [Proposal]) -> List<Text> {
+  proposals.map(it => "{it.opponent}: {it.votes.map(vote => Text(vote.details.title)).join(", ")}")
+}
+
+fn proposals_for(person: Person) -> Proposals { person.client.send(Server.offers.list()) }
+
+test "opponents are suggested by how many votes they could pair on, and then by name" {
+  play(() => {
+    (_, ann, bo) = sitting_week()
+    away(member("Amy", :government), 1, 5)
+    away(member("Zed", :opposition), 4, 4)
+    away(member("abe", :opposition), 4, 5)
+    away(member("Cy", :opposition), 5, 9)  // This only covers the Budget, which allows no pairs.
+    expect summary(proposals_for(ann).suggested)
+      == ["Bo: Roads, Ferries, Schools", "abe: Schools", "Zed: Schools"]
+    expect summary(proposals_for(bo).suggested)
+      == ["Amy: Roads, Ferries, Schools", "Ann: Roads, Ferries, Schools"]
+  })
+}
+
+test "an offer makes no pair until it's accepted, and then only on the chosen votes" {
+  play(() => {
+    (_, ann, bo) = sitting_week()
+    offer(ann, bo, ["Roads", "Ferries"])
+    expect summary(proposals_for(ann).sent) == ["Bo: Roads, Ferries"]
+    expect summary(proposals_for(bo).received) == ["Ann: Roads, Ferries"]
+    expect summary(proposals_for(bo).suggested) == ["Ann: Schools"]
+    expect partners(ann).is_empty()
+
+    accept(bo, ann, ["Ferries"])
+    kill()
+    start([])
+    expect partners(ann) == ["Ferries: Bo"] and partners(bo) == ["Ferries: Ann"]
+    expect proposals_for(ann).sent.is_empty()
+    expect summary(proposals_for(ann).suggested) == ["Bo: Roads, Schools"]
+  })
+}
+
+test "nobody can accept their own offer, someone else's, or one that wasn't made" {
+  play(() => {
+    (office, ann, bo) = sitting_week()
+    ben = member("Ben", :opposition)
+    away(ben, 1, 5)
+    offer(ann, bo, ["Roads"])
+    for_bo = proposal_with(ann, proposals_for(bo).received)
+    for_ann = proposal_with(bo, proposals_for(ann).sent)
+    roads = vote_ids(ann, ["Roads"])
+    expect ann.client.send(Server.offers.accept(Seen.of(for_ann), roads)) fails _
+    expect ben.client.send(Server.offers.accept(Seen.of(for_bo), roads)) fails _
+    expect office.send(Server.offers.accept(Seen.of(for_bo), roads)) fails e
+      and e.kind is :forbidden
+    expect accept(bo, ann, ["Roads", "Schools"]) fails e
+      and e.message == "You two can't pair on that vote."
+    expect accept(bo, ann, []) fails e and e.message == "Tick at least one vote."
+    expect partners(ann).is_empty()
+  })
+}
+
+test "no offer can be made to one's own side, to someone who is present, or on the Budget" {
+  play(() => {
+    (_, ann, bo) = sitting_week()
+    (amy, ben) = (member("Amy", :government), member("Ben", :opposition))
+    away(amy, 1, 5)
+    suggestion = proposal_with(bo, proposals_for(ann).suggested)
+    for other in [amy, ben, copy ann] {
+      forged = Proposal { ..suggestion, opponent_id: other.id }
+      expect ann.client.send(Server.offers.make(Seen.of(forged), vote_ids(ann, ["Roads"]))) fails e
+        and e.message.contains("nothing was saved")
+    }
+
+    expect offer(ann, bo, ["Budget"]) fails e and e.message == "You two can't pair on that vote."
+  })
+}
+
+test "an offer that has been withdrawn or declined can't be accepted" {
+  play(() => {
+    (_, ann, bo) = sitting_week()
+    offer(ann, bo, ["Roads"])
+    seen = Seen.of(proposal_with(ann, proposals_for(bo).received))
+    if each(true, false) {
+      ann.client.send(Server.offers.withdraw(Seen.of(proposal_with(bo, proposals_for(ann).sent))))
+    } else {
+      bo.client.send(Server.offers.decline(seen))
+    }
+
+    expect bo.client.send(Server.offers.accept(seen, vote_ids(ann, ["Roads"]))) fails e
+      and e.message
+        == "Things have changed between you and Ann since you looked, so nothing was saved."
+  })
+}
+
+test "someone who withdraws an offer too late is told so" {
+  play(() => {
+    (_, ann, bo) = sitting_week()
+    offer(ann, bo, ["Roads"])
+    seen = Seen.of(proposal_with(bo, proposals_for(ann).sent))
+    accept(bo, ann, ["Roads"])
+    expect ann.client.send(Server.offers.withdraw(seen)) fails e
+      and e.message.contains("nothing was saved")
+  })
+}
+
+test "a pair can be made after the cutoff by someone who knows that, but not after the vote" {
+  play(() => {
+    (_, ann, bo) = sitting_week()
+    offer(ann, bo, ["Roads", "Ferries"])
+    before_cutoff = Seen.of(proposal_with(ann, proposals_for(bo).received))
+    wait(6h)
+    expect bo.client.send(Server.offers.accept(before_cutoff, vote_ids(ann, ["Roads"]))) fails e
+      and e.code == "changed_elsewhere"
+
+    roads = vote_ids(ann, ["Roads"])
+    before_vote = Seen.of(proposal_with(ann, proposals_for(bo).received))
+    wait(24h)
+    expect bo.client.send(Server.offers.accept(before_vote, roads)) fails _
+    accept(bo, ann, ["Ferries"])
+    expect partners(bo) == ["Ferries: Ann"]
+  })
+}
+
+test "of four opponents who accept at once, exactly one gets the pair" {
+  play(() => {
+    (_, ann, _) = sitting_week()
+    rivals = ["Cy", "Di", "Ed", "Flo"].map(name => member(name, :opposition))
+    for rival in rivals {
+      away(rival, 2, 2)
+      offer(ann, rival, ["Roads"])
+    }
+
+    seen = Seen.of(proposal_with(ann, proposals_for(rivals[0]).received))
+    accepting = Server.offers.accept(seen, vote_ids(ann, ["Roads"]))
+    simulate(only: [], () => {
+      replies = tasks.map_index(rivals.size, i => rivals[i].client.post_call(accepting))
+      expect replies.count(reply => reply.status() == 200) == 1
+    })
+
+    expect rivals.count(rival => partners(rival) == ["Roads: Ann"]) == 1
+    expect proposals_for(ann).sent.is_empty()
+  })
+}
+
+test "an offer is accepted whole and once, even if the server crashes or its disk fails" {
+  play(() => {
+    (_, ann, bo) = sitting_week()
+    offer(ann, bo, ["Roads", "Schools"])
+    seen = Seen.of(proposal_with(ann, proposals_for(bo).received))
+    accepting = Server.offers.accept(seen, vote_ids(ann, ["Roads", "Schools"]))
+    same_call = bo.client.with_header("idempotency-key", "accepting")
+    _ = simulate(() => same_call.post_call(accepting))
+    same_call.send(accepting)
+    expect partners(ann) == ["Roads: Bo", "Schools: Bo"]
+  })
+}

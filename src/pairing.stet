@@ -1,0 +1,34 @@
+// Who can pair with whom. Nothing here tests who is asking, so queries come by way of access.stet.
+import ./attendance
+import ./state { OfferKey, Pair, State }
+
+// The member's pair on this vote, with its id.
+pub fn pair_of(db: State, vote_id: Str, member_id: Str) -> (Text, Pair)? {
+  db.pairs.find(it => it.place, (vote_id, member_id))
+}
+
+// Whether the member will miss a vote that's still to come and allows pairing, and has no partner.
+pub fn needs_partner(db: State, vote_id: Str, member_id: Str, now: Moment) -> Bool {
+  vote = db.votes.get(vote_id) else return false
+  now < vote.at
+    and vote.allows_pairing
+    and attendance.is_away(db, member_id, vote.at)
+    and db.pairs.count_by(it => it.place, (vote_id, member_id)) == 0
+}
+
+pub fn can_pair(db: State, vote_id: Str, one_id: Str, other_id: Str, now: Moment) -> Bool {
+  one_side = db.seats.get(one_id) else return false
+  other_side = db.seats.get(other_id) else return false
+  one_side != other_side
+    and needs_partner(db, vote_id, one_id, now)
+    and needs_partner(db, vote_id, other_id, now)
+}
+
+// Removes those of the offers that can no longer be accepted. Otherwise one would come back to life
+// if, say, a pair was canceled weeks later.
+pub fn drop_dead_offers(edit db: State, keys: [OfferKey], now: Moment) {
+  for key in keys {
+    (vote_id, from_id, to_id) = key
+    if not can_pair(db, vote_id, from_id, to_id, now) { db.offers.remove(key) }
+  }
+}
