@@ -42,7 +42,21 @@
 .reason { display: flex; gap: 0.4em; align-items: baseline; overflow-wrap: anywhere }
 .reason svg { flex: none; width: 0.85em; height: 0.85em }
 
+/* Pairing */
+.two-columns { display: grid; grid-template-columns: minmax(0, 3fr) minmax(0, 2fr); gap: 2rem 3rem; align-items: start }
+.two-columns > .stack { --gap: 2rem }
+.two-columns section.stack { --gap: 0.75rem }
+.proposal { display: grid; gap: 0.75rem }
+.proposal.received { border-color: var(--primary); box-shadow: inset 3px 0 var(--primary) }
+.proposal.sent { border-style: dashed; background: none }
+.opponent { display: flex; gap: 0.75rem; align-items: center }
+.choices { display: grid; gap: 0.5rem; margin: 0; padding: 0; list-style: none }
+.vote-line { display: flex; flex: 1; flex-wrap: wrap; justify-content: space-between; gap: 0 1rem; align-items: baseline }
+.vote-line small { color: var(--muted-foreground) }
+.vote-line small.warning { flex-basis: 100%; color: var(--warning) }
+
 @media (max-width: 48rem) {
+  .two-columns { grid-template-columns: minmax(0, 1fr) }
   .sitting { grid-template-columns: 1fr }
 }
 

@@ -1,5 +1,6 @@
 import tasks
-import server/scenarios { kill, start, wait }
+import test_tabs { css }
+import server/scenarios { becomes_true, kill, start, wait }
 import ./house {
   Person, accept, away, clerk, member, offer, partners, proposal_with, sitting_week, vote_ids,
 }
@@ -158,5 +159,73 @@ test "an offer is accepted whole and once, even if the server crashes or its dis
     _ = simulate(() => same_call.post_call(accepting))
     same_call.send(accepting)
     expect partners(ann) == ["Roads: Bo", "Schools: Bo"]
+  })
+}
+
+// ## Through the page
+
+test "a member offers some votes to a suggested opponent, who accepts one" with test_tabs {
+  play(() => {
+    (_, ann, bo) = sitting_week()
+    away(member("Abe", :opposition), 4, 5)
+    (anns, bos) = (ann.client.open_tab("/"), bo.client.open_tab("/"))
+    expect anns.texts(css(".stats dd")) == ["4", "0", "3", "1"]
+    expect anns.texts(css(".suggested h3")) == ["Bo", "Abe"]
+    expect anns.texts(css(".suggested hgroup p"))
+      == ["Matches 3 of your 3 unpaired votes", "Matches 1 of your 3 unpaired votes"]
+    anns.click("Schools with Bo")
+    anns.click("Offer to pair with Bo")
+    expect anns.texts(css(".sent .vote-line > span")) == ["Roads", "Ferries"]
+
+    expect becomes_true(15s, () => bos.is_visible("Accept Ann's offer"))
+    bos.click("Roads with Ann")
+    bos.click("Accept Ann's offer")
+    expect bos.texts(css(".stats dd")) == ["4", "1", "2", "1"]
+    expect bos.texts(css(".missed strong")) == ["Roads", "Ferries", "Schools", "Budget"]
+    expect bos.texts(css(".missed .badge"))
+      == ["Away, unpaired", "Paired with Ann", "Away, unpaired", "Away, can't pair"]
+    expect becomes_true(15s, () => anns.is_visible("Paired with Bo"))
+  })
+}
+
+test "an offer is declined, and another is withdrawn" with test_tabs {
+  play(() => {
+    (_, ann, bo) = sitting_week()
+    offer(ann, bo, ["Roads"])
+    offer(bo, ann, ["Schools"])
+    tab = bo.client.open_tab("/pairs")
+    tab.click("Decline Ann's offer")
+    tab.click("Withdraw your offer to Ann")
+    expect tab.count(css(".sent, .received")) == 0
+    expect summary(proposals_for(ann).suggested) == ["Bo: Roads, Ferries, Schools"]
+  })
+}
+
+test "of two members who offer each other a pair at once, the later is shown the other's offer"
+    with test_tabs {
+  play(() => {
+    (_, ann, bo) = sitting_week()
+    (anns, bos) = (ann.client.open_tab("/pairs"), bo.client.open_tab("/pairs"))
+    bos.set_network(:late_request(2s))
+    bos.click("Offer to pair with Ann")
+    anns.click("Offer to pair with Bo")
+    expect becomes_true(
+      15s,
+      () => bos.has_text(css("body"), "Things have changed between you and Ann"),
+    )
+    expect becomes_true(15s, () => bos.is_visible("Accept Ann's offer"))
+  })
+}
+
+test "only the best suggestions show at first, with a warning after a cutoff" with test_tabs {
+  play(() => {
+    (_, ann, _) = sitting_week()
+    for name in ["Cy", "Di", "Ed"] { away(member(name, :opposition), 3, 3) }
+    wait(6h)
+    tab = ann.client.open_tab("/pairs")
+    expect tab.texts(css(".suggested h3")) == ["Bo", "Cy", "Di"]
+    tab.click("Show 1 more")
+    expect tab.texts(css(".suggested h3")) == ["Bo", "Cy", "Di", "Ed"]
+    expect tab.texts(css(".vote-line:has(.warning) > span")) == ["Roads"]
   })
 }

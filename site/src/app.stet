@@ -6,6 +6,7 @@ import ./layout { Layout }
 import ./absences_screen
 import ./account_screen
 import ./home_screen
+import ./pairs_screen
 import ./people_screen
 import ./reset_screens
 import ./sign_in { Welcome }

@@ -1,13 +1,24 @@
-// The first screen, which depends on who is signed in.
+// The first address, which sends each person on to their own first screen.
 import icons { Icon }
+import router
 import ../../src/account
 import ./shell { Shell }
 
 view HomeScreen() at "/" in Shell {
   live me = await Server.account.me()
 
-  <h1>"Welcome, {@me.name}"</h1>
+  task move_on {
+    restart on @me
+
+    if @me.is_clerk {
+      router.replace("/votes")
+    } else if @me.side is not none {
+      router.replace("/pairs")
+    }
+  }
+
   if @me.side is none and not @me.is_clerk {
+    <h1>"Welcome, {@me.name}"</h1>
     <div class="empty">
       <Icon name={icons.armchair}/>
       <p>

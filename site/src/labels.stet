@@ -14,3 +14,6 @@ pub view Standing(entry: VoteEntry) {
     <span class="badge danger">"Away, can't pair"</span>
   }
 }
+
+// One figure in a `<dl class="stats">`.
+pub view Stat(label: Str, figure: Int, ...dd) {<div><dt>{label}</dt><dd ...>"{figure}"</dd></div>}

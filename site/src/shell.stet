@@ -27,6 +27,7 @@ pub view Shell(children: view()) in Layout {
       <a class="brand" href="/"><Icon name={icons.scale}/>"Paired Absences"</a>
       <nav>
         if @me.side is not none {
+          <NavLink section="pairs"><Icon name={icons.handshake}/>"Pairs"</NavLink>
           <NavLink section="absences"><Icon name={icons.calendar_off}/>"Absences"</NavLink>
         }
         if @me.is_clerk or @me.side is not none {

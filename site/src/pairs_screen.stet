@@ -1,0 +1,100 @@
+// A member's first screen: the votes that they'll miss, and who they can pair with.
+import icons { Icon }
+import ../../src/offers { Proposal }
+import ../../src/votes { VoteEntry }
+import ./absence_form { NewAbsenceButton }
+import ./dates
+import ./labels { Standing, Stat }
+import ./proposal_cards { ReceivedCard, SentCard, SuggestionCard }
+import ./shell { Shell }
+
+const suggestions_at_first = 3
+
+view PairsScreen() at "/pairs" in Shell {
+  live proposals = await Server.offers.list()
+  live entries = await Server.votes.list(false)
+  live missed = @entries.filter(entry => entry.is_away)
+  live paired = @missed.count(entry => entry.partner is not none)
+  live unpairable = @missed.count(entry => not entry.vote.details.allows_pairing)
+  live unpaired = @missed.size - @paired - @unpairable
+
+  <title>"Your pairs"</title>
+  <header>
+    <h1>"Your pairs"</h1>
+    <NewAbsenceButton/>
+  </header>
+  if @missed.is_empty() {
+    <div class="empty">
+      <Icon name={icons.handshake}/>
+      <p>
+        "You won't miss any of the votes that are listed. If you have to be away, enter an absence, and you'll see who you can pair with."
+      </p>
+    </div>
+    return
+  }
+  <dl class="stats">
+    <Stat label="Votes you'll miss" figure={@missed.size}/>
+    <Stat label="Paired" figure={@paired}/>
+    <Stat label="Still unpaired" figure={@unpaired} class.warning={@unpaired > 0}/>
+    <Stat label="Can't be paired" figure={@unpairable} class.danger={@unpairable > 0}/>
+  </dl>
+  <div class="two-columns">
+    <div class="stack">
+      if not @proposals.received.is_empty() {
+        <section class="stack">
+          <h2>"Offers to answer"</h2>
+          for proposal in @proposals.received { <ReceivedCard proposal={proposal}/> }
+        </section>
+      }
+      <section>
+        <h2>"Votes you'll miss"</h2>
+        <ul class="list missed">
+          for entry in @missed key entry.vote.id { <MissedVote entry={entry}/> }
+        </ul>
+      </section>
+    </div>
+    <div class="stack">
+      if not @proposals.sent.is_empty() {
+        <section class="stack">
+          <h2>"Your offers"</h2>
+          for proposal in @proposals.sent { <SentCard proposal={proposal}/> }
+        </section>
+      }
+      <Suggestions proposals={@proposals.suggested} unpaired={@unpaired}/>
+    </div>
+  </div>
+}
+
+view MissedVote(entry: VoteEntry) {
+  <li>
+    <div>
+      <strong>{entry.vote.details.title}</strong>
+      <small>{dates.vote_time(entry.vote)}</small>
+    </div>
+    <Standing entry={entry}/>
+  </li>
+}
+
+view Suggestions(proposals: List<Proposal>, unpaired: Int) {
+  var shows_all = false
+  live shown = if @shows_all { proposals.size } else { min(proposals.size, suggestions_at_first) }
+
+  <section class="stack">
+    <h2>"Suggested partners"</h2>
+    if unpaired == 0 {
+      <p class="muted">"You don't need another partner."</p>
+    } else if proposals.is_empty() {
+      <p class="muted">
+        "There's nobody else to ask yet. Opponents appear here as they enter their absences."
+      </p>
+    }
+    for proposal in proposals[..@shown] {
+      <SuggestionCard proposal={proposal} unpaired={unpaired}/>
+    }
+    if @shown < proposals.size {
+      <button class="ghost" on.click={@shows_all = true}>
+        "Show {proposals.size - @shown} more"
+      </button>
+    }
+  </section>
+}

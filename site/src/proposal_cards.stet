@@ -1,0 +1,113 @@
+// The cards on which a member offers a pair, answers an offer, or takes one back.
+import avatar { Avatar }
+import calls
+import icons { Icon }
+import widgets/toasts
+import ../../src/offers { Proposal }
+import ../../src/votes { ListedVote }
+import ./dates
+
+// `unpaired` is how many votes the member still needs a partner for.
+pub view SuggestionCard(proposal: Proposal, unpaired: Int) {
+  live decision = calls.deciding_on(proposal)
+
+  fn offer(vote_ids: List<Text>) {
+    opponent = copy proposal.opponent
+    await Server.offers.make(@decision.seen, vote_ids)
+    toasts.show("Your offer is with {opponent}.", kind: :success)
+  }
+
+  <form class="card proposal suggested" on.submit={await offer(form)}>
+    <Opponent name={proposal.opponent}>
+      "Matches {proposal.votes.size} of your {unpaired.with_noun("unpaired vote", "unpaired votes")}"
+    </Opponent>
+    <VoteChoices proposal={proposal}/>
+    <div class="row">
+      <button aria-label="Offer to pair with {proposal.opponent}">
+        <Icon name={icons.handshake}/>"Offer to pair"
+      </button>
+    </div>
+  </form>
+}
+
+pub view ReceivedCard(proposal: Proposal) {
+  live decision = calls.deciding_on(proposal)
+
+  fn accept(vote_ids: List<Text>) {
+    opponent = copy proposal.opponent
+    await Server.offers.accept(@decision.seen, vote_ids)
+    toasts.show("You're paired with {opponent}.", kind: :success)
+  }
+
+  <form class="card proposal received" on.submit={await accept(form)}>
+    <Opponent name={proposal.opponent}>"Offers to pair with you"</Opponent>
+    <VoteChoices proposal={proposal}/>
+    <div class="row">
+      <button class="primary" aria-label="Accept {proposal.opponent}'s offer">"Accept"</button>
+      <button
+        type="button"
+        class="ghost"
+        aria-label="Decline {proposal.opponent}'s offer"
+        on.click={await Server.offers.decline(@decision.seen)}
+      >
+        "Decline"
+      </button>
+    </div>
+  </form>
+}
+
+pub view SentCard(proposal: Proposal) {
+  live decision = calls.deciding_on(proposal)
+
+  <div class="card proposal sent">
+    <Opponent name={proposal.opponent}>"Hasn't answered your offer yet"</Opponent>
+    <ul class="choices">
+      for vote in proposal.votes { <li><VoteLine vote={vote}/></li> }
+    </ul>
+    <div class="row">
+      <button
+        aria-label="Withdraw your offer to {proposal.opponent}"
+        on.click={await Server.offers.withdraw(@decision.seen)}
+      >
+        "Withdraw offer"
+      </button>
+    </div>
+  </div>
+}
+
+view Opponent(name: Str, children: view()) {
+  <div class="opponent">
+    <Avatar name={name}/>
+    <hgroup>
+      <h3>{name}</h3>
+      <p>children()</p>
+    </hgroup>
+  </div>
+}
+
+view VoteChoices(proposal: Proposal) {
+  <fieldset class="choices" name="vote_ids" aria-label="Votes to pair on with {proposal.opponent}">
+    for vote in proposal.votes {
+      <label>
+        <input
+          type="checkbox"
+          name="vote_ids"
+          value={vote.id}
+          checked
+          aria-label="{vote.details.title} with {proposal.opponent}"
+        />
+        <VoteLine vote={vote}/>
+      </label>
+    }
+  </fieldset>
+}
+
+view VoteLine(vote: ListedVote) {
+  <span class="vote-line">
+    <span>{vote.details.title}</span>
+    <small>{dates.vote_time(vote)}</small>
+    if vote.stage is :after_cutoff {
+      <small class="warning">"Past its cutoff, so this pair would bind you at once"</small>
+    }
+  </span>
+}
