@@ -46,6 +46,12 @@
 .two-columns { display: grid; grid-template-columns: minmax(0, 3fr) minmax(0, 2fr); gap: 2rem 3rem; align-items: start }
 .two-columns > .stack { --gap: 2rem }
 .two-columns section.stack { --gap: 0.75rem }
+.missed > li { flex-wrap: wrap; row-gap: 0.35rem }
+.missed > li > div:first-child { flex: 1 1 12rem; overflow-wrap: anywhere }
+.pair-actions { display: flex; flex: 1 1 100%; flex-wrap: wrap; gap: 0.5rem; align-items: center }
+.pair-actions p { flex: 1 1 14rem; color: var(--muted-foreground); font-size: 0.92em }
+.pair-actions.asked { padding: 0.5rem 0.75rem; border-radius: var(--radius); background: var(--warning-soft) }
+.pair-actions.asked p { color: var(--foreground) }
 .proposal { display: grid; gap: 0.75rem }
 .proposal.received { border-color: var(--primary); box-shadow: inset 3px 0 var(--primary) }
 .proposal.sent { border-style: dashed; background: none }

@@ -5,7 +5,9 @@ import server/backend { Now, ServerZone, Tx, User }
 import server/private_rows { Private }
 import ./access
 import ./access { Member }
+import ./account
 import ./attendance
+import ./pairing
 import ./spans { Span }
 import ./state { Absence, Note, Reason, State }
 import ./votes
@@ -66,14 +68,35 @@ export mutation update(
   me = access.member(db, user)
   saved = shown(db, me, id, access.own_absence(db, me, id), house)
   absence = save(edit db, tx, me, id, change.over(saved.details), house)
+  settle_pairing(edit db, me, tx.now)
   shown(db, me, id, absence, house).details
 }
 
-export mutation withdraw(user: User, edit db: State, house: ServerZone, seen: Seen<OwnAbsence>) {
+export mutation withdraw(
+  user: User,
+  edit db: State,
+  edit tx: Tx,
+  house: ServerZone,
+  seen: Seen<OwnAbsence>,
+) {
   (me, id) = (access.member(db, user), seen.value.id)
   seen.check_unchanged(shown(db, me, id, access.own_absence(db, me, id), house))
   db.absences.remove(id)
   db.reasons.remove((me.id, id))
+  settle_pairing(edit db, me, tx.now)
+}
+
+// Call this once an absence may have shrunk. It refuses the change if the member would be back for
+// a vote on which they're paired, since that would cancel the pair by the back door.
+fn settle_pairing(edit db: State, me: Member, now: Moment) {
+  for (_, pair, vote) in access.own_pairs(db, me, now) {
+    if attendance.is_away(db, me.id, vote.at) { continue }
+    paired = "You're paired with {account.name_of(db, pair.partner_of(me.id))} on “{vote.title}”"
+    if now < vote.cutoff { fail calls.invalid("{paired}. Cancel that pair first.") }
+    fail calls.invalid("{paired}, and its cutoff has passed. Ask them to release you first.")
+  }
+
+  pairing.drop_dead_offers(edit db, pairing.offers_of(db, me.id), now)
 }
 
 fn shown(db: State, me: Member, id: Str, absence: Absence, house: Zone) -> OwnAbsence {

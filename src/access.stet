@@ -8,7 +8,7 @@ import ./attendance
 import ./pairing
 import ./roles
 import ./roles { Role }
-import ./state { Absence, Note, State, Vote }
+import ./state { Absence, Note, Pair, State, Vote }
 
 // ## Who is calling
 
@@ -53,8 +53,12 @@ pub fn votes(db: State, user: User, now: Moment, are_held: Bool) -> List<(Text, 
 
 pub fn vote_to_change(db: State, tx: Tx, id: Str) -> Vote {
   _ = acting_clerk(db, tx)
+  vote_to_come(db, id, tx.now)
+}
+
+fn vote_to_come(db: State, id: Str, now: Moment) -> Vote {
   vote = db.votes.get(id) else fail calls.not_found("That vote has been withdrawn.")
-  if tx.now >= vote.at { fail calls.invalid("That vote has already been held.") }
+  if now >= vote.at { fail calls.invalid("That vote has already been held.") }
   vote
 }
 
@@ -89,4 +93,19 @@ pub fn votes_needing_partner(db: State, me: Member, now: Moment) -> List<(Text, 
 // This is all that a member may learn of someone else's absences.
 pub fn can_pair_with(db: State, me: Member, opponent_id: Str, vote_id: Str, now: Moment) -> Bool {
   pairing.can_pair(db, vote_id, me.id, opponent_id, now)
+}
+
+// ## Pairs
+
+pub fn own_pairs(db: State, me: Member, now: Moment) -> List<(Text, Pair, Vote)> {
+  pairing.pairs_to_come(db, me.id, now)
+}
+
+// Returns a pair that the member may still change, and its vote.
+pub fn own_pair(db: State, me: Member, id: Str, now: Moment) -> (Pair, Vote) {
+  if db.pairs.get(id) is some(pair) and pair.has(me.id) {
+    return (pair, vote_to_come(db, pair.vote_id, now))
+  }
+
+  fail calls.not_found("That pair has already ended.")
 }

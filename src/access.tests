@@ -1,25 +1,30 @@
+import calls { Seen }
 import server/access_test { Customer }
-import server/scenarios { anonymous }
+import server/scenarios { TestClient, anonymous }
 import server/two_worlds
 import ./account { joined, signed_in }
+import ./house { Person, away, first_pair, offer, pair_up, vote_on }
 import ./main { play }
 import ./people { invited }
+import ./votes
+import ./offers
+import ./pairs
+import ./absences
 
 // This fails if a user can see or change what's another's, or use what's only for staff. It finds
-// each export by itself, so keep it when you replace the example. If the app is meant to share
-// something, list that here.
+// each export by itself, so only what the app is meant to share is listed here.
 test "each route keeps users apart" with scenarios {
   set_time_limit(5m)
   access_test.run(play, set_up_users, [
     :shared("/_calls/account/join"),
     :shared("/_calls/reset/*"),
     :shared("/_calls/votes/list"),
+    :shared("/_calls/absences/titles_missed"),  // This only picks from the list of votes.
   ])
 }
 
 // The test above lets a `:shared` route send anything. This one plays a scene twice, changing only
-// a secret, and fails if any route then sends an outsider something different. Copy it for each
-// thing that your app hides, such as a private title or a bid.
+// a secret, and fails if any route then sends an outsider something different.
 test "only clerks can tell what a member's email address is" with scenarios {
   set_time_limit(5m)
   two_worlds.run(play, worlds => {
@@ -39,16 +44,17 @@ const only_for_admins = """
   /_calls/people/set_disabled
   """
 
-// This is called for each of two users, on one server. If the test can't make an export work, it
-// prints a line to add here, and a release waits for that.
+// This is called for each of two customers, on one server. Each is a couple of opponents, who are
+// away on a day of their own. If the test can't make an export work, it prints a line to add here.
 fn set_up_users(name: Str) -> Customer {
-  (user, signed_out, admin) =
-    (invited(name, side: :government).0, joined("old-{name}"), signed_in("admin"))
+  (signed_out, admin) = (joined("old-{name}"), signed_in("admin"))
   expect signed_out.post("/_calls/sign_out", "").status() == 204
   ((clerk, _), (leaver, leaver_id)) =
     (invited("clerk-{name}", :clerk), invited("left-{name}", :clerk))
+  (one, other) = (house.member(name, :government), house.member("opposite-{name}", :opposition))
+  negotiate(clerk, one, other, if name == access_test.names[0] { 20 } else { 25 })
   Customer {
-    people: [user],
+    people: [one.client, other.client],
     staff: [copy admin, copy clerk],  // They may see every user's data.
     staff_only: [
       "/_calls/people/*", "/_calls/seats/*", "/_calls/votes/add", "/_calls/votes/update",
@@ -57,4 +63,33 @@ fn set_up_users(name: Str) -> Customer {
     refused: [(signed_out, "/_calls/account/me"), (clerk, only_for_admins)],
     leavers: [(leaver, admin.new_call(Server.people.set_disabled(leaver_id, true)))],
   }
+}
+
+// Has the two members take each step that needs the other's first, and leaves them a pair and an
+// offer.
+fn negotiate(clerk: TestClient, one: Person, other: Person, day: Int) {
+  (first, second) = ("Morning {day}", "Evening {day}")
+  _ = clerk.send(Server.votes.add(vote_on(first, day, 10)))
+  _ = clerk.send(Server.votes.add(vote_on(second, day, 18)))
+  away(one, day, day, "Private to {one.id}")
+  away(other, day + 1, day + 1)
+  other.client.send(
+    Server.absences.withdraw(Seen.of(other.client.send(Server.absences.mine())[0].absence))
+  )
+  away(other, day, day)
+
+  offer(one, other, [first])
+  one.client.send(Server.offers.withdraw(Seen.of(one.client.send(Server.offers.list()).sent[0])))
+  offer(one, other, [first])
+  other.client.send(
+    Server.offers.decline(Seen.of(other.client.send(Server.offers.list()).received[0]))
+  )
+  pair_up(one, other, [first, second])
+  one.client.send(Server.pairs.ask_for_release(first_pair(one)))
+  other.client.send(Server.pairs.keep(first_pair(other)))
+  one.client.send(Server.pairs.ask_for_release(first_pair(one)))
+  other.client.send(Server.pairs.release(first_pair(other)))
+  one.client.send(Server.pairs.cancel(first_pair(one)))
+  pair_up(one, other, [first])
+  offer(one, other, [second])
 }

@@ -5,6 +5,7 @@ import server/scenarios { TestClient }
 import ../share/sides { Side }
 import ./absences { AbsenceDetails }
 import ./offers { Proposal }
+import ./pairs { OwnPair }
 import ./people { invited }
 import ./spans { Span }
 import ./votes { VoteDetails }
@@ -70,8 +71,17 @@ pub fn accept(to: Person, from: Person, titles: [Str]) {
   to.client.send(Server.offers.accept(Seen.of(seen), vote_ids(to, titles)))
 }
 
+pub fn pair_up(one: Person, other: Person, titles: [Str]) {
+  offer(one, other, titles)
+  accept(other, one, titles)
+}
+
 // The member's pairs on the votes to come, as in "Roads: Bo".
 pub fn partners(person: Person) -> List<Text> {
   entries = person.client.send(Server.votes.list(false))
   entries.filter_map(it => it.partner.map(partner => "{it.vote.details.title}: {partner}"))
+}
+
+pub fn first_pair(person: Person) -> Seen<OwnPair> {
+  Seen.of(person.client.send(Server.pairs.mine())[0])
 }

@@ -1,10 +1,18 @@
 // Who can pair with whom. Nothing here tests who is asking, so queries come by way of access.stet.
 import ./attendance
-import ./state { OfferKey, Pair, State }
+import ./state { OfferKey, Pair, State, Vote }
 
 // The member's pair on this vote, with its id.
 pub fn pair_of(db: State, vote_id: Str, member_id: Str) -> (Text, Pair)? {
   db.pairs.find(it => it.place, (vote_id, member_id))
+}
+
+// The member's pairs on the votes to come, soonest first, each with its id and its vote.
+pub fn pairs_to_come(db: State, member_id: Str, now: Moment) -> List<(Text, Pair, Vote)> {
+  attendance.votes_to_come(db, now).filter_map(((vote_id, vote)) => {
+    (id, pair) = try pair_of(db, vote_id, member_id)
+    (id, pair, vote)
+  })
 }
 
 // Whether the member will miss a vote that's still to come and allows pairing, and has no partner.
@@ -22,6 +30,10 @@ pub fn can_pair(db: State, vote_id: Str, one_id: Str, other_id: Str, now: Moment
   one_side != other_side
     and needs_partner(db, vote_id, one_id, now)
     and needs_partner(db, vote_id, other_id, now)
+}
+
+pub fn offers_of(db: State, member_id: Str) -> List<OfferKey> {
+  db.offers.all_with_key(it => it.member, member_id).keys()
 }
 
 // Removes those of the offers that can no longer be accepted. Otherwise one would come back to life

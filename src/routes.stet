@@ -5,6 +5,7 @@ import ./absences
 import ./account
 import ./account_mail
 import ./offers
+import ./pairs
 import ./people
 import ./reset
 import ./seats
@@ -23,6 +24,7 @@ pub fn add(edit router: backend.Router) {
   absences.add_routes(edit router)
   account.add_routes(edit router)
   offers.add_routes(edit router)
+  pairs.add_routes(edit router)
   people.add_routes(edit router)
   reset.add_routes(edit router)
   seats.add_routes(edit router)

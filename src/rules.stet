@@ -86,6 +86,28 @@ fn Change.is_away(self, member_id: Str, at: Moment) -> Bool {
   absences.any(absence => absence.from <= at and at < absence.until)
 }
 
+pub fn Change.keeps_pairs_binding(self) -> Bool {
+  @after.pairs.all_changes(@before.pairs, (_, old_pair, new_pair) => match (old_pair, new_pair) {
+    (none, _) => new_pair?.release_asked_by is none
+    (some(pair), some(edited)) => @may_edit(pair, edited)
+    (some(pair), none) => @may_end(pair)
+  })
+}
+
+// All that a member can change is whether a release is asked for, and they only ask for themselves.
+fn Change.may_edit(self, pair: Pair, edited: Pair) -> Bool {
+  @is_to_come(@before.votes.get(pair.vote_id))
+    and pair.has(@user_id)
+    and terms(edited) == terms(pair)
+    and @is_own(edited.release_asked_by)
+}
+
+fn Change.may_end(self, pair: Pair) -> Bool {
+  vote = @before.votes.get(pair.vote_id) else return false
+  is_released = pair.release_asked_by is some(asker_id) and asker_id != @user_id
+  @now < vote.at and pair.has(@user_id) and (@now < vote.cutoff or is_released)
+}
+
 pub fn keeps_one_partner(before: State, after: State) -> Bool {
   after.pairs.all_new_values(before.pairs, terms, ((vote_id, government_id, opposition_id)) => {
     after.pairs.count_by(it => it.place, (vote_id, government_id)) <= 1

@@ -130,3 +130,34 @@ test "nobody has two partners for a vote" {
   expect broken_by(opposition_id, before, db => db.pairs.put("2", second))
     == "nobody has two partners for a vote"
 }
+
+// Ann and Bo are paired on each vote. "held" is being held, and "soon" has just reached its cutoff.
+fn paired_house(release_asked_by: Text? = none) -> State {
+  var db = house()
+  for id in ["held", "soon", "later"] {
+    db.pairs.put(id, Pair { ..pair(id, "ann", "bo"), release_asked_by })
+  }
+
+  db
+}
+
+const binding = "nobody ends a pair alone after the cutoff"
+
+test "nobody ends a pair alone after the cutoff" {
+  expect broken_by(each("ann", "bo"), paired_house(), db => db.pairs.remove("later")) == ""
+  expect broken_by(each("ben", "clerk"), paired_house(), db => db.pairs.remove("later")) == binding
+  expect broken_by(each("ann", "bo"), paired_house(), db => db.pairs.remove("soon")) == binding
+
+  asked = paired_house(release_asked_by: "ann")
+  expect broken_by("bo", asked, db => db.pairs.remove("soon")) == ""
+  expect broken_by("ann", asked, db => db.pairs.remove("soon")) == binding
+  expect broken_by("bo", asked, db => db.pairs.remove("held")) == binding
+}
+
+test "nobody asks for a release in their partner's name" {
+  anns_request = Pair { ..pair("soon", "ann", "bo"), release_asked_by: "ann" }
+  expect broken_by("ann", paired_house(), db => db.pairs.put("soon", anns_request)) == ""
+  expect broken_by("bo", paired_house(), db => db.pairs.put("soon", anns_request)) == binding
+  expect broken_by("bo", with_offer("soon", "ann", "bo"), db => db.pairs.put("soon", anns_request))
+    == binding
+}

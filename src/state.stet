@@ -45,9 +45,27 @@ pub type OfferKey = (Text, Text, Text)
 
 pub data Offer { made: Moment }
 
+pub data OfferIndexes { member: store.Index<Text> }
+
+pub OfferIndexes is store.Indexes<OfferKey, Offer> {
+  fn add_keys(edit self, key: OfferKey, _offer: Offer) {
+    @member.add(key.1)
+    @member.add(key.2)
+  }
+}
+
 // An agreement that two members will both stay away from one vote.
-pub data Pair { vote_id: Text, government_id: Text, opposition_id: Text, agreed: Moment }
-  where government_id != opposition_id
+pub data Pair {
+  vote_id: Text,
+  government_id: Text,
+  opposition_id: Text,
+  agreed: Moment,
+  release_asked_by: Text? = none,
+} where government_id != opposition_id
+
+pub fn Pair.has(self, member_id: Str) -> Bool {
+  member_id == @government_id or member_id == @opposition_id
+}
 
 pub fn Pair.partner_of(self, member_id: Str) -> Text {
   if member_id == @government_id { @opposition_id } else { @government_id }
@@ -68,7 +86,7 @@ pub type State {
   pub seats: store.Table<Text, Side> = store.Table(),      // by account id
   pub votes: store.Table<Text, Vote, store.InMemory, VoteIndexes> = store.Table(),
   pub absences: store.Table<Text, Absence, store.InMemory, AbsenceIndexes> = store.Table(),
-  pub offers: store.Table<OfferKey, Offer> = store.Table(),
+  pub offers: store.Table<OfferKey, Offer, store.InMemory, OfferIndexes> = store.Table(),
   pub pairs: store.Table<Text, Pair, store.InMemory, PairIndexes> = store.Table(),
 
   // By the member's id and the absence's. These are kept apart from the absences, so that code
@@ -121,6 +139,10 @@ pub State is saved_state.Stored {
       change.makes_fair_pairs(),
     )
     proved require kept_fairness
+
+    kept_binding =
+      tx.keeps_rule("nobody ends a pair alone after the cutoff", change.keeps_pairs_binding())
+    proved require kept_binding
   }
 
   // This is also tested on all the rows that a new release starts with.

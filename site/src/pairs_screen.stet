@@ -1,10 +1,12 @@
 // A member's first screen: the votes that they'll miss, and who they can pair with.
 import icons { Icon }
 import ../../src/offers { Proposal }
+import ../../src/pairs { OwnPair }
 import ../../src/votes { VoteEntry }
 import ./absence_form { NewAbsenceButton }
 import ./dates
 import ./labels { Standing, Stat }
+import ./pair_actions { PairActions }
 import ./proposal_cards { ReceivedCard, SentCard, SuggestionCard }
 import ./shell { Shell }
 
@@ -13,6 +15,7 @@ const suggestions_at_first = 3
 view PairsScreen() at "/pairs" in Shell {
   live proposals = await Server.offers.list()
   live entries = await Server.votes.list(false)
+  live own_pairs = await Server.pairs.mine()
   live missed = @entries.filter(entry => entry.is_away)
   live paired = @missed.count(entry => entry.partner is not none)
   live unpairable = @missed.count(entry => not entry.vote.details.allows_pairing)
@@ -49,7 +52,12 @@ view PairsScreen() at "/pairs" in Shell {
       <section>
         <h2>"Votes you'll miss"</h2>
         <ul class="list missed">
-          for entry in @missed key entry.vote.id { <MissedVote entry={entry}/> }
+          for entry in @missed key entry.vote.id {
+            <MissedVote
+              entry={entry}
+              pair={@own_pairs.first_where(it => it.vote.id == entry.vote.id)}
+            />
+          }
         </ul>
       </section>
     </div>
@@ -65,13 +73,14 @@ view PairsScreen() at "/pairs" in Shell {
   </div>
 }
 
-view MissedVote(entry: VoteEntry) {
+view MissedVote(entry: VoteEntry, pair: OwnPair?) {
   <li>
     <div>
       <strong>{entry.vote.details.title}</strong>
       <small>{dates.vote_time(entry.vote)}</small>
     </div>
     <Standing entry={entry}/>
+    if pair is some(own) { <PairActions pair={own} key={own.id}/> }
   </li>
 }
 
