@@ -1,5 +1,5 @@
 // What the scenes share. Each begins on Monday, March 1, 2027, just after 09:00.
-import calls { Seen }
+import calls { Edit, Seen }
 import time
 import server/scenarios { TestClient }
 import ../share/sides { Side }
@@ -8,7 +8,7 @@ import ./offers { Proposal }
 import ./pairs { OwnPair }
 import ./people { invited }
 import ./spans { Span }
-import ./votes { VoteDetails }
+import ./votes { ListedVote, VoteDetails }
 
 pub data Person { client: TestClient, id: Text }
 
@@ -50,6 +50,16 @@ pub fn sitting_week() -> (TestClient, Person, Person) {
   away(ann, 1, 5, "Surgery")
   away(bo, 1, 5, "Trade mission")
   (office, ann, bo)
+}
+
+pub fn listed_vote(client: TestClient, title: Str) -> ListedVote {
+  entries = client.send(Server.votes.list(false))
+  entries.first_where(it => it.vote.details.title == title)?.vote else panic("it isn't listed")
+}
+
+pub fn edit_vote(office: TestClient, title: Str, details: VoteDetails) {
+  seen = listed_vote(office, title)
+  _ = office.send(Server.votes.update(seen.id, Edit.of(seen.details, details)))
 }
 
 pub fn vote_ids(person: Person, titles: [Str]) -> List<Text> {

@@ -70,6 +70,27 @@ pub fn Change.makes_fair_pairs(self) -> Bool {
   @after.pairs.all_new_values(@before.pairs, terms, new_terms => @is_fair(new_terms))
 }
 
+// A change to a vote, a seat or an absence leaves no pair that couldn't have been made.
+pub fn Change.keeps_pairs_fair(self) -> Bool {
+  @after.votes.all_changes(@before.votes, (id, _, _) => {
+    @after.pairs.all_with_key(it => it.vote, id).values().all(pair => @is_sound(pair))
+  })
+    and @after.seats.all_changes(@before.seats, (id, _, _) => @has_sound_pairs(id))
+    and @after.absences.all_old_rows(
+      @before.absences,
+      absence => @has_sound_pairs(absence.member_id),
+    )
+}
+
+fn Change.has_sound_pairs(self, member_id: Str) -> Bool {
+  @after.pairs.all_with_key(it => it.member, member_id).values().all(pair => @is_sound(pair))
+}
+
+// A pair on a vote that has been held is only a record.
+fn Change.is_sound(self, pair: Pair) -> Bool {
+  not @is_to_come(@after.votes.get(pair.vote_id)) or @is_fair(terms(pair))
+}
+
 fn Change.is_fair(self, pair_terms: Terms) -> Bool {
   (vote_id, government_id, opposition_id) = pair_terms
   vote = @after.votes.get(vote_id) else return false
@@ -102,7 +123,9 @@ fn Change.may_edit(self, pair: Pair, edited: Pair) -> Bool {
     and @is_own(edited.release_asked_by)
 }
 
+// A clerk only ends a pair by a change that leaves it unfair.
 fn Change.may_end(self, pair: Pair) -> Bool {
+  if @is_by_clerk() { return not @is_sound(pair) }
   vote = @before.votes.get(pair.vote_id) else return false
   is_released = pair.release_asked_by is some(asker_id) and asker_id != @user_id
   @now < vote.at and pair.has(@user_id) and (@now < vote.cutoff or is_released)

@@ -161,3 +161,23 @@ test "nobody asks for a release in their partner's name" {
   expect broken_by("bo", with_offer("soon", "ann", "bo"), db => db.pairs.put("soon", anns_request))
     == binding
 }
+
+test "a pair stays fair until its vote" {
+  (rule, paired) = ("a pair stays fair until its vote", paired_house())
+  expect broken_by("ann", paired, db => db.absences.put("ann", absence("ann", 24, 49))) == ""
+  expect broken_by("ann", paired, db => db.absences.put("ann", absence("ann", 24, 48))) == rule
+  expect broken_by("bo", paired, db => db.absences.remove("bo")) == rule
+  expect broken_by("clerk", paired, db => db.seats.put("bo", :government)) == rule
+  expect broken_by("clerk", paired, db => db.votes.put("soon", vote_at(71))) == ""
+  expect broken_by("clerk", paired, db => db.votes.put("soon", vote_at(72))) == rule
+  expect broken_by("clerk", paired, db => db.votes.remove("soon")) == rule
+}
+
+test "a clerk only ends a pair that their change has made unfair" {
+  expect broken_by("clerk", paired_house(), db => {
+    db.votes.put("soon", vote_at(72))
+    db.pairs.remove("soon")
+  }) == ""
+
+  expect broken_by("clerk", paired_house(), db => db.pairs.remove(each("held", "soon"))) == binding
+}

@@ -4,6 +4,7 @@ import server/backend { Staff, Tx }
 import ../share/sides { Side }
 import ./access
 import ./access { Clerk }
+import ./lapses
 import ./roles { Role }
 import ./state { State }
 
@@ -27,4 +28,6 @@ pub fn assign(edit db: State, edit tx: Tx, _clerk: Clerk, id: Str, side: Side?) 
   } else {
     db.seats.remove(id)
   }
+
+  lapses.after_seat_change(edit db, id, tx.now)
 }

@@ -72,12 +72,19 @@ pub fn Pair.partner_of(self, member_id: Str) -> Text {
 }
 
 // A `place` is a vote's id and a member's.
-pub data PairIndexes { place: store.Index<(Text, Text)> }
+pub data PairIndexes {
+  place: store.Index<(Text, Text)>,
+  vote: store.Index<Text>,
+  member: store.Index<Text>,
+}
 
 pub PairIndexes is store.Indexes<Text, Pair> {
   fn add_keys(edit self, _id: Text, pair: Pair) {
     @place.add_unique((pair.vote_id, pair.government_id))
     @place.add_unique((pair.vote_id, pair.opposition_id))
+    @vote.add(pair.vote_id)
+    @member.add(pair.government_id)
+    @member.add(pair.opposition_id)
   }
 }
 
@@ -143,6 +150,8 @@ pub State is saved_state.Stored {
     kept_binding =
       tx.keeps_rule("nobody ends a pair alone after the cutoff", change.keeps_pairs_binding())
     proved require kept_binding
+
+    tx.guard_rule("a pair stays fair until its vote", change.keeps_pairs_fair())
   }
 
   // This is also tested on all the rows that a new release starts with.

@@ -72,6 +72,16 @@ view EditVoteDialog(vote: ListedVote, on.close) {
     >
       <h2>"Edit the vote"</h2>
       <VoteFields vote={edit @draft}/>
+      if vote.details.allows_pairing {
+        if @draft.allows_pairing.value() == false {
+          <p class="alert warning">"Every pair on this vote will lapse."</p>
+        } else if @draft.date.value() != vote.details.date
+            or @draft.time.value() != vote.details.time {
+          <p class="alert warning">
+            "A pair will lapse unless both its members are away at the new time."
+          </p>
+        }
+      }
       <footer>
         <button class="primary">"Save"</button>
         <button type="button" on.click={on.close()}>"Cancel"</button>
