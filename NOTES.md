@@ -39,3 +39,4 @@ The brief doesn't settle these. Each says what the app does today.
 - An offer can be for several votes. Accepting some of them declines the rest.
 - An offer ends when it can no longer be accepted, as when either member pairs with someone else.
 - A member who changes sides, gives up their seat or is disabled loses their pairs on the votes to come.
+- A member is told on their first screen when someone else answers their offer, or changes or ends their pair. That isn't mailed.

@@ -46,6 +46,13 @@
 .two-columns { display: grid; grid-template-columns: minmax(0, 3fr) minmax(0, 2fr); gap: 2rem 3rem; align-items: start }
 .two-columns > .stack { --gap: 2rem }
 .two-columns section.stack { --gap: 0.75rem }
+.news { padding-block: 0.75rem }
+.news ul { display: grid; gap: 0.4rem; margin: 0.25rem 0; padding: 0; list-style: none }
+.news li { display: flex; gap: 0.6rem; align-items: baseline }
+.news li::before { content: ""; flex: none; width: 0.5em; height: 0.5em; border-radius: 50%; background: var(--success-mark) }
+.news li.setback::before { background: var(--warning-mark) }
+.news li > span { flex: 1; overflow-wrap: anywhere }
+.news time { color: var(--muted-foreground); font-size: 0.92em }
 .missed > li { flex-wrap: wrap; row-gap: 0.35rem }
 .missed > li > div:first-child { flex: 1 1 12rem; overflow-wrap: anywhere }
 .pair-actions { display: flex; flex: 1 1 100%; flex-wrap: wrap; gap: 0.5rem; align-items: center }

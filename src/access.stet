@@ -8,7 +8,7 @@ import ./attendance
 import ./pairing
 import ./roles
 import ./roles { Role }
-import ./state { Absence, Note, Pair, State, Vote }
+import ./state { Absence, Note, Notice, Pair, State, Vote }
 
 // ## Who is calling
 
@@ -108,4 +108,9 @@ pub fn own_pair(db: State, me: Member, id: Str, now: Moment) -> (Pair, Vote) {
   }
 
   fail calls.not_found("That pair has already ended.")
+}
+
+// Oldest first, each with its id.
+pub fn own_notices(db: State, me: Member) -> List<(Text, Notice)> {
+  db.notices.all().under(me.id).map(row => (row.key().1, row.value()))
 }

@@ -1,25 +1,39 @@
 // What a clerk's change does to the pairs and offers that depended on the way things were.
+import server/backend { Tx }
 import ./attendance
+import ./history
 import ./pairing
-import ./state { Pair, State }
+import ./state { Happening, Pair, State, Vote }
 
 // Call this once a vote has been edited or withdrawn.
-pub fn after_vote_change(edit db: State, vote_id: Str, now: Moment) {
-  end_those_unsound(edit db, db.pairs.all_with_key(it => it.vote, vote_id).keys(), now)
-  pairing.drop_dead_offers(edit db, db.offers.all().under(vote_id).keys(), now)
+pub fn after_vote_change(edit db: State, edit tx: Tx, vote_id: Str, old_vote: Vote) {
+  new_vote = db.votes.get(vote_id)
+  title = new_vote?.title else old_vote.title
+  cause: Happening = if new_vote is none { :vote_withdrawn } else { :vote_changed }
+  is_rescheduled = new_vote?.at != old_vote.at or new_vote?.cutoff != old_vote.cutoff
+  for id in db.pairs.all_with_key(it => it.vote, vote_id).keys() {
+    pair = db.pairs.get(id) else continue
+    if not stands(db, pair, tx.now) {
+      db.pairs.remove(id)
+      history.record(edit db, edit tx, pair, title, cause)
+    } else if is_rescheduled {
+      history.record(edit db, edit tx, pair, title, :rescheduled)
+    }
+  }
+
+  pairing.drop_dead_offers(edit db, db.offers.all().under(vote_id).keys(), tx.now)
 }
 
 // Call this once a member has changed sides or lost their seat.
-pub fn after_seat_change(edit db: State, member_id: Str, now: Moment) {
-  end_those_unsound(edit db, db.pairs.all_with_key(it => it.member, member_id).keys(), now)
-  pairing.drop_dead_offers(edit db, pairing.offers_of(db, member_id), now)
-}
-
-fn end_those_unsound(edit db: State, pair_ids: [Text], now: Moment) {
-  for id in pair_ids {
+pub fn after_seat_change(edit db: State, edit tx: Tx, member_id: Str) {
+  for (id, _, vote) in pairing.pairs_to_come(db, member_id, tx.now) {
     pair = db.pairs.get(id) else continue
-    if not stands(db, pair, now) { db.pairs.remove(id) }
+    if stands(db, pair, tx.now) { continue }
+    db.pairs.remove(id)
+    history.record(edit db, edit tx, pair, vote.title, :seat_changed)
   }
+
+  pairing.drop_dead_offers(edit db, pairing.offers_of(db, member_id), tx.now)
 }
 
 // A pair on a vote that has been held stays on the record, whatever has changed since.

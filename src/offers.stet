@@ -7,6 +7,7 @@ import server/backend { Now, ServerZone, Tx, User }
 import ./access
 import ./access { Member }
 import ./account
+import ./history
 import ./pairing
 import ./state { Offer, Pair, State }
 import ./votes
@@ -58,9 +59,9 @@ export mutation accept(
   check_choice(seen, current(db, me, opponent_id, :received, tx.now, house), vote_ids)
   for vote in seen.value.votes {
     if vote_ids.has(vote.id) {
-      add_pair(edit db, edit tx, me, opponent_id, vote.id)
+      add_pair(edit db, edit tx, me, opponent_id, vote)
     } else {
-      db.offers.remove((vote.id, opponent_id, me.id))
+      turn_down(edit db, edit tx, me, opponent_id, vote)
     }
   }
 }
@@ -74,7 +75,7 @@ export mutation decline(
 ) {
   (me, opponent_id) = (access.member(db, user), seen.value.opponent_id)
   check_current(seen, current(db, me, opponent_id, :received, tx.now, house))
-  for vote in seen.value.votes { db.offers.remove((vote.id, opponent_id, me.id)) }
+  for vote in seen.value.votes { turn_down(edit db, edit tx, me, opponent_id, vote) }
 }
 
 // This is refused if the offer has just been accepted, so that the member doesn't think they're
@@ -153,8 +154,14 @@ fn check_choice(seen: Seen<Proposal>, current_proposal: Proposal?, vote_ids: [Te
   }
 }
 
+fn turn_down(edit db: State, edit tx: Tx, me: Member, opponent_id: Str, vote: ListedVote) {
+  db.offers.remove((vote.id, opponent_id, me.id))
+  history.tell(edit db, edit tx, opponent_id, me.id, vote.details.title, :declined)
+}
+
 // Every pair is made here, so this tests all that a pair needs, whatever its caller has.
-fn add_pair(edit db: State, edit tx: Tx, me: Member, opponent_id: Str, vote_id: Str) {
+fn add_pair(edit db: State, edit tx: Tx, me: Member, opponent_id: Str, vote: ListedVote) {
+  vote_id = vote.id
   if not db.offers.has((vote_id, opponent_id, me.id))
       or not pairing.can_pair(db, vote_id, me.id, opponent_id, tx.now) {
     fail calls.invalid("That offer is no longer open.")
@@ -176,5 +183,6 @@ fn add_pair(edit db: State, edit tx: Tx, me: Member, opponent_id: Str, vote_id: 
   }
 
   db.pairs.insert(tx.new_id(), pair)
+  history.record(edit db, edit tx, pair, vote.details.title, :paired)
   pairing.drop_dead_offers(edit db, db.offers.all().under(vote_id).keys(), tx.now)
 }

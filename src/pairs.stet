@@ -6,7 +6,8 @@ import server/backend { Now, ServerZone, Tx, User }
 import ./access
 import ./access { Member }
 import ./account
-import ./state { Pair, State, Vote }
+import ./history
+import ./state { Happening, Pair, State, Vote }
 import ./votes
 import ./votes { ListedVote }
 
@@ -38,6 +39,7 @@ export mutation cancel(
 
   seen.check_unchanged(shown(db, me, id, pair, vote, tx.now, house))
   db.pairs.remove(id)
+  history.record(edit db, edit tx, pair, vote.title, :canceled)
 }
 
 export mutation ask_for_release(
@@ -48,12 +50,13 @@ export mutation ask_for_release(
   seen: Seen<OwnPair>,
 ) {
   me = access.member(db, user)
-  pair = as_seen(db, me, seen, tx.now, house)
+  (pair, vote) = as_seen(db, me, seen, tx.now, house)
   if pair.release_asked_by is not none {
     fail calls.invalid("A release has already been asked for.")
   }
 
   db.pairs.put(seen.value.id, Pair { ..pair, release_asked_by: me.id })
+  history.record(edit db, edit tx, pair, vote.title, :release_asked)
 }
 
 export mutation release(
@@ -64,12 +67,13 @@ export mutation release(
   seen: Seen<OwnPair>,
 ) {
   me = access.member(db, user)
-  pair = as_seen(db, me, seen, tx.now, house)
+  (pair, vote) = as_seen(db, me, seen, tx.now, house)
   if release_of(pair, me) is not :asked_by_partner {
     fail calls.invalid("Your partner hasn't asked to be released.")
   }
 
   db.pairs.remove(seen.value.id)
+  history.record(edit db, edit tx, pair, vote.title, :released)
 }
 
 // Turns down the partner's request for a release, or takes back the caller's own.
@@ -81,15 +85,22 @@ export mutation keep(
   seen: Seen<OwnPair>,
 ) {
   me = access.member(db, user)
-  pair = as_seen(db, me, seen, tx.now, house)
+  (pair, vote) = as_seen(db, me, seen, tx.now, house)
+  what: Happening = match release_of(pair, me) {
+    :not_asked => return
+    :asked_by_me => :request_withdrawn
+    :asked_by_partner => :release_refused
+  }
+
   db.pairs.put(seen.value.id, Pair { ..pair, release_asked_by: none })
+  history.record(edit db, edit tx, pair, vote.title, what)
 }
 
-// Returns the caller's pair, if it's still as they saw it.
-fn as_seen(db: State, me: Member, seen: Seen<OwnPair>, now: Moment, house: Zone) -> Pair {
+// Returns the caller's pair and its vote, if they're still as the caller saw them.
+fn as_seen(db: State, me: Member, seen: Seen<OwnPair>, now: Moment, house: Zone) -> (Pair, Vote) {
   (pair, vote) = access.own_pair(db, me, seen.value.id, now)
   seen.check_unchanged(shown(db, me, seen.value.id, pair, vote, now, house))
-  pair
+  (pair, vote)
 }
 
 fn shown(

@@ -4,6 +4,7 @@ import server/http
 import ./absences
 import ./account
 import ./account_mail
+import ./news
 import ./offers
 import ./pairs
 import ./people
@@ -23,6 +24,7 @@ pub fn config() -> http.Config {
 pub fn add(edit router: backend.Router) {
   absences.add_routes(edit router)
   account.add_routes(edit router)
+  news.add_routes(edit router)
   offers.add_routes(edit router)
   pairs.add_routes(edit router)
   people.add_routes(edit router)

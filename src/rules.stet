@@ -39,6 +39,14 @@ pub fn Change.keeps_absences(self) -> Bool {
     })
 }
 
+pub fn Change.keeps_record(self) -> Bool {
+  @after.history.all_old_rows(@before.history, _ => false)
+    and @after.notices.all_changes(
+      @before.notices,
+      (key, old_notice, _) => old_notice is none or key.0 == @user_id,
+    )
+}
+
 // This is also true if there's no row to have an owner.
 fn Change.is_own(self, owner_id: Text?) -> Bool { owner_id is none or owner_id == @user_id }
 

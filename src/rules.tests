@@ -2,7 +2,7 @@
 // rule were weakened or removed.
 import server/private_rows { Private }
 import server/saved_state
-import ./state { Absence, Offer, Reason }
+import ./state { Absence, Event, Notice, Offer, Reason }
 
 // Ann and Amy sit with the Government, and Bo and Ben with the Opposition. All four are away
 // for three days, and the time is hour 0.
@@ -78,6 +78,30 @@ test "only a member changes their absences" {
   expect broken_by(other, db => db.reasons.remove(("ann", "ann"))) == rule
   given_away = Private(other, Reason { text: "Dentist" })
   expect broken_by("ann", db => db.reasons.put(("ann", "ann"), given_away)) == rule
+}
+
+test "nobody rewrites history, or dismisses another's news" {
+  rule = "nobody rewrites history, or dismisses another's news"
+  var before = house()
+  event = Event {
+    at: hour(0),
+    what: :paired,
+    by_id: "bo",
+    government_id: "ann",
+    opposition_id: "bo",
+  }
+
+  before.history.put(("soon", "1"), event)
+  before.notices.put(("ann", "1"), Notice {
+    at: hour(0),
+    what: :paired,
+    partner_id: "bo",
+    vote_title: "Roads",
+  })
+
+  expect broken_by(each("bo", "clerk"), before, db => db.history.remove(("soon", "1"))) == rule
+  expect broken_by("bo", before, db => db.notices.remove(("ann", "1"))) == rule
+  expect broken_by("ann", before, db => db.notices.remove(("ann", "1"))) == ""
 }
 
 // ## Pairs

@@ -29,5 +29,5 @@ pub fn assign(edit db: State, edit tx: Tx, _clerk: Clerk, id: Str, side: Side?) 
     db.seats.remove(id)
   }
 
-  lapses.after_seat_change(edit db, id, tx.now)
+  lapses.after_seat_change(edit db, edit tx, id)
 }

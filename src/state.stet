@@ -88,6 +88,32 @@ pub PairIndexes is store.Indexes<Text, Pair> {
   }
 }
 
+// What can happen to an offer or a pair. The last three make a pair lapse.
+pub type Happening =
+  | declined
+  | paired
+  | canceled
+  | release_asked
+  | request_withdrawn
+  | release_refused
+  | released
+  | rescheduled
+  | vote_changed
+  | vote_withdrawn
+  | seat_changed
+
+// A line in a vote's history.
+pub data Event {
+  at: Moment,
+  what: Happening,
+  by_id: Text,
+  government_id: Text,
+  opposition_id: Text,
+}
+
+// News for one member. It has the vote's title, since the vote may have been withdrawn.
+pub data Notice { at: Moment, what: Happening, partner_id: Text, vote_title: Text }
+
 pub type State {
   pub names: store.Table<Text, UserName> = store.Table(),  // by account id
   pub seats: store.Table<Text, Side> = store.Table(),      // by account id
@@ -95,6 +121,8 @@ pub type State {
   pub absences: store.Table<Text, Absence, store.InMemory, AbsenceIndexes> = store.Table(),
   pub offers: store.Table<OfferKey, Offer, store.InMemory, OfferIndexes> = store.Table(),
   pub pairs: store.Table<Text, Pair, store.InMemory, PairIndexes> = store.Table(),
+  pub history: store.Table<(Text, Text), Event> = store.Table(),   // under the vote's id
+  pub notices: store.Table<(Text, Text), Notice> = store.Table(),  // under the member's id
 
   // By the member's id and the absence's. These are kept apart from the absences, so that code
   // which matches members never has one in hand.
@@ -123,7 +151,18 @@ pub State is saved_state.Stored {
   // nothing is saved. `stet prove` shows that no mutation breaks one that has a `proved require`.
   fn rules(before: State, after: State, edit tx: saved_state.Tx) {
     // A new table won't compile until it's listed here, so that it isn't left without a rule.
-    State { names: _, seats: _, votes: _, absences: _, reasons: _, offers: _, pairs: _ } = after
+    State {
+      names: _,
+      seats: _,
+      votes: _,
+      absences: _,
+      reasons: _,
+      offers: _,
+      pairs: _,
+      history: _,
+      notices: _,
+    } = after
+
     change = rules.Change { before, after, user_id: tx.user_id, role: tx.role, now: tx.now }
 
     kept_names = tx.keeps_rule("only a clerk names someone else", change.keeps_names())
@@ -150,6 +189,10 @@ pub State is saved_state.Stored {
     kept_binding =
       tx.keeps_rule("nobody ends a pair alone after the cutoff", change.keeps_pairs_binding())
     proved require kept_binding
+
+    kept_record =
+      tx.keeps_rule("nobody rewrites history, or dismisses another's news", change.keeps_record())
+    proved require kept_record
 
     tx.guard_rule("a pair stays fair until its vote", change.keeps_pairs_fair())
   }

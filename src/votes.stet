@@ -107,7 +107,7 @@ export mutation update(
   saved = access.vote_to_change(db, tx, id)
   vote = vote_from(change.over(details_of(saved, house)), tx.now, house)
   db.votes.put(id, vote)
-  lapses.after_vote_change(edit db, id, tx.now)
+  lapses.after_vote_change(edit db, edit tx, id, saved)
   details_of(vote, house)
 }
 
@@ -122,5 +122,5 @@ export mutation withdraw(
   saved = access.vote_to_change(db, tx, id)
   seen.check_unchanged(listed(id, saved, tx.now, house))
   db.votes.remove(id)
-  lapses.after_vote_change(edit db, id, tx.now)
+  lapses.after_vote_change(edit db, edit tx, id, saved)
 }

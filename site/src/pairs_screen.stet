@@ -1,11 +1,13 @@
 // A member's first screen: the votes that they'll miss, and who they can pair with.
 import icons { Icon }
+import ../../src/news
 import ../../src/offers { Proposal }
 import ../../src/pairs { OwnPair }
 import ../../src/votes { VoteEntry }
 import ./absence_form { NewAbsenceButton }
 import ./dates
 import ./labels { Standing, Stat }
+import ./news_panel { NewsPanel }
 import ./pair_actions { PairActions }
 import ./proposal_cards { ReceivedCard, SentCard, SuggestionCard }
 import ./shell { Shell }
@@ -16,6 +18,7 @@ view PairsScreen() at "/pairs" in Shell {
   live proposals = await Server.offers.list()
   live entries = await Server.votes.list(false)
   live own_pairs = await Server.pairs.mine()
+  live updates = await Server.news.list()
   live missed = @entries.filter(entry => entry.is_away)
   live paired = @missed.count(entry => entry.partner is not none)
   live unpairable = @missed.count(entry => not entry.vote.details.allows_pairing)
@@ -26,6 +29,7 @@ view PairsScreen() at "/pairs" in Shell {
     <h1>"Your pairs"</h1>
     <NewAbsenceButton/>
   </header>
+  <NewsPanel items={@updates}/>
   if @missed.is_empty() {
     <div class="empty">
       <Icon name={icons.handshake}/>

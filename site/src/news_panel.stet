@@ -1,0 +1,47 @@
+// Tells a member what other people have done to their pairs and offers.
+import locale
+import widgets/relative_time { RelativeTime }
+import ../../src/news { NewsItem }
+
+pub view NewsPanel(items: List<NewsItem>) {
+  newest = items.first() else return
+
+  <aside class="card news" aria-label="News">
+    <header class="row">
+      <h2>"Since you last looked"</h2>
+      <button class="small ghost end" on.click={await Server.news.dismiss(newest.id)}>
+        "Dismiss"
+      </button>
+    </header>
+    <ul>
+      for item in items {
+        <li class.setback={is_setback(item)}>
+          <span>{sentence(item)}</span>
+          <RelativeTime at={item.at} is_past={true}/>
+        </li>
+      }
+    </ul>
+  </aside>
+}
+
+// Whether the member may now need another partner.
+fn is_setback(item: NewsItem) -> Bool {
+  item.what is :declined | :canceled | :release_asked | :vote_changed | :seat_changed
+}
+
+fn sentence(item: NewsItem) -> Text {
+  (partner, votes) = (item.partner, locale.list(item.vote_titles.map(title => "“{title}”")))
+  match item.what {
+    :declined => "{partner} declined your offer on {votes}."
+    :paired => "{partner} accepted your offer on {votes}."
+    :canceled => "{partner} canceled your pair on {votes}."
+    :release_asked => "{partner} asked to be released from your pair on {votes}."
+    :request_withdrawn => "{partner} no longer asks to be released on {votes}."
+    :release_refused => "{partner} didn't release you on {votes}, so your pair stands."
+    :released => "{partner} released you from your pair on {votes}."
+    :rescheduled => "The time or cutoff of {votes} changed. Your pair with {partner} stands."
+    :vote_changed => "A clerk changed {votes}, so your pair with {partner} lapsed."
+    :vote_withdrawn => "{votes} was withdrawn, which ends your pair with {partner}."
+    :seat_changed => "A seat changed, so your pair with {partner} on {votes} lapsed."
+  }
+}

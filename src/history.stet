@@ -1,0 +1,32 @@
+// Records what happens to pairs, for the clerks, and tells the members whom it concerns.
+import server/backend { Tx }
+import ./state { Event, Happening, Notice, Pair, State }
+
+// Each of the pair's members is told, unless they did it themselves.
+pub fn record(edit db: State, edit tx: Tx, pair: Pair, vote_title: Str, what: Happening) {
+  event = Event {
+    at: tx.now,
+    what,
+    by_id: tx.user_id,
+    government_id: pair.government_id,
+    opposition_id: pair.opposition_id,
+  }
+
+  db.history.insert((pair.vote_id, tx.new_id()), event)
+  for member_id in [copy pair.government_id, copy pair.opposition_id] {
+    if member_id != tx.user_id {
+      tell(edit db, edit tx, member_id, pair.partner_of(member_id), vote_title, what)
+    }
+  }
+}
+
+pub fn tell(
+  edit db: State,
+  edit tx: Tx,
+  member_id: Str,
+  partner_id: Str,
+  vote_title: Str,
+  what: Happening,
+) {
+  db.notices.insert((member_id, tx.new_id()), Notice { at: tx.now, what, partner_id, vote_title })
+}
