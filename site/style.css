@@ -14,7 +14,7 @@
 /* The sides are blue and rust, which can be told apart with any common color blindness. */
 .government { --side: light-dark(#27599b, #7fb0f0) }
 .opposition { --side: light-dark(#b4501a, #f0a070) }
-.side-label { color: var(--side); font-weight: 500; white-space: nowrap }
+.side-label, .side-text { color: var(--side); font-weight: 500; white-space: nowrap }
 .side-label::before {
   content: "";
   display: inline-block;
@@ -67,6 +67,16 @@
 .vote-line { display: flex; flex: 1; flex-wrap: wrap; justify-content: space-between; gap: 0 1rem; align-items: baseline }
 .vote-line small { color: var(--muted-foreground) }
 .vote-line small.warning { flex-basis: 100%; color: var(--warning) }
+
+/* The forecast */
+.forecast td { padding-block: 0.7rem }
+.forecast tr:has(.upset) { --row-background: color-mix(in oklab, var(--destructive-soft) 55%, transparent) }
+.margin-cell { display: inline-flex; gap: 0.75rem; align-items: center }
+.margin-bar { position: relative; width: 7rem; height: 0.6rem; border-radius: 2px; background: var(--secondary) }
+.margin-bar > span { position: absolute; inset-block: 0; background: var(--side) }
+.margin-bar > .government { right: 50% }
+.margin-bar > .opposition { left: 50% }
+.margin-bar::after { content: ""; position: absolute; inset: -3px auto -3px 50%; border-left: 1px solid var(--input) }
 
 @media (max-width: 48rem) {
   .two-columns { grid-template-columns: minmax(0, 1fr) }

@@ -4,6 +4,8 @@ import calls
 import server/backend { Staff, Tx, User }
 import server/private_rows
 import ../share/sides { Side }
+import ../share/tally { Attendance, Attendee }
+import ./account
 import ./attendance
 import ./pairing
 import ./roles
@@ -113,4 +115,22 @@ pub fn own_pair(db: State, me: Member, id: Str, now: Moment) -> (Pair, Vote) {
 // Oldest first, each with its id.
 pub fn own_notices(db: State, me: Member) -> List<(Text, Notice)> {
   db.notices.all().under(me.id).map(row => (row.key().1, row.value()))
+}
+
+// ## What only clerks see
+
+// Where every member stands on a vote that's still to come.
+pub fn roll(db: State, _clerk: Clerk, vote_id: Str, vote: Vote) -> List<Attendee> {
+  away = attendance.away_at(db, vote.at)
+  db.seats.all().to_list().map(((id, side)) => {
+    standing: Attendance = if not away.has(id) {
+      :voting
+    } else if pairing.pair_of(db, vote_id, id) is none {
+      :unmatched
+    } else {
+      :paired
+    }
+
+    Attendee { id, name: account.name_of(db, id), side, attendance: standing }
+  })
 }

@@ -11,6 +11,12 @@ pub fn is_away(db: State, member_id: Str, at: Moment) -> Bool {
   db.absences.all_with_key(it => it.member, member_id).values().any(absence => covers(absence, at))
 }
 
+// The ids of the members who are away at that time.
+pub fn away_at(db: State, at: Moment) -> Set<Text> {
+  not_ended = db.absences.all_by(it => it.until).after(at).values()
+  Set.of(not_ended.filter(absence => covers(absence, at)).map(absence => copy absence.member_id))
+}
+
 // Soonest first, each with its id.
 pub fn votes_to_come(db: State, now: Moment) -> List<(Text, Vote)> {
   db.votes.all_by(it => it.at).after(now).to_list()

@@ -52,6 +52,18 @@ pub fn sitting_week() -> (TestClient, Person, Person) {
   (office, ann, bo)
 }
 
+// Adds three members to the sitting week, which makes it three against two, and returns the clerk.
+// Ann and Bo are paired on Roads and Ferries. Amy is away on Wednesday and Thursday, Al on
+// Thursday, and Ben on Friday.
+pub fn busy_week() -> TestClient {
+  (office, ann, bo) = sitting_week()
+  pair_up(ann, bo, ["Roads", "Ferries"])
+  away(member("Amy", :government), 3, 4, "Funeral")
+  away(member("Al", :government), 4, 4)
+  away(member("Ben", :opposition), 5, 5)
+  office
+}
+
 pub fn listed_vote(client: TestClient, title: Str) -> ListedVote {
   entries = client.send(Server.votes.list(false))
   entries.first_where(it => it.vote.details.title == title)?.vote else panic("it isn't listed")

@@ -4,6 +4,7 @@ import server/http
 import ./absences
 import ./account
 import ./account_mail
+import ./forecast
 import ./news
 import ./offers
 import ./pairs
@@ -24,6 +25,7 @@ pub fn config() -> http.Config {
 pub fn add(edit router: backend.Router) {
   absences.add_routes(edit router)
   account.add_routes(edit router)
+  forecast.add_routes(edit router)
   news.add_routes(edit router)
   offers.add_routes(edit router)
   pairs.add_routes(edit router)

@@ -5,6 +5,7 @@ import site
 import ./layout { Layout }
 import ./absences_screen
 import ./account_screen
+import ./forecast_screen
 import ./home_screen
 import ./pairs_screen
 import ./people_screen

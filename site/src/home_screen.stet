@@ -11,7 +11,7 @@ view HomeScreen() at "/" in Shell {
     restart on @me
 
     if @me.is_clerk {
-      router.replace("/votes")
+      router.replace("/forecast")
     } else if @me.side is not none {
       router.replace("/pairs")
     }

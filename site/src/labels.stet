@@ -17,3 +17,14 @@ pub view Standing(entry: VoteEntry) {
 
 // One figure in a `<dl class="stats">`.
 pub view Stat(label: Str, figure: Int, ...dd) {<div><dt>{label}</dt><dd ...>"{figure}"</dd></div>}
+
+// A positive margin is the Government's.
+pub view Margin(margin: Int) {
+  if margin > 0 {
+    <span class="side-text government">"Government by {margin}"</span>
+  } else if margin < 0 {
+    <span class="side-text opposition">"Opposition by {-margin}"</span>
+  } else {
+    <span class="side-text">"Tied"</span>
+  }
+}

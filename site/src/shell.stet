@@ -26,6 +26,9 @@ pub view Shell(children: view()) in Layout {
     <header>
       <a class="brand" href="/"><Icon name={icons.scale}/>"Paired Absences"</a>
       <nav>
+        if @me.is_clerk {
+          <NavLink section="forecast"><Icon name={icons.gauge}/>"Forecast"</NavLink>
+        }
         if @me.side is not none {
           <NavLink section="pairs"><Icon name={icons.handshake}/>"Pairs"</NavLink>
           <NavLink section="absences"><Icon name={icons.calendar_off}/>"Absences"</NavLink>

@@ -1,0 +1,19 @@
+// What the clerks expect of each vote.
+import server/backend { Now, ServerZone, Staff }
+import ../share/tally { Tally }
+import ./access
+import ./attendance
+import ./state { State }
+import ./votes
+import ./votes { ListedVote }
+
+pub data VoteForecast { vote: ListedVote, tally: Tally }
+
+// The votes to come, soonest first.
+export query list(staff: Staff, db: State, now: Now, house: ServerZone) -> List<VoteForecast> {
+  clerk = access.clerk(db, staff)
+  attendance.votes_to_come(db, now).map(((id, vote)) => VoteForecast {
+    vote: votes.listed(id, vote, now, house),
+    tally: Tally.of(access.roll(db, clerk, id, vote)),
+  })
+}
