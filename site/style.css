@@ -78,8 +78,33 @@
 .margin-bar > .opposition { left: 50% }
 .margin-bar::after { content: ""; position: absolute; inset: -3px auto -3px 50%; border-left: 1px solid var(--input) }
 
+/* One vote */
+.outlook { display: grid; grid-template-columns: minmax(0, 1fr) minmax(0, 1fr); gap: 1.5rem 3rem; align-items: center }
+.reckoning h2 { font-family: var(--font-heading); font-size: 2rem }
+.reckoning h2 span { font-weight: inherit }
+.bench { display: grid }
+.chamber { margin: 0 }
+.chamber svg { display: block; width: 100%; height: auto }
+.chamber text { fill: var(--foreground); font: 700 26px var(--font-heading) }
+.seat { fill: var(--side); stroke: var(--side); stroke-width: 1.2 }
+.seat.paired { fill-opacity: 0.28; stroke: none }
+.seat.unmatched { fill: transparent }
+.chamber figcaption { display: flex; flex-wrap: wrap; justify-content: center; gap: 0.25rem 1.25rem; margin-top: 0.75rem; color: var(--muted-foreground) }
+.chamber figcaption span::before {
+  content: "";
+  display: inline-block;
+  box-sizing: border-box;
+  width: 0.8em;
+  height: 0.8em;
+  margin-inline-end: 0.4em;
+  border-radius: 50%;
+  background: currentColor;
+}
+.chamber figcaption .paired::before { opacity: 0.3 }
+.chamber figcaption .unmatched::before { border: 1.5px solid; background: none }
+
 @media (max-width: 48rem) {
-  .two-columns { grid-template-columns: minmax(0, 1fr) }
+  .two-columns, .outlook { grid-template-columns: minmax(0, 1fr) }
   .sitting { grid-template-columns: 1fr }
 }
 

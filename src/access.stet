@@ -10,7 +10,7 @@ import ./attendance
 import ./pairing
 import ./roles
 import ./roles { Role }
-import ./state { Absence, Note, Notice, Pair, State, Vote }
+import ./state { Absence, Event, Note, Notice, Pair, State, Vote }
 
 // ## Who is calling
 
@@ -118,6 +118,19 @@ pub fn own_notices(db: State, me: Member) -> List<(Text, Notice)> {
 }
 
 // ## What only clerks see
+
+pub fn any_vote(db: State, _clerk: Clerk, id: Str) -> Vote {
+  db.votes.get(id) else fail calls.not_found("That vote has been withdrawn.")
+}
+
+pub fn pairs_on(db: State, _clerk: Clerk, vote_id: Str) -> List<(Text, Pair)> {
+  db.pairs.all_with_key(it => it.vote, vote_id).to_list()
+}
+
+// Newest first.
+pub fn history_of(db: State, _clerk: Clerk, vote_id: Str) -> List<Event> {
+  db.history.all().under(vote_id).reversed().values()
+}
 
 // Where every member stands on a vote that's still to come.
 pub fn roll(db: State, _clerk: Clerk, vote_id: Str, vote: Vote) -> List<Attendee> {

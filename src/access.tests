@@ -57,8 +57,8 @@ fn set_up_users(name: Str) -> Customer {
     people: [one.client, other.client],
     staff: [copy admin, copy clerk],  // They may see every user's data.
     staff_only: [
-      "/_calls/people/*", "/_calls/seats/*", "/_calls/forecast/*", "/_calls/votes/add",
-      "/_calls/votes/update", "/_calls/votes/withdraw",
+      "/_calls/people/*", "/_calls/seats/*", "/_calls/forecast/*", "/_calls/report/*",
+      "/_calls/votes/add", "/_calls/votes/update", "/_calls/votes/withdraw",
     ],
     refused: [(signed_out, "/_calls/account/me"), (clerk, only_for_admins)],
     leavers: [(leaver, admin.new_call(Server.people.set_disabled(leaver_id, true)))],

@@ -9,6 +9,7 @@ import ./news
 import ./offers
 import ./pairs
 import ./people
+import ./report
 import ./reset
 import ./seats
 import ./state { database }
@@ -30,6 +31,7 @@ pub fn add(edit router: backend.Router) {
   offers.add_routes(edit router)
   pairs.add_routes(edit router)
   people.add_routes(edit router)
+  report.add_routes(edit router)
   reset.add_routes(edit router)
   seats.add_routes(edit router)
   votes.add_routes(edit router)

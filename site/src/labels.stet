@@ -1,6 +1,7 @@
 // Small pieces that several screens show.
 import ../../share/sides { Side }
-import ../../src/votes { VoteEntry }
+import ../../src/votes { ListedVote, VoteEntry }
+import ./dates
 
 pub view SideLabel(side: Side) { <span class="side-label {side.name}">{side.label}</span> }
 
@@ -26,5 +27,14 @@ pub view Margin(margin: Int) {
     <span class="side-text opposition">"Opposition by {-margin}"</span>
   } else {
     <span class="side-text">"Tied"</span>
+  }
+}
+
+pub fn pairing_terms(vote: ListedVote) -> Text {
+  if not vote.details.allows_pairing { return "No pairing" }
+  match vote.stage {
+    :before_cutoff => "Pairing allowed · Cutoff {dates.moment(vote.cutoff)}"
+    :after_cutoff => "Pairing allowed · Cutoff has passed"
+    :held => "Pairing was allowed"
   }
 }

@@ -3,9 +3,9 @@ import locale
 import time
 import widgets/tabs
 import ../../src/account
-import ../../src/votes { ListedVote, VoteEntry }
+import ../../src/votes { VoteEntry }
 import ./dates
-import ./labels { Standing }
+import ./labels { Standing, pairing_terms }
 import ./shell { Shell }
 import ./vote_form { NewVoteButton, VoteMenu }
 
@@ -69,20 +69,17 @@ view VoteRow(entry: VoteEntry, is_clerk: Bool) {
   <li>
     <time>{dates.clock(vote.details.time)}</time>
     <div>
-      <strong>{vote.details.title}</strong>
+      <strong>
+        if is_clerk {
+          <a href="/votes/{vote.id}">{vote.details.title}</a>
+        } else {
+          {vote.details.title}
+        }
+      </strong>
       if not vote.details.note.is_blank() { <p>{vote.details.note}</p> }
       <small>{pairing_terms(vote)}</small>
     </div>
     <Standing entry={entry}/>
     if is_clerk and vote.stage is not :held { <VoteMenu vote={vote}/> }
   </li>
-}
-
-pub fn pairing_terms(vote: ListedVote) -> Text {
-  if not vote.details.allows_pairing { return "No pairing" }
-  match vote.stage {
-    :before_cutoff => "Pairing allowed · Cutoff {dates.moment(vote.cutoff)}"
-    :after_cutoff => "Pairing allowed · Cutoff has passed"
-    :held => "Pairing was allowed"
-  }
 }

@@ -1,0 +1,58 @@
+// All that a clerk may want to know about one vote.
+import zone { LocalTime, Zone }
+import server/backend { Now, ServerZone, Staff }
+import ../share/tally { Attendee }
+import ./access
+import ./account
+import ./state { Event, Happening, Pair, State }
+import ./votes
+import ./votes { ListedVote }
+
+pub data NamedPair { key id: Text, government: Text, opposition: Text, release_asked_by: Text? }
+
+pub data HistoryLine {
+  at: LocalTime,
+  what: Happening,
+  by: Text,
+  government: Text,
+  opposition: Text,
+}
+
+// `roll` is empty once the vote has been held, since seats and absences may have changed since.
+// `history` has the newest first.
+pub data Report {
+  vote: ListedVote,
+  roll: List<Attendee>,
+  pairs: List<NamedPair>,
+  history: List<HistoryLine>,
+}
+
+export query on_vote(staff: Staff, db: State, now: Now, house: ServerZone, id: Text) -> Report {
+  clerk = access.clerk(db, staff)
+  vote = access.any_vote(db, clerk, id)
+  Report {
+    vote: votes.listed(id, vote, now, house),
+    roll: if now < vote.at { access.roll(db, clerk, id, vote) } else { [] },
+    pairs: access.pairs_on(db, clerk, id).map(((pair_id, pair)) => named(db, pair_id, pair)),
+    history: access.history_of(db, clerk, id).map(event => line_for(db, event, house)),
+  }
+}
+
+pub fn named(db: State, id: Str, pair: Pair) -> NamedPair {
+  NamedPair {
+    id,
+    government: account.name_of(db, pair.government_id),
+    opposition: account.name_of(db, pair.opposition_id),
+    release_asked_by: pair.release_asked_by.map(asker_id => account.name_of(db, asker_id)),
+  }
+}
+
+fn line_for(db: State, event: Event, house: Zone) -> HistoryLine {
+  HistoryLine {
+    at: house.to_local(event.at),
+    what: event.what,
+    by: account.name_of(db, event.by_id),
+    government: account.name_of(db, event.government_id),
+    opposition: account.name_of(db, event.opposition_id),
+  }
+}
