@@ -7,6 +7,7 @@ The brief doesn't settle these. Each says what the app does today.
 - **May a pair be made after the cutoff?** The brief only stops a cancellation. So a member who falls ill on the day can still pair, until the vote is held. Such a pair binds at once, and both are warned.
 - **May a member who would be present stay away as a favor?** Not without entering an absence. Both members of a pair have to be away.
 - **What if a clerk changes a vote that has pairs?** A pair lapses, even after the cutoff, if the vote is withdrawn, stops allowing pairs, or moves to a time when either member isn't away. Otherwise it stands, under the new cutoff.
+- **Is it acceptable that suggestions show who is away?** They can't work otherwise. A member who enters a long absence that they don't mean learns which unpaired opponents will miss each vote, but never why. The clerks would see that absence.
 - **May members see the margin?** The brief gives it to the clerk, so they can't.
 
 ## Rules that always hold

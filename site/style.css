@@ -77,6 +77,7 @@
 .margin-bar > .government { right: 50% }
 .margin-bar > .opposition { left: 50% }
 .margin-bar::after { content: ""; position: absolute; inset: -3px auto -3px 50%; border-left: 1px solid var(--input) }
+.vote-links { margin: 0; padding: 0; list-style: none }
 
 /* One vote */
 .outlook { display: grid; grid-template-columns: minmax(0, 1fr) minmax(0, 1fr); gap: 1.5rem 3rem; align-items: center }

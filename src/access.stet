@@ -35,6 +35,8 @@ pub fn acting_clerk(db: State, tx: Tx) -> Clerk { check_clerk(db, tx.user_id, tx
 // Nobody is given both a seat and a clerk's role. This makes sure, since a member who was a clerk
 // could read the others' reasons, or move a cutoff to get out of a pair.
 fn check_clerk(db: State, id: Str, rank: Int) -> Clerk {
+  claim succeeds == (rank >= Role.clerk.rank() and db.seats.row(id) is none)
+
   roles.check_at_least(rank, :clerk)
   if db.seats.has(id) { fail calls.forbidden("A member can't act as a clerk.") }
   Clerk { id }
@@ -130,6 +132,15 @@ pub fn pairs_on(db: State, _clerk: Clerk, vote_id: Str) -> List<(Text, Pair)> {
 // Newest first.
 pub fn history_of(db: State, _clerk: Clerk, vote_id: Str) -> List<Event> {
   db.history.all().under(vote_id).reversed().values()
+}
+
+pub fn absences_to_come(db: State, _clerk: Clerk, now: Moment) -> List<(Text, Absence)> {
+  db.absences.all_by(it => it.until).after(now).to_list()
+}
+
+pub fn reason_for_clerk(db: State, _clerk: Clerk, member_id: Str, absence_id: Str) -> Note {
+  stored = db.reasons.get((member_id, absence_id)) else return ""
+  stored.read(private_rows.read_as(member_id))?.text else ""
 }
 
 // Where every member stands on a vote that's still to come.

@@ -1,15 +1,17 @@
-import calls { Seen }
+import calls { Edit, Seen }
 import server/access_test { Customer }
 import server/scenarios { TestClient, anonymous }
 import server/two_worlds
 import ./account { joined, signed_in }
-import ./house { Person, away, first_pair, offer, pair_up, vote_on }
+import ./house {
+  Person, away, days, first_pair, listed_vote, offer, pair_up, sitting_week, vote_ids, vote_on,
+}
 import ./main { play }
 import ./people { invited }
-import ./votes
-import ./offers
+import ./votes { VoteDetails }
+import ./offers { Proposal }
 import ./pairs
-import ./absences
+import ./absences { AbsenceDetails }
 
 // This fails if a user can see or change what's another's, or use what's only for staff. It finds
 // each export by itself, so only what the app is meant to share is listed here.
@@ -38,6 +40,75 @@ test "only clerks can tell what a member's email address is" with scenarios {
   })
 }
 
+// Bo is Ann's partner, Amy is on her side, and Mal has no seat.
+test "no other member can tell why someone is away" with scenarios {
+  set_time_limit(5m)
+  two_worlds.run(play, worlds => {
+    (_, ann, bo) = sitting_week()
+    (amy, mal) = (house.member("Amy", :government), joined("mal"))
+    seen = copy ann.client.send(Server.absences.mine())[0].absence
+    kept = Server.absences.update(seen.id, Edit.of(seen.details, seen.details))
+    changed = Server.absences.update(seen.id, Edit.of(seen.details, AbsenceDetails {
+      ..seen.details,
+      reason: "",
+    }))
+
+    _ = worlds.secretly_either(
+      owner: ann.client,
+      outsiders: [copy bo.client, copy amy.client, mal, anonymous()],
+      () => ann.client.post_call(kept),
+      () => ann.client.post_call(changed),
+    )
+
+    // A right guess at the reason is refused in the same way as a wrong one.
+    for guesser in [copy bo.client, copy amy.client] {
+      _ = guesser.post_call(kept)
+      _ = guesser.post_call(Server.absences.withdraw(Seen.of(seen)))
+    }
+
+    pair_up(ann, bo, ["Roads", "Ferries"])
+    ann.client.send(Server.pairs.cancel(first_pair(ann)))
+    offer(ann, bo, ["Schools"])
+  })
+}
+
+// Amy is on Ann's side, and Bo is only away with her for the Budget, which allows no pairs. If Bo
+// entered an absence for Roads, the two could pair, so those calls are meant to tell.
+test "a member can't tell that someone is away unless the two could pair" with scenarios {
+  set_time_limit(5m)
+  two_worlds.run(
+    play,
+    worlds => {
+      (office, ann) = (house.clerk(), house.member("Ann", :government))
+      (amy, bo) = (house.member("Amy", :government), house.member("Bo", :opposition))
+      _ = office.send(Server.votes.add(vote_on("Roads", 4)))
+      _ = office.send(Server.votes.add(VoteDetails {
+        ..vote_on("Budget", 5),
+        allows_pairing: false,
+      }))
+
+      away(amy, 4, 5)
+      away(bo, 5, 5)
+      _ = worlds.secretly(
+        owner: ann.client,
+        outsiders: [copy amy.client, copy bo.client],
+        () => ann.client.post_call(Server.absences.add(AbsenceDetails { span: days(4, 5) })),
+      )
+
+      forged = Seen.of(Proposal {
+        opponent_id: ann.id,
+        opponent: "Ann",
+        votes: [listed_vote(office, "Roads")],
+      })
+
+      for asker in [amy, bo] {
+        _ = asker.client.post_call(Server.offers.make(forged, vote_ids(asker, ["Roads"])))
+      }
+    },
+    except: ["POST /_calls/absences/add", "POST /_calls/absences/update"],
+  )
+}
+
 // List what a lower role may use after `except`, so that a route that's added later is refused too.
 const only_for_admins = """
   /_calls/people/* except /_calls/people/list /_calls/people/invite /_calls/people/withdraw
@@ -57,8 +128,8 @@ fn set_up_users(name: Str) -> Customer {
     people: [one.client, other.client],
     staff: [copy admin, copy clerk],  // They may see every user's data.
     staff_only: [
-      "/_calls/people/*", "/_calls/seats/*", "/_calls/forecast/*", "/_calls/report/*",
-      "/_calls/votes/add", "/_calls/votes/update", "/_calls/votes/withdraw",
+      "/_calls/people/*", "/_calls/seats/*", "/_calls/forecast/*", "/_calls/unmatched/*",
+      "/_calls/report/*", "/_calls/votes/add", "/_calls/votes/update", "/_calls/votes/withdraw",
     ],
     refused: [(signed_out, "/_calls/account/me"), (clerk, only_for_admins)],
     leavers: [(leaver, admin.new_call(Server.people.set_disabled(leaver_id, true)))],

@@ -1,13 +1,9 @@
-import test_tabs { BrowserTab, css }
+import test_tabs { css }
 import server/scenarios { becomes_true }
-import ./house { away, busy_week, clerk, member, pair_up, sitting_week }
+import ./house { away, busy_week, clerk, column, member, pair_up, sitting_week }
 import ./main { play }
 
 with scenarios
-
-fn column(tab: BrowserTab, number: Int) -> List<Text> {
-  tab.texts(css("tbody td:nth-child({number})"))
-}
 
 test "the clerk sees each vote's pairs, unmatched absences and margin" with test_tabs {
   play(() => {

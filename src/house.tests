@@ -1,5 +1,6 @@
 // What the scenes share. Each begins on Monday, March 1, 2027, just after 09:00.
 import calls { Edit, Seen }
+import test_tabs { BrowserTab, css }
 import time
 import server/scenarios { TestClient }
 import ../share/sides { Side }
@@ -106,4 +107,9 @@ pub fn partners(person: Person) -> List<Text> {
 
 pub fn first_pair(person: Person) -> Seen<OwnPair> {
   Seen.of(person.client.send(Server.pairs.mine())[0])
+}
+
+// The cells in one column of the table, counting from 1.
+pub fn column(tab: BrowserTab, number: Int) -> List<Text> {
+  tab.texts(css("tbody td:nth-child({number})"))
 }

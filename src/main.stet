@@ -17,8 +17,8 @@ import ./people
 import ./routes
 import ./state { database }
 
-// Only this function can look inside a saved reason.
-claim never uses private_rows.read_as except [access.own_reason]
+// Only these can look inside a saved reason. One takes its author, and the other a clerk.
+claim never uses private_rows.read_as except [access.own_reason, access.reason_for_clerk]
 
 fn main() {
   system.private_file_modes()  // so that this machine's other users can't read what it saves

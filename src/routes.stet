@@ -13,6 +13,7 @@ import ./report
 import ./reset
 import ./seats
 import ./state { database }
+import ./unmatched
 import ./votes
 
 // To keep one user from filling the server, add `calls_per_tenant` (`stet doc OVERLOAD`).
@@ -34,6 +35,7 @@ pub fn add(edit router: backend.Router) {
   report.add_routes(edit router)
   reset.add_routes(edit router)
   seats.add_routes(edit router)
+  unmatched.add_routes(edit router)
   votes.add_routes(edit router)
   backend.add_sign_out(edit router, database)
   router.background(() => account_mail.send_codes(database))

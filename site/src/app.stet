@@ -12,6 +12,7 @@ import ./people_screen
 import ./report_screen
 import ./reset_screens
 import ./sign_in { Welcome }
+import ./unmatched_screen
 import ./votes_screen
 
 // The page's settings, which an ordinary app leaves as they are.

@@ -28,6 +28,7 @@ pub view Shell(children: view()) in Layout {
       <nav>
         if @me.is_clerk {
           <NavLink section="forecast"><Icon name={icons.gauge}/>"Forecast"</NavLink>
+          <NavLink section="unmatched"><Icon name={icons.calendar_off}/>"Absences"</NavLink>
         }
         if @me.side is not none {
           <NavLink section="pairs"><Icon name={icons.handshake}/>"Pairs"</NavLink>
