@@ -129,6 +129,13 @@ pub fn pairs_on(db: State, _clerk: Clerk, vote_id: Str) -> List<(Text, Pair)> {
   db.pairs.all_with_key(it => it.vote, vote_id).to_list()
 }
 
+// In the order of their votes, each with its id and its vote.
+pub fn all_pairs(db: State, checked: Clerk) -> List<(Text, Pair, Vote)> {
+  db.votes.all_by(it => it.at).to_list().flat_map(((vote_id, vote)) => {
+    pairs_on(db, checked, vote_id).map(((id, pair)) => (id, pair, vote))
+  })
+}
+
 // Newest first.
 pub fn history_of(db: State, _clerk: Clerk, vote_id: Str) -> List<Event> {
   db.history.all().under(vote_id).reversed().values()

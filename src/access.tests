@@ -124,12 +124,15 @@ fn set_up_users(name: Str) -> Customer {
     (invited("clerk-{name}", :clerk), invited("left-{name}", :clerk))
   (one, other) = (house.member(name, :government), house.member("opposite-{name}", :opposition))
   negotiate(clerk, one, other, if name == access_test.names[0] { 20 } else { 25 })
+  renewing = Server.account.change_password("a-password", "a-password")
+  renewed = other.client.with_login(other.client.post_call(renewing))
   Customer {
-    people: [one.client, other.client],
+    people: [one.client, renewed],
     staff: [copy admin, copy clerk],  // They may see every user's data.
     staff_only: [
-      "/_calls/people/*", "/_calls/seats/*", "/_calls/forecast/*", "/_calls/unmatched/*",
-      "/_calls/report/*", "/_calls/votes/add", "/_calls/votes/update", "/_calls/votes/withdraw",
+      "/_calls/people/*", "/_calls/seats/*", "/_calls/forecast/*", "/_calls/register/*",
+      "/_calls/unmatched/*", "/_calls/report/*", "/_calls/votes/add", "/_calls/votes/update",
+      "/_calls/votes/withdraw",
     ],
     refused: [(signed_out, "/_calls/account/me"), (clerk, only_for_admins)],
     leavers: [(leaver, admin.new_call(Server.people.set_disabled(leaver_id, true)))],

@@ -9,6 +9,7 @@ import ./news
 import ./offers
 import ./pairs
 import ./people
+import ./register
 import ./report
 import ./reset
 import ./seats
@@ -32,6 +33,7 @@ pub fn add(edit router: backend.Router) {
   offers.add_routes(edit router)
   pairs.add_routes(edit router)
   people.add_routes(edit router)
+  register.add_routes(edit router)
   report.add_routes(edit router)
   reset.add_routes(edit router)
   seats.add_routes(edit router)

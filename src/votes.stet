@@ -41,15 +41,16 @@ pub fn entry(db: State, user: User, id: Str, vote: Vote, now: Moment, house: Zon
 }
 
 pub fn listed(id: Str, vote: Vote, now: Moment, house: Zone) -> ListedVote {
-  stage = if now >= vote.at {
-    Stage.held
-  } else if now >= vote.cutoff {
-    :after_cutoff
-  } else {
-    :before_cutoff
+  ListedVote {
+    id,
+    details: details_of(vote, house),
+    cutoff: house.to_local(vote.cutoff),
+    stage: stage_of(vote, now),
   }
+}
 
-  ListedVote { id, details: details_of(vote, house), cutoff: house.to_local(vote.cutoff), stage }
+pub fn stage_of(vote: Vote, now: Moment) -> Stage {
+  if now >= vote.at { :held } else if now >= vote.cutoff { :after_cutoff } else { :before_cutoff }
 }
 
 fn details_of(vote: Vote, house: Zone) -> VoteDetails {

@@ -9,6 +9,7 @@ import ./forecast_screen
 import ./home_screen
 import ./pairs_screen
 import ./people_screen
+import ./register_screen
 import ./report_screen
 import ./reset_screens
 import ./sign_in { Welcome }

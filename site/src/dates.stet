@@ -15,6 +15,9 @@ fn day_and_time(date: time.Date, of_day: time.TimeOfDay) -> Text { "{day(date)},
 
 pub fn moment(at: LocalTime) -> Text { day_and_time(at.date, at.time) }
 
+// As in "Mar 2, 2027, 14:30".
+pub fn with_year(at: LocalTime) -> Text { "{locale.date(at.date)}, {clock(at.time)}" }
+
 pub fn clock(of_day: time.TimeOfDay) -> Text {
   "{of_day.hour.zero_pad(2)}:{of_day.minute.zero_pad(2)}"
 }

@@ -38,6 +38,7 @@ pub view Shell(children: view()) in Layout {
           <NavLink section="votes"><Icon name={icons.scroll_text}/>"Votes"</NavLink>
         }
         if @me.is_clerk {
+          <NavLink section="register"><Icon name={icons.book_open}/>"Register"</NavLink>
           <NavLink section="people"><Icon name={icons.users}/>"People"</NavLink>
         }
       </nav>
