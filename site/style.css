@@ -8,6 +8,10 @@
   --radius: 0.5rem;
 }
 
+.shell > header, .shell > header > nav { background: #153f2f }
+.shell > header nav :is(a, svg) { color: #cfe0d6 }
+.shell > header nav a[aria-current] { background: rgb(255 255 255 / 0.14); color: white }
+.stats { margin-block-end: 2rem }
 .brand { font-family: var(--font-heading); font-size: 1.15rem }
 .slim { max-width: 28rem }
 
@@ -34,9 +38,12 @@
 .sitting h2 { padding-top: 0.6rem; font-family: var(--font-heading); font-size: 1.2rem }
 .sitting h2 small { display: block; color: var(--muted-foreground); font: 0.9rem/1.6 var(--font-sans) }
 .sitting li > time { align-self: start; min-width: 3rem; font-variant-numeric: tabular-nums }
+.sitting li a:not(:hover) { text-decoration: none }
+.sitting li small { white-space: normal }
 .sitting li > div { flex: 1; overflow-wrap: anywhere }
 
 /* Absences */
+.absence > * { margin-block: 0 }
 .absence > header { align-items: start }
 .absence hgroup { flex: 1; min-width: 12rem }
 .reason { display: flex; gap: 0.4em; align-items: baseline; overflow-wrap: anywhere }
@@ -59,25 +66,32 @@
 .pair-actions p { flex: 1 1 14rem; color: var(--muted-foreground); font-size: 0.92em }
 .pair-actions.asked { padding: 0.5rem 0.75rem; border-radius: var(--radius); background: var(--warning-soft) }
 .pair-actions.asked p { color: var(--foreground) }
-.proposal { display: grid; gap: 0.75rem }
-.proposal.received { border-color: var(--primary); box-shadow: inset 3px 0 var(--primary) }
+.proposal { display: grid; gap: 0.75rem; max-width: none; margin: 0 }
+.proposal.received { border-color: var(--primary); box-shadow: 0 0 0 1px var(--primary) }
 .proposal.sent { border-style: dashed; background: none }
 .opponent { display: flex; gap: 0.75rem; align-items: center }
+.opponent hgroup { gap: 0 }
+.opponent p { margin: 0 }
 .choices { display: grid; gap: 0.5rem; margin: 0; padding: 0; list-style: none }
 .vote-line { display: flex; flex: 1; flex-wrap: wrap; justify-content: space-between; gap: 0 1rem; align-items: baseline }
 .vote-line small { color: var(--muted-foreground) }
 .vote-line small.warning { flex-basis: 100%; color: var(--warning) }
 
 /* The forecast */
-.forecast td { padding-block: 0.7rem }
 .forecast tr:has(.upset) { --row-background: color-mix(in oklab, var(--destructive-soft) 55%, transparent) }
 .margin-cell { display: inline-flex; gap: 0.75rem; align-items: center }
+.margin-cell > .side-text { min-width: 8.5rem; text-align: start }
 .margin-bar { position: relative; width: 7rem; height: 0.6rem; border-radius: 2px; background: var(--secondary) }
 .margin-bar > span { position: absolute; inset-block: 0; background: var(--side) }
 .margin-bar > .government { right: 50% }
 .margin-bar > .opposition { left: 50% }
 .margin-bar::after { content: ""; position: absolute; inset: -3px auto -3px 50%; border-left: 1px solid var(--input) }
-.vote-links { margin: 0; padding: 0; list-style: none }
+.vote-links { display: grid; gap: 0.2rem; margin: 0; padding: 0; list-style: none }
+.vote-links a:not(:hover) { text-decoration: none }
+
+@media (min-width: 48rem) {
+  .forecast td, .absences td { padding-block: 0.7rem }
+}
 
 /* One vote */
 .outlook { display: grid; grid-template-columns: minmax(0, 1fr) minmax(0, 1fr); gap: 1.5rem 3rem; align-items: center }
@@ -106,12 +120,16 @@
 
 @media (max-width: 48rem) {
   .two-columns, .outlook { grid-template-columns: minmax(0, 1fr) }
-  .sitting { grid-template-columns: 1fr }
+  .sitting { grid-template-columns: minmax(0, 1fr) }
+  .sitting li { display: grid; grid-template-columns: auto minmax(0, 1fr) auto; row-gap: 0.35rem }
+  .sitting li > .badge { grid-area: 2 / 2; justify-self: start }
+  .absence li { flex-wrap: wrap; row-gap: 0.35rem }
+  .absence li > div { flex-basis: 100% }
 }
 
 /* Signing in */
 .lobby { padding-top: 8vh }
-.welcome { max-width: 24rem; margin-inline: auto; text-align: center }
+.welcome { max-width: 24rem; margin: 0 auto 1.75rem; text-align: center }
 .welcome svg { width: 3rem; height: 3rem; margin-inline: auto; color: var(--primary-text) }
 .sign-in { width: 100%; max-width: 24rem; margin-inline: auto }
 .signed-out { visibility: hidden }

@@ -19,6 +19,7 @@ test "a member enters an absence, and sees which votes they'll miss" with test_t
     _ = office.send(Server.votes.add(VoteDetails { ..vote_on("Budget", 4), allows_pairing: false }))
     tab = member("Ann", :government).client.open_tab("/absences")
     tab.click("Enter an absence")
+    tab.type("First day", "2027-03-09")
     tab.type("First day", "2027-03-03")
     expect tab.value("Last day") == "2027-03-03"
     tab.type("Last day", "2027-03-04")
@@ -35,6 +36,27 @@ test "a member enters an absence, and sees which votes they'll miss" with test_t
     expect tab.texts(css(".absence .badge")) == ["Away, unpaired", "Away, can't pair"]
     tab.click("Votes")
     expect tab.texts(css("li:has(.badge) strong")) == ["Leaving", "Budget"]
+  })
+}
+
+test "part of a day is shown with its times, and another year's date with its year" with test_tabs {
+  play(() => {
+    ann = member("Ann", :government).client
+    next_year = march(2).plus_months(12) else panic("it's a date")
+    spans = [
+      Span { ..days(2, 2), leaves: o_clock(13) },
+      Span { ..days(3, 3), returns: o_clock(11) },
+      Span { ..days(4, 4), leaves: o_clock(9), returns: o_clock(17) },
+      Span { first_day: next_year, last_day: next_year },
+    ]
+
+    for span in spans { _ = ann.send(Server.absences.add(AbsenceDetails { span })) }
+    expect ann.open_tab("/absences").texts(css(".absence h2")) == [
+      "Tue, Mar 2, from 13:00",
+      "Wed, Mar 3, until 11:00",
+      "Thu, Mar 4, 09:00 – 17:00",
+      "Thu, Mar 2, 2028",
+    ]
   })
 }
 

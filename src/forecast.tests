@@ -8,7 +8,7 @@ with scenarios
 test "the clerk sees each vote's pairs, unmatched absences and margin" with test_tabs {
   play(() => {
     tab = busy_week().open_tab("/")
-    expect tab.texts(css(".stats dd")) == ["Government by 1", "4", "3", "2"]
+    expect tab.texts(css(".stats dd")) == ["3 – 2", "Government by 1", "4", "3", "2"]
     expect tab.texts(css("tbody .row-link")) == ["Roads", "Ferries", "Schools", "Budget"]
     expect column(tab, 2)
       == ["Tue, Mar 2, 14:00", "Wed, Mar 3, 14:00", "Thu, Mar 4, 14:00", "Fri, Mar 5, 14:00"]

@@ -1,6 +1,7 @@
 // How a member enters an absence, and changes it.
 import editing { Draft }
 import icons { Icon }
+import time
 import widgets/dialog
 import ../../src/absences { AbsenceDetails, OwnAbsence }
 import ./layout { Field }
@@ -60,11 +61,17 @@ pub view EditAbsenceDialog(absence: OwnAbsence, on.close) {
 
 view AbsenceFields(edit absence: Draft<AbsenceDetails>) {
   live missed = Server.absences.titles_missed(@absence.span.value())
+  var filled_in: time.Date? = none
 
-  // Most absences last a day, so the last day keeps up with the first.
+  // Most absences last a day, so the last day follows the first until the member chooses a later
+  // one.
   fn follow_first_day() {
     first = @absence.span.first_day.value() else return
-    if @absence.span.last_day.value() is some(last) and last >= first { return }
+    if @absence.span.last_day.value() is some(last) and last >= first and last != @filled_in {
+      return
+    }
+
+    @filled_in = first
     @absence.span.last_day.set(first)
   }
 

@@ -5,9 +5,12 @@ import zone { LocalTime }
 import ../../src/spans { Span }
 import ../../src/votes { ListedVote }
 
-// As in "Tue, Mar 2".
-pub fn day(date: time.Date) -> Text {
-  "{locale.date(date, :short_weekday)}, {locale.date(date, :month_and_day)}"
+var this_year = time.date(Clock.now()).year
+
+// As in "Tue, Mar 2". Any other year is shown, so that a mistyped one is noticed.
+fn day(date: time.Date) -> Text {
+  rest = locale.date(date, if date.year == @this_year { :month_and_day } else { :medium })
+  "{locale.date(date, :short_weekday)}, {rest}"
 }
 
 // As in "Tue, Mar 2, 14:30". The House keeps a 24-hour clock.

@@ -1,30 +1,31 @@
 // A clerk's first screen: the expected margin of every vote to come.
 import fields
 import extra/data_table
+import ../../share/tally { Tally }
 import ../../src/forecast { VoteForecast }
 import ./dates
 import ./labels { Margin, Stat }
 import ./shell { Shell }
 import ./vote_form { NewVoteButton }
 
-// `order` is the vote's place in time, and the other fields are for sorting too.
-data ForecastRow { forecast: VoteForecast, order: Int, margin: Int, unmatched: Int }
+// The fields after the first are what the table sorts by.
+data ForecastRow { forecast: VoteForecast, at: Moment, margin: Int, unmatched: Int }
 
 ForecastRow is fields.Fields
 
 const columns = [
   data_table.column("forecast.vote.details.title", "Vote", cell_class: "wrap"),
-  data_table.column("order", "When", cell_class: "from-start"),
+  data_table.column("at", "When"),
   data_table.column("forecast.tally.government.paired", "Pairs"),
   data_table.column("unmatched", "Unmatched"),
   data_table.column("count", "Expected count", numeric: true, has_data: false),
-  data_table.column("margin", "Expected margin", cell_class: "from-start"),
+  data_table.column("margin", "Expected margin"),
 ]
 
 view ForecastScreen() at "/forecast" in Shell {
   live forecasts = await Server.forecast.list()
-  live rows = rows_for(@forecasts)
-  live table = data_table.table(@rows, row => row.forecast.vote.id, columns, default_sort: "order")
+  live rows = @forecasts.map(row_for)
+  live table = data_table.table(@rows, row => row.forecast.vote.id, columns, default_sort: "at")
   live upsets = @forecasts.count(it => it.tally.is_upset())
   live widest = @rows.map(row => row.margin.abs()).max() else 0
 
@@ -45,9 +46,7 @@ view ForecastScreen() at "/forecast" in Shell {
     return
   }
   <dl class="stats">
-    <div>
-      <dt>"With nobody away"</dt><dd><Margin margin={@forecasts[0].tally.full_margin()}/></dd>
-    </div>
+    <FullHouse tally={@forecasts[0].tally}/>
     <Stat label="Votes to come" figure={@forecasts.size}/>
     <Stat label="With unmatched absences" figure={@rows.count(row => row.unmatched > 0)}/>
     <Stat label="Results that absences change" figure={@upsets} class.danger={@upsets > 0}/>
@@ -60,12 +59,18 @@ view ForecastScreen() at "/forecast" in Shell {
   if @table.page_count > 1 { <data_table.Footer table={@table}/> }
 }
 
-fn rows_for(forecasts: [VoteForecast]) -> List<ForecastRow> {
-  List.filled_by(forecasts.size, order => {
-    tally = forecasts[order].tally
-    unmatched = tally.government.unmatched + tally.opposition.unmatched
-    ForecastRow { forecast: forecasts[order], order, margin: tally.margin(), unmatched }
-  })
+fn row_for(forecast: VoteForecast) -> ForecastRow {
+  (details, tally) = (forecast.vote.details, forecast.tally)
+  unmatched = tally.government.unmatched + tally.opposition.unmatched
+  ForecastRow { forecast, at: details.date.at(details.time), margin: tally.margin(), unmatched }
+}
+
+view FullHouse(tally: Tally) {
+  <div>
+    <dt>"With nobody away"</dt>
+    <dd>"{tally.government.seats()} – {tally.opposition.seats()}"</dd>
+    <dd><Margin margin={tally.full_margin()}/></dd>
+  </div>
 }
 
 view ForecastCell(forecast: VoteForecast, field: Str, widest: Int) {
@@ -77,7 +82,7 @@ view ForecastCell(forecast: VoteForecast, field: Str, widest: Int) {
       <a class="row-link" href="/votes/{vote.id}">{vote.details.title}</a>
       if forecast.tally.is_upset() { " " <span class="badge danger upset">"Result changes"</span> }
     }
-    "order" => "{dates.vote_time(vote)}"
+    "at" => "{dates.vote_time(vote)}"
     "unmatched" => <Unmatched government={government.unmatched} opposition={opposition.unmatched}/>
     "count" => "{government.voting} – {opposition.voting}"
     "margin" => <MarginBar margin={forecast.tally.margin()} widest={widest}/>

@@ -41,12 +41,12 @@ pub view PairActions(pair: OwnPair) {
         "Keep the pair"
       </button>
     } else if pair.vote.stage is :before_cutoff {
-      <button class="small ghost" aria-label="Cancel pair on {@title}" on.click={await cancel()}>
+      <button class="small" aria-label="Cancel pair on {@title}" on.click={await cancel()}>
         "Cancel pair"
       </button>
     } else if pair.release is :asked_by_me {
       <button
-        class="small ghost"
+        class="small"
         aria-label="Withdraw request on {@title}"
         on.click={await Server.pairs.keep(@decision.seen)}
       >
@@ -54,7 +54,7 @@ pub view PairActions(pair: OwnPair) {
       </button>
     } else {
       <button
-        class="small ghost"
+        class="small"
         aria-label="Ask for a release on {@title}"
         on.click={await Server.pairs.ask_for_release(@decision.seen)}
       >

@@ -23,7 +23,7 @@ pub view Shell(children: view()) in Layout {
   }
 
   <div class="shell">
-    <header>
+    <header class="dark">
       <a class="brand" href="/"><Icon name={icons.scale}/>"Paired Absences"</a>
       <nav>
         if @me.is_clerk {

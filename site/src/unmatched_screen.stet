@@ -6,7 +6,8 @@ import ./dates
 import ./labels { SideLabel }
 import ./shell { Shell }
 
-data AbsenceRow { line: AbsenceLine, side: Text, unmatched: Int }
+// `unmatched` has the votes' titles, so that the search finds them.
+data AbsenceRow { line: AbsenceLine, side: Text, unmatched: Text }
 
 AbsenceRow is fields.Fields
 
@@ -16,14 +17,18 @@ const columns = [
   data_table.column("line.from", "Away", cell_class: "wrap", searchable: false),
   data_table.column("line.reason", "Reason", cell_class: "wrap"),
   data_table.column("line.paired", "Votes paired"),
-  data_table.column("unmatched", "Unmatched on", cell_class: "wrap"),
+  data_table.column("unmatched", "Unmatched on", sortable: false, cell_class: "wrap"),
 ]
 
 view UnmatchedScreen(edit all: Bool = false) at "/unmatched" in Shell {
   live lines = await Server.unmatched.absences()
-  live rows =
-    @lines.map(line => AbsenceRow { line, side: line.side.label, unmatched: line.unmatched.size })
-  live unmatched_rows = @rows.filter(row => row.unmatched > 0)
+  live rows = @lines.map(line => AbsenceRow {
+    line,
+    side: line.side.label,
+    unmatched: line.unmatched.map(vote => copy vote.title).join(" "),
+  })
+
+  live unmatched_rows = @rows.filter(row => not row.line.unmatched.is_empty())
   live table = data_table.table(
     if @all { @rows } else { @unmatched_rows },
     row => row.line.id,

@@ -48,8 +48,10 @@ pub view VoteMenu(vote: ListedVote) {
     }
   }
 
-  <menus.Menu class="ghost icon" aria-label="Change {vote.details.title}">
-    view label() { <Icon name={icons.ellipsis}/> }
+  <menus.Menu class="ghost" aria-label="Change {vote.details.title}">
+    view label() {
+      <Icon name={icons.pencil}/> <span class="wide-only">"Change"</span>
+    }
     <MenuItem on.click={@is_editing = true}>"Edit vote"</MenuItem>
     <MenuItem on.click={await withdraw()}>"Withdraw vote"</MenuItem>
   </menus.Menu>
