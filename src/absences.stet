@@ -53,6 +53,7 @@ export mutation add(
   details: AbsenceDetails,
 ) -> Text {
   id = tx.new_id()
+  if db.absences.has(id) { panic("a new id isn't in use") }
   _ = save(edit db, tx, access.member(db, user), id, details, house)
   id
 }

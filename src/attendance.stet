@@ -8,6 +8,8 @@ pub fn absences_of(db: State, member_id: Str) -> List<(Text, Absence)> {
 }
 
 pub fn is_away(db: State, member_id: Str, at: Moment) -> Bool {
+  claim result == db.is_away_at(member_id, at)
+
   db.absences.all_with_key(it => it.member, member_id).values().any(absence => covers(absence, at))
 }
 

@@ -39,6 +39,8 @@ pub fn offers_of(db: State, member_id: Str) -> List<OfferKey> {
 // Removes those of the offers that can no longer be accepted. Otherwise one would come back to life
 // if, say, a pair was canceled weeks later.
 pub fn drop_dead_offers(edit db: State, keys: [OfferKey], now: Moment) {
+  claim identical(db, State { ..old db, offers: db.offers })
+
   for key in keys {
     (vote_id, from_id, to_id) = key
     if not can_pair(db, vote_id, from_id, to_id, now) { db.offers.remove(key) }

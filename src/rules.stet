@@ -1,147 +1,190 @@
-// The rules that every change has to keep, which `State.rules` enforces. They read the tables for
-// themselves, and share no code with the mutations, so that one slip can't change both.
-import ./roles { Role }
-import ./state { Pair, State, Vote }
+// The rules that every change has to keep. They read the tables for themselves, and don't ask the
+// code that the mutations use, so that one slip can't change both.
+part of state
 
-// A change to the State, with who made it and when.
-pub data Change { before: read State, after: read State, user_id: Text, role: Int, now: Moment }
+pub State is saved_state.Stored {
+  keeps_members = true
+  keeps_jobs = true
+  staff_role = Role.clerk.rank()  // the lowest rank for an export that takes `Staff`
 
-// Someone who has a seat is never a clerk, whatever their role.
-fn Change.is_by_clerk(self) -> Bool {
-  @role >= Role.clerk.rank() and not @before.seats.has(@user_id)
-}
+  // This runs after every change, whichever mutation, job or sign-up made it. If a rule is broken,
+  // nothing is saved. `stet prove` shows that no mutation breaks one that has a `proved require`.
+  fn rules(before: State, after: State, edit tx: saved_state.Tx) {
+    // A new table won't compile until it's listed here, so that it isn't left without a rule.
+    State { names, seats, votes, absences, reasons, offers, pairs, history, notices } = after
+    is_clerk = tx.role >= Role.clerk.rank() and not before.seats.has(tx.user_id)
 
-pub fn Change.keeps_names(self) -> Bool {
-  @is_by_clerk() or @after.names.all_changes(@before.names, (id, _, _) => id == @user_id)
-}
+    // ## Who may change what
 
-pub fn Change.keeps_seats(self) -> Bool {
-  @is_by_clerk() or @after.seats.all_changes(@before.seats, (_, _, _) => false)
-}
+    own_name = names.all_changes(before.names, (id, _, _) => id == tx.user_id)
+    kept_names = tx.keeps_rule("only a clerk names someone else", is_clerk or own_name)
+    proved require kept_names
 
-pub fn Change.keeps_votes(self) -> Bool {
-  @after.votes.all_changes(@before.votes, (_, old_vote, new_vote) => {
-    @is_by_clerk() and @is_to_come(old_vote) and @is_to_come(new_vote)
-  })
-}
+    seats_by_clerk = seats.all_changes(before.seats, (_, _, _) => is_clerk)
+    kept_seats = tx.keeps_rule("only a clerk gives out seats", seats_by_clerk)
+    proved require kept_seats
 
-// This is also true if there's no such vote.
-fn Change.is_to_come(self, vote: Vote?) -> Bool {
-  if vote is some(listed) { @now < listed.at } else { true }
-}
-
-pub fn Change.keeps_absences(self) -> Bool {
-  @after.absences.all_changes(@before.absences, (_, old_absence, new_absence) => {
-    @is_own(old_absence?.member_id) and @is_own(new_absence?.member_id)
-  })
-    and @after.reasons.all_changes(@before.reasons, ((member_id, _), _, reason) => {
-      @is_own(member_id) and @is_own(reason?.owner)
+    votes_by_clerk = votes.all_changes(before.votes, (_, old_vote, new_vote) => {
+      is_clerk and not is_held(old_vote, tx.now) and not is_held(new_vote, tx.now)
     })
-}
 
-pub fn Change.keeps_record(self) -> Bool {
-  @after.history.all_old_rows(@before.history, _ => false)
-    and @after.notices.all_changes(
-      @before.notices,
-      (key, old_notice, _) => old_notice is none or key.0 == @user_id,
+    kept_votes = tx.keeps_rule("only a clerk changes a vote, until it's held", votes_by_clerk)
+    proved require kept_votes
+
+    own_absences = absences.all_old_rows(
+      before.absences,
+      absence => absence.member_id == tx.user_id,
     )
-}
+      and absences.all_new_values(
+        before.absences,
+        absence => absence.member_id,
+        id => id == tx.user_id,
+      )
+      and reasons.all_changes(before.reasons, (key, _, _) => key.0 == tx.user_id)
+      and reasons.all_new_values(before.reasons, reason => reason.owner, id => id == tx.user_id)
+    kept_absences = tx.keeps_rule("only a member changes their absences", own_absences)
+    proved require kept_absences
 
-// This is also true if there's no row to have an owner.
-fn Change.is_own(self, owner_id: Text?) -> Bool { owner_id is none or owner_id == @user_id }
+    record_stays = history.all_old_rows(before.history, _ => false)
+      and notices.all_changes(
+        before.notices,
+        (key, old_notice, _) => old_notice is none or key.0 == tx.user_id,
+      )
+    kept_record =
+      tx.keeps_rule("nobody rewrites history, or dismisses another's news", record_stays)
+    proved require kept_record
 
-// ## Pairs
+    // ## Making a pair
 
-// A pair's vote, its Government member and its Opposition member.
-type Terms = (Text, Text, Text)
+    is_agreed = offers.all_changes(
+      before.offers,
+      (key, _, offer) => offer is none or key.1 == tx.user_id,
+    )
+      and pairs.all_new_values(
+        before.pairs,
+        pair => pair.terms(),
+        terms => before.has_offered(terms, tx.user_id),
+      )
+    kept_consent = tx.keeps_rule("nobody is paired without agreeing", is_agreed)
+    proved require kept_consent
 
-fn terms(pair: Pair) -> Terms { (pair.vote_id, pair.government_id, pair.opposition_id) }
+    is_fair = pairs.all_new_values(
+      before.pairs,
+      pair => pair.terms(),
+      terms => after.is_fair(terms, tx.now),
+    )
+    kept_fairness =
+      tx.keeps_rule("a new pair is of two absent opponents, on a vote that allows it", is_fair)
+    proved require kept_fairness
 
-// Only its sender can make an offer, and a pair is only made by a member who had the other's.
-pub fn Change.keeps_consent(self) -> Bool {
-  @after.offers.all_changes(
-    @before.offers,
-    ((_, from_id, _), _, offer) => offer is none or from_id == @user_id,
-  )
-    and @after.pairs.all_new_values(
-      @before.pairs,
-      terms,
-      ((vote_id, government_id, opposition_id)) => {
-        (@user_id == government_id and @before.offers.has((vote_id, opposition_id, government_id)))
-          or (@user_id == opposition_id
-            and @before.offers.has((vote_id, government_id, opposition_id)))
+    // ## Keeping it
+
+    is_binding = pairs.all_changes(
+      before.pairs,
+      (_, old_pair, new_pair) => match (old_pair, new_pair) {
+        (none, _) => new_pair?.release_asked_by is none
+        (some(pair), some(edited)) => before.may_edit(pair, edited, tx.user_id, tx.now)
+        (some(pair), none) => is_clerk or before.may_end(pair, tx.user_id, tx.now)
       },
     )
-}
+    kept_binding = tx.keeps_rule("nobody ends a pair alone after the cutoff", is_binding)
+    proved require kept_binding
 
-pub fn Change.makes_fair_pairs(self) -> Bool {
-  @after.pairs.all_new_values(@before.pairs, terms, new_terms => @is_fair(new_terms))
-}
+    only_lapses =
+      not is_clerk or pairs.all_old_rows(before.pairs, pair => not after.is_sound(pair, tx.now))
+    tx.guard_rule("a clerk only ends a pair that's no longer fair", only_lapses)
 
-// A change to a vote, a seat or an absence leaves no pair that couldn't have been made.
-pub fn Change.keeps_pairs_fair(self) -> Bool {
-  @after.votes.all_changes(@before.votes, (id, _, _) => {
-    @after.pairs.all_with_key(it => it.vote, id).values().all(pair => @is_sound(pair))
-  })
-    and @after.seats.all_changes(@before.seats, (id, _, _) => @has_sound_pairs(id))
-    and @after.absences.all_old_rows(
-      @before.absences,
-      absence => @has_sound_pairs(absence.member_id),
+    stays_fair = votes.all_changes(before.votes, (id, _, _) => after.has_sound_pairs_on(id, tx.now))
+      and seats.all_changes(before.seats, (id, _, _) => after.has_sound_pairs_of(id, tx.now))
+      and absences.all_old_rows(
+        before.absences,
+        absence => after.has_sound_pairs_of(absence.member_id, tx.now),
+      )
+    tx.guard_rule("a pair stays fair until its vote", stays_fair)
+  }
+
+  // This is also tested on all the rows that a new release starts with.
+  fn invariants(before: State, after: State, edit checks: saved_state.Checks) {
+    has_one_partner = after.pairs.all_new_values(
+      before.pairs,
+      pair => pair.terms(),
+      terms => {
+        after.pairs.count_by(it => it.place, (terms.vote_id, terms.government_id)) <= 1
+          and after.pairs.count_by(it => it.place, (terms.vote_id, terms.opposition_id)) <= 1
+      },
     )
+    kept_one_partner = checks.keeps_rule("nobody has two partners for a vote", has_one_partner)
+    proved require kept_one_partner
+  }
 }
 
-fn Change.has_sound_pairs(self, member_id: Str) -> Bool {
-  @after.pairs.all_with_key(it => it.member, member_id).values().all(pair => @is_sound(pair))
+// What two members agree to.
+data Terms { vote_id: Text, government_id: Text, opposition_id: Text }
+
+fn Pair.terms(self) -> Terms {
+  Terms { vote_id: @vote_id, government_id: @government_id, opposition_id: @opposition_id }
 }
 
-// A pair on a vote that has been held is only a record.
-fn Change.is_sound(self, pair: Pair) -> Bool {
-  not @is_to_come(@after.votes.get(pair.vote_id)) or @is_fair(terms(pair))
+fn is_held(vote: Vote?, now: Moment) -> Bool { vote is some(listed) and listed.at <= now }
+
+// Whether `user_id` is one of the two, and the other has offered them this pair.
+fn State.has_offered(self, terms: Terms, user_id: Str) -> Bool {
+  Terms { vote_id, government_id, opposition_id } = terms
+  (user_id == government_id and @offers.has((vote_id, opposition_id, government_id)))
+    or (user_id == opposition_id and @offers.has((vote_id, government_id, opposition_id)))
 }
 
-fn Change.is_fair(self, pair_terms: Terms) -> Bool {
-  (vote_id, government_id, opposition_id) = pair_terms
-  vote = @after.votes.get(vote_id) else return false
+fn State.is_fair(self, terms: Terms, now: Moment) -> Bool {
+  vote = @votes.get(terms.vote_id) else return false
   vote.allows_pairing
-    and @now < vote.at
-    and @after.seats.get(government_id) == :government
-    and @after.seats.get(opposition_id) == :opposition
-    and @is_away(government_id, vote.at)
-    and @is_away(opposition_id, vote.at)
+    and now < vote.at
+    and @seats.get(terms.government_id) == :government
+    and @seats.get(terms.opposition_id) == :opposition
+    and @has_absence(terms.government_id, vote.at)
+    and @has_absence(terms.opposition_id, vote.at)
 }
 
-fn Change.is_away(self, member_id: Str, at: Moment) -> Bool {
-  absences = @after.absences.all_with_key(it => it.member, member_id).values()
+// What it means to be away, for the proofs of both the rules and the code.
+pub spec fn State.is_away_at(self, member_id: Str, at: Moment) -> Bool {
+  any id: Text {
+    @absences.row(id) is some(absence)
+      and absence.member_id == member_id
+      and absence.from <= at < absence.until
+  }
+}
+
+fn State.has_absence(self, member_id: Str, at: Moment) -> Bool {
+  claim result == @is_away_at(member_id, at)
+
+  absences = @absences.all_with_key(it => it.member, member_id).values()
   absences.any(absence => absence.from <= at and at < absence.until)
 }
 
-pub fn Change.keeps_pairs_binding(self) -> Bool {
-  @after.pairs.all_changes(@before.pairs, (_, old_pair, new_pair) => match (old_pair, new_pair) {
-    (none, _) => new_pair?.release_asked_by is none
-    (some(pair), some(edited)) => @may_edit(pair, edited)
-    (some(pair), none) => @may_end(pair)
-  })
-}
-
 // All that a member can change is whether a release is asked for, and they only ask for themselves.
-fn Change.may_edit(self, pair: Pair, edited: Pair) -> Bool {
-  @is_to_come(@before.votes.get(pair.vote_id))
-    and pair.has(@user_id)
-    and terms(edited) == terms(pair)
-    and @is_own(edited.release_asked_by)
+fn State.may_edit(self, pair: Pair, edited: Pair, user_id: Str, now: Moment) -> Bool {
+  not is_held(@votes.get(pair.vote_id), now)
+    and (user_id == pair.government_id or user_id == pair.opposition_id)
+    and edited.terms() == pair.terms()
+    and (edited.release_asked_by is none or edited.release_asked_by == user_id)
 }
 
-// A clerk only ends a pair by a change that leaves it unfair.
-fn Change.may_end(self, pair: Pair) -> Bool {
-  if @is_by_clerk() { return not @is_sound(pair) }
-  vote = @before.votes.get(pair.vote_id) else return false
-  is_released = pair.release_asked_by is some(asker_id) and asker_id != @user_id
-  @now < vote.at and pair.has(@user_id) and (@now < vote.cutoff or is_released)
+fn State.may_end(self, pair: Pair, user_id: Str, now: Moment) -> Bool {
+  vote = @votes.get(pair.vote_id) else return false
+  is_released = pair.release_asked_by is some(asker_id) and asker_id != user_id
+  now < vote.at
+    and (user_id == pair.government_id or user_id == pair.opposition_id)
+    and (now < vote.cutoff or is_released)
 }
 
-pub fn keeps_one_partner(before: State, after: State) -> Bool {
-  after.pairs.all_new_values(before.pairs, terms, ((vote_id, government_id, opposition_id)) => {
-    after.pairs.count_by(it => it.place, (vote_id, government_id)) <= 1
-      and after.pairs.count_by(it => it.place, (vote_id, opposition_id)) <= 1
-  })
+// A pair on a vote that has been held is only a record, so it's sound whatever has changed since.
+fn State.is_sound(self, pair: Pair, now: Moment) -> Bool {
+  is_held(@votes.get(pair.vote_id), now) or @is_fair(pair.terms(), now)
+}
+
+fn State.has_sound_pairs_on(self, vote_id: Str, now: Moment) -> Bool {
+  @pairs.all_with_key(it => it.vote, vote_id).values().all(pair => @is_sound(pair, now))
+}
+
+fn State.has_sound_pairs_of(self, member_id: Str, now: Moment) -> Bool {
+  @pairs.all_with_key(it => it.member, member_id).values().all(pair => @is_sound(pair, now))
 }

@@ -1,12 +1,13 @@
 // What the server saves. Rows are held in memory, and each change is synced to a log on disk before
 // the reply is sent. rules.stet says what every change has to keep.
+part rules
+
 import server/members
 import server/private_rows { Private }
 import server/saved_state
 import server/store
 import ../share/sides { Side }
 import ./roles { Role }
-import ./rules
 
 // A form shows the message that follows each `where`.
 pub type UserName = Text
@@ -140,69 +141,4 @@ pub const store_options: saved_state.Options = saved_state.Options {
     names: :confirmed_emails,
     top_role: Role.admin.rank(),  // so that an admin who leaves can be removed by another
   },
-}
-
-pub State is saved_state.Stored {
-  keeps_members = true
-  keeps_jobs = true
-  staff_role = Role.clerk.rank()  // the lowest rank for an export that takes `Staff`
-
-  // This runs after every change, whichever mutation, job or sign-up made it. If a rule is broken,
-  // nothing is saved. `stet prove` shows that no mutation breaks one that has a `proved require`.
-  fn rules(before: State, after: State, edit tx: saved_state.Tx) {
-    // A new table won't compile until it's listed here, so that it isn't left without a rule.
-    State {
-      names: _,
-      seats: _,
-      votes: _,
-      absences: _,
-      reasons: _,
-      offers: _,
-      pairs: _,
-      history: _,
-      notices: _,
-    } = after
-
-    change = rules.Change { before, after, user_id: tx.user_id, role: tx.role, now: tx.now }
-
-    kept_names = tx.keeps_rule("only a clerk names someone else", change.keeps_names())
-    proved require kept_names
-
-    kept_seats = tx.keeps_rule("only a clerk gives out seats", change.keeps_seats())
-    proved require kept_seats
-
-    kept_votes = tx.keeps_rule("only a clerk changes a vote, until it's held", change.keeps_votes())
-    proved require kept_votes
-
-    kept_absences = tx.keeps_rule("only a member changes their absences", change.keeps_absences())
-    proved require kept_absences
-
-    kept_consent = tx.keeps_rule("nobody is paired without agreeing", change.keeps_consent())
-    proved require kept_consent
-
-    kept_fairness = tx.keeps_rule(
-      "a new pair is of two absent opponents, on a vote that allows it",
-      change.makes_fair_pairs(),
-    )
-    proved require kept_fairness
-
-    kept_binding =
-      tx.keeps_rule("nobody ends a pair alone after the cutoff", change.keeps_pairs_binding())
-    proved require kept_binding
-
-    kept_record =
-      tx.keeps_rule("nobody rewrites history, or dismisses another's news", change.keeps_record())
-    proved require kept_record
-
-    tx.guard_rule("a pair stays fair until its vote", change.keeps_pairs_fair())
-  }
-
-  // This is also tested on all the rows that a new release starts with.
-  fn invariants(before: State, after: State, edit checks: saved_state.Checks) {
-    kept_one_partner = checks.keeps_rule(
-      "nobody has two partners for a vote",
-      rules.keeps_one_partner(before, after),
-    )
-    proved require kept_one_partner
-  }
 }

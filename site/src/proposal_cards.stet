@@ -17,6 +17,7 @@ pub view SuggestionCard(proposal: Proposal, unpaired: Int) {
     toasts.show("Your offer is with {opponent}.", kind: :success)
   }
 
+  // allow(unchecked-edit): The ticks replace nothing, and the server checks the proposal as seen.
   <form class="card proposal suggested" on.submit={await offer(form)}>
     <Opponent name={proposal.opponent}>
       "Matches {proposal.votes.size} of your {unpaired.with_noun("unpaired vote", "unpaired votes")}"
@@ -39,6 +40,7 @@ pub view ReceivedCard(proposal: Proposal) {
     toasts.show("You're paired with {opponent}.", kind: :success)
   }
 
+  // allow(unchecked-edit): The ticks replace nothing, and the server checks the proposal as seen.
   <form class="card proposal received" on.submit={await accept(form)}>
     <Opponent name={proposal.opponent}>"Offers to pair with you"</Opponent>
     <VoteChoices proposal={proposal}/>

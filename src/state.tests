@@ -1,8 +1,5 @@
 // These tests break each rule on purpose. The mutations never do, so nothing else would notice if a
 // rule were weakened or removed.
-import server/private_rows { Private }
-import server/saved_state
-import ./state { Absence, Event, Notice, Offer, Reason }
 
 // Ann and Amy sit with the Government, and Bo and Ben with the Opposition. All four are away
 // for three days, and the time is hour 0.
@@ -169,7 +166,7 @@ const binding = "nobody ends a pair alone after the cutoff"
 
 test "nobody ends a pair alone after the cutoff" {
   expect broken_by(each("ann", "bo"), paired_house(), db => db.pairs.remove("later")) == ""
-  expect broken_by(each("ben", "clerk"), paired_house(), db => db.pairs.remove("later")) == binding
+  expect broken_by(each("ben", "amy"), paired_house(), db => db.pairs.remove("later")) == binding
   expect broken_by(each("ann", "bo"), paired_house(), db => db.pairs.remove("soon")) == binding
 
   asked = paired_house(release_asked_by: "ann")
@@ -203,5 +200,6 @@ test "a clerk only ends a pair that their change has made unfair" {
     db.pairs.remove("soon")
   }) == ""
 
-  expect broken_by("clerk", paired_house(), db => db.pairs.remove(each("held", "soon"))) == binding
+  expect broken_by("clerk", paired_house(), db => db.pairs.remove(each("held", "soon", "later")))
+    == "a clerk only ends a pair that's no longer fair"
 }
