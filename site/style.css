@@ -54,7 +54,7 @@
 .two-columns > .stack { --gap: 2rem }
 .two-columns section.stack { --gap: 0.75rem }
 .news { padding-block: 0.75rem }
-.news ul { display: grid; gap: 0.4rem; margin: 0.25rem 0; padding: 0; list-style: none }
+.news ul { display: grid; gap: 0.4rem; max-height: 14rem; overflow-y: auto; margin: 0.25rem 0; padding: 0; list-style: none }
 .news li { display: flex; gap: 0.6rem; align-items: baseline }
 .news li::before { content: ""; flex: none; width: 0.5em; height: 0.5em; border-radius: 50%; background: var(--success-mark) }
 .news li.setback::before { background: var(--warning-mark) }

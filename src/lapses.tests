@@ -54,13 +54,13 @@ test "a member who crosses the floor or leaves loses their pairs to come, but no
     (office, ann, bo) = sitting_week()
     pair_up(ann, bo, ["Roads", "Ferries"])
     wait(30h)
-    office.send(Server.seats.set(bo.id, :opposition))
+    office.send(Server.seats.move(bo.id, :opposition, :opposition))
     expect partners(ann) == ["Ferries: Bo"]
 
     office.send(
       each(
-        Server.seats.set(bo.id, :government),
-        Server.seats.set(bo.id, none),
+        Server.seats.move(bo.id, :opposition, :government),
+        Server.seats.move(bo.id, :opposition, none),
         Server.people.set_disabled(bo.id, true),
       )
     )

@@ -48,7 +48,7 @@ test "both members are told what a clerk's change does to their pair" with test_
     edit_vote(office, "Roads", vote_on("Bridges", 2, 16))  // A new title isn't news.
     edit_vote(office, "Bridges", vote_on("Bridges", 9))
     office.send(Server.votes.withdraw(Seen.of(listed_vote(office, "Ferries"))))
-    office.send(Server.seats.set(bo.id, :government))
+    office.send(Server.seats.move(bo.id, :opposition, :government))
     expect news_for(ann) == [
       "A seat changed, so your pair with Bo on “Schools” lapsed.",
       "“Ferries” was withdrawn, which ends your pair with Bo.",

@@ -8,9 +8,15 @@ import ./lapses
 import ./roles { Role }
 import ./state { State }
 
-// With no side, this takes their seat away.
-export mutation set(_: Staff, edit db: State, edit tx: Tx, id: Text, side: Side?) {
-  assign(edit db, edit tx, access.acting_clerk(db, tx), id, side)
+// `from` is where the clerk saw them, since a move from anywhere else could end pairs that the
+// clerk wasn't warned about. None stands for having no seat.
+export mutation move(_: Staff, edit db: State, edit tx: Tx, id: Text, from: Side?, to: Side?) {
+  clerk = access.acting_clerk(db, tx)
+  if db.seats.get(id) != from {
+    fail calls.invalid("Their seat has just been changed, so please look again.")
+  }
+
+  assign(edit db, edit tx, clerk, id, to)
 }
 
 pub fn assign(edit db: State, edit tx: Tx, _clerk: Clerk, id: Str, side: Side?) {

@@ -42,7 +42,8 @@ test "nobody is both a clerk and a member" with scenarios {
     expect admin.send(Server.people.set_role(ann_id, each(:clerk, :admin))) fails e
       and e.message == "A member can't be a clerk. Vacate their seat first."
     refusal = "A clerk can't have a seat, since clerks take no side."
-    expect admin.send(Server.seats.set(clerk_id, :government)) fails e and e.message == refusal
+    expect admin.send(Server.seats.move(clerk_id, none, :government)) fails e
+      and e.message == refusal
     expect admin.send(Server.people.invite(:clerk, "Cy", "cy@example.com", :opposition)) fails e
       and e.message == refusal
   })
@@ -51,7 +52,8 @@ test "nobody is both a clerk and a member" with scenarios {
 test "a member can't choose their own side" with scenarios {
   play(() => {
     (ann, ann_id) = invited("ann", side: :government)
-    expect ann.send(Server.seats.set(ann_id, :opposition)) fails e and e.kind is :forbidden
+    expect ann.send(Server.seats.move(ann_id, :government, :opposition)) fails e
+      and e.kind is :forbidden
   })
 }
 
@@ -60,7 +62,17 @@ test "a disabled account loses its seat, and can't be given another" with scenar
     (admin, (_, ann_id)) = (signed_in("admin"), invited("ann", side: :government))
     admin.send(Server.people.set_disabled(ann_id, true))
     expect admin.send(Server.people.list()).all(person => person.side is none)
-    expect admin.send(Server.seats.set(ann_id, :government)) fails e
+    expect admin.send(Server.seats.move(ann_id, none, :government)) fails e
       and e.message == "Enable their account before you seat them."
+  })
+}
+
+test "a clerk whose screen is out of date can't move someone who has been seated since"
+    with scenarios {
+  play(() => {
+    (admin, (_, ann_id)) = (signed_in("admin"), invited("ann"))
+    admin.send(Server.seats.move(ann_id, none, :government))
+    expect admin.send(Server.seats.move(ann_id, none, :opposition)) fails e
+      and e.message == "Their seat has just been changed, so please look again."
   })
 }

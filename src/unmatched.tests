@@ -32,7 +32,7 @@ test "an absence leaves the list once it's matched, over, or a former member's" 
     away(amy, 1, 1)
     away(al, 2, 3)
     pair_up(al, bo, ["Roads", "Ferries"])
-    office.send(Server.seats.set(ann.id, none))
+    office.send(Server.seats.move(ann.id, :government, none))
     wait(15h)
     tab = office.open_tab("/unmatched")
     expect column(tab, 1) == ["Bo"]

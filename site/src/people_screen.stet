@@ -114,7 +114,7 @@ fn move(person: Person, side: Side?) {
     if not await dialog.confirm(question, detail, accept: "Change seat") { return }
   }
 
-  await Server.seats.set(person.id, side)
+  await Server.seats.move(person.id, person.side, side)
 }
 
 fn disable(person: Person) {
