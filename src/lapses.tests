@@ -68,3 +68,13 @@ test "a member who crosses the floor or leaves loses their pairs to come, but no
     expect ann.client.send(Server.votes.list(true))[0].partner == "Bo"
   })
 }
+
+test "an offer doesn't come back when a member crosses the floor and returns" {
+  play(() => {
+    (office, ann, bo) = sitting_week()
+    offer(ann, bo, ["Roads"])
+    office.send(Server.seats.move(bo.id, :opposition, :government))
+    office.send(Server.seats.move(bo.id, :government, :opposition))
+    expect bo.client.send(Server.offers.list()).received.is_empty()
+  })
+}

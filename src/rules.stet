@@ -45,6 +45,13 @@ pub State is saved_state.Stored {
     kept_absences = tx.keeps_rule("only a member changes their absences", own_absences)
     proved require kept_absences
 
+    reason_goes = absences.all_changes(
+      before.absences,
+      (id, _, absence) => absence is not none or not reasons.has((tx.user_id, id)),
+    )
+    kept_removal = tx.keeps_rule("a reason is removed with its absence", reason_goes)
+    proved require kept_removal
+
     record_stays = history.all_old_rows(before.history, _ => false)
       and notices.all_changes(
         before.notices,

@@ -77,6 +77,10 @@ test "only a member changes their absences" {
   expect broken_by("ann", db => db.reasons.put(("ann", "ann"), given_away)) == rule
 }
 
+test "a reason is removed with its absence" {
+  expect broken_by("ann", db => db.absences.remove("ann")) == "a reason is removed with its absence"
+}
+
 test "nobody rewrites history, or dismisses another's news" {
   rule = "nobody rewrites history, or dismisses another's news"
   var before = house()

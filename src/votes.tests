@@ -1,7 +1,7 @@
 import test_tabs { css, open_blank_tab }
 import server/scenarios { anonymous, wait }
 import ./account { joined, sign_in_by_form }
-import ./house { clerk, member, vote_on }
+import ./house { clerk, member, pair_up, sitting_week, vote_on }
 import ./main { play, play_in }
 
 with scenarios
@@ -68,6 +68,18 @@ test "a vote leaves an open screen once it's held, and then can't be changed" wi
     postponing = Server.votes.update(id, Edit.of(seen.details, vote_on("Roads", 2)))
     expect office.send(postponing) fails e and e.message == refusal
     expect office.send(Server.votes.withdraw(Seen.of(seen))) fails e and e.message == refusal
+  })
+}
+
+test "the votes that have been held are listed latest first" with test_tabs {
+  play(() => {
+    (_, ann, bo) = sitting_week()
+    pair_up(ann, bo, ["Roads"])
+    wait(54h)
+    tab = ann.client.open_tab("/votes")
+    tab.click("Recently held")
+    expect tab.texts(css("li strong")) == ["Ferries", "Roads"]
+    expect tab.texts(css("li .badge")) == ["Away, unpaired", "Paired with Bo"]
   })
 }
 
