@@ -36,8 +36,12 @@ The brief doesn't settle these. Each says what the app does today.
 - The margin is the Government's votes less the Opposition's, if everyone who isn't away votes with their side. An invited member counts from when they're given a seat.
 - An absence covers whole days, unless it has a time of leaving or of return. A vote at the very time of leaving is missed, and one at the time of return isn't.
 - A member's absences can't overlap, and one that's entered or changed can't have ended already.
-- Suggestions are ranked by how many votes the two could still pair on, and then by name.
+- Suggestions are ranked by how many votes the two could still pair on, and then by name. The best 12 are listed, and any other can be found by name.
 - An offer can be for several votes. Accepting some of them declines the rest.
-- An offer ends when it can no longer be accepted, as when either member pairs with someone else.
+- An offer ends when it can no longer be accepted, as when either member pairs with someone else. It just leaves both their screens.
 - A member who changes sides, gives up their seat or is disabled loses their pairs on the votes to come.
 - A member is told on their first screen when someone else answers their offer, or changes or ends their pair. That isn't mailed.
+- A cutoff is a whole number of hours before its vote, from 0 to 720, and 24 unless the clerk changes it. A pair binds from that very moment.
+- A member has to cancel a pair, or be released from it, before they can remove or shorten the absence that it depends on.
+- An absence on a vote that allows no pairs counts as unmatched.
+- A vote that has been held keeps its pairs and their history, but has no margin. The Votes screen lists the latest 100 such votes.

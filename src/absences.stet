@@ -53,6 +53,8 @@ export mutation add(
   details: AbsenceDetails,
 ) -> Text {
   id = tx.new_id()
+
+  // `save` also replaces absences, so the proof that nobody touches another's needs this.
   if db.absences.has(id) { panic("a new id isn't in use") }
   _ = save(edit db, tx, access.member(db, user), id, details, house)
   id

@@ -90,6 +90,12 @@ pub fn opponents(db: State, me: Member) -> List<Text> {
   db.seats.all().keys().filter(id => db.seats.get(id) != me.side)
 }
 
+// Those who have made the member an offer, or have had one from them.
+pub fn opponents_with_offers(db: State, me: Member) -> List<Text> {
+  ids = Set.of(pairing.offers_of(db, me.id).flat_map(key => [copy key.1, copy key.2]))
+  opponents(db, me).filter(id => ids.has(id))
+}
+
 pub fn votes_needing_partner(db: State, me: Member, now: Moment) -> List<(Text, Vote)> {
   attendance.votes_to_come(db, now).filter(((id, _)) => pairing.needs_partner(db, id, me.id, now))
 }

@@ -1,6 +1,7 @@
 // How two members come to a pair. The app suggests opponents, one member offers, and the other
 // accepts.
 import calls { Seen }
+import text_search
 import unicode
 import zone { Zone }
 import server/backend { Now, ServerZone, Tx, User }
@@ -17,17 +18,36 @@ import ./votes { ListedVote }
 // caller saw it, so nobody agrees to a vote that has since moved, or passed its cutoff.
 pub data Proposal { key opponent_id: Text, opponent: Text, votes: List<ListedVote> }
 
-// `suggested` leaves out the votes on which either of the two has made an offer.
-pub data Proposals { received: List<Proposal>, sent: List<Proposal>, suggested: List<Proposal> }
+// `suggested` leaves out the votes on which either of the two has made an offer. It has only
+// the best, out of `suggested_count`.
+pub data Proposals {
+  received: List<Proposal>,
+  sent: List<Proposal>,
+  suggested: List<Proposal>,
+  suggested_count: Int,
+}
+
+// In a large House hundreds of opponents may match, and every open page asks again after each save.
+const max_suggestions = 12
 
 type Kind = received | sent | suggested
 
-export query list(user: User, db: State, now: Now, house: ServerZone) -> Proposals {
+// `search` narrows the suggestions by name.
+export query list(
+  user: User,
+  db: State,
+  now: Now,
+  house: ServerZone,
+  search: Text = "",
+) -> Proposals {
   me = access.member(db, user)
+  suggested =
+    ranked(db, me, :suggested, now, house).filter(it => text_search.contains(it.opponent, search))
   Proposals {
     received: ranked(db, me, :received, now, house),
     sent: ranked(db, me, :sent, now, house),
-    suggested: ranked(db, me, :suggested, now, house),
+    suggested: suggested[..min(suggested.size, max_suggestions)],
+    suggested_count: suggested.size,
   }
 }
 
@@ -97,7 +117,13 @@ export mutation withdraw(
 // Those with the most votes come first.
 fn ranked(db: State, me: Member, kind: Kind, now: Moment, house: Zone) -> List<Proposal> {
   open_votes = open_votes_of(db, me, now, house)
-  access.opponents(db, me)
+  candidates = if kind is :suggested {
+    access.opponents(db, me)
+  } else {
+    access.opponents_with_offers(db, me)
+  }
+
+  candidates
     .filter_map(opponent_id => proposal(db, me, opponent_id, kind, open_votes, now))
     .sorted_by(it => (-it.votes.size, unicode.name_key(it.opponent)))
 }

@@ -229,3 +229,18 @@ test "only the best suggestions show at first, with a warning after a cutoff" wi
     expect tab.texts(css(".vote-line:has(.warning) > span")) == ["Roads"]
   })
 }
+
+test "in a long list of suggestions, any opponent can be found by name" with test_tabs {
+  play(() => {
+    (_, ann, _) = sitting_week()
+    for number in 10..23 { away(member("Member{number}", :opposition), 3, 3) }
+    tab = ann.client.open_tab("/pairs")
+    tab.click("Show 9 more")
+    expect tab.is_visible("These are the best 12 of 14. Find any other by name.")
+    tab.type("Find an opponent", "member22")
+    expect becomes_true(5s, () => tab.texts(css(".suggested h3")) == ["Member22"])
+    tab.click("Offer to pair with Member22")
+    expect tab.texts(css(".sent h3")) == ["Member22"]
+    expect tab.is_visible("Nobody of that name can be offered a pair.")
+  })
+}

@@ -1,7 +1,7 @@
 // A member's first screen: the votes that they'll miss, and who they can pair with.
 import icons { Icon }
 import ../../src/news
-import ../../src/offers { Proposal }
+import ../../src/offers
 import ../../src/pairs { OwnPair }
 import ../../src/votes { VoteEntry }
 import ./absence_form { NewAbsenceButton }
@@ -9,13 +9,12 @@ import ./dates
 import ./labels { Standing, Stat }
 import ./news_panel { NewsPanel }
 import ./pair_actions { PairActions }
-import ./proposal_cards { ReceivedCard, SentCard, SuggestionCard }
+import ./proposal_cards { ReceivedCard, SentCard }
 import ./shell { Shell }
+import ./suggestions { Suggestions }
 
-const suggestions_at_first = 3
-
-view PairsScreen() at "/pairs" in Shell {
-  live proposals = await Server.offers.list()
+view PairsScreen(edit search: Text = "") at "/pairs" in Shell {
+  live proposals = await Server.offers.list(@search)
   live entries = await Server.votes.list(false)
   live own_pairs = await Server.pairs.mine()
   live updates = await Server.news.list()
@@ -72,7 +71,7 @@ view PairsScreen() at "/pairs" in Shell {
           for proposal in @proposals.sent { <SentCard proposal={proposal}/> }
         </section>
       }
-      <Suggestions proposals={@proposals.suggested} unpaired={@unpaired}/>
+      <Suggestions proposals={@proposals} search={edit @search} unpaired={@unpaired}/>
     </div>
   </div>
 }
@@ -86,28 +85,4 @@ view MissedVote(entry: VoteEntry, pair: OwnPair?) {
     <Standing entry={entry}/>
     if pair is some(own) { <PairActions pair={own} key={own.id}/> }
   </li>
-}
-
-view Suggestions(proposals: List<Proposal>, unpaired: Int) {
-  var shows_all = false
-  live shown = if @shows_all { proposals.size } else { min(proposals.size, suggestions_at_first) }
-
-  <section class="stack">
-    <h2>"Suggested partners"</h2>
-    if unpaired == 0 {
-      <p class="muted">"You don't need another partner."</p>
-    } else if proposals.is_empty() {
-      <p class="muted">
-        "There's nobody else to ask yet. Opponents appear here as they enter their absences."
-      </p>
-    }
-    for proposal in proposals[..@shown] {
-      <SuggestionCard proposal={proposal} unpaired={unpaired}/>
-    }
-    if @shown < proposals.size {
-      <button class="ghost" on.click={@shows_all = true}>
-        "Show {proposals.size - @shown} more"
-      </button>
-    }
-  </section>
 }
