@@ -81,6 +81,10 @@ pub data PairIndexes {
 
 pub PairIndexes is store.Indexes<Text, Pair> {
   fn add_keys(edit self, _id: Text, pair: Pair) {
+    // The rule that nobody has two partners counts these keys, so it needs both to be there.
+    claim @place.has((pair.vote_id, pair.government_id))
+      and @place.has((pair.vote_id, pair.opposition_id))
+
     @place.add_unique((pair.vote_id, pair.government_id))
     @place.add_unique((pair.vote_id, pair.opposition_id))
     @vote.add(pair.vote_id)
