@@ -1,164 +1,429 @@
-// Plays random sessions against the real server. After each step, what the clerk and the members
-// are shown is compared with a plain model of who sits where and who is away.
+// Plays sessions against the real server and against the model in model.tests. The model says
+// whether each action has to succeed or be refused, and what everyone has to be shown after it.
 import calls { CallError, Edit, Seen }
+import sim
 import server/scenarios { TestClient, wait }
 import ../share/sides { Side }
-import ./absences { AbsenceDetails }
+import ../share/tally { Bench, Tally }
+import ./absences { AbsenceDetails, OwnAbsence }
 import ./forecast
-import ./house { Person, away, clerk, days, edit_vote, member, pair_up, vote_on }
+import ./house { Person, clerk, days, member, proposal_with, vote_on }
 import ./main { play }
-import ./offers
-import ./pairs { OwnPair }
+import ./model { Action, Days, Model, Timing, Vote }
+import ./news
+import ./offers { Proposal }
+import ./pairs { OwnPair, Release }
+import ./report
 import ./seats
-import ./votes { ListedVote, VoteDetails }
+import ./unmatched
+import ./votes { CutoffHours, ListedVote, VoteDetails }
 
-type Who = Int where 0 <= it <= 3
-type Day = Int where 2 <= it <= 6
-type Hours = Int where 1 <= it <= 20
+// In the order of the alphabet, which breaks a tie between suggestions.
+const names: List<Text> = ["Amy", "Ann", "Ben", "Bo"]
 
-type Step =
-  | offer(Who)
-  | accept(Who)
-  | cancel(Who)
-  | ask_for_release(Who)
-  | release(Who)
-  | change_absence(Who, Day, Day)
-  | change_vote(Day, Bool)
-  | cross_floor(Who)
-  | let_time_pass(Hours)
+data Session {
+  office: TestClient,
+  people: Map<Text, Person>,
+  vote_ids: Map<Text, Text> = Map(),  // by title
+  model: Model,
+}
 
-const names: List<Text> = ["Ann", "Amy", "Bo", "Ben"]
-
-// What the test knows of a member, without asking the server.
-data Modeled { person: Person, side: Side, first_day: Int, last_day: Int }
-data Session { office: TestClient, members: List<Modeled> }
-
-test "whatever is done, pairs cancel out, bind after the cutoff, and margins are right" (
-  steps: [Step; 14],
-) with scenarios {
+test "whatever is done, the server answers as the model does" (kinds: [Kind; 24]) with scenarios {
   set_time_limit(5m)
   play(() => {
     var session = begin()
-    for step in steps {
-      before = session.all_pairs()
-      session.take_step(step) catch refusal {
-        // A broken rule or a panic would be the server's fault, and not one of these.
-        expect refusal.kind is :invalid | :not_found
-      }
-
-      session.check_pairs()
-      session.check_forecast()
-      session.check_still_bound(before, step)
+    for kind in kinds {
+      actions = session.choices(kind)
+      if actions.is_empty() { continue }
+      _ = session.act(sim.one_of(actions))
+      session.check()
     }
   })
 }
 
-// Everyone is away all week. Ann and Bo are paired on Roads, whose cutoff has passed, and on
-// Ferries.
+// A quick run of the test above tries only a few sessions, so this one takes every kind of action.
+test "a session with every kind of action agrees with the model" with scenarios {
+  set_time_limit(5m)
+  script: List<(Action, Bool)> = [
+    (:cancel("Ann", "Roads"), false),
+    (:release("Ann", "Roads"), false),
+    (:ask_for_release("Bo", "Roads"), false),
+    (:keep("Bo", "Roads"), true),
+    (:ask_for_release("Bo", "Roads"), true),
+    (:keep("Bo", "Roads"), true),
+    (:accept("Ben", "Amy", []), false),
+    (:accept("Ben", "Amy", ["Roads", "Ferries"]), true),
+    (:decline("Ann", "Ben"), true),
+    (:offer("Amy", "Bo", ["Schools"]), true),
+    (:withdraw_offer("Amy", "Bo"), true),
+    (:change_vote("Ferries", Timing { day: 3, cutoff_hours: 53 }), true),
+    (:cancel("Bo", "Ferries"), false),
+    (:change_vote("Ferries", Timing { day: 3, cutoff_hours: 52 }), true),
+    (:remove_absence("Bo", all_week), false),
+    (:cancel("Bo", "Ferries"), true),
+    (:change_absence("Bo", all_week, Days { first: 3, last: 6 }), false),
+    (:change_absence("Bo", all_week, Days { first: 2, last: 2 }), true),
+    (:add_absence("Bo", Days { first: 2, last: 3 }), false),
+    (:add_absence("Bo", Days { first: 5, last: 6 }), true),
+    (:remove_absence("Bo", Days { first: 5, last: 6 }), true),
+    (:ask_for_release("Amy", "Roads"), true),
+    (:release("Ben", "Roads"), true),
+    (:dismiss_news("Amy"), true),
+    (:let_time_pass(23), true),
+    (:withdraw_vote("Roads"), false),
+    (:add_vote("Canals", Timing { day: 2, hour: 8 }), false),
+    (:add_vote("Canals", Timing { day: 4 }), true),
+    (:offer("Ann", "Ben", ["Canals", "Schools"]), true),
+    (:accept("Ben", "Ann", ["Canals", "Schools"]), true),
+    (:withdraw_vote("Ferries"), true),
+    (:change_vote("Canals", Timing { day: 7 }), true),
+    (:seat("Ann", none), true),
+    (:add_absence("Ann", Days { first: 7, last: 7 }), false),
+    (:seat("Ann", :opposition), true),
+    (:offer("Amy", "Ann", ["Schools"]), true),
+    (:accept("Ann", "Amy", ["Schools"]), true),
+    (:change_vote("Schools", Timing { day: 5, allows_pairing: false }), true),
+  ]
+
+  play(() => {
+    var session = begin()
+    for (action, is_allowed) in script {
+      expect session.act(action) == is_allowed
+      session.check()
+    }
+  })
+}
+
+const all_week = Days { first: 2, last: 6 }
+
+// Everyone is away all week, and two offers are open. Ann and Bo are paired on Ferries and on
+// Roads, whose cutoff has passed, and from which Ann has asked to be released.
 fn begin() -> Session {
-  office = clerk()
-  for vote in [vote_on("Roads", 2, 8), vote_on("Ferries", 3), vote_on("Schools", 5)] {
-    _ = office.send(Server.votes.add(vote))
+  var session = Session { office: clerk(), people: Map(), model: Model {} }
+  for name in names {
+    side: Side = if name.starts_with("A") { :government } else { :opposition }
+    session.people[name] = member(name, side)
+    session.model.seats[name] = side
+    expect session.act(:add_absence(name, all_week))
   }
 
-  members = List.filled_by(names.size, i => {
-    side: Side = if i < 2 { :government } else { :opposition }
-    Modeled { person: member(names[i], side), side, first_day: 2, last_day: 6 }
+  opening: List<Action> = [
+    :add_vote("Roads", Timing { day: 2, hour: 8 }),
+    :add_vote("Ferries", Timing { day: 3 }),
+    :add_vote("Schools", Timing { day: 5 }),
+    :offer("Ann", "Bo", ["Roads", "Ferries"]),
+    :accept("Bo", "Ann", ["Roads", "Ferries"]),
+    :ask_for_release("Ann", "Roads"),
+    :offer("Amy", "Ben", ["Roads", "Ferries", "Schools"]),
+    :offer("Ben", "Ann", ["Schools"]),
+  ]
+
+  for action in opening { expect session.act(action) }
+  session
+}
+
+// ## Choosing an action
+
+type Kind =
+  | offer
+  | accept
+  | decline
+  | withdraw_offer
+  | cancel
+  | ask_for_release
+  | release
+  | keep
+  | add_absence
+  | change_absence
+  | remove_absence
+  | dismiss_news
+  | add_vote
+  | move_vote
+  | change_cutoff
+  | switch_pairing
+  | withdraw_vote
+  | seat
+  | let_time_pass
+
+// Everything of that kind that someone could try from their screen, whether or not it's allowed.
+fn Session.choices(self, kind: Kind) -> List<Action> {
+  couples = names.flat_map(one => names.map(other => (copy one, copy other)))
+  with_offers = couples.filter(((from, to)) => not @model.offered(from, to).is_empty())
+  places = @model.to_come().flat_map(vote => {
+    names
+      .filter(name => @model.pair_of(name, vote.title) is not none)
+      .map(name => (copy name, copy vote.title))
   })
 
-  for one in members { away(one.person, 2, 6) }
-  pair_up(members[0].person, members[2].person, ["Roads", "Ferries"])
-  Session { office, members }
-}
+  own_absences = @model.absences.filter(it => @model.seats.has(it.name))
+  week = [1, 2, 3, 4, 5, 6, 7]
+  spans = week.flat_map(first => [-1, 0, 1, 4].map(more => Days {
+    first: first + 1,
+    last: first + 1 + more,
+  }))
 
-fn Session.take_step(edit self, step: Step) fails CallError {
-  match step {
-    :offer(who) => {
-      proposal = @client(who).send(Server.offers.list()).suggested.first() else return
-      @client(who).send(Server.offers.make(Seen.of(proposal), proposal.votes.map(it => copy it.id)))
-    }
-    :accept(who) => {
-      proposal = @client(who).send(Server.offers.list()).received.first() else return
-      @client(who)
-        .send(Server.offers.accept(Seen.of(proposal), proposal.votes.map(it => copy it.id)))
-    }
-    :cancel(who) => @client(who).send(Server.pairs.cancel(@first_pair(who) else return))
-    :ask_for_release(who) =>
-      @client(who).send(Server.pairs.ask_for_release(@first_pair(who) else return))
-    :release(who) => @client(who).send(Server.pairs.release(@first_pair(who) else return))
-    :change_absence(who, first, last) => {
-      seen = copy @client(who).send(Server.absences.mine())[0].absence
-      change = Edit.of(seen.details, AbsenceDetails { span: days(first, last) })
-      _ = @client(who).send(Server.absences.update(seen.id, change))
-      (@members[who].first_day, @members[who].last_day) = (first, last)
-    }
-    :change_vote(day, allows_pairing) => {
-      title = @office.send(Server.votes.list(false)).first()?.vote.details.title else return
-      edit_vote(@office, title, VoteDetails { ..vote_on(title, day), allows_pairing })
-    }
-    :cross_floor(who) => {
-      edit crosser = @members[who]
-      side: Side = if crosser.side == :government { :opposition } else { :government }
-      @office.send(Server.seats.move(crosser.person.id, crosser.side, side))
-      crosser.side = side
-    }
-    :let_time_pass(hours) => wait(1h * hours)
+  sides: List<Side?> = [:government, :opposition, none]
+  match kind {
+    :offer => couples.flat_map(((from, to)) => {
+      ticks(@model.suggested(from, to)).map(titles => Action.offer(from, to, titles))
+    })
+    :accept => with_offers.flat_map(((from, to)) => {
+      ticks(@model.offered(from, to)).map(titles => Action.accept(to, from, titles))
+    })
+    :decline => with_offers.map(((from, to)) => Action.decline(to, from))
+    :withdraw_offer => with_offers.map(((from, to)) => Action.withdraw_offer(from, to))
+    :cancel => places.map(((name, title)) => Action.cancel(name, title))
+    :ask_for_release => places.map(((name, title)) => Action.ask_for_release(name, title))
+    :release => places.map(((name, title)) => Action.release(name, title))
+    :keep => places.map(((name, title)) => Action.keep(name, title))
+    :add_absence => names.flat_map(name => spans.map(span => Action.add_absence(name, span)))
+    :change_absence =>
+      own_absences.flat_map(it => spans.map(span => Action.change_absence(it.name, it.days, span)))
+    :remove_absence => own_absences.map(it => Action.remove_absence(it.name, it.days))
+    :dismiss_news =>
+      @model.notices.filter(it => @model.seats.has(it.name)).map(it => Action.dismiss_news(it.name))
+    :add_vote => week.map(day => Action.add_vote("Bill {@vote_ids.size}", Timing { day }))
+    :move_vote => @model.votes.flat_map(it => {
+      week.map(day => Action.change_vote(it.title, Timing { ..it.timing, day }))
+    })
+    :change_cutoff => @model.votes.flat_map(it => {
+      [0, 24, 60, 720].map(cutoff_hours => Action.change_vote(it.title, Timing {
+        ..it.timing,
+        cutoff_hours,
+      }))
+    })
+    :switch_pairing => @model.votes.map(it => {
+      Action.change_vote(it.title, Timing {
+        ..it.timing,
+        allows_pairing: not it.timing.allows_pairing,
+      })
+    })
+    :withdraw_vote => @model.votes.map(it => Action.withdraw_vote(it.title))
+    :seat => names.flat_map(name => sides.map(side => Action.seat(name, side)))
+    :let_time_pass => [1, 5, 18, 23, 29].map(hours => Action.let_time_pass(hours))
   }
 }
 
-fn Session.client(self, who: Int) -> TestClient { @members[who].person.client }
-fn Session.pairs_of(self, who: Int) -> List<OwnPair> { @client(who).send(Server.pairs.mine()) }
-
-fn Session.all_pairs(self) -> List<List<OwnPair>> {
-  List.filled_by(names.size, who => @pairs_of(who))
+// Ways to tick some of a card's votes: all of them, all but one, and just one.
+fn ticks(titles: [Text]) -> List<List<Text>> {
+  titles.flat_map(one => [titles.filter(_ => true), titles.filter(it => it != one), [copy one]])
 }
 
-fn Session.first_pair(self, who: Int) -> Seen<OwnPair>? {
-  @pairs_of(who).first().map(it => Seen.of(it))
+// ## Taking it
+
+// Returns whether the action was allowed.
+fn Session.act(edit self, action: Action) -> Bool {
+  expected = @model.after(action)
+  @send(action) catch refusal {
+    has_no_seat = action is :add_absence(name, _) and not @model.seats.has(name)
+    expect expected is none
+    expect refusal.kind == if has_no_seat { :forbidden } else { :invalid }
+    return false
+  }
+
+  @model = expected else panic("the server allowed what the model refuses")
+  true
 }
 
-fn Modeled.misses(self, vote: ListedVote) -> Bool {
-  @first_day <= vote.details.date.day <= @last_day
-}
-
-fn Session.check_pairs(self) {
-  everyones = @all_pairs()
-  for who, own in everyones {
-    for pair in own {
-      partner = names.find(pair.partner) else panic("the partner is a member")
-      expect own.count(it => it.vote.id == pair.vote.id) == 1
-      expect everyones[partner].any(it => it.id == pair.id and it.partner == names[who])
-      expect @members[partner].side != @members[who].side
-      expect @members[who].misses(pair.vote) and pair.vote.details.allows_pairing
+fn Session.send(edit self, action: Action) fails CallError {
+  match action {
+    :offer(name, to, titles) => {
+      seen = @card(to, @client(name).send(Server.offers.list()).suggested)
+      @client(name).send(Server.offers.make(seen, titles.map(it => @vote_id(it))))
     }
+    :accept(name, from, titles) => {
+      seen = @card(from, @client(name).send(Server.offers.list()).received)
+      @client(name).send(Server.offers.accept(seen, titles.map(it => @vote_id(it))))
+    }
+    :decline(name, from) => {
+      seen = @card(from, @client(name).send(Server.offers.list()).received)
+      @client(name).send(Server.offers.decline(seen))
+    }
+    :withdraw_offer(name, to) => {
+      seen = @card(to, @client(name).send(Server.offers.list()).sent)
+      @client(name).send(Server.offers.withdraw(seen))
+    }
+    :cancel(name, title) => @client(name).send(Server.pairs.cancel(@pair(name, title)))
+    :ask_for_release(name, title) =>
+      @client(name).send(Server.pairs.ask_for_release(@pair(name, title)))
+    :release(name, title) => @client(name).send(Server.pairs.release(@pair(name, title)))
+    :keep(name, title) => @client(name).send(Server.pairs.keep(@pair(name, title)))
+    :add_absence(name, span) =>
+      _ = @client(name).send(Server.absences.add(absence_details(name, span)))
+    :change_absence(name, was, span) => {
+      seen = @absence(name, was)
+      change = Edit.of(seen.details, absence_details(name, span))
+      _ = @client(name).send(Server.absences.update(seen.id, change))
+    }
+    :remove_absence(name, span) =>
+      @client(name).send(Server.absences.withdraw(Seen.of(@absence(name, span))))
+    :dismiss_news(name) =>
+      @client(name).send(Server.news.dismiss(@client(name).send(Server.news.list())[0].id))
+    :add_vote(title, timing) =>
+      @vote_ids[title] = @office.send(Server.votes.add(vote_details(title, timing)))
+    :change_vote(title, timing) => {
+      seen = @vote(title)
+      _ = @office.send(
+        Server.votes.update(seen.id, Edit.of(seen.details, vote_details(title, timing)))
+      )
+    }
+    :withdraw_vote(title) => @office.send(Server.votes.withdraw(Seen.of(@vote(title))))
+    :seat(name, side) =>
+      @office.send(Server.seats.move(@person(name).id, @model.seats.get(name), side))
+    :let_time_pass(hours) => wait(1h * hours, jumps: 4)
   }
 }
 
-// The model's count knows nothing of pairs, so this also shows that they don't change a margin.
+fn Session.person(self, name: Str) -> Person { @people.get(name) else panic("no such member") }
+fn Session.client(self, name: Str) -> TestClient { @person(name).client }
+fn Session.vote_id(self, title: Str) -> Text { @vote_ids.get(title) else panic("no such vote") }
+
+fn Session.card(self, opponent: Str, proposals: [Proposal]) -> Seen<Proposal> {
+  Seen.of(proposal_with(@person(opponent), proposals))
+}
+
+fn Session.vote(self, title: Str) -> ListedVote {
+  @office.send(Server.report.on_vote(@vote_id(title))).vote
+}
+
+fn Session.pair(self, name: Str, title: Str) -> Seen<OwnPair> {
+  own = @client(name).send(Server.pairs.mine())
+  Seen.of(own.first_where(it => it.vote.details.title == title) else panic("no such pair"))
+}
+
+fn Session.absence(self, name: Str, span: Days) -> OwnAbsence {
+  own = @client(name).send(Server.absences.mine()).map(it => copy it.absence)
+  own.first_where(it => it.details == absence_details(name, span)) else panic("no such absence")
+}
+
+// Each absence has a reason of its own, so one that's shown in the wrong place is noticed.
+fn absence_details(name: Str, span: Days) -> AbsenceDetails {
+  AbsenceDetails { span: days(span.first, span.last), reason: "{name}'s, from day {span.first}" }
+}
+
+fn vote_details(title: Str, timing: Timing) -> VoteDetails {
+  VoteDetails {
+    ..vote_on(title, timing.day, timing.hour),
+    allows_pairing: timing.allows_pairing,
+    cutoff_hours: CutoffHours(timing.cutoff_hours),
+  }
+}
+
+// ## Comparing what's shown
+
+fn Session.check(self) {
+  for name in names {
+    if not @model.seats.has(name) {
+      expect @client(name).send(Server.offers.list()) fails e and e.kind is :forbidden
+      continue
+    }
+
+    @check_proposals(name)
+    @check_pairs(name)
+    @check_news(name)
+  }
+
+  @check_forecast()
+  @check_unmatched()
+  for vote in @model.votes { @check_report(vote.title) }
+}
+
+fn Session.check_proposals(self, name: Str) {
+  shown = @client(name).send(Server.offers.list())
+  expect cards(shown.received) == ranked(other => @model.offered(other, name))
+  expect cards(shown.sent) == ranked(other => @model.offered(name, other))
+  expect cards(shown.suggested) == ranked(other => @model.suggested(name, other))
+  expect shown.suggested_count == shown.suggested.size
+}
+
+fn cards(proposals: [Proposal]) -> List<(Text, List<Text>)> {
+  proposals.map(it => (copy it.opponent, it.votes.map(vote => Text(vote.details.title))))
+}
+
+fn ranked(titles_with: fn(Str) -> List<Text>) -> List<(Text, List<Text>)> {
+  all = names.map(name => (copy name, titles_with(name)))
+  all.filter(it => not it.1.is_empty()).sorted_by(it => -it.1.size)
+}
+
+fn Session.check_pairs(self, name: Str) {
+  expected = @model.to_come().filter_map(vote => {
+    pair = try @model.pair_of(name, vote.title)
+    release: Release = match pair.asked_by {
+      none => :not_asked
+      some(asker) => if asker == name { :asked_by_me } else { :asked_by_partner }
+    }
+
+    (copy vote.title, pair.partner_of(name), release, vote.timing.cutoff() <= @model.now)
+  })
+
+  shown = @client(name).send(Server.pairs.mine()).map(it => {
+    (Text(it.vote.details.title), copy it.partner, it.release, it.vote.stage is :after_cutoff)
+  })
+
+  expect shown == expected
+}
+
+fn Session.check_news(self, name: Str) {
+  shown = @client(name).send(Server.news.list()).reversed().flat_map(it => {
+    it.vote_titles.map(title => model.Notice { name, what: it.what, partner: it.partner, title })
+  })
+
+  expect shown == @model.notices.filter(it => it.name == name)
+}
+
 fn Session.check_forecast(self) {
-  for expected in @office.send(Server.forecast.list()) {
-    voting = @members.filter(it => not it.misses(expected.vote))
-    expect expected.tally.margin()
-      == voting.count(it => it.side == :government) - voting.count(it => it.side == :opposition)
-    expect expected.tally.government.paired == expected.tally.opposition.paired
+  shown = @office.send(Server.forecast.list())
+  expected = @model.to_come().map(vote => {
+    tally = Tally { government: @bench(vote, :government), opposition: @bench(vote, :opposition) }
+    (vote_details(vote.title, vote.timing), tally)
+  })
+
+  expect shown.map(it => (copy it.vote.details, it.tally)) == expected
+  expect shown.all(it => it.tally.government.paired == it.tally.opposition.paired)
+}
+
+// Who is voting is counted without a look at the pairs, so they can't have changed a margin.
+fn Session.bench(self, vote: Vote, side: Side) -> Bench {
+  seated = names.filter(name => @model.seats.get(name) == side)
+  Bench {
+    voting: seated.count(name => not @model.misses(name, vote)),
+    paired: seated.count(name => @model.pair_of(name, vote.title) is not none),
+    unmatched: seated.count(name => {
+      @model.misses(name, vote) and @model.pair_of(name, vote.title) is none
+    }),
   }
 }
 
-fn Session.check_still_bound(self, before: [List<OwnPair>], step: Step) {
-  (who, is_release) = match step {
-    :change_vote(..) | :cross_floor(_) | :let_time_pass(_) => return
-    :release(who) => (who, true)
-    :offer(who)
-      | :accept(who)
-      | :cancel(who)
-      | :ask_for_release(who)
-      | :change_absence(who, _, _) => (who, false)
+fn Session.check_unmatched(self) {
+  shown = @office.send(Server.unmatched.absences()).sorted_by(it => (copy it.member, it.from))
+  expected = @model.absences
+    .filter(it => @model.seats.has(it.name) and not @model.has_ended(it.days))
+    .sorted_by(it => (copy it.name, it.days.first))
+  expect shown.size == expected.size
+  for i, absence in expected {
+    (line, name) = (shown[i], absence.name)
+    missed = @model.to_come().filter(vote => absence.days.cover(vote))
+    unmatched = missed.filter(vote => @model.pair_of(name, vote.title) is none)
+    expect line.member == name and line.side == @model.seats.get(name)
+    expect AbsenceDetails { span: line.span, reason: line.reason }
+      == absence_details(name, absence.days)
+    expect line.paired == missed.size - unmatched.size
+    expect line.unmatched.map(it => (copy it.title, it.allows_pairing))
+      == unmatched.map(it => (copy it.title, it.timing.allows_pairing))
   }
+}
 
-  after = @pairs_of(who)
-  for pair in before[who] {
-    is_free =
-      pair.vote.stage is :before_cutoff or (is_release and pair.release is :asked_by_partner)
-    expect is_free or after.any(it => it.id == pair.id)
-  }
+// This covers the votes that have been held too.
+fn Session.check_report(self, title: Str) {
+  shown = @office.send(Server.report.on_vote(@vote_id(title)))
+  expect shown.pairs.map(it => model.Pair {
+    title,
+    government: it.government,
+    opposition: it.opposition,
+    asked_by: it.release_asked_by,
+  }) == @model.pairs.filter(it => it.title == title)
+
+  events = @model.history.filter(it => it.pair.title == title).reversed()
+  expect shown.history.map(it => "{it.what.name} by {it.by}: {it.government}, {it.opposition}")
+    == events.map(it => "{it.what.name} by {it.by}: {it.pair.government}, {it.pair.opposition}")
 }

@@ -1,0 +1,246 @@
+// A plain model of the House, written from NOTES.md. It shares no code with the server, and
+// sessions.tests compares the two. A member goes by their name, a vote by its title, and a time by
+// the hours since the end of February.
+import ../share/sides { Side }
+import ./state { Happening }
+
+// Both days are included.
+pub data Days { first: Int, last: Int }
+pub data Timing { day: Int, hour: Int = 14, cutoff_hours: Int = 24, allows_pairing: Bool = true }
+
+// The first name in each is who does it, unless that's the clerk.
+pub type Action =
+  | offer(Text, Text, List<Text>)
+  | accept(Text, Text, List<Text>)
+  | decline(Text, Text)
+  | withdraw_offer(Text, Text)
+  | cancel(Text, Text)
+  | ask_for_release(Text, Text)
+  | release(Text, Text)
+  | keep(Text, Text)
+  | add_absence(Text, Days)
+  | change_absence(Text, Days, Days)
+  | remove_absence(Text, Days)
+  | dismiss_news(Text)
+  | add_vote(Text, Timing)
+  | change_vote(Text, Timing)
+  | withdraw_vote(Text)
+  | seat(Text, Side?)
+  | let_time_pass(Int)
+
+pub data Vote { title: Text, timing: Timing }
+pub data Absence { name: Text, days: Days }
+pub data Offer { title: Text, from: Text, to: Text }
+pub data Pair { title: Text, government: Text, opposition: Text, asked_by: Text? = none }
+pub data Event { pair: Pair, what: Happening, by: Text }
+pub data Notice { name: Text, what: Happening, partner: Text, title: Text }
+
+pub data Model {
+  now: Int = 24 + 9,
+  seats: Map<Text, Side> = Map(),
+  votes: List<Vote> = [],
+  absences: List<Absence> = [],
+  offers: List<Offer> = [],
+  pairs: List<Pair> = [],
+  history: List<Event> = [],
+  notices: List<Notice> = [],
+}
+
+pub fn Timing.at(self) -> Int { 24 * @day + @hour }
+pub fn Timing.cutoff(self) -> Int { @at() - @cutoff_hours }
+pub fn Days.cover(self, vote: Vote) -> Bool { @first <= vote.timing.day <= @last }
+pub fn Pair.has(self, name: Str) -> Bool { name == @government or name == @opposition }
+
+pub fn Pair.partner_of(self, name: Str) -> Text {
+  if name == @government { @opposition } else { @government }
+}
+
+// ## Questions
+
+pub fn Model.vote(self, title: Str) -> Vote? { @votes.first_where(it => it.title == title) }
+pub fn Model.has_ended(self, days: Days) -> Bool { 24 * (days.last + 1) <= @now }
+
+pub fn Model.to_come(self) -> List<Vote> {
+  @votes.filter(it => @now < it.timing.at()).sorted_by(it => it.timing.at())
+}
+
+pub fn Model.misses(self, name: Str, vote: Vote) -> Bool {
+  @absences.any(it => it.name == name and it.days.cover(vote))
+}
+
+pub fn Model.pair_of(self, name: Str, title: Str) -> Pair? {
+  @pairs.first_where(it => it.title == title and it.has(name))
+}
+
+// The titles of the votes on which `from` has made `to` an offer.
+pub fn Model.offered(self, from: Str, to: Str) -> List<Text> {
+  @to_come().map(it => copy it.title).filter(title => @offers.has(Offer { title, from, to }))
+}
+
+// The titles of the votes on which the two could pair, and neither has made an offer.
+pub fn Model.suggested(self, one: Str, other: Str) -> List<Text> {
+  taken = @offered(one, other) + @offered(other, one)
+  titles = @to_come().map(it => copy it.title)
+  titles.filter(title => @can_pair(title, one, other) and not taken.has(title))
+}
+
+fn Model.is_fair(self, title: Str, one: Str, other: Str) -> Bool {
+  vote = @vote(title) else return false
+  vote.timing.allows_pairing
+    and [one, other].all(name => @seats.has(name) and @misses(name, vote))
+    and @seats.get(one) != @seats.get(other)
+}
+
+fn Model.can_pair(self, title: Str, one: Str, other: Str) -> Bool {
+  not @is_held(title)
+    and @is_fair(title, one, other)
+    and [one, other].all(name => @pair_of(name, title) is none)
+}
+
+fn Model.is_held(self, title: Str) -> Bool {
+  @vote(title) is some(vote) and vote.timing.at() <= @now
+}
+
+fn Model.unfair_pairs(self) -> List<Pair> {
+  @pairs.filter(
+    it => not @is_held(it.title) and not @is_fair(it.title, it.government, it.opposition)
+  )
+}
+
+// ## Changes
+
+// Returns none if the action has to be refused.
+pub fn Model.after(self, action: Action) -> Model? {
+  var next = copy self
+
+  // A clerk's change ends the pairs that it makes unfair, so any that's left was a member's doing.
+  if not next.apply(action) or not next.unfair_pairs().is_empty() { return none }
+  next.offers = next.offers.filter(it => next.can_pair(it.title, it.from, it.to))
+  next
+}
+
+fn Model.apply(edit self, action: Action) -> Bool {
+  match action {
+    :offer(from, to, titles) => {
+      if titles.is_empty() { return false }
+      for title in titles { @offers.push(Offer { title, from, to }) }
+    }
+    :accept(name, from, titles) => {
+      if titles.is_empty() { return false }
+      @answer(name, from, titles)
+    }
+    :decline(name, from) => @answer(name, from, [])
+    :withdraw_offer(name, to) => @offers.retain(it => it.from != name or it.to != to)
+    :cancel(name, title) => {
+      if @vote(title) is some(vote) and vote.timing.cutoff() <= @now { return false }
+      @end(@own_pair(name, title), :canceled, name)
+    }
+    :ask_for_release(name, title) => {
+      if @own_pair(name, title).asked_by is not none { return false }
+      @set_request(@own_pair(name, title), name, :release_asked, name)
+    }
+    :release(name, title) => {
+      pair = @own_pair(name, title)
+      if pair.asked_by != pair.partner_of(name) { return false }
+      @end(pair, :released, name)
+    }
+    :keep(name, title) => {
+      pair = @own_pair(name, title)
+      asker = pair.asked_by else return true
+      @set_request(
+        pair,
+        none,
+        if asker == name { :request_withdrawn } else { :release_refused },
+        name,
+      )
+    }
+    :add_absence(name, days) => return @add_absence(name, days)
+    :change_absence(name, was, days) => {
+      @absences.retain(it => it != Absence { name, days: was })
+      return @add_absence(name, days)
+    }
+    :remove_absence(name, days) => @absences.retain(it => it != Absence { name, days })
+    :dismiss_news(name) => @notices.retain(it => it.name != name)
+    :add_vote(title, timing) => {
+      if timing.at() <= @now { return false }
+      @votes.push(Vote { title, timing })
+    }
+    :change_vote(title, timing) => {
+      if @is_held(title) or timing.at() <= @now { return false }
+      edit vote = @votes[@votes.find_where(it => it.title == title) else panic("it isn't listed")]
+      has_moved = (timing.at(), timing.cutoff()) != (vote.timing.at(), vote.timing.cutoff())
+      vote.timing = timing
+      for pair in @pairs.filter(it => it.title == title) {
+        if @unfair_pairs().has(pair) {
+          @end(pair, :vote_changed, "Clerk")
+        } else if has_moved {
+          @record(pair, :rescheduled, "Clerk")
+        }
+      }
+    }
+    :withdraw_vote(title) => {
+      if @is_held(title) { return false }
+      @votes.retain(it => it.title != title)
+      for pair in @unfair_pairs() { @end(pair, :vote_withdrawn, "Clerk") }
+    }
+    :seat(name, side) => {
+      if side is some(new_side) { @seats[name] = new_side } else { _ = @seats.swap_remove(name) }
+      for vote in @to_come() {
+        pair = @pair_of(name, vote.title) else continue
+        if @unfair_pairs().has(pair) { @end(pair, :seat_changed, "Clerk") }
+      }
+    }
+    :let_time_pass(hours) => @now += hours
+  }
+
+  true
+}
+
+fn Model.add_absence(edit self, name: Str, days: Days) -> Bool {
+  overlaps = @absences.any(it => {
+    it.name == name and it.days.first <= days.last and days.first <= it.days.last
+  })
+
+  @absences.push(Absence { name, days })
+  @seats.has(name) and days.first <= days.last and not @has_ended(days) and not overlaps
+}
+
+fn Model.answer(edit self, name: Str, from: Str, accepted: [Text]) {
+  for title in @offered(from, name) {
+    @offers.retain(it => it != Offer { title, from, to: name })
+    if accepted.has(title) {
+      (government, opposition) = if @seats.get(name) == :government {
+        (name, from)
+      } else {
+        (from, name)
+      }
+
+      @pairs.push(Pair { title, government, opposition })
+      @record(Pair { title, government, opposition }, :paired, name)
+    } else {
+      @notices.push(Notice { name: from, what: :declined, partner: name, title })
+    }
+  }
+}
+
+fn Model.own_pair(self, name: Str, title: Str) -> Pair {
+  @pair_of(name, title) else panic("they aren't paired")
+}
+
+fn Model.end(edit self, pair: Pair, what: Happening, by: Str) {
+  @pairs.retain(it => it != pair)
+  @record(pair, what, by)
+}
+
+fn Model.set_request(edit self, pair: Pair, asker: Str?, what: Happening, by: Str) {
+  @pairs[@pairs.find(pair) else panic("it has ended")].asked_by = asker.map(it => Text(it))
+  @record(pair, what, by)
+}
+
+fn Model.record(edit self, pair: Pair, what: Happening, by: Str) {
+  @history.push(Event { pair, what, by })
+  for name in [copy pair.government, copy pair.opposition] {
+    if name == by { continue }
+    @notices.push(Notice { name, what, partner: pair.partner_of(name), title: pair.title })
+  }
+}
