@@ -21,6 +21,11 @@ pub fn away_at(db: State, at: Moment) -> Set<Text> {
 
 // Soonest first, each with its id.
 pub fn votes_to_come(db: State, now: Moment) -> List<(Text, Vote)> {
+  claim every (id, vote) in result { db.votes.row(id) == vote and now < vote.at }
+  claim every id: Text {
+    if db.votes.row(id) is some(vote) and now < vote.at { result.has((id, vote)) }
+  }
+
   db.votes.all_by(it => it.at).after(now).to_list()
 }
 

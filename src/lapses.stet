@@ -7,11 +7,22 @@ import ./state { Happening, Pair, State, Vote }
 
 // Call this once a vote has been edited or withdrawn.
 pub fn after_vote_change(edit db: State, edit tx: Tx, vote_id: Str, old_vote: Vote) {
+  claim only_lapsed(old db, db, tx.now)
+  claim every id: Text {
+    if db.pairs.row(id) is some(pair) and pair.vote_id == vote_id { db.may_stand(pair, tx.now) }
+  }
+
   new_vote = db.votes.get(vote_id)
   title = new_vote?.title else old_vote.title
   cause: Happening = if new_vote is none { :vote_withdrawn } else { :vote_changed }
   is_rescheduled = new_vote?.at != old_vote.at or new_vote?.cutoff != old_vote.cutoff
-  for id in db.pairs.all_with_key(it => it.vote, vote_id).keys() {
+  ids = db.pairs.all_with_key(it => it.vote, vote_id).keys()
+  for done, id in ids {
+    invariant only_lapsed(old db, db, tx.now) and tx.now == old tx.now
+    invariant every i in 0..done {
+      if db.pairs.row(ids[i]) is some(kept) { (old db).may_stand(kept, tx.now) }
+    }
+
     pair = db.pairs.get(id) else continue
     if not stands(db, pair, tx.now) {
       db.pairs.remove(id)
@@ -26,7 +37,22 @@ pub fn after_vote_change(edit db: State, edit tx: Tx, vote_id: Str, old_vote: Vo
 
 // Call this once a member has changed sides or lost their seat.
 pub fn after_seat_change(edit db: State, edit tx: Tx, member_id: Str) {
-  for (id, _, vote) in pairing.pairs_to_come(db, member_id, tx.now) {
+  claim only_lapsed(old db, db, tx.now)
+  claim every id: Text {
+    if db.pairs.row(id) is some(pair)
+        and pair.has(member_id)
+        and db.votes.row(pair.vote_id) is not none {
+      db.may_stand(pair, tx.now)
+    }
+  }
+
+  own = pairing.pairs_to_come(db, member_id, tx.now)
+  for done, (id, _, vote) in own {
+    invariant only_lapsed(old db, db, tx.now) and tx.now == old tx.now
+    invariant every i in 0..done {
+      if db.pairs.row(own[i].0) is some(kept) { (old db).may_stand(kept, tx.now) }
+    }
+
     pair = db.pairs.get(id) else continue
     if stands(db, pair, tx.now) { continue }
     db.pairs.remove(id)
@@ -36,8 +62,27 @@ pub fn after_seat_change(edit db: State, edit tx: Tx, member_id: Str) {
   pairing.drop_dead_offers(edit db, pairing.offers_of(db, member_id), tx.now)
 }
 
+// Of the rows that a pair depends on, nothing has changed but that some unfair pairs have gone.
+spec fn only_lapsed(before: State, after: State, now: Moment) -> Bool {
+  identical(after, State {
+    ..before,
+    pairs: after.pairs,
+    offers: after.offers,
+    history: after.history,
+    notices: after.notices,
+  })
+    and every id: Text {
+      after.pairs.row(id) == before.pairs.row(id)
+        or (after.pairs.row(id) is none
+          and before.pairs.row(id) is some(pair)
+          and not before.may_stand(pair, now))
+    }
+}
+
 // A pair on a vote that has been held stays on the record, whatever has changed since.
 fn stands(db: State, pair: Pair, now: Moment) -> Bool {
+  claim result == db.may_stand(pair, now)
+
   vote = db.votes.get(pair.vote_id) else return false
   if vote.at <= now { return true }
   vote.allows_pairing

@@ -4,11 +4,30 @@ import ./state { OfferKey, Pair, State, Vote }
 
 // The member's pair on this vote, with its id.
 pub fn pair_of(db: State, vote_id: Str, member_id: Str) -> (Text, Pair)? {
+  claim if result is some((id, pair)) {
+    db.pairs.row(id) == pair and pair.vote_id == vote_id and pair.has(member_id)
+  }
+
+  claim every id: Text {
+    if db.pairs.row(id) is some(pair) and pair.vote_id == vote_id and pair.has(member_id) {
+      result == some((id, pair))
+    }
+  }
+
   db.pairs.find(it => it.place, (vote_id, member_id))
 }
 
 // The member's pairs on the votes to come, soonest first, each with its id and its vote.
 pub fn pairs_to_come(db: State, member_id: Str, now: Moment) -> List<(Text, Pair, Vote)> {
+  claim every id: Text {
+    if db.pairs.row(id) is some(pair)
+        and pair.has(member_id)
+        and db.votes.row(pair.vote_id) is some(vote)
+        and now < vote.at {
+      result.has((id, pair, vote))
+    }
+  }
+
   attendance.votes_to_come(db, now).filter_map(((vote_id, vote)) => {
     (id, pair) = try pair_of(db, vote_id, member_id)
     (id, pair, vote)

@@ -99,8 +99,10 @@ pub State is saved_state.Stored {
 
     only_lapses =
       not is_clerk or pairs.all_old_rows(before.pairs, pair => not after.is_sound(pair, tx.now))
-    tx.guard_rule("a clerk only ends a pair that's no longer fair", only_lapses)
+    kept_lapses = tx.keeps_rule("a clerk only ends a pair that's no longer fair", only_lapses)
+    proved require kept_lapses
 
+    // The guard only reads the pairs that a change could have upset. The proof is of all of them.
     stays_fair = votes.all_changes(before.votes, (id, _, _) => after.has_sound_pairs_on(id, tx.now))
       and seats.all_changes(before.seats, (id, _, _) => after.has_sound_pairs_of(id, tx.now))
       and absences.all_old_rows(
@@ -108,6 +110,9 @@ pub State is saved_state.Stored {
         absence => after.has_sound_pairs_of(absence.member_id, tx.now),
       )
     tx.guard_rule("a pair stays fair until its vote", stays_fair)
+    if not tx.skips_proof {
+      proved require if before.has_fair_pairs(tx.now) { after.has_fair_pairs(tx.now) }
+    }
   }
 
   // This is also tested on all the rows that a new release starts with.
@@ -183,8 +188,32 @@ fn State.may_end(self, pair: Pair, user_id: Str, now: Moment) -> Bool {
     and (now < vote.cutoff or is_released)
 }
 
-// A pair on a vote that has been held is only a record, so it's sound whatever has changed since.
+// A pair on a vote that has been held is only a record, so it stands whatever has changed since.
+pub spec fn State.may_stand(self, pair: Pair, now: Moment) -> Bool {
+  vote = @votes.row(pair.vote_id) else return false
+  vote.at <= now
+    or (vote.allows_pairing
+      and @seats.row(pair.government_id) == :government
+      and @seats.row(pair.opposition_id) == :opposition
+      and @is_away_at(pair.government_id, vote.at)
+      and @is_away_at(pair.opposition_id, vote.at))
+}
+
+pub spec fn State.has_fair_pairs(self, now: Moment) -> Bool {
+  every id: Text {
+    if @pairs.row(id) is some(pair) { @may_stand(pair, now) }
+  }
+}
+
+// Every change keeps the pairs fair, so with these two claims they always are.
+pub proof fn pairs_start_fair_and_stay_so(db: State, now: Moment, later: Moment) {
+  claim State {}.has_fair_pairs(now)
+  claim if db.has_fair_pairs(now) and now <= later { db.has_fair_pairs(later) }
+}
+
 fn State.is_sound(self, pair: Pair, now: Moment) -> Bool {
+  claim result == @may_stand(pair, now)
+
   is_held(@votes.get(pair.vote_id), now) or @is_fair(pair.terms(), now)
 }
 
