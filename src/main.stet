@@ -10,6 +10,7 @@ import server/compression
 import server/config
 import server/earlier_pages
 import server/http
+import server/members
 import server/private_rows
 import server/saved_state
 import ./access
@@ -19,6 +20,9 @@ import ./state { database }
 
 // Only these can look inside a saved reason. One takes its author, and the other a clerk.
 claim never uses private_rows.read_as except [access.own_reason, access.reason_for_clerk]
+
+// Only these change a role, and each claims that it leaves no clerk with a seat.
+claim never uses members.set_role except [people.set_role, people.Invitation.save]
 
 fn main() {
   system.private_file_modes()  // so that this machine's other users can't read what it saves

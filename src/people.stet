@@ -73,10 +73,17 @@ data Invitation { name: UserName, email: Text, role: Role, side: Side? }
 
 Invitation is backend.Change {
   fn save(self, staff: Staff, edit db: State, edit tx: Tx) {
+    claim if succeeds {
+      every members.set_role(_, id, rank, _, _) returned _ {
+        rank < Role.clerk.rank() or db.seats.row(id) is none
+      }
+    }
+
     clerk = access.acting_clerk(db, tx)
     if @role is not :member { roles.check_at_least(staff.role, :admin) }
     member = password_reset.invite(edit tx, @email, members.as_staff(staff), database)
     members.set_role(edit tx, member.id, @role.rank(), members.as_staff(staff), database)
+    if @side is not none { seats.check_may_sit(@role.rank()) }
     db.names.put(member.id, @name)
     seats.assign(edit db, edit tx, clerk, member.id, @side)
   }
@@ -90,6 +97,12 @@ export mutation withdraw(staff: Staff, edit db: State, edit tx: Tx, id: Text) {
 }
 
 export mutation set_role(staff: Staff, edit db: State, edit tx: Tx, id: Text, role: Role) {
+  claim if succeeds {
+    every members.set_role(_, whose, rank, _, _) returned _ {
+      rank < Role.clerk.rank() or db.seats.row(whose) is none
+    }
+  }
+
   roles.check_at_least(staff.role, :admin)
   if role is not :member and db.seats.has(id) {
     fail calls.invalid("A member can't be a clerk. Vacate their seat first.")

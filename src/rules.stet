@@ -24,6 +24,18 @@ pub State is saved_state.Stored {
     kept_seats = tx.keeps_rule("only a clerk gives out seats", seats_by_clerk)
     proved require kept_seats
 
+    no_clerk_seated = seats.all_changes(before.seats, (id, _, side) => {
+      side is none or (tx.members.get(id)?.role else 0) < Role.clerk.rank()
+    })
+
+    kept_no_clerk_seated = tx.keeps_rule("no clerk is given a seat", no_clerk_seated)
+    proved require kept_no_clerk_seated
+
+    // A proof doesn't know that `new_roles` starts out empty, so main.stet has this one's claim.
+    no_member_promoted =
+      tx.members.new_roles().all(it => it.role < Role.clerk.rank() or not seats.has(it.id))
+    tx.guard_rule("no member is made a clerk", no_member_promoted)
+
     votes_by_clerk = votes.all_changes(before.votes, (_, old_vote, new_vote) => {
       is_clerk and not is_held(old_vote, tx.now) and not is_held(new_vote, tx.now)
     })

@@ -19,13 +19,16 @@ export mutation move(_: Staff, edit db: State, edit tx: Tx, id: Text, from: Side
   assign(edit db, edit tx, clerk, id, to)
 }
 
+pub fn check_may_sit(rank: Int) {
+  if rank >= Role.clerk.rank() {
+    fail calls.invalid("A clerk can't have a seat, since clerks take no side.")
+  }
+}
+
 pub fn assign(edit db: State, edit tx: Tx, _clerk: Clerk, id: Str, side: Side?) {
   account = tx.members.get(id) else fail calls.not_found("That account has been removed.")
   if side is some(new_side) {
-    if account.role >= Role.clerk.rank() {
-      fail calls.invalid("A clerk can't have a seat, since clerks take no side.")
-    }
-
+    check_may_sit(account.role)
     if account.disabled {
       fail calls.invalid("Enable their account before you seat them.")
     }

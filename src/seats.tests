@@ -49,6 +49,20 @@ test "nobody is both a clerk and a member" with scenarios {
   })
 }
 
+test "someone who is invited again gets just the new role or the new seat" with scenarios {
+  play(() => {
+    admin = signed_in("admin")
+    invitations: List<(Role, Side?)> = [
+      (:member, :government), (:clerk, none), (:member, :opposition),
+    ]
+    for (role, side) in invitations {
+      admin.send(Server.people.invite(role, "Cy", "cy@example.com", side))
+      listed = admin.send(Server.people.list()).filter(it => it.name == "Cy")
+      expect listed.map(it => (it.role, it.side)) == [(role, side)]
+    }
+  })
+}
+
 test "a member can't choose their own side" with scenarios {
   play(() => {
     (ann, ann_id) = invited("ann", side: :government)

@@ -55,6 +55,26 @@ test "only a clerk gives out seats, and a member is never a clerk" {
   expect broken_by("ann", db => db.seats.remove("bo")) == rule
 }
 
+// Returns the name of the rule that an admin would break by giving this role to someone who has this
+// seat, or who is given it in the same change.
+fn broken_by_account(role: Role, side: Side?, is_seat_new: Bool) -> Text {
+  var tx = saved_state.fake_tx("admin", hour(0), Role.admin.rank())
+  id = members.add_account(edit tx, "cy@example.com", members.no_password(), database).id
+  members.set_role(edit tx, id, role.rank(), members.allowed_by_app(), database)
+  var after = house()
+  if side is some(taken) { after.seats.put(id, taken) }
+  saved_state.run_rules(if is_seat_new { house() } else { copy after }, after, edit tx)
+  tx.broken_rule.map(error => "{error.text()}") else ""
+}
+
+test "nobody is both a clerk and a member" {
+  staff_role: Role = each(:clerk, :admin)
+  expect broken_by_account(:member, :government, each(true, false)) == ""
+  expect broken_by_account(staff_role, none, false) == ""
+  expect broken_by_account(staff_role, :government, true) == "no clerk is given a seat"
+  expect broken_by_account(staff_role, :government, false) == "no member is made a clerk"
+}
+
 test "only a clerk changes a vote, until it's held" {
   rule = "only a clerk changes a vote, until it's held"
   expect broken_by("clerk", db => db.votes.put(each("new", "soon"), vote_at(30))) == ""
