@@ -26,10 +26,11 @@ The brief doesn't settle these. Each says what the app does today.
 4. Nobody is paired without agreeing to it: one member offers, and the other accepts.
 5. Before a vote's cutoff, either partner can cancel. From the cutoff on, neither can cancel alone, and nor can they get out of it by changing their absence.
 6. Once a vote has been held, neither it nor its pairs can change.
+7. A pair that's made, changed or ended goes into its vote's history, and each of its members is told, unless they did it themselves.
 
 ### Privacy
-7. No member is ever shown another member's reason for being away.
-8. All that a member learns of someone else's absence is that an opponent will miss a vote on which the two could pair.
+8. No member is ever shown another member's reason for being away.
+9. All that a member learns of someone else's absence is that an opponent will miss a vote on which the two could pair.
 
 ## Other rules that a user would notice
 - Every date and time is the House's, wherever the reader is.

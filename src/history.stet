@@ -4,6 +4,12 @@ import ./state { Event, Happening, Notice, Pair, State }
 
 // Each of the pair's members is told, unless they did it themselves.
 pub fn record(edit db: State, edit tx: Tx, pair: Pair, vote_title: Str, what: Happening) {
+  claim if succeeds {
+    db.reports(old db, pair, what.effect(), vote_title, tx.user_id, tx.now)
+  }
+
+  claim db.keeps_record_of(old db)
+
   event = Event {
     at: tx.now,
     what,

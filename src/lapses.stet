@@ -7,7 +7,7 @@ import ./state { Happening, Pair, State, Vote }
 
 // Call this once a vote has been edited or withdrawn.
 pub fn after_vote_change(edit db: State, edit tx: Tx, vote_id: Str, old_vote: Vote) {
-  claim only_lapsed(old db, db, tx.now)
+  claim only_lapsed(old db, db, old tx, old_vote.title)
   claim every id: Text {
     if db.pairs.row(id) is some(pair) and pair.vote_id == vote_id { db.may_stand(pair, tx.now) }
   }
@@ -18,7 +18,7 @@ pub fn after_vote_change(edit db: State, edit tx: Tx, vote_id: Str, old_vote: Vo
   is_rescheduled = new_vote?.at != old_vote.at or new_vote?.cutoff != old_vote.cutoff
   ids = db.pairs.all_with_key(it => it.vote, vote_id).keys()
   for done, id in ids {
-    invariant only_lapsed(old db, db, tx.now) and tx.now == old tx.now
+    invariant only_lapsed(old db, db, old tx, old_vote.title)
     invariant every i in 0..done {
       if db.pairs.row(ids[i]) is some(kept) { (old db).may_stand(kept, tx.now) }
     }
@@ -37,7 +37,7 @@ pub fn after_vote_change(edit db: State, edit tx: Tx, vote_id: Str, old_vote: Vo
 
 // Call this once a member has changed sides or lost their seat.
 pub fn after_seat_change(edit db: State, edit tx: Tx, member_id: Str) {
-  claim only_lapsed(old db, db, tx.now)
+  claim only_lapsed(old db, db, old tx, "")
   claim every id: Text {
     if db.pairs.row(id) is some(pair)
         and pair.has(member_id)
@@ -48,7 +48,7 @@ pub fn after_seat_change(edit db: State, edit tx: Tx, member_id: Str) {
 
   own = pairing.pairs_to_come(db, member_id, tx.now)
   for done, (id, _, vote) in own {
-    invariant only_lapsed(old db, db, tx.now) and tx.now == old tx.now
+    invariant only_lapsed(old db, db, old tx, "")
     invariant every i in 0..done {
       if db.pairs.row(own[i].0) is some(kept) { (old db).may_stand(kept, tx.now) }
     }
@@ -62,21 +62,23 @@ pub fn after_seat_change(edit db: State, edit tx: Tx, member_id: Str) {
   pairing.drop_dead_offers(edit db, pairing.offers_of(db, member_id), tx.now)
 }
 
-// Of the rows that a pair depends on, nothing has changed but that some unfair pairs have gone.
-spec fn only_lapsed(before: State, after: State, now: Moment) -> Bool {
-  identical(after, State {
-    ..before,
-    pairs: after.pairs,
-    offers: after.offers,
-    history: after.history,
-    notices: after.notices,
-  })
-    and every id: Text {
-      after.pairs.row(id) == before.pairs.row(id)
-        or (after.pairs.row(id) is none
-          and before.pairs.row(id) is some(pair)
-          and not before.may_stand(pair, now))
-    }
+// All that has happened to the pairs is that some unfair ones have ended, and been reported. A vote
+// that's no longer listed goes by `last_title`.
+spec fn only_lapsed(before: State, after: State, tx: Tx, last_title: Str) -> Bool {
+  after.only_differs_in_pairing(before) and every id: Text {
+    after.pairs.row(id) == before.pairs.row(id)
+      or (after.pairs.row(id) is none
+        and before.pairs.row(id) is some(pair)
+        and not before.may_stand(pair, tx.now)
+        and after.reports(
+          before,
+          pair,
+          :ended,
+          before.votes.row(pair.vote_id)?.title else last_title,
+          tx.user_id,
+          tx.now,
+        ))
+  }
 }
 
 // A pair on a vote that has been held stays on the record, whatever has changed since.

@@ -10,7 +10,7 @@ import ./access { Member }
 import ./account
 import ./history
 import ./pairing
-import ./state { Offer, Pair, State }
+import ./state { Offer, OfferKey, Pair, State }
 import ./votes
 import ./votes { ListedVote }
 
@@ -78,8 +78,10 @@ export mutation accept(
   (me, opponent_id) = (access.member(db, user), seen.value.opponent_id)
   check_choice(seen, current(db, me, opponent_id, :received, tx.now, house), vote_ids)
   for vote in seen.value.votes {
+    invariant only_accepted(old db, db, me.id, old tx)
+
     if vote_ids.has(vote.id) {
-      add_pair(edit db, edit tx, me, opponent_id, vote)
+      add_pair(edit db, edit tx, me, opponent_id, vote.id)
     } else {
       turn_down(edit db, edit tx, me, opponent_id, vote)
     }
@@ -186,8 +188,13 @@ fn turn_down(edit db: State, edit tx: Tx, me: Member, opponent_id: Str, vote: Li
 }
 
 // Every pair is made here, so this tests all that a pair needs, whatever its caller has.
-fn add_pair(edit db: State, edit tx: Tx, me: Member, opponent_id: Str, vote: ListedVote) {
-  vote_id = vote.id
+fn add_pair(edit db: State, edit tx: Tx, me: Member, opponent_id: Str, vote_id: Str) {
+  proved require db.seats.row(me.id) == me.side
+  claim if succeeds { only_accepted(old db, db, me.id, old tx) }
+  claim every place: (Text, Text) {
+    partner_count(db, place) <= max(1, partner_count(old db, place))
+  }
+
   if not db.offers.has((vote_id, opponent_id, me.id))
       or not pairing.can_pair(db, vote_id, me.id, opponent_id, tx.now) {
     fail calls.invalid("That offer is no longer open.")
@@ -209,6 +216,34 @@ fn add_pair(edit db: State, edit tx: Tx, me: Member, opponent_id: Str, vote: Lis
   }
 
   db.pairs.insert(tx.new_id(), pair)
-  history.record(edit db, edit tx, pair, vote.details.title, :paired)
+  title = db.votes.get(vote_id)?.title else panic("can_pair found the vote")
+  history.record(edit db, edit tx, pair, title, :paired)
   pairing.drop_dead_offers(edit db, db.offers.all().under(vote_id).keys(), tx.now)
+}
+
+// All that has happened to the pairs is that the member has made some, which were offered to them,
+// are fair, have been reported, and give nobody a second partner. No offer has been added.
+spec fn only_accepted(before: State, after: State, member_id: Str, tx: Tx) -> Bool {
+  after.only_differs_in_pairing(before)
+    and (every key: OfferKey {
+      after.offers.row(key) is none or after.offers.row(key) == before.offers.row(key)
+    })
+    and every id: Text {
+      after.pairs.row(id) == before.pairs.row(id)
+        or (before.pairs.row(id) is none
+          and after.pairs.row(id) is some(pair)
+          and pair.has(member_id)
+          and pair.release_asked_by is none
+          and before.offers.row((pair.vote_id, pair.partner_of(member_id), member_id)) is not none
+          and before.votes.row(pair.vote_id) is some(vote)
+          and tx.now < vote.at
+          and before.may_stand(pair, tx.now)
+          and after.reports(before, pair, :made, vote.title, tx.user_id, tx.now)
+          and partner_count(after, (pair.vote_id, pair.government_id)) <= 1
+          and partner_count(after, (pair.vote_id, pair.opposition_id)) <= 1)
+    }
+}
+
+spec fn partner_count(db: State, place: (Text, Text)) -> Int {
+  db.pairs.rows_with(it => it.place, place).size()
 }

@@ -19,6 +19,10 @@ pub fn pair_of(db: State, vote_id: Str, member_id: Str) -> (Text, Pair)? {
 
 // The member's pairs on the votes to come, soonest first, each with its id and its vote.
 pub fn pairs_to_come(db: State, member_id: Str, now: Moment) -> List<(Text, Pair, Vote)> {
+  claim every (id, pair, vote) in result {
+    db.pairs.row(id) == pair and db.votes.row(pair.vote_id) == vote
+  }
+
   claim every id: Text {
     if db.pairs.row(id) is some(pair)
         and pair.has(member_id)

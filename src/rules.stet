@@ -125,6 +125,22 @@ pub State is saved_state.Stored {
     if not tx.skips_proof {
       proved require if before.has_fair_pairs(tx.now) { after.has_fair_pairs(tx.now) }
     }
+
+    // ## Recording it
+
+    // The guard only counts the new rows. The proof says what's in them.
+    is_reported = pairs.all_changes(before.pairs, (_, old_pair, new_pair) => {
+      pair = new_pair else old_pair else return true
+      history.count_under(pair.vote_id) > before.history.count_under(pair.vote_id)
+        and [copy pair.government_id, copy pair.opposition_id].all(id => {
+          id == tx.user_id or notices.count_under(id) > before.notices.count_under(id)
+        })
+    })
+
+    tx.guard_rule("a change to a pair is recorded, and its members are told", is_reported)
+    if not tx.skips_proof {
+      proved require after.reports_every_pair(before, tx.user_id, tx.now)
+    }
   }
 
   // This is also tested on all the rows that a new release starts with.

@@ -35,11 +35,41 @@ fn vote_at(number: Int) -> Vote {
 // Returns the name of the rule that `user_id` would break by this edit, or "" if it's allowed.
 // "clerk" has a clerk's role, and so has Amy, who shouldn't.
 fn broken_by(user_id: Str, before: State = house(), make_edit: fn(edit State)) -> Text {
+  broken_unreported(user_id, before, db => {
+    make_edit(edit db)
+    for (id, changed) in before.pairs.all().to_list() + db.pairs.all().to_list() {
+      if before.pairs.get(id) == db.pairs.get(id) { continue }
+      add_line(edit db, changed.vote_id)
+      tell(edit db, changed.government_id)
+      tell(edit db, changed.opposition_id)
+    }
+  })
+}
+
+// The same, but it's left to the edit to report what it does to a pair.
+fn broken_unreported(user_id: Str, before: State, make_edit: fn(edit State)) -> Text {
   role = if user_id is "clerk" | "amy" { Role.clerk } else { Role.member }
   var after = copy before, tx = saved_state.fake_tx(user_id, hour(0), role.rank())
   make_edit(edit after)
   saved_state.run_rules(before, after, edit tx)
   tx.broken_rule.map(error => "{error.text()}") else ""
+}
+
+fn add_line(edit db: State, vote_id: Str) {
+  event = Event {
+    at: hour(0),
+    what: :paired,
+    by_id: "bo",
+    government_id: "ann",
+    opposition_id: "bo",
+  }
+
+  db.history.put((vote_id, "1"), event)
+}
+
+fn tell(edit db: State, member_id: Str) {
+  notice = Notice { at: hour(0), what: :paired, partner_id: "bo", vote_title: "Roads" }
+  db.notices.put((member_id, "1"), notice)
 }
 
 test "only a clerk names someone else" {
@@ -55,8 +85,8 @@ test "only a clerk gives out seats, and a member is never a clerk" {
   expect broken_by("ann", db => db.seats.remove("bo")) == rule
 }
 
-// Returns the name of the rule that an admin would break by giving this role to someone who has this
-// seat, or who is given it in the same change.
+// Returns the name of the rule that an admin would break by giving this role to someone who has
+// this seat, or who is given it in the same change.
 fn broken_by_account(role: Role, side: Side?, is_seat_new: Bool) -> Text {
   var tx = saved_state.fake_tx("admin", hour(0), Role.admin.rank())
   id = members.add_account(edit tx, "cy@example.com", members.no_password(), database).id
@@ -104,22 +134,8 @@ test "a reason is removed with its absence" {
 test "nobody rewrites history, or dismisses another's news" {
   rule = "nobody rewrites history, or dismisses another's news"
   var before = house()
-  event = Event {
-    at: hour(0),
-    what: :paired,
-    by_id: "bo",
-    government_id: "ann",
-    opposition_id: "bo",
-  }
-
-  before.history.put(("soon", "1"), event)
-  before.notices.put(("ann", "1"), Notice {
-    at: hour(0),
-    what: :paired,
-    partner_id: "bo",
-    vote_title: "Roads",
-  })
-
+  add_line(edit before, "soon")
+  tell(edit before, "ann")
   expect broken_by(each("bo", "clerk"), before, db => db.history.remove(("soon", "1"))) == rule
   expect broken_by("bo", before, db => db.notices.remove(("ann", "1"))) == rule
   expect broken_by("ann", before, db => db.notices.remove(("ann", "1"))) == ""
@@ -226,4 +242,32 @@ test "a clerk only ends a pair that their change has made unfair" {
 
   expect broken_by("clerk", paired_house(), db => db.pairs.remove(each("held", "soon", "later")))
     == "a clerk only ends a pair that's no longer fair"
+}
+
+test "a change to a pair is recorded, and its members are told" {
+  rule = "a change to a pair is recorded, and its members are told"
+  (vote_id, told_id) = (each("later", "soon"), each("ann", "bo"))
+  (before, saved) = each<(State, Pair?)>(
+    (with_offer("later", "ann", "bo"), some(pair("later", "ann", "bo"))),
+    (paired_house(), some(Pair { ..pair("later", "ann", "bo"), release_asked_by: "bo" })),
+    (paired_house(), none),
+  )
+
+  broken = broken_unreported("bo", before, db => {
+    if saved is some(row) { db.pairs.put("later", row) } else { db.pairs.remove("later") }
+    add_line(edit db, vote_id)
+    tell(edit db, told_id)
+  })
+
+  expect broken == if vote_id == "later" and told_id == "ann" { "" } else { rule }
+}
+
+test "when a clerk ends a pair, both of its members are told" {
+  told_id = each("ann", "bo")
+  expect broken_unreported("clerk", paired_house(), db => {
+    db.votes.remove("later")
+    db.pairs.remove("later")
+    add_line(edit db, "later")
+    tell(edit db, told_id)
+  }) == "a change to a pair is recorded, and its members are told"
 }
