@@ -7,6 +7,7 @@ import ../share/sides { Side }
 import ../share/tally { Attendance, Attendee }
 import ./account
 import ./attendance
+import ./margins
 import ./pairing
 import ./roles
 import ./roles { Role }
@@ -158,6 +159,8 @@ pub fn reason_for_clerk(db: State, _clerk: Clerk, member_id: Str, absence_id: St
 
 // Where every member stands on a vote that's still to come.
 pub fn roll(db: State, _clerk: Clerk, vote_id: Str, vote: Vote) -> List<Attendee> {
+  claim margins.is_roll(db, vote_id, vote.at, result)
+
   away = attendance.away_at(db, vote.at)
   db.seats.all().to_list().map(((id, side)) => {
     standing: Attendance = if not away.has(id) {

@@ -15,7 +15,13 @@ pub fn is_away(db: State, member_id: Str, at: Moment) -> Bool {
 
 // The ids of the members who are away at that time.
 pub fn away_at(db: State, at: Moment) -> Set<Text> {
+  claim every id: Text { result.has(id) == db.is_away_at(id, at) }
+
   not_ended = db.absences.all_by(it => it.until).after(at).values()
+  prove every id: Text {
+    if db.absences.row(id) is some(absence) and at < absence.until { not_ended.has(absence) }
+  }
+
   Set.of(not_ended.filter(absence => covers(absence, at)).map(absence => copy absence.member_id))
 }
 

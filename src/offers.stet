@@ -79,6 +79,7 @@ export mutation accept(
   check_choice(seen, current(db, me, opponent_id, :received, tx.now, house), vote_ids)
   for vote in seen.value.votes {
     invariant only_accepted(old db, db, me.id, old tx)
+    invariant if (old db).has_one_partner_each() { db.has_one_partner_each() }
 
     if vote_ids.has(vote.id) {
       add_pair(edit db, edit tx, me, opponent_id, vote.id)
@@ -191,6 +192,7 @@ fn turn_down(edit db: State, edit tx: Tx, me: Member, opponent_id: Str, vote: Li
 fn add_pair(edit db: State, edit tx: Tx, me: Member, opponent_id: Str, vote_id: Str) {
   proved require db.seats.row(me.id) == me.side
   claim if succeeds { only_accepted(old db, db, me.id, old tx) }
+  claim if (old db).has_one_partner_each() { db.has_one_partner_each() }
   claim every place: (Text, Text) {
     partner_count(db, place) <= max(1, partner_count(old db, place))
   }

@@ -40,6 +40,8 @@ pub fn pairs_to_come(db: State, member_id: Str, now: Moment) -> List<(Text, Pair
 
 // Whether the member will miss a vote that's still to come and allows pairing, and has no partner.
 pub fn needs_partner(db: State, vote_id: Str, member_id: Str, now: Moment) -> Bool {
+  claim if result { not db.is_paired(member_id, vote_id) }
+
   vote = db.votes.get(vote_id) else return false
   now < vote.at
     and vote.allows_pairing

@@ -4,6 +4,7 @@ import server/backend { Now, ServerZone, Staff }
 import ../share/tally { Attendee }
 import ./access
 import ./account
+import ./margins
 import ./state { Event, Happening, Pair, State }
 import ./votes
 import ./votes { ListedVote }
@@ -28,6 +29,10 @@ pub data Report {
 }
 
 export query on_vote(staff: Staff, db: State, now: Now, house: ServerZone, id: Text) -> Report {
+  claim if succeeds and db.votes.row(id) is some(saved) and now < saved.at {
+    margins.is_roll(db, id, saved.at, result.roll)
+  }
+
   clerk = access.clerk(db, staff)
   vote = access.any_vote(db, clerk, id)
   Report {

@@ -124,6 +124,7 @@ pub State is saved_state.Stored {
     tx.guard_rule("a pair stays fair until its vote", stays_fair)
     if not tx.skips_proof {
       proved require if before.has_fair_pairs(tx.now) { after.has_fair_pairs(tx.now) }
+      proved require if before.has_one_partner_each() { after.has_one_partner_each() }
     }
 
     // ## Recording it
@@ -233,9 +234,27 @@ pub spec fn State.has_fair_pairs(self, now: Moment) -> Bool {
   }
 }
 
-// Every change keeps the pairs fair, so with these two claims they always are.
+pub spec fn State.is_paired(self, member_id: Str, vote_id: Str) -> Bool {
+  any id: Text {
+    @pairs.row(id) is some(pair) and pair.vote_id == vote_id and pair.has(member_id)
+  }
+}
+
+pub spec fn State.has_one_partner_each(self) -> Bool {
+  every id: Text {
+    every other_id: Text {
+      if @pairs.row(id) is some(pair)
+          and @pairs.row(other_id) is some(other)
+          and pair.vote_id == other.vote_id {
+        id == other_id or not (other.has(pair.government_id) or other.has(pair.opposition_id))
+      }
+    }
+  }
+}
+
+// Every change keeps both of those true, so with these claims they always are.
 pub proof fn pairs_start_fair_and_stay_so(db: State, now: Moment, later: Moment) {
-  claim State {}.has_fair_pairs(now)
+  claim State {}.has_fair_pairs(now) and State {}.has_one_partner_each()
   claim if db.has_fair_pairs(now) and now <= later { db.has_fair_pairs(later) }
 }
 

@@ -66,6 +66,9 @@ pub data Pair {
 } where government_id != opposition_id
 
 pub fn Pair.has(self, member_id: Str) -> Bool {
+  // Both the code and its claims call this, so nothing else would notice a slip in it.
+  claim result == [copy @government_id, copy @opposition_id].has(member_id)
+
   member_id == @government_id or member_id == @opposition_id
 }
 
