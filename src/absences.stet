@@ -70,9 +70,10 @@ export mutation update(
 ) -> AbsenceDetails {
   me = access.member(db, user)
   saved = shown(db, me, id, access.own_absence(db, me, id), house)
-  absence = save(edit db, tx, me, id, change.over(saved.details), house)
+  details = change.over(saved.details)
+  absence = save(edit db, tx, me, id, details, house)
   settle_pairing(edit db, me, tx.now)
-  shown(db, me, id, absence, house).details
+  AbsenceDetails { ..details, span: Span.of(absence, house) }
 }
 
 export mutation withdraw(
@@ -89,17 +90,21 @@ export mutation withdraw(
   settle_pairing(edit db, me, tx.now)
 }
 
-// Call this once an absence may have shrunk. It refuses the change if the member would be back for
-// a vote on which they're paired, since that would cancel the pair by the back door.
+// Call this once an absence may have shrunk.
 fn settle_pairing(edit db: State, me: Member, now: Moment) {
+  check_still_away(db, me, now)
+  pairing.drop_dead_offers(edit db, pairing.offers_of(db, me.id), now)
+}
+
+// Refuses the change if the member would be back for a vote on which they're paired, since that
+// would cancel the pair by the back door.
+fn check_still_away(db: State, me: Member, now: Moment) {
   for (_, pair, vote) in access.own_pairs(db, me, now) {
     if attendance.is_away(db, me.id, vote.at) { continue }
     paired = "You're paired with {account.name_of(db, pair.partner_of(me.id))} on “{vote.title}”"
     if now < vote.cutoff { fail calls.invalid("{paired}. Cancel that pair first.") }
     fail calls.invalid("{paired}, and its cutoff has passed. Ask them to release you first.")
   }
-
-  pairing.drop_dead_offers(edit db, pairing.offers_of(db, me.id), now)
 }
 
 fn shown(db: State, me: Member, id: Str, absence: Absence, house: Zone) -> OwnAbsence {

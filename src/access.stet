@@ -2,7 +2,7 @@
 // themselves.
 import calls
 import server/backend { Staff, Tx, User }
-import server/private_rows
+import server/private_rows { Private }
 import ../share/sides { Side }
 import ../share/tally { Attendance, Attendee }
 import ./account
@@ -11,14 +11,14 @@ import ./margins
 import ./pairing
 import ./roles
 import ./roles { Role }
-import ./state { Absence, Event, Note, Notice, Pair, State, Vote }
+import ./state { Absence, Event, Note, Notice, Pair, Reason, State, Vote }
 
 // ## Who is calling
 
 // Only this module can make a Member or a Clerk, so a function that takes one can't be reached
 // without the check, or on behalf of someone other than the caller.
 pub check Member { pub readonly id: Text, pub readonly side: Side }
-pub check Clerk { pub readonly id: Text }
+pub check Clerk { pub readonly id: Text, pub readonly rank: Int }
 
 pub fn member(db: State, user: User) -> Member {
   claim if succeeds {
@@ -28,7 +28,11 @@ pub fn member(db: State, user: User) -> Member {
   Member { id: user.id, side: db.seats.get(user.id) else fail no_seat() }
 }
 
-pub fn clerk(db: State, staff: Staff) -> Clerk { check_clerk(db, staff.id, staff.role) }
+pub fn clerk(db: State, staff: Staff) -> Clerk {
+  claim if succeeds { result.id == staff.id and result.rank == staff.role }
+
+  check_clerk(db, staff.id, staff.role)
+}
 
 // The same for a mutation. The rules go by the Tx's user, so their proofs need this to as well.
 pub fn acting_clerk(db: State, tx: Tx) -> Clerk { check_clerk(db, tx.user_id, tx.role) }
@@ -40,7 +44,7 @@ fn check_clerk(db: State, id: Str, rank: Int) -> Clerk {
 
   roles.check_at_least(rank, :clerk)
   if db.seats.has(id) { fail calls.forbidden("A member can't act as a clerk.") }
-  Clerk { id }
+  Clerk { id, rank }
 }
 
 fn no_seat() -> calls.CallError { calls.forbidden("That's only for members who have a seat.") }
@@ -80,9 +84,19 @@ pub fn own_absence(db: State, me: Member, id: Str) -> Absence {
 
 pub fn own_reason(db: State, me: Member, absence_id: Str) -> Note {
   claim result == "" or db.reasons.row((me.id, absence_id))?.owner == me.id
+  claim is_reason(db, me.id, absence_id, result)
 
   stored = db.reasons.get((me.id, absence_id)) else return ""
   stored.read(private_rows.read_as(me.id))?.text else ""
+}
+
+// It's what that member saved for that absence, or else blank.
+spec fn is_reason(db: State, member_id: Str, absence_id: Str, text: Note) -> Bool {
+  if db.reasons.row((member_id, absence_id)) is some(stored) and stored.owner == member_id {
+    stored == Private(member_id, Reason { text })
+  } else {
+    text == ""
+  }
 }
 
 // ## Finding a partner
@@ -152,7 +166,10 @@ pub fn absences_to_come(db: State, _clerk: Clerk, now: Moment) -> List<(Text, Ab
   db.absences.all_by(it => it.until).after(now).to_list()
 }
 
-pub fn reason_for_clerk(db: State, _clerk: Clerk, member_id: Str, absence_id: Str) -> Note {
+pub fn reason_for_clerk(db: State, reader: Clerk, member_id: Str, absence_id: Str) -> Note {
+  proved require reader.rank >= Role.clerk.rank() and db.seats.row(reader.id) is none
+  claim is_reason(db, member_id, absence_id, result)
+
   stored = db.reasons.get((member_id, absence_id)) else return ""
   stored.read(private_rows.read_as(member_id))?.text else ""
 }

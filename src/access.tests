@@ -103,6 +103,9 @@ test "a member can't tell that someone is away unless the two could pair" with s
 
       for asker in [amy, bo] {
         _ = asker.client.post_call(Server.offers.make(forged, vote_ids(asker, ["Roads"])))
+        _ = asker.client.post_call(Server.offers.accept(forged, vote_ids(asker, ["Roads"])))
+        _ = asker.client.post_call(Server.offers.decline(forged))
+        _ = asker.client.post_call(Server.offers.withdraw(forged))
       }
     },
     except: ["POST /_calls/absences/add", "POST /_calls/absences/update"],

@@ -13,13 +13,21 @@ import server/http
 import server/members
 import server/private_rows
 import server/saved_state
+import ./absences
 import ./access
 import ./people
+import ./privacy
 import ./routes
 import ./state { database }
+import ./unmatched
 
 // Only these can look inside a saved reason. One takes its author, and the other a clerk.
 claim never uses private_rows.read_as except [access.own_reason, access.reason_for_clerk]
+claim never uses private_rows.Private.read_for_index
+
+// And only these exports call them. privacy.stet proves what the replies give away.
+claim never uses access.own_reason except [absences.mine, absences.update, absences.withdraw]
+claim never uses access.reason_for_clerk except [unmatched.absences]
 
 // Only these change a role, and each claims that it leaves no clerk with a seat.
 claim never uses members.set_role except [people.set_role, people.Invitation.save]
