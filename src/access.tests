@@ -89,6 +89,9 @@ test "a member can't tell that someone is away unless the two could pair" with s
 
       away(amy, 4, 5)
       away(bo, 5, 5)
+
+      // This shows the test how offers are made and answered, so that it can try those on Ann.
+      negotiate(office, amy, bo, 20)
       _ = worlds.secretly(
         owner: ann.client,
         outsiders: [copy amy.client, copy bo.client],
