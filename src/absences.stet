@@ -73,6 +73,10 @@ export mutation update(
   details = change.over(saved.details)
   absence = save(edit db, tx, me, id, details, house)
   settle_pairing(edit db, me, tx.now)
+  prove if (old db).has_fair_pairs(tx.now) { db.has_fair_pairs(tx.now) } by {
+    pairs_stay_fair(old db, db, me.id, id, tx.now)
+  }
+
   AbsenceDetails { ..details, span: Span.of(absence, house) }
 }
 
@@ -88,6 +92,9 @@ export mutation withdraw(
   db.absences.remove(id)
   db.reasons.remove((me.id, id))
   settle_pairing(edit db, me, tx.now)
+  prove if (old db).has_fair_pairs(tx.now) { db.has_fair_pairs(tx.now) } by {
+    pairs_stay_fair(old db, db, me.id, id, tx.now)
+  }
 }
 
 // Call this once an absence may have shrunk.
@@ -99,6 +106,8 @@ fn settle_pairing(edit db: State, me: Member, now: Moment) {
 // Refuses the change if the member would be back for a vote on which they're paired, since that
 // would cancel the pair by the back door.
 fn check_still_away(db: State, me: Member, now: Moment) {
+  claim if succeeds { is_away_when_paired(db, me.id, now) }
+
   for (_, pair, vote) in access.own_pairs(db, me, now) {
     if attendance.is_away(db, me.id, vote.at) { continue }
     paired = "You're paired with {account.name_of(db, pair.partner_of(me.id))} on “{vote.title}”"
@@ -133,4 +142,34 @@ fn save(
   db.absences.put(id, absence)
   db.reasons.put((me.id, id), Private(me.id, Reason { text: details.reason }))
   absence
+}
+
+spec fn is_away_when_paired(db: State, member_id: Str, now: Moment) -> Bool {
+  every id: Text {
+    if db.pairs.row(id) is some(pair)
+        and pair.has(member_id)
+        and db.votes.row(pair.vote_id) is some(vote) {
+      vote.at <= now or db.is_away_at(member_id, vote.at)
+    }
+  }
+}
+
+// A change to one of a member's absences can only upset that member's own pairs.
+proof fn pairs_stay_fair(
+  before: State,
+  after: State,
+  member_id: Str,
+  absence_id: Text,
+  now: Moment,
+) {
+  require before.has_fair_pairs(now) and is_away_when_paired(after, member_id, now)
+  require before.absences.row(absence_id)?.member_id == member_id
+  require every id: Text {
+    id == absence_id or after.absences.row(id) == before.absences.row(id)
+  }
+
+  require identical(after.pairs, before.pairs)
+    and identical(after.votes, before.votes)
+    and identical(after.seats, before.seats)
+  claim after.has_fair_pairs(now)
 }
