@@ -29,6 +29,10 @@ claim never uses private_rows.Private.read_for_index
 claim never uses access.own_reason except [absences.mine, absences.update, absences.withdraw]
 claim never uses access.reason_for_clerk except [unmatched.absences]
 
+// Nor can another file's export get a reason by calling one of those, and then pass it on.
+claim never uses access.own_reason except [absences.add_routes]
+claim never uses access.reason_for_clerk except [unmatched.add_routes]
+
 // Only these change a role, and each claims that it leaves no clerk with a seat.
 claim never uses members.set_role except [people.set_role, people.Invitation.save]
 
