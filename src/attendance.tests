@@ -1,9 +1,15 @@
 // These call the exports on a State of their own, which can have more rows than a scene could
 // enter.
+import calls { Seen }
 import sim
 import zone { Zone }
 import server/backend { fake_user }
+import server/saved_state { fake_tx }
+import ./absences
+import ./lapses
 import ./offers
+import ./state { Offer }
+import ./votes
 
 const vote_count = 30
 const opponent_ids: List<Text> = ["bo", "ben", "bea"]
@@ -50,4 +56,36 @@ fn work_of_suggesting(db: State) -> Int {
 
 test "suggesting partners is no slower for a member who has a thousand more absences" {
   expect work_of_suggesting(with_pile(house(), "ann", 100)) < 2 * work_of_suggesting(house())
+}
+
+// Every call that asks, for each vote or each offer, whether one member is away.
+type Call = list_offers | list_votes | offer | accept | remove_absence | change_vote | change_seat
+
+// On every vote, Bo has made Ann an offer, and she has made one to Ben.
+fn work_of(call: Call, take db: State) -> Int {
+  (ann, utc, vote_ids) = (fake_user("ann"), Zone.new_utc(), db.votes.all().keys())
+  for vote_id in vote_ids {
+    db.offers.put((vote_id, "bo", "ann"), Offer { made: hour(0) })
+    db.offers.put((vote_id, "ann", "ben"), Offer { made: hour(0) })
+  }
+
+  var tx = fake_tx("ann", hour(0))
+  proposals = offers.list(ann, db, hour(0), utc)
+  own = absences.mine(ann, db, hour(0), utc).first_where(it => it.absence.id == "ann")
+  absence = Seen.of(own?.absence else panic("Ann is away"))
+  vote = db.votes.get("1") else panic("it's listed")
+  sim.bytes_allocated(() => match call {
+    :list_offers => _ = offers.list(ann, db, hour(0), utc)
+    :list_votes => _ = votes.list(ann, db, hour(0), utc, false)
+    :offer => offers.make(ann, edit db, edit tx, utc, Seen.of(proposals.suggested[0]), vote_ids)
+    :accept => offers.accept(ann, edit db, edit tx, utc, Seen.of(proposals.received[0]), vote_ids)
+    :remove_absence => absences.withdraw(ann, edit db, edit tx, utc, absence)
+    :change_vote => lapses.after_vote_change(edit db, edit tx, "1", vote)
+    :change_seat => lapses.after_seat_change(edit db, edit tx, "ann")
+  })
+}
+
+test "no call on the votes is slowed by anyone's earlier or later absences" {
+  (call, member_id, first_hour) = (each(Call.all), each("ann", "bo"), each(-2000, 100))
+  expect work_of(call, with_pile(house(), member_id, first_hour)) < 2 * work_of(call, house())
 }
