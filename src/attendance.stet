@@ -7,10 +7,14 @@ pub fn absences_of(db: State, member_id: Str) -> List<(Text, Absence)> {
   db.absences.all_with_key(it => it.member, member_id).to_list()
 }
 
+// This is asked of every opponent on every vote, so it reads one row. A member's absences don't
+// overlap, so only the next of them to end can cover that time.
 pub fn is_away(db: State, member_id: Str, at: Moment) -> Bool {
-  claim result == db.is_away_at(member_id, at)
+  claim if result { db.is_away_at(member_id, at) }
+  claim if db.has_no_overlaps() { result == db.is_away_at(member_id, at) }
 
-  db.absences.all_with_key(it => it.member, member_id).values().any(absence => covers(absence, at))
+  next = db.absences.all_by(it => it.member_until).after((member_id, at)).limit(1).values()
+  next.any(absence => absence.member_id == member_id and covers(absence, at))
 }
 
 // The ids of the members who are away at that time.

@@ -69,7 +69,7 @@ spec fn only_lapsed(before: State, after: State, tx: Tx, last_title: Str) -> Boo
     after.pairs.row(id) == before.pairs.row(id)
       or (after.pairs.row(id) is none
         and before.pairs.row(id) is some(pair)
-        and not before.may_stand(pair, tx.now)
+        and (if before.has_no_overlaps() { not before.may_stand(pair, tx.now) })
         and after.reports(
           before,
           pair,
@@ -83,7 +83,8 @@ spec fn only_lapsed(before: State, after: State, tx: Tx, last_title: Str) -> Boo
 
 // A pair on a vote that has been held stays on the record, whatever has changed since.
 fn stands(db: State, pair: Pair, now: Moment) -> Bool {
-  claim result == db.may_stand(pair, now)
+  claim if result { db.may_stand(pair, now) }
+  claim if db.has_no_overlaps() { result == db.may_stand(pair, now) }
 
   vote = db.votes.get(pair.vote_id) else return false
   if vote.at <= now { return true }

@@ -111,8 +111,10 @@ pub State is saved_state.Stored {
 
     only_lapses =
       not is_clerk or pairs.all_old_rows(before.pairs, pair => not after.is_sound(pair, tx.now))
-    kept_lapses = tx.keeps_rule("a clerk only ends a pair that's no longer fair", only_lapses)
-    proved require kept_lapses
+    tx.guard_rule("a clerk only ends a pair that's no longer fair", only_lapses)
+    if not tx.skips_proof {
+      proved require if before.has_no_overlaps() { only_lapses }
+    }
 
     // The guard only reads the pairs that a change could have upset. The proof is of all of them.
     stays_fair = votes.all_changes(before.votes, (id, _, _) => after.has_sound_pairs_on(id, tx.now))
@@ -125,6 +127,7 @@ pub State is saved_state.Stored {
     if not tx.skips_proof {
       proved require if before.has_fair_pairs(tx.now) { after.has_fair_pairs(tx.now) }
       proved require if before.has_one_partner_each() { after.has_one_partner_each() }
+      proved require if before.has_no_overlaps() { after.has_no_overlaps() }
     }
 
     // ## Recording it
@@ -156,6 +159,13 @@ pub State is saved_state.Stored {
     )
     kept_one_partner = checks.keeps_rule("nobody has two partners for a vote", has_one_partner)
     proved require kept_one_partner
+
+    are_apart = after.absences.all_changes(before.absences, (id, _, absence) => {
+      absence is not some(saved) or not after.overlaps_another(id, saved)
+    })
+
+    kept_apart = checks.keeps_rule("a member's absences don't overlap", are_apart)
+    proved require kept_apart
   }
 }
 
@@ -192,6 +202,28 @@ pub spec fn State.is_away_at(self, member_id: Str, at: Moment) -> Bool {
       and absence.member_id == member_id
       and absence.from <= at < absence.until
   }
+}
+
+pub spec fn State.has_no_overlaps(self) -> Bool {
+  every id: Text {
+    every other_id: Text {
+      if @absences.row(id) is some(absence)
+          and @absences.row(other_id) is some(other)
+          and absence.member_id == other.member_id {
+        id == other_id or absence.until <= other.from or other.until <= absence.from
+      }
+    }
+  }
+}
+
+// Every change keeps that true, so with this it always is.
+pub proof fn absences_start_apart() { claim State {}.has_no_overlaps() }
+
+fn State.overlaps_another(self, id: Str, absence: Absence) -> Bool {
+  own = @absences.all_with_key(it => it.member, absence.member_id).to_list()
+  own.any(((other_id, other)) => {
+    other_id != id and max(absence.from, other.from) < min(absence.until, other.until)
+  })
 }
 
 fn State.has_absence(self, member_id: Str, at: Moment) -> Bool {

@@ -31,12 +31,17 @@ pub VoteIndexes is store.Indexes<Text, Vote> {
 // The member is away from `from` up to, but not including, `until`.
 pub data Absence { member_id: Text, from: Moment, until: Moment } where from < until
 
-pub data AbsenceIndexes { member: store.Index<Text>, until: store.Index<Moment> }
+pub data AbsenceIndexes {
+  member: store.Index<Text>,
+  until: store.Index<Moment>,
+  member_until: store.Index<(Text, Moment)>,
+}
 
 pub AbsenceIndexes is store.Indexes<Text, Absence> {
   fn add_keys(edit self, _id: Text, absence: Absence) {
     @member.add(absence.member_id)
     @until.add(absence.until)
+    @member_until.add((absence.member_id, absence.until))
   }
 }
 

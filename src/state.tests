@@ -127,6 +127,14 @@ test "only a member changes their absences" {
   expect broken_by("ann", db => db.reasons.put(("ann", "ann"), given_away)) == rule
 }
 
+test "a member's absences don't overlap" {
+  expect broken_by("ann", db => db.absences.put("new", absence("ann", 72, 80))) == ""
+  expect broken_by("ann", db => db.absences.put("ann", absence("ann", 1, 80))) == ""
+  (from, until) = each((-9, 1), (-9, 80), (0, 72), (5, 6), (71, 80))
+  expect broken_by("ann", db => db.absences.put("new", absence("ann", from, until)))
+    == "a member's absences don't overlap"
+}
+
 test "a reason is removed with its absence" {
   expect broken_by("ann", db => db.absences.remove("ann")) == "a reason is removed with its absence"
 }
