@@ -1,11 +1,12 @@
 // These call the exports on a State of their own, which can have more rows than a scene could
 // enter.
-import calls { Seen }
+import calls { CallError, Edit, Seen }
 import sim
 import zone { Zone }
 import server/backend { fake_user }
 import server/saved_state { fake_tx }
-import ./absences
+import ./absences { AbsenceDetails }
+import ./house { days }
 import ./lapses
 import ./offers
 import ./state { Offer }
@@ -18,7 +19,7 @@ fn hour(number: Int) -> Moment { Moment.epoch() + 1h * number }
 
 // It's hour 0, and there's a vote on each hour after that. Ann and her opponents will miss them
 // all.
-fn house() -> State {
+fn small_house() -> State {
   var db = State {}
   for number in 1..=vote_count {
     at = hour(number)
@@ -55,7 +56,8 @@ fn work_of_suggesting(db: State) -> Int {
 }
 
 test "suggesting partners is no slower for a member who has a thousand more absences" {
-  expect work_of_suggesting(with_pile(house(), "ann", 100)) < 2 * work_of_suggesting(house())
+  expect work_of_suggesting(with_pile(small_house(), "ann", 100))
+    < 2 * work_of_suggesting(small_house())
 }
 
 // Every call that asks, for each vote or each offer, whether one member is away.
@@ -87,5 +89,30 @@ fn work_of(call: Call, take db: State) -> Int {
 
 test "no call on the votes is slowed by anyone's earlier or later absences" {
   (call, member_id, first_hour) = (each(Call.all), each("ann", "bo"), each(-2000, 100))
-  expect work_of(call, with_pile(house(), member_id, first_hour)) < 2 * work_of(call, house())
+  expect work_of(call, with_pile(small_house(), member_id, first_hour))
+    < 2 * work_of(call, small_house())
+}
+
+test "a member can keep 2,000 absences, and then has to remove one to enter another" {
+  (ann, utc) = (fake_user("ann"), Zone.new_utc())
+  var db = with_pile(with_pile(small_house(), "ann", -2000), "ann", 100)
+  var tx = fake_tx("ann", hour(0))
+  db.absences.remove("ann")
+  db.absences.remove("ann 100")
+
+  id = absences.add(ann, edit db, edit tx, utc, AbsenceDetails { span: days(1, 1) })
+  expect absences.add(ann, edit db, edit tx, utc, AbsenceDetails {
+    span: days(2, 2),
+  }) fails CallError(e)
+    and e.message == "You can keep up to 2,000 absences. Remove an earlier one first."
+
+  // What they have can still be changed, and nobody else is affected.
+  moved = AbsenceDetails { span: days(1, 5) }
+  change = Edit.of(AbsenceDetails { span: days(1, 1) }, moved)
+  expect absences.update(ann, edit db, edit tx, utc, id, change) == moved
+  _ = absences.add(fake_user("bo"), edit db, edit tx, utc, moved)
+
+  ended = absences.mine(ann, db, hour(0), utc)[0].absence
+  absences.withdraw(ann, edit db, edit tx, utc, Seen.of(ended))
+  _ = absences.add(ann, edit db, edit tx, utc, AbsenceDetails { span: days(8, 8) })
 }
