@@ -57,6 +57,14 @@ pub State is saved_state.Stored {
     kept_absences = tx.keeps_rule("only a member changes their absences", own_absences)
     proved require kept_absences
 
+    within_limit = absences.all_new_values(
+      before.absences,
+      absence => absence.member_id,
+      id => absences.count_by(it => it.member, id) <= max_absences,
+    )
+    kept_limit = tx.keeps_rule("no member has too many absences", within_limit)
+    proved require kept_limit
+
     reason_goes = absences.all_changes(
       before.absences,
       (id, _, absence) => absence is not none or not reasons.has((tx.user_id, id)),

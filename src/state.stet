@@ -31,6 +31,10 @@ pub VoteIndexes is store.Indexes<Text, Vote> {
 // The member is away from `from` up to, but not including, `until`.
 pub data Absence { member_id: Text, from: Moment, until: Moment } where from < until
 
+// For each member. That's one for every sitting day of over ten years, and an earlier one can
+// be removed. Without a limit, one member could slow the clerks' screens to a halt.
+pub const max_absences = 2000
+
 pub data AbsenceIndexes {
   member: store.Index<Text>,
   until: store.Index<Moment>,

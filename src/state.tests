@@ -135,6 +135,18 @@ test "a member's absences don't overlap" {
     == "a member's absences don't overlap"
 }
 
+test "no member has too many absences" {
+  var full = house()
+  for number in 1..max_absences {
+    full.absences.put("{number}", absence("ann", 100 + number, 101 + number))
+  }
+
+  expect broken_by("ann", full, db => db.absences.put("ann", absence("ann", 80, 90))) == ""
+  expect broken_by("bo", full, db => db.absences.put("new", absence("bo", 80, 90))) == ""
+  expect broken_by("ann", full, db => db.absences.put("new", absence("ann", 80, 90)))
+    == "no member has too many absences"
+}
+
 test "a reason is removed with its absence" {
   expect broken_by("ann", db => db.absences.remove("ann")) == "a reason is removed with its absence"
 }
