@@ -37,6 +37,7 @@ The brief doesn't settle these. Each says what the app does today.
 - The margin is the Government's votes less the Opposition's, if everyone who isn't away votes with their side. An invited member counts from when they're given a seat.
 - An absence covers whole days, unless it has a time of leaving or of return. A vote at the very time of leaving is missed, and one at the time of return isn't.
 - A member's absences can't overlap, and one that's entered or changed can't have ended already.
+- A member can keep 2,000 absences, counting those that have ended, and then has to remove one to enter another.
 - Suggestions are ranked by how many votes the two could still pair on, and then by name. The best 12 are listed, and any other can be found by name.
 - An offer can be for several votes. Accepting some of them declines the rest.
 - An offer ends when it can no longer be accepted, as when either member pairs with someone else. It just leaves both their screens.

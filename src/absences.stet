@@ -9,7 +9,7 @@ import ./account
 import ./attendance
 import ./pairing
 import ./spans { Span }
-import ./state { Absence, Note, Reason, State }
+import ./state { Absence, Note, Reason, State, max_absences }
 import ./votes
 import ./votes { VoteEntry }
 
@@ -52,11 +52,15 @@ export mutation add(
   house: ServerZone,
   details: AbsenceDetails,
 ) -> Text {
-  id = tx.new_id()
+  (me, id) = (access.member(db, user), tx.new_id())
+  if db.absences.count_by(it => it.member, me.id) >= max_absences {
+    limit = max_absences.with_commas()
+    fail calls.invalid("You can keep up to {limit} absences. Remove an earlier one first.")
+  }
 
   // `save` also replaces absences, so the proof that nobody touches another's needs this.
   if db.absences.has(id) { panic("a new id isn't in use") }
-  _ = save(edit db, tx, access.member(db, user), id, details, house)
+  _ = save(edit db, tx, me, id, details, house)
   id
 }
 
