@@ -86,6 +86,25 @@ test "after the cutoff, no call lets one member end a pair alone" {
   })
 }
 
+test "a member can ask for ten releases on a vote, and their partner can still ask after that" {
+  play(() => {
+    (_, ann, bo) = sitting_week()
+    pair_up(ann, bo, ["Roads", "Ferries"])
+    wait(5h)
+    for _ in 0..10 {
+      ann.client.send(Server.pairs.ask_for_release(first_pair(ann)))
+      ann.client.send(Server.pairs.keep(first_pair(ann)))
+    }
+
+    expect ann.client.send(Server.pairs.ask_for_release(first_pair(ann))) fails e
+      and e.message == "You've asked 10 times on this vote, so now it's for Bo to ask."
+    bo.client.send(Server.pairs.ask_for_release(first_pair(bo)))
+    ann.client.send(Server.pairs.release(first_pair(ann)))
+    expect partners(ann) == ["Ferries: Bo"]
+    ann.client.send(Server.pairs.ask_for_release(first_pair(ann)))
+  })
+}
+
 test "a member can't get out of a pair by changing their absence" {
   play(() => {
     (_, ann, bo) = sitting_week()
