@@ -15,11 +15,11 @@ import ./votes
 const vote_count = 30
 const opponent_ids: List<Text> = ["bo", "ben", "bea"]
 
-fn hour(number: Int) -> Moment { Moment.epoch() + 1h * number }
+pub fn hour(number: Int) -> Moment { Moment.epoch() + 1h * number }
 
 // It's hour 0, and there's a vote on each hour after that. Ann and her opponents will miss them
 // all.
-fn small_house() -> State {
+pub fn small_house() -> State {
   var db = State {}
   for number in 1..=vote_count {
     at = hour(number)
