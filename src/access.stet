@@ -135,6 +135,11 @@ pub fn own_pair(db: State, me: Member, id: Str, now: Moment) -> (Pair, Vote) {
   fail calls.not_found("That pair has already ended.")
 }
 
+// How many times the member has asked for a release on this vote.
+pub fn own_requests(db: State, me: Member, vote_id: Str) -> Int {
+  db.history.all().under(vote_id).values().count(it => it.what is :release_asked and it.by_id == me.id)
+}
+
 // Oldest first, each with its id.
 pub fn own_notices(db: State, me: Member) -> List<(Text, Notice)> {
   db.notices.all().under(me.id).map(row => (row.key().1, row.value()))

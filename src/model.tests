@@ -136,7 +136,9 @@ fn Model.apply(edit self, action: Action) -> Bool {
       @end(@own_pair(name, title), :canceled, name)
     }
     :ask_for_release(name, title) => {
+      requests = @history.filter(it => it.what == :release_asked and it.pair.title == title)
       if @own_pair(name, title).asked_by is not none { return false }
+      if requests.count(it => it.by == name) == 10 { return false }
       @set_request(@own_pair(name, title), name, :release_asked, name)
     }
     :release(name, title) => {

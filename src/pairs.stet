@@ -11,6 +11,10 @@ import ./state { Happening, Pair, State, Vote }
 import ./votes
 import ./votes { ListedVote }
 
+// For each member and vote. A request adds to the partner's news and to the vote's history, and
+// needs nobody's consent.
+const max_requests = 10
+
 pub type Release = not_asked | asked_by_me | asked_by_partner
 
 pub data OwnPair { key id: Text, vote: ListedVote, partner: Text, release: Release }
@@ -53,6 +57,13 @@ export mutation ask_for_release(
   (pair, vote) = as_seen(db, me, seen, tx.now, house)
   if pair.release_asked_by is not none {
     fail calls.invalid("A release has already been asked for.")
+  }
+
+  if access.own_requests(db, me, pair.vote_id) >= max_requests {
+    partner = account.name_of(db, pair.partner_of(me.id))
+    fail calls.invalid(
+      "You've asked {max_requests} times on this vote, so now it's for {partner} to ask."
+    )
   }
 
   db.pairs.put(seen.value.id, Pair { ..pair, release_asked_by: me.id })
