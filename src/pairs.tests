@@ -4,7 +4,8 @@ import test_tabs { css }
 import server/scenarios { becomes_true, wait }
 import ./absences { AbsenceDetails }
 import ./house {
-  Person, away, days, first_pair, march, member, o_clock, offer, pair_up, partners, sitting_week,
+  Person, away, days, edit_vote, first_pair, march, member, o_clock, offer, pair_up, partners,
+  sitting_week, vote_on,
 }
 import ./main { play }
 import ./offers
@@ -62,6 +63,21 @@ test "after the cutoff, a pair ends only when one asks and the other agrees" wit
     bos.reload()
     bos.click("Release Ann on Roads")
     expect partners(ann).is_empty() and partners(bo).is_empty()
+  })
+}
+
+test "a request for a release can be taken back once the vote is postponed" with test_tabs {
+  play(() => {
+    (office, ann, bo) = sitting_week()
+    pair_up(ann, bo, ["Roads"])
+    wait(5h)
+    ann.client.send(Server.pairs.ask_for_release(first_pair(ann)))
+    edit_vote(office, "Roads", vote_on("Roads", 4))
+    tab = ann.client.open_tab("/pairs")
+    expect tab.texts(css(".pair-actions p"))
+      == ["You've asked for a release. Either of you can also cancel until Wed, Mar 3, 14:00."]
+    tab.click("Withdraw request on Roads")
+    expect first_pair(bo).value.release is :not_asked
   })
 }
 
