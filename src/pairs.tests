@@ -81,6 +81,34 @@ test "a request for a release can be taken back once the vote is postponed" with
   })
 }
 
+test "whatever the cutoff, an open request is shown to both, and either can drop it"
+    with test_tabs {
+  play(() => {
+    (office, ann, bo) = sitting_week()
+    pair_up(ann, bo, ["Roads"])
+    wait(5h)
+    (is_asked, is_postponed) = (each(true, false), each(true, false))
+    if is_asked {
+      ann.client.send(Server.pairs.ask_for_release(first_pair(ann)))
+    }
+
+    if is_postponed { edit_vote(office, "Roads", vote_on("Roads", 4)) }
+
+    (anns, bos) = (ann.client.open_tab("/pairs"), bo.client.open_tab("/pairs"))
+    expect anns.has_text(css(".pair-actions"), "You've asked for a release.") == is_asked
+    expect bos.has_text(css(".pair-actions"), "Ann asks to be released.") == is_asked
+    expect anns.is_visible("Withdraw request on Roads") == is_asked
+    expect bos.is_visible("Keep the pair on Roads") == is_asked
+
+    // Each is also offered the way out that is open to them, and no other.
+    expect anns.is_visible("Cancel pair on Roads") == is_postponed
+    expect anns.is_visible("Ask for a release on Roads") == (not is_postponed and not is_asked)
+    expect bos.is_visible("Release Ann on Roads") == is_asked
+    expect bos.is_visible("Cancel pair on Roads") == (is_postponed and not is_asked)
+    expect bos.is_visible("Ask for a release on Roads") == (not is_postponed and not is_asked)
+  })
+}
+
 test "after the cutoff, no call lets one member end a pair alone" {
   play(() => {
     (_, ann, bo) = sitting_week()
