@@ -44,6 +44,7 @@ The brief doesn't settle these. Each says what the app does today.
 - A member who changes sides, gives up their seat or is disabled loses their pairs on the votes to come.
 - A member is told on their first screen when someone else answers their offer, or changes or ends their pair. That isn't mailed.
 - A cutoff is a whole number of hours before its vote, from 0 to 720, and 24 unless the clerk changes it. A pair binds from that very moment.
+- A request for a release stays open until it's answered or taken back, even if the vote is postponed.
 - A member can ask for a release 10 times on one vote. After that only their partner can ask.
 - A member has to cancel a pair, or be released from it, before they can remove or shorten the absence that it depends on.
 - An absence on a vote that allows no pairs counts as unmatched.

@@ -25,6 +25,16 @@ pub view PairActions(pair: OwnPair) {
 
   <div class="pair-actions" class.asked={pair.release is :asked_by_partner}>
     <p>{terms(pair)}</p>
+    // A request outlasts a postponement, so it can be open before the cutoff too.
+    if pair.release is :asked_by_me {
+      <button
+        class="small"
+        aria-label="Withdraw request on {@title}"
+        on.click={await Server.pairs.keep(@decision.seen)}
+      >
+        "Withdraw request"
+      </button>
+    }
     if pair.release is :asked_by_partner {
       <button
         class="small"
@@ -44,15 +54,7 @@ pub view PairActions(pair: OwnPair) {
       <button class="small" aria-label="Cancel pair on {@title}" on.click={await cancel()}>
         "Cancel pair"
       </button>
-    } else if pair.release is :asked_by_me {
-      <button
-        class="small"
-        aria-label="Withdraw request on {@title}"
-        on.click={await Server.pairs.keep(@decision.seen)}
-      >
-        "Withdraw request"
-      </button>
-    } else {
+    } else if pair.release is :not_asked {
       <button
         class="small"
         aria-label="Ask for a release on {@title}"
@@ -67,7 +69,9 @@ pub view PairActions(pair: OwnPair) {
 fn terms(pair: OwnPair) -> Text {
   match (pair.release, pair.vote.stage) {
     (:asked_by_partner, _) => "{pair.partner} asks to be released. That would leave you unpaired."
-    (_, :before_cutoff) => "Either of you can cancel until {dates.moment(pair.vote.cutoff)}."
+    (:asked_by_me, :before_cutoff) =>
+      "You've asked for a release. Either of you can also cancel until {dates.moment(pair.vote.cutoff)}."
+    (:not_asked, :before_cutoff) => "Either of you can cancel until {dates.moment(pair.vote.cutoff)}."
     (:asked_by_me, _) => "You've asked for a release. The pair stands until {pair.partner} agrees."
     (:not_asked, _) => "The cutoff has passed, so this only ends if you both agree."
   }
