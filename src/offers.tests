@@ -230,6 +230,17 @@ test "only the best suggestions show at first, with a warning after a cutoff" wi
   })
 }
 
+test "an offer that's made before the cutoff says that it may bind at once" with test_tabs {
+  play(() => {
+    (_, ann, _) = sitting_week()
+    tab = ann.client.open_tab("/pairs")
+    tab.click("Offer to pair with Bo")
+    expect tab.is_visible(
+      "This stays open if a vote moves or its cutoff passes. If it's accepted after the cutoff, it will bind you at once."
+    )
+  })
+}
+
 test "in a long list of suggestions, any opponent can be found by name" with test_tabs {
   play(() => {
     (_, ann, _) = sitting_week()
