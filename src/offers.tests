@@ -2,9 +2,11 @@ import tasks
 import test_tabs { css }
 import server/scenarios { becomes_true, kill, start, wait }
 import ./house {
-  Person, accept, away, clerk, member, offer, partners, proposal_with, sitting_week, vote_ids,
+  Person, accept, away, clerk, edit_vote, first_pair, member, offer, partners, proposal_with,
+  sitting_week, vote_ids, vote_on,
 }
 import ./main { play }
+import ./votes { VoteDetails }
 
 with scenarios
 
@@ -238,6 +240,31 @@ test "an offer that's made before the cutoff says that it may bind at once" with
     expect tab.is_visible(
       "This stays open if a vote moves or its cutoff passes. If it's accepted after the cutoff, it will bind you at once."
     )
+  })
+}
+
+test "however a pair comes to bind at once, both were warned as they agreed" with test_tabs {
+  play(() => {
+    (office, ann, bo) = sitting_week()
+    is_offered_late = each(true, false)
+    if is_offered_late { wait(6h) }
+    offer(ann, bo, ["Roads"])
+    anns = ann.client.open_tab("/pairs")
+    expect anns.has_text(css(".sent"), "bind you at once")
+    anns.close()
+
+    if not is_offered_late {
+      match each(0..3) {
+        0 => wait(6h)
+        1 => edit_vote(office, "Roads", vote_on("Roads", 1))
+        else => edit_vote(office, "Roads", VoteDetails { ..vote_on("Roads", 2), cutoff_hours: 48 })
+      }
+    }
+
+    tab = bo.client.open_tab("/pairs")
+    expect tab.has_text(css(".received"), "bind you at once")
+    tab.click("Accept Ann's offer")
+    expect first_pair(ann).value.vote.stage is :after_cutoff
   })
 }
 
