@@ -5,6 +5,7 @@ The brief doesn't settle these. Each says what the app does today.
 
 - **May a clerk read the reason for an absence?** The brief only hides it from other members. Clerks can read it, and the form says so. A reason is optional.
 - **May a pair be made after the cutoff?** The brief only stops a cancellation. So a member who falls ill on the day can still pair, until the vote is held. Such a pair binds at once, and both are warned.
+- **Should an offer end when its vote moves, or its cutoff passes?** It stays open, and its card says so. So a member can be bound at once, at a time that they never saw, if a clerk brings the vote forward and the opponent then accepts. The alternative is to end the offer, and have them make it again.
 - **May a member who would be present stay away as a favor?** Not without entering an absence. Both members of a pair have to be away.
 - **What if a clerk changes a vote that has pairs?** A pair lapses, even after the cutoff, if the vote is withdrawn, stops allowing pairs, or moves to a time when either member isn't away. Otherwise it stands, under the new cutoff.
 - **Is it acceptable that suggestions show who is away?** They can't work otherwise. A member who enters a long absence that they don't mean learns which unpaired opponents will miss each vote, but never why. The clerks would see that absence.

@@ -15,7 +15,8 @@ import ./votes
 import ./votes { ListedVote }
 
 // An opponent, and votes on which the caller could pair with them. A mutation is given one as the
-// caller saw it, so nobody agrees to a vote that has since moved, or passed its cutoff.
+// caller saw it, so they don't act on a vote that has since moved, or passed its cutoff. An offer
+// that has been made stays open through both.
 pub data Proposal { key opponent_id: Text, opponent: Text, votes: List<ListedVote> }
 
 // `suggested` leaves out the votes on which either of the two has made an offer. It has only

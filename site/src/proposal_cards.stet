@@ -66,6 +66,9 @@ pub view SentCard(proposal: Proposal) {
     <ul class="choices">
       for vote in proposal.votes { <li><VoteLine vote={vote}/></li> }
     </ul>
+    <small class="muted">
+      "This stays open if a vote moves or its cutoff passes. If it's accepted after the cutoff, it will bind you at once."
+    </small>
     <div class="row">
       <button
         aria-label="Withdraw your offer to {proposal.opponent}"
