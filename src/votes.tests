@@ -32,6 +32,20 @@ test "a clerk lists a vote, and a member sees it among the others, in order" wit
   })
 }
 
+test "a clerk who clears the cutoff can still list a vote that allows no pairs" with test_tabs {
+  play(() => {
+    tab = clerk().open_tab("/votes")
+    tab.click("List a vote")
+    tab.type("Title", "Budget")
+    tab.type("Date", "2027-03-04")
+    tab.type("Time in the House", "11:30")
+    tab.type("Cutoff, in hours before the vote", "")
+    tab.click("Allow pairing")
+    tab.click("Add to the list")
+    expect tab.texts(css("li small")) == ["No pairing"]
+  })
+}
+
 test "a clerk edits a vote, but not into the past, and then withdraws it" with test_tabs {
   play(() => {
     office = clerk()
