@@ -1,7 +1,7 @@
 import test_tabs { css, open_blank_tab }
 import server/scenarios { anonymous, wait }
 import ./account { joined, sign_in_by_form }
-import ./house { clerk, member, pair_up, sitting_week, vote_on }
+import ./house { clerk, listed_vote, member, pair_up, sitting_week, vote_on }
 import ./main { play, play_in }
 
 with scenarios
@@ -43,6 +43,23 @@ test "a clerk who clears the cutoff can still list a vote that allows no pairs" 
     tab.click("Allow pairing")
     tab.click("Add to the list")
     expect tab.texts(css("li small")) == ["No pairing"]
+  })
+}
+
+test "whatever was typed as the cutoff, switching pairing off can be saved" with test_tabs {
+  play(() => {
+    (typed, saved_hours) =
+      each(("", 24), ("none", 24), ("-1", 24), ("721", 24), ("0", 0), ("48", 48))
+    office = clerk()
+    _ = office.send(Server.votes.add(vote_on("Roads", 3)))
+    tab = office.open_tab("/votes")
+    tab.click("Change Roads")
+    tab.click("Edit vote")
+    tab.type("Cutoff, in hours before the vote", typed)
+    tab.click("Allow pairing")
+    tab.click("Save")
+    details = listed_vote(office, "Roads").details
+    expect not details.allows_pairing and details.cutoff_hours == saved_hours
   })
 }
 
