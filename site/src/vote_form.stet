@@ -93,6 +93,13 @@ view EditVoteDialog(vote: ListedVote, on.close) {
 }
 
 view VoteFields(edit vote: Draft<VoteDetails>) {
+  // The cutoff's field is hidden while pairing is off, so it mustn't be left to stop the form.
+  fn mend_cutoff() {
+    if @vote.cutoff_hours.value() is none {
+      @vote.cutoff_hours = Draft<VoteDetails>.blank().cutoff_hours
+    }
+  }
+
   <Field label="Title" value={edit @vote.title} required autocomplete="off" autofocus/>
   <Field label="Note for members (optional)" value={edit @vote.note} autocomplete="off"/>
   <div class="field-pair">
@@ -100,7 +107,13 @@ view VoteFields(edit vote: Draft<VoteDetails>) {
     <Field label="Time in the House" type="time" value={edit @vote.time} required/>
   </div>
   <label>
-    <input type="checkbox" role="switch" checked={edit @vote.allows_pairing}/> "Allow pairing"
+    <input
+      type="checkbox"
+      role="switch"
+      checked={edit @vote.allows_pairing}
+      on.change={mend_cutoff()}
+    />
+    "Allow pairing"
   </label>
   if @vote.allows_pairing.value() == true {
     <div>
