@@ -137,7 +137,8 @@ pub fn own_pair(db: State, me: Member, id: Str, now: Moment) -> (Pair, Vote) {
 
 // How many times the member has asked for a release on this vote.
 pub fn own_requests(db: State, me: Member, vote_id: Str) -> Int {
-  db.history.all().under(vote_id).values().count(it => it.what is :release_asked and it.by_id == me.id)
+  events = db.history.all().under(vote_id).values()
+  events.count(event => event.what is :release_asked and event.by_id == me.id)
 }
 
 // Oldest first, each with its id.

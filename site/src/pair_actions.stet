@@ -69,9 +69,9 @@ pub view PairActions(pair: OwnPair) {
 fn terms(pair: OwnPair) -> Text {
   match (pair.release, pair.vote.stage) {
     (:asked_by_partner, _) => "{pair.partner} asks to be released. That would leave you unpaired."
-    (:asked_by_me, :before_cutoff) =>
-      "You've asked for a release. Either of you can also cancel until {dates.moment(pair.vote.cutoff)}."
-    (:not_asked, :before_cutoff) => "Either of you can cancel until {dates.moment(pair.vote.cutoff)}."
+    (:asked_by_me, :before_cutoff) => "You've asked for a release. Either of you can also cancel until {dates.moment(pair.vote.cutoff)}."
+    (:not_asked, :before_cutoff) =>
+      "Either of you can cancel until {dates.moment(pair.vote.cutoff)}."
     (:asked_by_me, _) => "You've asked for a release. The pair stands until {pair.partner} agrees."
     (:not_asked, _) => "The cutoff has passed, so this only ends if you both agree."
   }
