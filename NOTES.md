@@ -4,12 +4,17 @@
 The brief doesn't settle these. Each says what the app does today.
 
 - **May a clerk read the reason for an absence?** The brief only hides it from other members. Clerks can read it, and the form says so. A reason is optional.
+- **May a former member be a clerk, or a former clerk a member?** Both are allowed. So an admin can vacate a member's seat, make them a clerk, who reads everyone's reasons, and then seat them again. The alternative is that nobody who has been a clerk is ever seated, which would also make a mistaken appointment final.
 - **May a pair be made after the cutoff?** The brief only stops a cancellation. So a member who falls ill on the day can still pair, until the vote is held. Such a pair binds at once, and both are warned.
 - **Should an offer end when its vote moves, or its cutoff passes?** It stays open, and its card says so. So a member can be bound at once, at a time that they never saw, if a clerk brings the vote forward and the opponent then accepts. The alternative is to end the offer, and have them make it again.
 - **May a member who would be present stay away as a favor?** Not without entering an absence. Both members of a pair have to be away.
 - **What if a clerk changes a vote that has pairs?** A pair lapses, even after the cutoff, if the vote is withdrawn, stops allowing pairs, or moves to a time when either member isn't away. Otherwise it stands, under the new cutoff.
-- **Is it acceptable that suggestions show who is away?** They can't work otherwise. A member who enters a long absence that they don't mean learns which unpaired opponents will miss each vote, but never why. The clerks would see that absence.
+- **May a clerk reopen a cutoff that has passed?** They can, by postponing the vote or shortening its cutoff, and either member can then cancel alone. Both are told of the change. The alternative is that a pair binds for good once it has been past a cutoff.
+- **Should clerks be able to read a withdrawn vote's history?** It's kept, but no screen shows it.
+- **Is it acceptable that suggestions show who is away?** They can't work otherwise. A member who enters a long absence that they don't mean learns which unpaired opponents will miss each vote, but never why. They can remove that absence at once, and it leaves no record for the clerks.
 - **May members see the margin?** The brief gives it to the clerk, so they can't.
+- **Do members need different names?** Two can have the same one, and an offer shows only the name, so a member could pair with the wrong one. A name can't be changed once its owner has chosen a password.
+- **Should there be a limit on two members who act together?** There's none. By pairing and canceling over and over, they could make a vote's history too long for a clerk to open. It would name them both.
 
 ## Rules that always hold
 
@@ -42,7 +47,7 @@ The brief doesn't settle these. Each says what the app does today.
 - Suggestions are ranked by how many votes the two could still pair on, and then by name. The best 12 are listed, and any other can be found by name.
 - An offer can be for several votes. Accepting some of them declines the rest.
 - An offer ends when it can no longer be accepted, as when either member pairs with someone else. It just leaves both their screens.
-- A member who changes sides, gives up their seat or is disabled loses their pairs on the votes to come.
+- A member who changes sides, gives up their seat or is disabled loses their pairs on the votes to come. One who has no seat only sees that news if they're seated again.
 - A member is told on their first screen when someone else answers their offer, or changes or ends their pair. That isn't mailed.
 - A cutoff is a whole number of hours before its vote, from 0 to 720, and 24 unless the clerk changes it. A pair binds from that very moment.
 - A request for a release stays open until it's answered or taken back, even if the vote is postponed.
