@@ -1,8 +1,10 @@
 import test_tabs { css }
-import server/scenarios { becomes_true }
+import server/scenarios { becomes_true, kill, start }
 import ./account { joined, signed_in }
+import ./house { sitting_week }
 import ./main { play }
-import ./people { invited }
+import ./people { id_of, invited }
+import ./unmatched
 
 test "someone who joins waits until a clerk seats them" with scenarios, test_tabs {
   play(() => {
@@ -88,5 +90,50 @@ test "a clerk whose screen is out of date can't move someone who has been seated
     admin.send(Server.seats.move(ann_id, none, :government))
     expect admin.send(Server.seats.move(ann_id, none, :opposition)) fails e
       and e.message == "Their seat has just been changed, so please look again."
+  })
+}
+
+// ## Former clerks
+
+const never_seated = "They've been a clerk or an admin, who can read why members are away, so they can never have a seat."
+
+test "someone who has read the reasons as a clerk can't return to a seat" with scenarios {
+  play(() => {
+    (admin, (_, _, bo)) = (signed_in("admin"), sitting_week())
+    admin.send(Server.seats.move(bo.id, :opposition, none))
+    admin.send(Server.people.set_role(bo.id, each(:clerk, :admin)))
+    expect bo.client.send(Server.unmatched.absences()).any(it => it.reason == "Surgery")
+    admin.send(Server.people.set_role(bo.id, :member))
+
+    seating = Server.seats.move(bo.id, none, each(:government, :opposition))
+    expect admin.send(seating) fails e and e.message == never_seated
+    admin.send(Server.people.set_disabled(bo.id, true))
+    admin.send(Server.people.set_disabled(bo.id, false))
+    expect admin.send(seating) fails e and e.message == never_seated
+    kill()
+    start([])
+    expect admin.send(seating) fails e and e.message == never_seated
+
+    admin.send(Server.people.set_role(bo.id, :clerk))
+    expect signed_in("Bo").send(Server.account.me()).is_clerk
+  })
+}
+
+test "an invitation to be a clerk counts, until it's withdrawn" with scenarios {
+  play(() => {
+    admin = signed_in("admin")
+    admin.send(Server.people.invite(each(:clerk, :admin), "Di", "di@example.com", none))
+    if each(false, true) {
+      admin.send(Server.people.invite(:member, "Di", "di@example.com", none))
+    }
+
+    as_member = Server.people.invite(:member, "Di", "di@example.com", :government)
+    expect admin.send(as_member) fails e
+      and e.message
+        == "They were invited as a clerk or an admin, so withdraw that invitation before you give them a seat."
+
+    admin.send(Server.people.withdraw(id_of(admin, "Di")))
+    (di, _) = invited("Di", side: :government)
+    expect di.send(Server.account.me()).side == :government
   })
 }
