@@ -36,6 +36,9 @@ claim never uses access.reason_for_clerk except [unmatched.add_routes]
 // Only these change a role, and each claims that it leaves no clerk with a seat.
 claim never uses members.set_role except [people.set_role, people.Invitation.save]
 
+// They do it by this, which claims that it records whoever stops being a clerk or an admin.
+claim never uses members.set_role except [people.give_role]
+
 fn main() {
   system.private_file_modes()  // so that this machine's other users can't read what it saves
   host = settings.host("HOST") else "127.0.0.1"

@@ -82,7 +82,7 @@ Invitation is backend.Change {
     clerk = access.acting_clerk(db, tx)
     if @role is not :member { roles.check_at_least(staff.role, :admin) }
     member = password_reset.invite(edit tx, @email, members.as_staff(staff), database)
-    members.set_role(edit tx, member.id, @role.rank(), members.as_staff(staff), database)
+    give_role(edit db, edit tx, staff, member.id, @role)
     if @side is not none { seats.check_may_sit(@role.rank()) }
     db.names.put(member.id, @name)
     seats.assign(edit db, edit tx, clerk, member.id, @side)
@@ -106,6 +106,20 @@ export mutation set_role(staff: Staff, edit db: State, edit tx: Tx, id: Text, ro
   roles.check_at_least(staff.role, :admin)
   if role is not :member and db.seats.has(id) {
     fail calls.invalid("A member can't be a clerk. Vacate their seat first.")
+  }
+
+  give_role(edit db, edit tx, staff, id, role)
+}
+
+pub fn give_role(edit db: State, edit tx: Tx, staff: Staff, id: Str, role: Role) {
+  spec was_clerk = ((old tx).members.get(id)?.role else 0) >= Role.clerk.rank()
+  claim before members.set_role(_, whose, rank, _, _) { whose == id and rank == role.rank() }
+  claim if succeeds {
+    every other_id: Text {
+      (db.former_clerks.row(other_id) is not none)
+        == ((old db).former_clerks.row(other_id) is not none
+          or (other_id == id and was_clerk and role.rank() < Role.clerk.rank()))
+    }
   }
 
   members.set_role(edit tx, id, role.rank(), members.as_staff(staff), database)

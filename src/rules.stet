@@ -11,7 +11,19 @@ pub State is saved_state.Stored {
   // nothing is saved. `stet prove` shows that no mutation breaks one that has a `proved require`.
   fn rules(before: State, after: State, edit tx: saved_state.Tx) {
     // A new table won't compile until it's listed here, so that it isn't left without a rule.
-    State { names, seats, votes, absences, reasons, offers, pairs, history, notices } = after
+    State {
+      names,
+      seats,
+      former_clerks,
+      votes,
+      absences,
+      reasons,
+      offers,
+      pairs,
+      history,
+      notices,
+    } = after
+
     is_clerk = tx.role >= Role.clerk.rank() and not before.seats.has(tx.user_id)
 
     // ## Who may change what
@@ -30,6 +42,17 @@ pub State is saved_state.Stored {
 
     kept_no_clerk_seated = tx.keeps_rule("no clerk is given a seat", no_clerk_seated)
     proved require kept_no_clerk_seated
+
+    // The rules can't see a role that was lost, so people.give_role claims that it's recorded.
+    no_former_clerk_seated =
+      seats.all_changes(before.seats, (id, _, side) => side is none or not former_clerks.has(id))
+    kept_off_benches = tx.keeps_rule("no former clerk is given a seat", no_former_clerk_seated)
+    proved require kept_off_benches
+
+    only_added =
+      former_clerks.all_changes(before.former_clerks, (_, _, row) => is_clerk and row is not none)
+    kept_former_clerks = tx.keeps_rule("only a clerk records a former clerk, for good", only_added)
+    proved require kept_former_clerks
 
     // A proof doesn't know that `new_roles` starts out empty, so main.stet has this one's claim.
     no_member_promoted =

@@ -145,6 +145,11 @@ pub type State {
   // By the member's id and the absence's. These are kept apart from the absences, so that code
   // which matches members never has one in hand.
   pub reasons: store.Table<(Text, Text), Private<Reason>> = store.Table(),
+
+  // The id of each account that has lost a clerk's or an admin's role, even if it has one again.
+  // Anyone else who has had such a role still has it. If an invitation is withdrawn its id stays,
+  // and the address gets a new one when it's invited afresh.
+  pub former_clerks: store.Table<Text, ()> = store.Table(),
 }
 
 pub State is store.Tables

@@ -105,6 +105,25 @@ test "nobody is both a clerk and a member" {
   expect broken_by_account(staff_role, :government, false) == "no member is made a clerk"
 }
 
+test "no former clerk is given a seat" {
+  var before = house()
+  before.former_clerks.put("cy", ())
+  side = each(Side.all)
+  expect broken_by("clerk", before, db => db.seats.put("di", side)) == ""
+  expect broken_by("clerk", before, db => db.seats.put("cy", side))
+    == "no former clerk is given a seat"
+}
+
+test "only a clerk records a former clerk, for good" {
+  rule = "only a clerk records a former clerk, for good"
+  expect broken_by("clerk", db => db.former_clerks.put("cy", ())) == ""
+  expect broken_by(each("ann", "amy"), db => db.former_clerks.put("cy", ())) == rule
+
+  var before = house()
+  before.former_clerks.put("cy", ())
+  expect broken_by(each("cy", "clerk"), before, db => db.former_clerks.remove("cy")) == rule
+}
+
 test "only a clerk changes a vote, until it's held" {
   rule = "only a clerk changes a vote, until it's held"
   expect broken_by("clerk", db => db.votes.put(each("new", "soon"), vote_at(30))) == ""
