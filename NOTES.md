@@ -4,7 +4,6 @@
 The brief doesn't settle these. Each says what the app does today.
 
 - **May a clerk read the reason for an absence?** The brief only hides it from other members. Clerks can read it, and the form says so. A reason is optional.
-- **May a former member be a clerk, or a former clerk a member?** Both are allowed. So an admin can vacate a member's seat, make them a clerk, who reads everyone's reasons, and then seat them again. The alternative is that nobody who has been a clerk is ever seated, which would also make a mistaken appointment final.
 - **May a pair be made after the cutoff?** The brief only stops a cancellation. So a member who falls ill on the day can still pair, until the vote is held. Such a pair binds at once, and both are warned.
 - **Should an offer end when its vote moves, or its cutoff passes?** It stays open, and its card says so. So a member can be bound at once, at a time that they never saw, if a clerk brings the vote forward and the opponent then accepts. The alternative is to end the offer, and have them make it again.
 - **May a member who would be present stay away as a favor?** Not without entering an absence. Both members of a pair have to be away.
@@ -24,6 +23,7 @@ The brief doesn't settle these. Each says what the app does today.
 - **A clerk** lists the votes and seats the members. They see every absence and pair, and the expected margins. They can't enter an absence or agree to a pair for anyone.
 - **An admin** is a clerk who can also appoint clerks and admins.
 - Nobody is both a clerk and a member.
+- **Nobody who is or has been a clerk or an admin is given a seat,** since they could read the reasons. A former member can become a clerk. Those who lost the role before this was a rule aren't known, and don't count.
 
 ### Pairs
 1. Nobody has two partners for one vote.
@@ -41,6 +41,7 @@ The brief doesn't settle these. Each says what the app does today.
 ## Other rules that a user would notice
 - Every date and time is the House's, wherever the reader is.
 - The margin is the Government's votes less the Opposition's, if everyone who isn't away votes with their side. An invited member counts from when they're given a seat.
+- Being invited as a clerk or an admin counts as having been one. Until that's accepted it can be withdrawn, and the address invited afresh as a member.
 - An absence covers whole days, unless it has a time of leaving or of return. A vote at the very time of leaving is missed, and one at the time of return isn't.
 - A member's absences can't overlap, and one that's entered or changed can't have ended already.
 - A member can keep 2,000 absences, counting those that have ended, and then has to remove one to enter another.

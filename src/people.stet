@@ -103,7 +103,7 @@ export mutation set_role(staff: Staff, edit db: State, edit tx: Tx, id: Text, ro
     }
   }
 
-  roles.check_at_least(staff.role, :admin)
+  roles.check_at_least(access.acting_clerk(db, tx).rank, :admin)
   if role is not :member and db.seats.has(id) {
     fail calls.invalid("A member can't be a clerk. Vacate their seat first.")
   }
@@ -122,7 +122,9 @@ pub fn give_role(edit db: State, edit tx: Tx, staff: Staff, id: Str, role: Role)
     }
   }
 
+  old_rank = tx.members.get(id)?.role else 0
   members.set_role(edit tx, id, role.rank(), members.as_staff(staff), database)
+  if old_rank >= Role.clerk.rank() and role is :member { db.former_clerks.put(id, ()) }
 }
 
 // For someone who has left. They lose their seat, are signed out and can't sign in.

@@ -25,10 +25,21 @@ pub fn check_may_sit(rank: Int) {
   }
 }
 
+fn former_clerk_refusal(is_invited: Bool) -> calls.CallError {
+  calls.invalid(
+    if is_invited {
+      "They were invited as a clerk or an admin, so withdraw that invitation before you give them a seat."
+    } else {
+      "They've been a clerk or an admin, who can read why members are away, so they can never have a seat."
+    }
+  )
+}
+
 pub fn assign(edit db: State, edit tx: Tx, _clerk: Clerk, id: Str, side: Side?) {
   account = tx.members.get(id) else fail calls.not_found("That account has been removed.")
   if side is some(new_side) {
     check_may_sit(account.role)
+    if db.former_clerks.has(id) { fail former_clerk_refusal(account.invited) }
     if account.disabled {
       fail calls.invalid("Enable their account before you seat them.")
     }

@@ -55,7 +55,7 @@ test "someone who is invited again gets just the new role or the new seat" with 
   play(() => {
     admin = signed_in("admin")
     invitations: List<(Role, Side?)> = [
-      (:member, :government), (:clerk, none), (:member, :opposition),
+      (:member, :government), (:member, :opposition), (:clerk, none), (:member, none),
     ]
     for (role, side) in invitations {
       admin.send(Server.people.invite(role, "Cy", "cy@example.com", side))
