@@ -42,6 +42,7 @@ The brief doesn't settle these. Each says what the app does today.
 - Every date and time is the House's, wherever the reader is.
 - The margin is the Government's votes less the Opposition's, if everyone who isn't away votes with their side. An invited member counts from when they're given a seat.
 - Being invited as a clerk or an admin counts as having been one. Until that's accepted it can be withdrawn, and the address invited afresh as a member.
+- People asks an admin to confirm before it first appoints or invites someone as a clerk or an admin. Someone who has lost that role is shown as a "Former clerk".
 - An absence covers whole days, unless it has a time of leaving or of return. A vote at the very time of leaving is missed, and one at the time of return isn't.
 - A member's absences can't overlap, and one that's entered or changed can't have ended already.
 - A member can keep 2,000 absences, counting those that have ended, and then has to remove one to enter another.

@@ -36,6 +36,7 @@ pub data Person {
   email: Text,
   role: Role,
   side: Side?,
+  has_been_clerk: Bool,  // or an admin, whether or not they still are
   is_invited: Bool,
   is_disabled: Bool,
   may_change: Bool,
@@ -48,6 +49,8 @@ export query list(staff: Staff) -> List<Person> {
     email: member.name,
     role: roles.with_rank(member.role),
     side: database.state().seats.get(member.id),
+    has_been_clerk: member.role >= Role.clerk.rank()
+      or database.state().former_clerks.has(member.id),
     is_invited: member.invited,
     is_disabled: member.disabled,
     may_change: member.role < staff.role

@@ -9,7 +9,7 @@ import ../../src/account
 import ../../src/people { Person }
 import ../../src/roles { Role }
 import ../../src/seats
-import ./invite_form { InviteDialog }
+import ./invite_form { InviteDialog, confirm_first_role }
 import ./labels { SideLabel }
 import ./shell { Shell }
 
@@ -54,12 +54,13 @@ view PeopleScreen() at "/people" in Shell {
     }
   </DataTable>
   if @is_inviting {
-    <InviteDialog is_admin={@me.is_admin} on.close={@is_inviting = false}/>
+    <InviteDialog everyone={@everyone} is_admin={@me.is_admin} on.close={@is_inviting = false}/>
   }
 }
 
 fn row_for(person: Person) -> PersonRow {
   position = match person.role {
+    :member if person.has_been_clerk => "Former clerk"
     :member => person.side?.label else "No seat"
     :clerk => "Clerk"
     :admin => "Admin"
@@ -80,7 +81,7 @@ view PersonMenu(person: Person, is_admin: Bool) {
   if not person.may_change { return }
   <menus.Menu class="ghost icon small" aria-label="Change {person.name}">
     view label() { <Icon name={icons.ellipsis}/> }
-    if person.role is :member and not person.is_disabled {
+    if not person.has_been_clerk and not person.is_disabled {
       for side in Side.all if person.side != side {
         <MenuItem on.click={await move(person, side)}>"Seat with the {side.label}"</MenuItem>
       }
@@ -89,9 +90,7 @@ view PersonMenu(person: Person, is_admin: Bool) {
       <MenuItem on.click={await move(person, none)}>"Vacate seat"</MenuItem>
     } else if is_admin {
       for role in Role.all if role != person.role {
-        <MenuItem on.click={await Server.people.set_role(person.id, role)}>
-          "Make {role.name}"
-        </MenuItem>
+        <MenuItem on.click={await set_role(person, role)}>"Make {role.name}"</MenuItem>
       }
     }
     if person.is_disabled {
@@ -115,6 +114,12 @@ fn move(person: Person, side: Side?) {
   }
 
   await Server.seats.move(person.id, person.side, side)
+}
+
+fn set_role(person: Person, role: Role) {
+  if person.has_been_clerk or await confirm_first_role(person.name, role) {
+    await Server.people.set_role(person.id, role)
+  }
 }
 
 fn disable(person: Person) {
