@@ -104,6 +104,16 @@ pub State is saved_state.Stored {
       tx.keeps_rule("nobody rewrites history, or dismisses another's news", record_stays)
     proved require kept_record
 
+    // ## Telling members apart
+
+    // This can't be an invariant, since older data may have two members with one name.
+    are_distinct = names.all_changes(
+      before.names,
+      (id, _, _) => after.has_no_new_namesake(before, id),
+    ) and seats.all_changes(before.seats, (id, _, _) => after.has_no_new_namesake(before, id))
+    kept_distinct = tx.keeps_rule("no change gives two seated members the same name", are_distinct)
+    proved require kept_distinct
+
     // ## Making a pair
 
     is_agreed = offers.all_changes(
@@ -198,6 +208,20 @@ pub State is saved_state.Stored {
     kept_apart = checks.keeps_rule("a member's absences don't overlap", are_apart)
     proved require kept_apart
   }
+}
+
+fn State.are_namesakes(self, id: Str, other_id: Str) -> Bool {
+  id != other_id
+    and @seats.has(id)
+    and @seats.has(other_id)
+    and @names.get(id) is some(name)
+    and @names.get(other_id) is some(other_name)
+    and name_key(name) == name_key(other_name)
+}
+
+fn State.has_no_new_namesake(self, before: State, id: Str) -> Bool {
+  if not @seats.has(id) { return true }
+  @seats.all().keys().all(other => not @are_namesakes(id, other) or before.are_namesakes(id, other))
 }
 
 // What two members agree to.

@@ -3,6 +3,7 @@
 part rules
 part record_rules
 
+import unicode
 import server/members
 import server/private_rows { Private }
 import server/saved_state
@@ -13,6 +14,9 @@ import ./roles { Role }
 // A form shows the message that follows each `where`.
 pub type UserName = Text
   where not it.is_blank() and it.char_count() <= 100, "Enter a name of up to 100 characters."
+
+// Two names count as the same if they have the same key, which ignores capitals and extra spaces.
+pub fn name_key(name: Str) -> Text { unicode.name_key(unicode.words(name).join(" ")) }
 
 pub type Title = Text
   where not it.is_blank() and it.char_count() <= 120, "Enter a title of up to 120 characters."

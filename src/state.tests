@@ -124,6 +124,41 @@ test "only a clerk records a former clerk, for good" {
   expect broken_by(each("cy", "clerk"), before, db => db.former_clerks.remove("cy")) == rule
 }
 
+const distinct_names = "no change gives two seated members the same name"
+
+test "no change gives two seated members the same name" {
+  var before = house()
+  for (id, name) in [("bo", "Sam Lee"), ("cy", "sam  LEE"), ("di", "Di")] {
+    before.names.put(id, name)
+  }
+
+  expect broken_by("clerk", before, db => db.names.put(each("bo", "di"), "SAM LEE")) == ""
+  expect broken_by("clerk", before, db => db.seats.put("di", :government)) == ""
+  expect broken_by("clerk", before, db => db.names.put(each("ann", "ben"), "SAM LEE"))
+    == distinct_names
+  expect broken_by("clerk", before, db => db.seats.put("cy", each(Side.all))) == distinct_names
+}
+
+test "two members who already share a name may change sides, but a third can't join them" {
+  var before = house()
+  for id in ["bo", "ben", "cy"] { before.names.put(id, "Sam Lee") }
+  expect broken_by("clerk", before, db => db.seats.put("bo", :government)) == ""
+  expect broken_by("clerk", before, db => db.seats.put("cy", :government)) == distinct_names
+}
+
+test "names are the same if they only differ in capitals and in extra spaces" {
+  same =
+    each("sam lee", "SAM LEE", " Sam Lee", "Sam Lee  ", "Sam   Lee", "Sam\u{a0}Lee", "Sam \tLee")
+  expect name_key(same) == name_key("Sam Lee")
+  expect name_key("ÉMILE Zoë") == name_key("e\u{301}mile ZOË")
+}
+
+test "any other difference tells two names apart" {
+  other =
+    each("SamLee", "Sa mLee", "Sam-Lee", "Lee Sam", "Sam Lée", "Sam Lee.", "Sam Lee (Eastbury)")
+  expect name_key(other) != name_key("Sam Lee")
+}
+
 test "only a clerk changes a vote, until it's held" {
   rule = "only a clerk changes a vote, until it's held"
   expect broken_by("clerk", db => db.votes.put(each("new", "soon"), vote_at(30))) == ""
