@@ -12,7 +12,6 @@ The brief doesn't settle these. Each says what the app does today.
 - **Should clerks be able to read a withdrawn vote's history?** It's kept, but no screen shows it.
 - **Is it acceptable that suggestions show who is away?** They can't work otherwise. A member who enters a long absence that they don't mean learns which unpaired opponents will miss each vote, but never why. They can remove that absence at once, and it leaves no record for the clerks.
 - **May members see the margin?** The brief gives it to the clerk, so they can't.
-- **Do members need different names?** Two can have the same one, and an offer shows only the name, so a member could pair with the wrong one. A name can't be changed once its owner has chosen a password.
 - **Should there be a limit on two members who act together?** There's none. By pairing and canceling over and over, they could make a vote's history too long for a clerk to open. It would name them both.
 
 ## Rules that always hold
@@ -38,11 +37,15 @@ The brief doesn't settle these. Each says what the app does today.
 8. No member is ever shown another member's reason for being away.
 9. All that a member learns of someone else's absence is that an opponent will miss a vote on which the two could pair.
 
+### Names
+10. No change gives two seated members the same name, whatever their sides. Someone without a seat may share a name with anyone.
+
 ## Other rules that a user would notice
 - Every date and time is the House's, wherever the reader is.
 - The margin is the Government's votes less the Opposition's, if everyone who isn't away votes with their side. An invited member counts from when they're given a seat.
 - Being invited as a clerk or an admin counts as having been one. Until that's accepted it can be withdrawn, and the address invited afresh as a member.
 - People asks an admin to confirm before it first appoints or invites someone as a clerk or an admin. Someone who has lost that role is shown as a "Former clerk".
+- Two names are the same if they differ only in capitals, in spaces at either end, in how many spaces part their words, or in how a space or an accented letter was typed. Accents count, and capitals go by Unicode's default rules, which pair i with I even in a Turkish name.
 - An absence covers whole days, unless it has a time of leaving or of return. A vote at the very time of leaving is missed, and one at the time of return isn't.
 - A member's absences can't overlap, and one that's entered or changed can't have ended already.
 - A member can keep 2,000 absences, counting those that have ended, and then has to remove one to enter another.

@@ -3,7 +3,7 @@ import server/backend { Tx }
 import ./attendance
 import ./history
 import ./pairing
-import ./state { Happening, Pair, State, Vote }
+import ./state { Happening, OfferKey, Pair, State, Vote }
 
 // Call this once a vote has been edited or withdrawn.
 pub fn after_vote_change(edit db: State, edit tx: Tx, vote_id: Str, old_vote: Vote) {
@@ -38,6 +38,10 @@ pub fn after_vote_change(edit db: State, edit tx: Tx, vote_id: Str, old_vote: Vo
 // Call this once a member has changed sides or lost their seat.
 pub fn after_seat_change(edit db: State, edit tx: Tx, member_id: Str) {
   claim only_lapsed(old db, db, old tx, "")
+  claim every key: OfferKey {
+    db.offers.row(key) is none or db.offers.row(key) == (old db).offers.row(key)
+  }
+
   claim every id: Text {
     if db.pairs.row(id) is some(pair)
         and pair.has(member_id)

@@ -13,6 +13,7 @@ import ./access
 import ./account
 import ./account { UserName }
 import ./account_mail
+import ./names
 import ./roles
 import ./roles { Role }
 import ./seats
@@ -26,7 +27,9 @@ pub fn add_first_admin() {
     "ADMIN_PASSWORD",
     database,
     Role.admin.rank(),
-    (draft, admin) => { draft.state.names.insert(admin.id, "Admin") },
+    (draft, admin) => {
+      names.set_for_new_account(edit draft.state, admin.id, "Admin")
+    },
   )
 }
 
@@ -87,7 +90,10 @@ Invitation is backend.Change {
     member = password_reset.invite(edit tx, @email, members.as_staff(staff), database)
     give_role(edit db, edit tx, staff, member.id, @role)
     if @side is not none { seats.check_may_sit(@role.rank()) }
-    db.names.put(member.id, @name)
+
+    // Someone who is left without a seat may have any name, so the seat goes first.
+    if @side is none { db.seats.remove(member.id) }
+    names.set(edit db, member.id, @name)
     seats.assign(edit db, edit tx, clerk, member.id, @side)
   }
 }
@@ -117,6 +123,7 @@ export mutation set_role(staff: Staff, edit db: State, edit tx: Tx, id: Text, ro
 pub fn give_role(edit db: State, edit tx: Tx, staff: Staff, id: Str, role: Role) {
   spec was_clerk = ((old tx).members.get(id)?.role else 0) >= Role.clerk.rank()
   claim before members.set_role(_, whose, rank, _, _) { whose == id and rank == role.rank() }
+  claim identical(db, State { ..old db, former_clerks: db.former_clerks })
   claim if succeeds {
     every other_id: Text {
       (db.former_clerks.row(other_id) is not none)

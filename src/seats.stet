@@ -4,7 +4,9 @@ import server/backend { Staff, Tx }
 import ../share/sides { Side }
 import ./access
 import ./access { Clerk }
+import ./account { name_of }
 import ./lapses
+import ./names
 import ./roles { Role }
 import ./state { State }
 
@@ -44,6 +46,7 @@ pub fn assign(edit db: State, edit tx: Tx, _clerk: Clerk, id: Str, side: Side?) 
       fail calls.invalid("Enable their account before you seat them.")
     }
 
+    if not db.seats.has(id) { names.check_free(db, id, name_of(db, id)) }
     db.seats.put(id, new_side)
   } else {
     db.seats.remove(id)

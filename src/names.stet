@@ -1,0 +1,30 @@
+// People's names. A name is all that a member is shown of an opponent, so no change may give two
+// seated members the same one.
+import calls
+import ./account
+import ./state { State, UserName, name_key }
+
+pub fn set_for_new_account(edit db: State, id: Str, name: UserName) {
+  if db.seats.has(id) { panic("a new account has no seat") }
+  db.names.insert(id, name)
+}
+
+pub fn set(edit db: State, id: Str, name: UserName) {
+  is_same = db.names.get(id) is some(old_name) and name_key(old_name) == name_key(name)
+  if db.seats.has(id) and not is_same { check_free(db, id, name) }
+  db.names.put(id, name)
+}
+
+// Fails if someone else has a seat and this name.
+pub fn check_free(db: State, id: Str, name: Str) {
+  holder_id = other_holder(db, id, name) else return
+  taken = account.name_of(db, holder_id)
+  fail calls.invalid("“{taken}” already has a seat, and two members can't have the same name.")
+}
+
+fn other_holder(db: State, id: Str, name: Str) -> Text? {
+  key = name_key(name)
+  db.seats.all().keys().first_where(other_id => {
+    other_id != id and db.names.get(other_id) is some(other_name) and name_key(other_name) == key
+  })
+}
