@@ -2,6 +2,7 @@
 // themselves.
 import calls
 import server/backend { Staff, Tx, User }
+import server/members
 import server/private_rows { Private }
 import ../share/sides { Side }
 import ../share/tally { Attendance, Attendee }
@@ -11,7 +12,7 @@ import ./margins
 import ./pairing
 import ./roles
 import ./roles { Role }
-import ./state { Absence, Event, Note, Notice, Pair, Reason, State, Vote }
+import ./state { Absence, Event, Note, Notice, Pair, Reason, State, UserName, Vote }
 
 // ## Who is calling
 
@@ -48,6 +49,23 @@ fn check_clerk(db: State, id: Str, rank: Int) -> Clerk {
 }
 
 fn no_seat() -> calls.CallError { calls.forbidden("That's only for members who have a seat.") }
+
+// ## Accounts
+
+// Staff can change those of a lower rank, and admins each other too. It's the test that the
+// library makes itself before it changes a role or disables someone.
+pub fn may_change(staff: Staff, other: members.Member) -> Bool {
+  other.role < staff.role
+    or (other.role == staff.role and staff.role >= Role.admin.rank() and other.id != staff.id)
+}
+
+pub fn name_to_change(db: State, tx: Tx, staff: Staff, id: Str) -> UserName {
+  _ = acting_clerk(db, tx)
+  (some(other), some(name)) = (tx.members.get(id), db.names.get(id))
+    else fail calls.not_found("That account has been removed.")
+  if not may_change(staff, other) { fail calls.forbidden("You can't change that account.") }
+  name
+}
 
 // ## Votes
 

@@ -118,7 +118,7 @@ test "a member can't tell that someone is away unless the two could pair" with s
 // List what a lower role may use after `except`, so that a route that's added later is refused too.
 const only_for_admins = """
   /_calls/people/* except /_calls/people/list /_calls/people/invite /_calls/people/withdraw
-  /_calls/people/set_disabled
+  /_calls/people/set_disabled /_calls/people/rename
   """
 
 // This is called for each of two customers, on one server. Each is a couple of opponents, who are

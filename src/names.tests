@@ -1,9 +1,21 @@
-import server/scenarios { TestClient, becomes_true, checkpoint, consistently }
-import ./account { joined, signed_in }
-import ./main { play }
-import ./people { id_of }
+import calls { CallError, Edit }
+import tasks
+import extra/data_table
+import server/scenarios { TestClient, becomes_true, checkpoint, consistently, wait }
 import ../share/sides { Side }
+import ./account { joined, signed_in }
+import ./house {
+  accept, clerk, first_pair, listed_vote, member, offer, pair_up, partners, sitting_week,
+}
+import ./main { play }
+import ./news
+import ./offers
+import ./pairs
+import ./people { id_of, invited }
+import ./register
+import ./report
 import ./seats
+import ./absences
 
 const taken = "“Sam Lee” already has a seat, and two members can't have the same name."
 
@@ -52,5 +64,100 @@ test "anyone may join under a member's name, but can't be seated while that memb
     expect admin.send(seating) fails e and e.message == taken
     admin.send(Server.seats.move(id_of(admin, "sam"), :opposition, none))
     admin.send(seating)
+  })
+}
+
+// ## Renaming
+
+pub fn rename(office: TestClient, id: Str, name: Str) fails CallError {
+  seen = office.send(Server.people.list()).first_where(it => it.id == id) else panic("not listed")
+  _ = office.send(Server.people.rename(id, Edit.of(UserName(seen.name), UserName(name))))
+}
+
+test "someone who is renamed can be seated, and then can't take the other's name" with scenarios {
+  play(() => {
+    (_, office, lee) = (with_sam_lee(), clerk(), joined("lee", calling_themselves: "Sam Lee"))
+    id = id_of(office, "lee")
+    rename(office, id, "Sam Lee (Westbury)")
+    office.send(Server.seats.move(id, none, :government))
+    expect rename(office, id, each("Sam Lee", " sam   lee ")) fails e and e.message == taken
+    rename(office, id, "Sam LEE (Westbury)")
+    expect lee.send(Server.account.me()).name == "Sam LEE (Westbury)"
+
+    office.send(Server.seats.move(id, :government, none))
+    rename(office, id, "Sam Lee")
+  })
+}
+
+test "a new name is shown everywhere, and pairs and offers stay as they were" with scenarios {
+  play(() => {
+    (office, ann, bo) = sitting_week()
+    pair_up(ann, bo, ["Roads"])
+    offer(ann, bo, ["Ferries"])
+    wait(6h)
+    absences = bo.client.send(Server.absences.mine())
+    rename(office, bo.id, "Bo Marsh")
+
+    expect partners(ann) == ["Roads: Bo Marsh"] and first_pair(ann).value.partner == "Bo Marsh"
+    expect ann.client.send(Server.offers.list()).sent.map(it => copy it.opponent) == ["Bo Marsh"]
+    expect ann.client.send(Server.news.list()).map(it => copy it.partner) == ["Bo Marsh"]
+    history = office.send(Server.report.on_vote(listed_vote(office, "Roads").id)).history
+    expect history.map(it => "{it.by}: {it.government}, {it.opposition}")
+      == ["Bo Marsh: Ann, Bo Marsh"]
+    lines = office.send(Server.register.page(data_table.Query {})).rows
+    expect lines.map(it => copy it.opposition) == ["Bo Marsh"]
+    expect bo.client.send(Server.absences.mine()) == absences
+
+    accept(bo, ann, ["Ferries"])
+    for person in [copy ann, copy bo] {
+      expect person.client.send(Server.pairs.cancel(first_pair(person))) fails e
+        and e.message.starts_with("The cutoff has passed")
+    }
+
+    expect partners(bo) == ["Roads: Ann", "Ferries: Ann"]
+  })
+}
+
+test "staff rename just those whom People lets them change, and a member renames nobody"
+    with scenarios {
+  play(() => {
+    (ann, office, admin) = (member("Ann", :government), clerk(), signed_in("admin"))
+    _ = (member("Bo", :opposition), invited("Cy", :clerk), invited("Di", :admin))
+    (caller, allowed) = each<(TestClient, List<Text>)>(
+      (copy ann.client, []),
+      (office, ["Ann", "Bo"]),
+      (copy admin, ["Ann", "Clerk", "Bo", "Cy", "Di"]),
+    )
+
+    for person in admin.send(Server.people.list()) {
+      change = Edit.of(UserName(person.name), UserName("Dr {person.name}"))
+      renaming = Server.people.rename(person.id, change)
+      if allowed.has(person.name) {
+        expect caller.send(renaming) == "Dr {person.name}"
+      } else {
+        expect caller.send(renaming) fails e and e.kind is :forbidden
+      }
+    }
+  })
+}
+
+test "of clerks who give out one name at once, in whatever way, exactly one succeeds"
+    with scenarios {
+  play(() => {
+    (office, admin, ann) = (clerk(), signed_in("admin"), member("Ann", :government))
+    _ = joined("lee", calling_themselves: "sam lee")
+    attempts = [
+      office.new_call(Server.people.rename(ann.id, Edit.of(UserName("Ann"), UserName("SAM LEE")))),
+      admin.new_call(Server.seats.move(id_of(admin, "lee"), none, :opposition)),
+      admin.new_call(Server.people.invite(:member, "Sam Lee", "sam@example.com", :opposition)),
+    ]
+
+    simulate(only: [], () => {
+      replies = tasks.map_index(attempts.size, i => attempts[i].send())
+      expect replies.count(reply => reply.status() == 200) == 1
+    })
+
+    seated = admin.send(Server.people.list()).filter(it => it.side is not none)
+    expect seated.count(it => it.name.lower_ascii() == "sam lee") == 1
   })
 }

@@ -4,7 +4,7 @@
 //
 // Nothing here sets a password or an address, since whoever can do that can sign in as anyone, and
 // read what's private to them. People choose their own passwords, by a link that's mailed to them.
-import calls
+import calls { Edit }
 import server/backend { After, Staff, Tx }
 import server/members
 import server/password_reset
@@ -56,8 +56,7 @@ export query list(staff: Staff) -> List<Person> {
       or database.state().former_clerks.has(member.id),
     is_invited: member.invited,
     is_disabled: member.disabled,
-    may_change: member.role < staff.role
-      or (member.role == staff.role and staff.role >= Role.admin.rank() and member.id != staff.id),
+    may_change: access.may_change(staff, member),
   })
 }
 
@@ -103,6 +102,28 @@ export mutation withdraw(staff: Staff, edit db: State, edit tx: Tx, id: Text) {
   seats.assign(edit db, edit tx, access.acting_clerk(db, tx), id, none)
   members.withdraw_invitation(edit tx, id, members.as_staff(staff), database)
   db.names.remove(id)
+}
+
+// Everything else refers to an account by its id, so it's all shown under the new name.
+export mutation rename(
+  staff: Staff,
+  edit db: State,
+  edit tx: Tx,
+  id: Text,
+  change: Edit<UserName>,
+) -> UserName {
+  // No pair is made, changed or ended, and nor is anything else but this one name.
+  claim identical(db, State { ..old db, names: db.names })
+  claim db.names.differs_only_at((old db).names, id)
+  claim if succeeds { db.names.row(id) == result }
+  claim if succeeds {
+    (old tx).members.get(id) is some(other)
+      and (other.role < staff.role or (staff.role >= Role.admin.rank() and other.id != staff.id))
+  }
+
+  name = change.over(access.name_to_change(db, tx, staff, id))
+  names.set(edit db, id, name)
+  name
 }
 
 export mutation set_role(staff: Staff, edit db: State, edit tx: Tx, id: Text, role: Role) {
