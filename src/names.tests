@@ -1,11 +1,12 @@
 import calls { CallError, Edit }
 import tasks
+import test_tabs { css }
 import extra/data_table
 import server/scenarios { TestClient, becomes_true, checkpoint, consistently, wait }
 import ../share/sides { Side }
 import ./account { joined, signed_in }
 import ./house {
-  accept, clerk, first_pair, listed_vote, member, offer, pair_up, partners, sitting_week,
+  accept, clerk, column, first_pair, listed_vote, member, offer, pair_up, partners, sitting_week,
 }
 import ./main { play }
 import ./news
@@ -159,5 +160,38 @@ test "of clerks who give out one name at once, in whatever way, exactly one succ
 
     seated = admin.send(Server.people.list()).filter(it => it.side is not none)
     expect seated.count(it => it.name.lower_ascii() == "sam lee") == 1
+  })
+}
+
+// ## On People
+
+test "a clerk renames a member, and is told if the name won't do" with scenarios, test_tabs {
+  play(() => {
+    (_, _, office) = (with_sam_lee(), member("Bo", :opposition), clerk().open_tab("/people"))
+    office.click("Change Bo")
+    office.click("Rename")
+    expect office.value("Their name") == "Bo"
+    limits = "Enter a name of up to 100 characters."
+    for (name, refusal) in [("  ", limits), ("é".repeat(101), limits), ("sam lee", taken)] {
+      office.type("Their name", name)
+      office.click("Save")
+      expect office.has_text(css("dialog"), refusal)
+    }
+
+    name = each<Text>("Bo Marsh", "B{"é".repeat(99)}")
+    office.type("Their name", name)
+    office.click("Save")
+    expect office.count(css("dialog")) == 0
+    expect column(office, 1) == ["Admin", name, "Clerk", "Sam Lee"]
+  })
+}
+
+test "the server refuses a name that's blank or too long, whatever the page sends" with scenarios {
+  play(() => {
+    (office, bo) = (clerk(), member("Bo", :opposition))
+    call = office.new_call(Server.people.rename(bo.id, Edit.of(UserName("Bo"), UserName("Marsh"))))
+    body = call.body.replace("Marsh", each<Text>("", " ", "a".repeat(101)))
+    expect office.post(call.path, body).status() == 400
+    expect office.post(call.path, call.body).status() == 200
   })
 }

@@ -98,7 +98,8 @@ test "a former clerk is offered no seat, and can be appointed again without a qu
     expect column(office, 3) == ["Admin", "Former clerk"]
 
     office.click("Change Bo")
-    expect office.texts(css("[role=menuitem]")) == ["Make clerk", "Make admin", "Disable account"]
+    expect office.texts(css("[role=menuitem]"))
+      == ["Make clerk", "Make admin", "Rename", "Disable account"]
     office.click("Make clerk")
     expect column(office, 3) == ["Admin", "Clerk"]
     office.click("Change Bo")

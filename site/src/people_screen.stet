@@ -11,6 +11,7 @@ import ../../src/roles { Role }
 import ../../src/seats
 import ./invite_form { InviteDialog, confirm_first_role }
 import ./labels { SideLabel }
+import ./rename_form { RenameDialog }
 import ./shell { Shell }
 
 data PersonRow { person: Person, position: Text, account: Text }
@@ -32,6 +33,7 @@ view PeopleScreen() at "/people" in Shell {
   live table = data_table.table(@rows, row => row.person.id, columns, default_sort: "person.name")
   live seats = Side.all.map(side => "{@everyone.count(it => it.side == side)} {side.label}")
   var is_inviting = false
+  var renaming_id: Text? = none
 
   <title>"People"</title>
   <header>
@@ -48,13 +50,16 @@ view PeopleScreen() at "/people" in Shell {
     view cell(row, field) {
       match field {
         "position" if row.person.side is some(side) => <SideLabel side={side}/>
-        "actions" => <PersonMenu person={row.person} is_admin={@me.is_admin}/>
+        "actions" => <PersonMenu person={row.person} is_admin={@me.is_admin} on.rename={@renaming_id = row.person.id}/>
         else => "{@table.cell_text(row, field)}"
       }
     }
   </DataTable>
   if @is_inviting {
     <InviteDialog everyone={@everyone} is_admin={@me.is_admin} on.close={@is_inviting = false}/>
+  }
+  if @everyone.first_where(it => it.id == @renaming_id) is some(person) {
+    <RenameDialog person={person} on.close={@renaming_id = none}/>
   }
 }
 
@@ -77,7 +82,7 @@ fn row_for(person: Person) -> PersonRow {
   PersonRow { person, position, account }
 }
 
-view PersonMenu(person: Person, is_admin: Bool) {
+view PersonMenu(person: Person, is_admin: Bool, on.rename) {
   if not person.may_change { return }
   <menus.Menu class="ghost icon small" aria-label="Change {person.name}">
     view label() { <Icon name={icons.ellipsis}/> }
@@ -93,6 +98,7 @@ view PersonMenu(person: Person, is_admin: Bool) {
         <MenuItem on.click={await set_role(person, role)}>"Make {role.name}"</MenuItem>
       }
     }
+    <MenuItem on.click={on.rename()}>"Rename"</MenuItem>
     if person.is_disabled {
       <MenuItem on.click={await Server.people.set_disabled(person.id, false)}>
         "Enable account"
