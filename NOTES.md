@@ -48,6 +48,7 @@ The brief doesn't settle these. Each says what the app does today.
 - People asks an admin to confirm before it first appoints or invites someone as a clerk or an admin. Someone who has lost that role is shown as a "Former clerk".
 - Two names are the same if they differ only in capitals, in spaces at either end, in how many spaces part their words, or in how a space or an accented letter was typed. Accents count, and capitals go by Unicode's default rules, which pair i with I even in a Turkish name.
 - A clerk can rename anyone who is neither a clerk nor an admin, and an admin anyone but themselves. The new name is shown everywhere, in earlier news and history too. Nobody is told of the change.
+- Two members who had the same name before that was refused keep their seats, and can change sides, pair, be invited again, or have that name's capitals or spaces changed. People marks both "Same name" until one is renamed or unseated.
 - An absence covers whole days, unless it has a time of leaving or of return. A vote at the very time of leaving is missed, and one at the time of return isn't.
 - A member's absences can't overlap, and one that's entered or changed can't have ended already.
 - A member can keep 2,000 absences, counting those that have ended, and then has to remove one to enter another.

@@ -28,3 +28,13 @@ fn other_holder(db: State, id: Str, name: Str) -> Text? {
     other_id != id and db.names.get(other_id) is some(other_name) and name_key(other_name) == key
   })
 }
+
+// The ids of the seated members who share a name with another, as they may in older data.
+pub fn namesakes(db: State) -> Set<Text> {
+  var ids_by_key = Map<Text, List<Text>>()
+  for id in db.seats.all().keys() {
+    ids_by_key.get_or_insert(name_key(account.name_of(db, id)), []).push(id)
+  }
+
+  Set.of(ids_by_key.values().filter(ids => ids.size > 1).flat_map(ids => copy ids))
+}

@@ -40,12 +40,14 @@ pub data Person {
   role: Role,
   side: Side?,
   has_been_clerk: Bool,  // or an admin, whether or not they still are
+  has_namesake: Bool,  // among the seated members, of whom they're one
   is_invited: Bool,
   is_disabled: Bool,
   may_change: Bool,
 }
 
 export query list(staff: Staff) -> List<Person> {
+  namesakes = names.namesakes(database.state())
   database.members().list().items.map(member => Person {
     id: member.id,
     name: account.name_of(database.state(), member.id),
@@ -54,6 +56,7 @@ export query list(staff: Staff) -> List<Person> {
     side: database.state().seats.get(member.id),
     has_been_clerk: member.role >= Role.clerk.rank()
       or database.state().former_clerks.has(member.id),
+    has_namesake: namesakes.has(member.id),
     is_invited: member.invited,
     is_disabled: member.disabled,
     may_change: access.may_change(staff, member),

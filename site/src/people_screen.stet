@@ -49,6 +49,10 @@ view PeopleScreen() at "/people" in Shell {
   <DataTable table={@table} label="People">
     view cell(row, field) {
       match field {
+        "person.name" if row.person.has_namesake => {
+          "{row.person.name} "
+          <span class="badge warning">"Same name"</span>
+        }
         "position" if row.person.side is some(side) => <SideLabel side={side}/>
         "actions" => <PersonMenu person={row.person} is_admin={@me.is_admin} on.rename={@renaming_id = row.person.id}/>
         else => "{@table.cell_text(row, field)}"
