@@ -1,10 +1,11 @@
 // What the scenes share. Each begins on Monday, March 1, 2027, just after 09:00.
-import calls { Edit, Seen }
+import calls { CallError, Edit, Seen }
 import test_tabs { BrowserTab, css }
 import time
 import server/scenarios { TestClient }
 import ../share/sides { Side }
 import ./absences { AbsenceDetails }
+import ./account { UserName }
 import ./offers { Proposal }
 import ./pairs { OwnPair }
 import ./people { invited }
@@ -18,6 +19,11 @@ pub fn clerk() -> TestClient { invited("Clerk", :clerk).0 }
 pub fn member(name: Str, side: Side) -> Person {
   (client, id) = invited(name, side: side)
   Person { client, id }
+}
+
+pub fn rename(office: TestClient, id: Str, name: Str) fails CallError {
+  seen = office.send(Server.people.list()).first_where(it => it.id == id) else panic("not listed")
+  _ = office.send(Server.people.rename(id, Edit.of(UserName(seen.name), UserName(name))))
 }
 
 pub fn march(day: Int) -> time.Date { time.Date.of(2027, 3, day) else panic("no such day") }

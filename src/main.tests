@@ -12,12 +12,21 @@ pub fn play_in(time_zone: Str, scene: fn()) {
 // The same, but `earlier` runs first, and can leave data for the server to open.
 pub fn play_after(earlier: concurrent fn(Str) -> u8, scene: fn()) {
   settings = settings_for("UTC0")
-  scenarios.run(main, autostart: false, settings: settings.map(it => it[..]), other_programs: earlier, () => {
-    expect scenarios.run_command("", program: "earlier").exit_code == 0
-    scenarios.start([])
-    expect scenarios.becomes_true(10s, () => scenarios.anonymous().get("/healthz").status() == 200)
-    scene()
-  })
+  scenarios.run(
+    main,
+    autostart: false,
+    settings: settings.map(it => it[..]),
+    other_programs: earlier,
+    () => {
+      expect scenarios.run_command("", program: "earlier").exit_code == 0
+      scenarios.start([])
+      expect scenarios.becomes_true(
+        10s,
+        () => scenarios.anonymous().get("/healthz").status() == 200,
+      )
+      scene()
+    },
+  )
 }
 
 fn settings_for(time_zone: Str) -> List<Text> {

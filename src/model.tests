@@ -1,14 +1,15 @@
 // A plain model of the House, written from NOTES.md. It shares no code with the server, and
-// sessions.tests compares the two. A member goes by their name, a vote by its title, and a time by
-// the hours since the end of February.
+// sessions.tests compares the two. A member goes by the name that they began with, a vote by its
+// title, and a time by the hours since the end of February.
 import ../share/sides { Side }
+import ./roles { Role }
 import ./state { Happening }
 
 // Both days are included.
 pub data Days { first: Int, last: Int }
 pub data Timing { day: Int, hour: Int = 14, cutoff_hours: Int = 24, allows_pairing: Bool = true }
 
-// The first name in each is who does it, unless that's the clerk.
+// The first name in each is who does it, unless that's the clerk or the admin.
 pub type Action =
   | offer(Text, Text, List<Text>)
   | accept(Text, Text, List<Text>)
@@ -26,6 +27,8 @@ pub type Action =
   | change_vote(Text, Timing)
   | withdraw_vote(Text)
   | seat(Text, Side?)
+  | rename(Text, Text)
+  | set_role(Text, Role)
   | let_time_pass(Int)
 
 pub data Vote { title: Text, timing: Timing }
@@ -38,6 +41,9 @@ pub data Notice { name: Text, what: Happening, partner: Text, title: Text }
 pub data Model {
   now: Int = 24 + 9,
   seats: Map<Text, Side> = Map(),
+  new_names: Map<Text, Text> = Map(),
+  roles: Map<Text, Role> = Map(),
+  ever_clerks: Set<Text> = Set(),
   votes: List<Vote> = [],
   absences: List<Absence> = [],
   offers: List<Offer> = [],
@@ -57,6 +63,8 @@ pub fn Pair.partner_of(self, name: Str) -> Text {
 
 // ## Questions
 
+pub fn Model.shown(self, name: Str) -> Text { @new_names.get(name) else name }
+pub fn Model.role(self, name: Str) -> Role { @roles.get(name) else :member }
 pub fn Model.vote(self, title: Str) -> Vote? { @votes.first_where(it => it.title == title) }
 pub fn Model.has_ended(self, days: Days) -> Bool { 24 * (days.last + 1) <= @now }
 
@@ -107,6 +115,12 @@ fn Model.unfair_pairs(self) -> List<Pair> {
   )
 }
 
+fn Model.has_fit_benches(self) -> Bool {
+  seated = @seats.keys()
+  spellings = Set.of(seated.map(name => @shown(name).lower_ascii().words().list().join(" ")))
+  spellings.size == seated.size and not seated.any(name => @ever_clerks.has(name))
+}
+
 // ## Changes
 
 // Returns none if the action has to be refused.
@@ -115,6 +129,7 @@ pub fn Model.after(self, action: Action) -> Model? {
 
   // A clerk's change ends the pairs that it makes unfair, so any that's left was a member's doing.
   if not next.apply(action) or not next.unfair_pairs().is_empty() { return none }
+  if not next.has_fit_benches() { return none }
   next.offers = next.offers.filter(it => next.can_pair(it.title, it.from, it.to))
   next
 }
@@ -191,6 +206,11 @@ fn Model.apply(edit self, action: Action) -> Bool {
         pair = @pair_of(name, vote.title) else continue
         if @unfair_pairs().has(pair) { @end(pair, :seat_changed, "Clerk") }
       }
+    }
+    :rename(name, new_name) => @new_names[name] = new_name
+    :set_role(name, role) => {
+      @roles[name] = role
+      if role is not :member { _ = @ever_clerks.add(name) }
     }
     :let_time_pass(hours) => @now += hours
   }

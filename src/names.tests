@@ -1,4 +1,4 @@
-import calls { CallError, Edit }
+import calls { Edit }
 import tasks
 import test_tabs { css }
 import extra/data_table
@@ -6,7 +6,8 @@ import server/scenarios { TestClient, becomes_true, checkpoint, consistently, wa
 import ../share/sides { Side }
 import ./account { joined, signed_in }
 import ./house {
-  accept, clerk, column, first_pair, listed_vote, member, offer, pair_up, partners, sitting_week,
+  accept, clerk, column, first_pair, listed_vote, member, offer, pair_up, partners, rename,
+  sitting_week,
 }
 import ./main { play }
 import ./news
@@ -69,11 +70,6 @@ test "anyone may join under a member's name, but can't be seated while that memb
 }
 
 // ## Renaming
-
-pub fn rename(office: TestClient, id: Str, name: Str) fails CallError {
-  seen = office.send(Server.people.list()).first_where(it => it.id == id) else panic("not listed")
-  _ = office.send(Server.people.rename(id, Edit.of(UserName(seen.name), UserName(name))))
-}
 
 test "someone who is renamed can be seated, and then can't take the other's name" with scenarios {
   play(() => {

@@ -9,9 +9,8 @@ import server/scenarios
 import server/store
 import ../share/sides { Side }
 import ./account { signed_in }
-import ./house { Person, column, pair_up, partners }
+import ./house { Person, column, pair_up, partners, rename }
 import ./main { play_after }
-import ./names { rename }
 import ./people { id_of }
 import ./roles { Role }
 import ./seats

@@ -40,7 +40,7 @@ pub data Person {
   role: Role,
   side: Side?,
   has_been_clerk: Bool,  // or an admin, whether or not they still are
-  has_namesake: Bool,  // among the seated members, of whom they're one
+  has_namesake: Bool,    // among the seated members, of whom they're one
   is_invited: Bool,
   is_disabled: Bool,
   may_change: Bool,

@@ -6,23 +6,27 @@ import server/scenarios { TestClient, wait }
 import ../share/sides { Side }
 import ../share/tally { Bench, Tally }
 import ./absences { AbsenceDetails, OwnAbsence }
+import ./account { signed_in }
 import ./forecast
-import ./house { Person, clerk, days, member, proposal_with, vote_on }
+import ./house { Person, clerk, days, member, proposal_with, rename, vote_on }
 import ./main { play }
 import ./model { Action, Days, Model, Timing, Vote }
 import ./news
 import ./offers { Proposal }
 import ./pairs { OwnPair, Release }
+import ./people
 import ./report
+import ./roles { Role }
 import ./seats
 import ./unmatched
 import ./votes { CutoffHours, ListedVote, VoteDetails }
 
-// In the order of the alphabet, which breaks a tie between suggestions.
 const names: List<Text> = ["Amy", "Ann", "Ben", "Bo"]
+const new_names: List<Text> = ["Ann", "BO", "Sam Lee", " sam  LEE ", "SamLee"]
 
 data Session {
   office: TestClient,
+  admin: TestClient,
   people: Map<Text, Person>,
   vote_ids: Map<Text, Text> = Map(),  // by title
   model: Model,
@@ -82,7 +86,17 @@ test "a session with every kind of action agrees with the model" with scenarios 
     (:seat("Ann", :opposition), true),
     (:offer("Amy", "Ann", ["Schools"]), true),
     (:accept("Ann", "Amy", ["Schools"]), true),
+    (:rename("Ann", "Sam Lee"), true),
+    (:rename("Bo", " sam  LEE "), false),
     (:change_vote("Schools", Timing { day: 5, allows_pairing: false }), true),
+    (:set_role("Bo", :clerk), false),
+    (:seat("Bo", none), true),
+    (:rename("Bo", " sam  LEE "), true),
+    (:seat("Bo", :opposition), false),
+    (:rename("Bo", "BO"), true),
+    (:set_role("Bo", :clerk), true),
+    (:set_role("Bo", :member), true),
+    (:seat("Bo", :opposition), false),
   ]
 
   play(() => {
@@ -99,7 +113,13 @@ const all_week = Days { first: 2, last: 6 }
 // Everyone is away all week, and two offers are open. Ann and Bo are paired on Ferries and on
 // Roads, whose cutoff has passed, and from which Ann has asked to be released.
 fn begin() -> Session {
-  var session = Session { office: clerk(), people: Map(), model: Model {} }
+  var session = Session {
+    office: clerk(),
+    admin: signed_in("admin"),
+    people: Map(),
+    model: Model {},
+  }
+
   for name in names {
     side: Side = if name.starts_with("A") { :government } else { :opposition }
     session.people[name] = member(name, side)
@@ -143,6 +163,8 @@ type Kind =
   | switch_pairing
   | withdraw_vote
   | seat
+  | rename
+  | set_role
   | let_time_pass
 
 // Everything of that kind that someone could try from their screen, whether or not it's allowed.
@@ -200,6 +222,8 @@ fn Session.choices(self, kind: Kind) -> List<Action> {
     })
     :withdraw_vote => @model.votes.map(it => Action.withdraw_vote(it.title))
     :seat => names.flat_map(name => sides.map(side => Action.seat(name, side)))
+    :rename => names.flat_map(name => new_names.map(new_name => Action.rename(name, new_name)))
+    :set_role => names.flat_map(name => Role.all.map(role => Action.set_role(name, role)))
     :let_time_pass => [1, 5, 18, 23, 29].map(hours => Action.let_time_pass(hours))
   }
 }
@@ -270,6 +294,8 @@ fn Session.send(edit self, action: Action) fails CallError {
     :withdraw_vote(title) => @office.send(Server.votes.withdraw(Seen.of(@vote(title))))
     :seat(name, side) =>
       @office.send(Server.seats.move(@person(name).id, @model.seats.get(name), side))
+    :rename(name, new_name) => rename(@admin, @person(name).id, new_name)
+    :set_role(name, role) => @admin.send(Server.people.set_role(@person(name).id, role))
     :let_time_pass(hours) => wait(1h * hours, jumps: 4)
   }
 }
@@ -323,6 +349,7 @@ fn Session.check(self) {
     @check_news(name)
   }
 
+  @check_people()
   @check_forecast()
   @check_unmatched()
   for vote in @model.votes { @check_report(vote.title) }
@@ -330,9 +357,9 @@ fn Session.check(self) {
 
 fn Session.check_proposals(self, name: Str) {
   shown = @client(name).send(Server.offers.list())
-  expect cards(shown.received) == ranked(other => @model.offered(other, name))
-  expect cards(shown.sent) == ranked(other => @model.offered(name, other))
-  expect cards(shown.suggested) == ranked(other => @model.suggested(name, other))
+  expect cards(shown.received) == @ranked(other => @model.offered(other, name))
+  expect cards(shown.sent) == @ranked(other => @model.offered(name, other))
+  expect cards(shown.suggested) == @ranked(other => @model.suggested(name, other))
   expect shown.suggested_count == shown.suggested.size
 }
 
@@ -340,9 +367,9 @@ fn cards(proposals: [Proposal]) -> List<(Text, List<Text>)> {
   proposals.map(it => (copy it.opponent, it.votes.map(vote => Text(vote.details.title))))
 }
 
-fn ranked(titles_with: fn(Str) -> List<Text>) -> List<(Text, List<Text>)> {
-  all = names.map(name => (copy name, titles_with(name)))
-  all.filter(it => not it.1.is_empty()).sorted_by(it => -it.1.size)
+fn Session.ranked(self, titles_with: fn(Str) -> List<Text>) -> List<(Text, List<Text>)> {
+  all = names.map(name => (@model.shown(name), titles_with(name)))
+  all.filter(it => not it.1.is_empty()).sorted_by(it => (-it.1.size, it.0.trim().lower_ascii()))
 }
 
 fn Session.check_pairs(self, name: Str) {
@@ -353,7 +380,12 @@ fn Session.check_pairs(self, name: Str) {
       some(asker) => if asker == name { :asked_by_me } else { :asked_by_partner }
     }
 
-    (copy vote.title, pair.partner_of(name), release, vote.timing.cutoff() <= @model.now)
+    (
+      copy vote.title,
+      @model.shown(pair.partner_of(name)),
+      release,
+      vote.timing.cutoff() <= @model.now,
+    )
   })
 
   shown = @client(name).send(Server.pairs.mine()).map(it => {
@@ -368,7 +400,18 @@ fn Session.check_news(self, name: Str) {
     it.vote_titles.map(title => model.Notice { name, what: it.what, partner: it.partner, title })
   })
 
-  expect shown == @model.notices.filter(it => it.name == name)
+  own = @model.notices.filter(it => it.name == name)
+  expect shown == own.map(it => model.Notice { ..it, partner: @model.shown(it.partner) })
+}
+
+fn Session.check_people(self) {
+  everyone = @office.send(Server.people.list())
+  for name in names {
+    shown = everyone.first_where(it => it.id == @person(name).id) else panic("they aren't listed")
+    expect shown.name == @model.shown(name) and not shown.has_namesake
+    expect shown.role == @model.role(name) and shown.side == @model.seats.get(name)
+    expect shown.has_been_clerk == @model.ever_clerks.has(name)
+  }
 }
 
 fn Session.check_forecast(self) {
@@ -398,13 +441,13 @@ fn Session.check_unmatched(self) {
   shown = @office.send(Server.unmatched.absences()).sorted_by(it => (copy it.member, it.from))
   expected = @model.absences
     .filter(it => @model.seats.has(it.name) and not @model.has_ended(it.days))
-    .sorted_by(it => (copy it.name, it.days.first))
+    .sorted_by(it => (@model.shown(it.name), it.days.first))
   expect shown.size == expected.size
   for i, absence in expected {
     (line, name) = (shown[i], absence.name)
     missed = @model.to_come().filter(vote => absence.days.cover(vote))
     unmatched = missed.filter(vote => @model.pair_of(name, vote.title) is none)
-    expect line.member == name and line.side == @model.seats.get(name)
+    expect line.member == @model.shown(name) and line.side == @model.seats.get(name)
     expect AbsenceDetails { span: line.span, reason: line.reason }
       == absence_details(name, absence.days)
     expect line.paired == missed.size - unmatched.size
@@ -421,9 +464,21 @@ fn Session.check_report(self, title: Str) {
     government: it.government,
     opposition: it.opposition,
     asked_by: it.release_asked_by,
-  }) == @model.pairs.filter(it => it.title == title)
+  }) == @model.pairs.filter(it => it.title == title).map(it => @as_shown(it))
 
   events = @model.history.filter(it => it.pair.title == title).reversed()
   expect shown.history.map(it => "{it.what.name} by {it.by}: {it.government}, {it.opposition}")
-    == events.map(it => "{it.what.name} by {it.by}: {it.pair.government}, {it.pair.opposition}")
+    == events.map(it => {
+      pair = @as_shown(it.pair)
+      "{it.what.name} by {@model.shown(it.by)}: {pair.government}, {pair.opposition}"
+    })
+}
+
+fn Session.as_shown(self, pair: model.Pair) -> model.Pair {
+  model.Pair {
+    ..pair,
+    government: @model.shown(pair.government),
+    opposition: @model.shown(pair.opposition),
+    asked_by: pair.asked_by.map(name => @model.shown(name)),
+  }
 }

@@ -54,7 +54,11 @@ view PeopleScreen() at "/people" in Shell {
           <span class="badge warning">"Same name"</span>
         }
         "position" if row.person.side is some(side) => <SideLabel side={side}/>
-        "actions" => <PersonMenu person={row.person} is_admin={@me.is_admin} on.rename={@renaming_id = row.person.id}/>
+        "actions" => <PersonMenu
+          person={row.person}
+          is_admin={@me.is_admin}
+          on.rename={@renaming_id = row.person.id}
+        />
         else => "{@table.cell_text(row, field)}"
       }
     }
