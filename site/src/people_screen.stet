@@ -50,8 +50,7 @@ view PeopleScreen() at "/people" in Shell {
     view cell(row, field) {
       match field {
         "person.name" if row.person.has_namesake => {
-          "{row.person.name} "
-          <span class="badge warning">"Same name"</span>
+          <span class="row">{row.person.name} <span class="badge warning">"Same name"</span></span>
         }
         "position" if row.person.side is some(side) => <SideLabel side={side}/>
         "actions" => <PersonMenu
