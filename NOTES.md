@@ -1,25 +1,14 @@
 # Notes
 
 ## Open questions
-The brief doesn't settle these. Each says what the app does today.
-
-- **May a clerk read the reason for an absence?** The brief only hides it from other members. Clerks can read it, and the form says so. A reason is optional.
-- **May a pair be made after the cutoff?** The brief only stops a cancellation. So a member who falls ill on the day can still pair, until the vote is held. Such a pair binds at once, and both are warned.
-- **Should an offer end when its vote moves, or its cutoff passes?** It stays open, and its card says so. So a member can be bound at once, at a time that they never saw, if a clerk brings the vote forward and the opponent then accepts. The alternative is to end the offer, and have them make it again.
-- **May a member who would be present stay away as a favor?** Not without entering an absence. Both members of a pair have to be away.
-- **What if a clerk changes a vote that has pairs?** A pair lapses, even after the cutoff, if the vote is withdrawn, stops allowing pairs, or moves to a time when either member isn't away. Otherwise it stands, under the new cutoff.
-- **May a clerk reopen a cutoff that has passed?** They can, by postponing the vote or shortening its cutoff, and either member can then cancel alone. Both are told of the change. The alternative is that a pair binds for good once it has been past a cutoff.
-- **Should clerks be able to read a withdrawn vote's history?** It's kept, but no screen shows it.
-- **Is it acceptable that suggestions show who is away?** They can't work otherwise. A member who enters a long absence that they don't mean learns which unpaired opponents will miss each vote, but never why. They can remove that absence at once, and it leaves no record for the clerks.
-- **May members see the margin?** The brief gives it to the clerk, so they can't.
-- **Should there be a limit on two members who act together?** There's none. By pairing and canceling over and over, they could make a vote's history too long for a clerk to open. It would name them both.
+- **Should names that only look alike count as the same?** They don't. Someone could join as "Sam Lee" with a Cyrillic "а" or an invisible character, and a clerk who doesn't notice could seat them beside the other Sam Lee.
 
 ## Rules that always hold
 
 ### Who may see and do what
 - **Someone who has joined but has no seat** sees only their own account.
-- **A member** has a seat on the Government or the Opposition side. They see the votes, and their own absences, offers and pairs. They enter their own absences, and offer, accept and cancel their own pairs.
-- **A clerk** lists the votes and seats the members. They see every absence and pair, and the expected margins. They can't enter an absence or agree to a pair for anyone.
+- **A member** has a seat on the Government or the Opposition side. They see the votes, but not the margins, and their own absences, offers and pairs. They enter their own absences, and offer, accept and cancel their own pairs.
+- **A clerk** lists the votes and seats the members. They see every absence with its reason, every pair, and the expected margins. They can't enter an absence or agree to a pair for anyone.
 - **An admin** is a clerk who can also appoint clerks and admins.
 - Nobody is both a clerk and a member.
 - **Nobody who is or has been a clerk or an admin is given a seat,** since they could read the reasons. A former member can become a clerk. Those who lost the role before this was a rule aren't known, and don't count.
@@ -44,22 +33,31 @@ The brief doesn't settle these. Each says what the app does today.
 ## Other rules that a user would notice
 - Every date and time is the House's, wherever the reader is.
 - The margin is the Government's votes less the Opposition's, if everyone who isn't away votes with their side. An invited member counts from when they're given a seat.
-- Being invited as a clerk or an admin counts as having been one. Until that's accepted it can be withdrawn, and the address invited afresh as a member.
-- People asks an admin to confirm before it first appoints or invites someone as a clerk or an admin. Someone who has lost that role is shown as a "Former clerk".
-- Two names are the same if they differ only in capitals, in spaces at either end, in how many spaces part their words, or in how a space or an accented letter was typed. Accents count, and capitals go by Unicode's default rules, which pair i with I even in a Turkish name.
-- A clerk can rename anyone who is neither a clerk nor an admin, and an admin anyone but themselves. The new name is shown everywhere, in earlier news and history too. Nobody is told of the change.
-- Two members who had the same name before that was refused keep their seats, and can change sides, pair, be invited again, or have that name's capitals or spaces changed. People marks both "Same name" until one is renamed or unseated.
 - An absence covers whole days, unless it has a time of leaving or of return. A vote at the very time of leaving is missed, and one at the time of return isn't.
+- A reason is optional, and its form says that clerks can read it.
 - A member's absences can't overlap, and one that's entered or changed can't have ended already.
 - A member can keep 2,000 absences, counting those that have ended, and then has to remove one to enter another.
 - Suggestions are ranked by how many votes the two could still pair on, and then by name. The best 12 are listed, and any other can be found by name.
+- Suggestions show who is away. So a member who enters a long absence that they don't mean learns which unpaired opponents will miss each vote, but never why. They can remove that absence at once, and it leaves no record for the clerks.
+- A member who would be present can't stay away as a favor without entering an absence.
+- A pair can be made after the cutoff, until the vote is held. It binds at once, and both members are warned.
+- An offer stays open when its vote moves or its cutoff passes, and its card says so. So its maker can be bound at once, at a time that they never saw.
 - An offer can be for several votes. Accepting some of them declines the rest.
 - An offer ends when it can no longer be accepted, as when either member pairs with someone else. It just leaves both their screens.
 - A member who changes sides, gives up their seat or is disabled loses their pairs on the votes to come. One who has no seat only sees that news if they're seated again.
 - A member is told on their first screen when someone else answers their offer, or changes or ends their pair. That isn't mailed.
 - A cutoff is a whole number of hours before its vote, from 0 to 720, and 24 unless the clerk changes it. A pair binds from that very moment.
+- A pair lapses, even after the cutoff, if its vote is withdrawn, stops allowing pairs, or moves to a time when either member isn't away. Otherwise it stands, under the new cutoff.
+- A clerk can reopen a cutoff that has passed, by postponing the vote or shortening its cutoff. Both members are told of the change, and either can then cancel alone.
 - A request for a release stays open until it's answered or taken back, even if the vote is postponed.
 - A member can ask for a release 10 times on one vote. After that only their partner can ask.
+- There's no limit on how often two members pair and cancel, though that could make a vote's history too long for a clerk to open. It would name them both.
 - A member has to cancel a pair, or be released from it, before they can remove or shorten the absence that it depends on.
 - An absence on a vote that allows no pairs counts as unmatched.
 - A vote that has been held keeps its pairs and their history, but has no margin. The Votes screen lists the latest 100 such votes.
+- A withdrawn vote's history is kept, but no screen shows it.
+- Being invited as a clerk or an admin counts as having been one. Until that's accepted it can be withdrawn, and the address invited afresh as a member.
+- People asks an admin to confirm before it first appoints or invites someone as a clerk or an admin. Someone who has lost that role is shown as a "Former clerk".
+- Two names are the same if they differ only in capitals, in spaces at either end, in how many spaces part their words, or in how a space or an accented letter was typed. Accents count, and capitals go by Unicode's default rules, which pair i with I even in a Turkish name.
+- A clerk can rename anyone who is neither a clerk nor an admin, and an admin anyone but themselves. The new name is shown everywhere, in earlier news and history too. Nobody is told of the change.
+- Two members who had the same name before that was refused keep their seats, and can change sides, pair, be invited again, or have that name's capitals or spaces changed. People marks both "Same name" until one is renamed or unseated.
