@@ -9,6 +9,7 @@ pub fn set_for_new_account(edit db: State, id: Str, name: UserName) {
   db.names.insert(id, name)
 }
 
+// Two who already share a name may keep it, however it's spelled.
 pub fn set(edit db: State, id: Str, name: UserName) {
   is_same = db.names.get(id) is some(old_name) and name_key(old_name) == name_key(name)
   if db.seats.has(id) and not is_same { check_free(db, id, name) }

@@ -144,6 +144,7 @@ export mutation set_role(staff: Staff, edit db: State, edit tx: Tx, id: Text, ro
   give_role(edit db, edit tx, staff, id, role)
 }
 
+// Every role is changed here, so that nobody stops being a clerk or an admin without a record.
 pub fn give_role(edit db: State, edit tx: Tx, staff: Staff, id: Str, role: Role) {
   spec was_clerk = ((old tx).members.get(id)?.role else 0) >= Role.clerk.rank()
   claim before members.set_role(_, whose, rank, _, _) { whose == id and rank == role.rank() }
