@@ -1,53 +1,65 @@
 # Notes
 
 ## Open questions
-- **Should names that only look alike count as the same?** They don't. Someone could join as "Sam Lee" with a Cyrillic "а" or an invisible character, and a clerk who doesn't notice could seat them beside the other Sam Lee.
+None.
 
 ## Rules that always hold
 
 ### Who may see and do what
 - **Someone who has joined but has no seat** sees only their own account.
-- **A member** has a seat on the Government or the Opposition side. They see the votes, but not the margins, and their own absences, offers and pairs. They enter their own absences, and offer, accept and cancel their own pairs.
-- **A clerk** lists the votes and seats the members. They see every absence with its reason, every pair, and the expected margins. They can't enter an absence or agree to a pair for anyone.
+- **A member** has a seat on the Government or the Opposition side. They see the votes, but not the margins, and their own absences, offers, pairs and counts of favors. They enter their own absences, offer, accept and cancel their own pairs, and ask for and take favors.
+- **A clerk** lists the votes and seats the members. They see every absence with its reason, every pair, every open request for a favor, the expected margins, and how many favors each side has done. They can't enter an absence, ask for a favor or agree to a pair for anyone.
 - **An admin** is a clerk who can also appoint clerks and admins.
 - Nobody is both a clerk and a member.
 - **Nobody who is or has been a clerk or an admin is given a seat,** since they could read the reasons. A former member can become a clerk. Those who lost the role before this was a rule aren't known, and don't count.
 
 ### Pairs
 1. Nobody has two partners for one vote.
-2. A partner is always from the other side, and both are away for the vote. So a pair never changes the margin.
+2. A partner is always from the other side, and both are away for the vote, except that the helper in a favor needn't be. Every expected margin is what it would be if both members of every pair voted.
 3. Nobody is paired on a vote that doesn't allow it.
-4. Nobody is paired without agreeing to it: one member offers, and the other accepts.
+4. Nobody is paired without agreeing to it: one member offers and the other accepts, or one asks for a favor and the other takes the request.
 5. Before a vote's cutoff, either partner can cancel. From the cutoff on, neither can cancel alone, and nor can they get out of it by changing their absence.
 6. Once a vote has been held, neither it nor its pairs can change.
 7. A pair that's made, changed or ended goes into its vote's history, and each of its members is told, unless they did it themselves.
 
+### Favors
+A favor is a pair in which a member who could attend, the helper, stays away for an opponent who asked. Every rule on pairs covers it.
+
+8. Nobody stays away as a favor unless they took an open request themselves, for that vote on that day.
+9. A request is only open while its asker sits on the side that they asked from, will miss the vote and has no partner on it, and the vote is to come and allows pairing. Once it has ended, only asking again opens one.
+
 ### Privacy
-8. No member is ever shown another member's reason for being away.
-9. All that a member learns of someone else's absence is that an opponent will miss a vote on which the two could pair.
+10. No member is ever shown another member's reason for being away.
+11. All that a member learns of someone else's absence is that an opponent will miss a vote on which the two could pair, by an offer or by a favor that the opponent has asked for.
+12. A request reaches no other member who couldn't take it. Those who could are the asker's opponents who aren't away for that vote and have no partner on it. The asker isn't shown who they are.
 
 ### Names
-10. No change gives two seated members the same name, whatever their sides. Someone without a seat may share a name with anyone.
-11. Changing a name never makes, changes or ends a pair.
+13. No change gives two seated members the same name, whatever their sides. Someone without a seat may share a name with anyone.
+14. Changing a name never makes, changes or ends a pair.
 
 ## Other rules that a user would notice
 - Every date and time is the House's, wherever the reader is.
-- The margin is the Government's votes less the Opposition's, if everyone who isn't away votes with their side. An invited member counts from when they're given a seat.
+- The margin is the Government's votes less the Opposition's, if everyone who is neither away nor paired votes with their side. An invited member counts from when they're given a seat.
 - An absence covers whole days, unless it has a time of leaving or of return. A vote at the very time of leaving is missed, and one at the time of return isn't.
 - A reason is optional, and its form says that clerks can read it.
 - A member's absences can't overlap, and one that's entered or changed can't have ended already.
 - A member can keep 2,000 absences, counting those that have ended, and then has to remove one to enter another.
 - Suggestions are ranked by how many votes the two could still pair on, and then by name. The best 12 are listed, and any other can be found by name.
 - Suggestions show who is away. So a member who enters a long absence that they don't mean learns which unpaired opponents will miss each vote, but never why. They can remove that absence at once, and it leaves no record for the clerks.
-- A member who would be present can't stay away as a favor without entering an absence.
+- A member can ask for a favor on a vote whether or not they have suggestions or offers on it, and can take the request back on any of its votes. Neither is news, or goes into the history.
+- A request stays open when its vote moves, even to another day, or its cutoff passes, and its card says so.
+- A helper takes some or all of a request's votes, and the rest stay open. Nothing is saved if a vote that they ticked has been taken, has changed or has passed its cutoff since they looked. A change to one that they didn't tick doesn't stop them.
+- Requests are listed by asker: first those whom the reader owes most (favors received less favors done, and never below zero), then by the soonest vote that the reader could take, and then by name. Twelve are listed, and any other can be found by name.
+- A helper needs no absence, and none is made for them. They can enter, change and remove absences freely. The pair stays a favor, and its asker sees no difference.
+- A favor counts as done once its vote is held with the pair standing, and for the side that the helper then sat on. Later changes of seat don't alter that. A member's counts are on their first screen, and the sides' are on the register.
 - A pair can be made after the cutoff, until the vote is held. It binds at once, and both members are warned.
 - An offer stays open when its vote moves or its cutoff passes, and its card says so. So its maker can be bound at once, at a time that they never saw.
 - An offer can be for several votes. Accepting some of them declines the rest.
 - An offer ends when it can no longer be accepted, as when either member pairs with someone else. It just leaves both their screens.
 - A member who changes sides, gives up their seat or is disabled loses their pairs on the votes to come. One who has no seat only sees that news if they're seated again.
-- A member is told on their first screen when someone else answers their offer, or changes or ends their pair. That isn't mailed.
+- A member is told on their first screen when someone else answers their offer, takes their request, or changes or ends their pair. That isn't mailed.
 - A cutoff is a whole number of hours before its vote, from 0 to 720, and 24 unless the clerk changes it. A pair binds from that very moment.
-- A pair lapses, even after the cutoff, if its vote is withdrawn, stops allowing pairs, or moves to a time when either member isn't away. Otherwise it stands, under the new cutoff.
+- A pair lapses, even after the cutoff, if its vote is withdrawn, stops allowing pairs, or moves to a time when a member who has to be away isn't. A favor also lapses if its vote moves to another day, even one on which both are away. Otherwise a pair stands, under the new cutoff.
 - A clerk can reopen a cutoff that has passed, by postponing the vote or shortening its cutoff. Both members are told of the change, and either can then cancel alone.
 - A request for a release stays open until it's answered or taken back, even if the vote is postponed.
 - A member can ask for a release 10 times on one vote. After that only their partner can ask.
@@ -57,7 +69,7 @@
 - A vote that has been held keeps its pairs and their history, but has no margin. The Votes screen lists the latest 100 such votes.
 - A withdrawn vote's history is kept, but no screen shows it.
 - Being invited as a clerk or an admin counts as having been one. Until that's accepted it can be withdrawn, and the address invited afresh as a member.
-- People asks an admin to confirm before it first appoints or invites someone as a clerk or an admin. Someone who has lost that role is shown as a "Former clerk".
+- People asks an admin to confirm before it first appoints or invites someone as a clerk or an admin. Someone who has lost that role is shown as a "Former clerk", and their own first screen says that they can't be seated.
 - Two names are the same if they differ only in capitals, in spaces at either end, in how many spaces part their words, or in how a space or an accented letter was typed. Accents count, and capitals go by Unicode's default rules, which pair i with I even in a Turkish name.
 - A clerk can rename anyone who is neither a clerk nor an admin, and an admin anyone but themselves. The new name is shown everywhere, in earlier news and history too. Nobody is told of the change.
 - Two members who had the same name before that was refused keep their seats, and can change sides, pair, be invited again, or have that name's capitals or spaces changed. People marks both "Same name" until one is renamed or unseated.
