@@ -13,7 +13,7 @@ pub type UserName = state.UserName
 pub fn name_of(db: State, user_id: Str) -> Text { db.names.get(user_id) else "" }
 
 // `side` is none for a clerk, and for someone who is waiting for a seat.
-pub data Me { name: Text, side: Side?, is_clerk: Bool, is_admin: Bool }
+pub data Me { name: Text, side: Side?, is_clerk: Bool, is_admin: Bool, is_former_clerk: Bool }
 
 export query me(user: User, db: State) -> Me {
   Me {
@@ -21,6 +21,7 @@ export query me(user: User, db: State) -> Me {
     side: db.seats.get(user.id),
     is_clerk: user.role >= Role.clerk.rank(),
     is_admin: user.role >= Role.admin.rank(),
+    is_former_clerk: user.role < Role.clerk.rank() and db.former_clerks.has(user.id),
   }
 }
 

@@ -119,6 +119,16 @@ test "someone who has read the reasons as a clerk can't return to a seat" with s
   })
 }
 
+test "a former clerk isn't told to ask for a seat" with scenarios, test_tabs {
+  play(() => {
+    (di, di_id) = invited("Di", each(:clerk, :admin))
+    signed_in("admin").send(Server.people.set_role(di_id, :member))
+    expect di.open_tab("/").texts(css("main p")) == [
+      "You're no longer a clerk. Clerks can read why members are away, so a former clerk can't be seated.",
+    ]
+  })
+}
+
 test "an invitation to be a clerk counts, until it's withdrawn" with scenarios {
   play(() => {
     admin = signed_in("admin")

@@ -22,7 +22,11 @@ view HomeScreen() at "/" in Shell {
     <div class="empty">
       <Icon name={icons.armchair}/>
       <p>
-        "You don't have a seat yet. Ask a clerk to seat you, and this page will open by itself."
+        if @me.is_former_clerk {
+          "You're no longer a clerk. Clerks can read why members are away, so a former clerk can't be seated."
+        } else {
+          "You don't have a seat yet. Ask a clerk to seat you, and this page will open by itself."
+        }
       </p>
     </div>
   }
