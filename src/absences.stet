@@ -105,6 +105,7 @@ export mutation withdraw(
 fn settle_pairing(edit db: State, me: Member, now: Moment) {
   check_still_away(db, me, now)
   pairing.drop_dead_offers(edit db, pairing.offers_of(db, me.id), now)
+  pairing.drop_dead_requests(edit db, pairing.requests_of(db, me.id), now)
 }
 
 // Refuses the change if the member would be back for a vote on which they're paired, since that

@@ -138,6 +138,13 @@ pub fn can_pair_with(db: State, me: Member, opponent_id: Str, vote_id: Str, now:
   pairing.can_pair(db, vote_id, me.id, opponent_id, now)
 }
 
+// ## Favors
+
+// The votes that the member needs a partner for, and either has or hasn't asked for a favor on.
+pub fn own_needs(db: State, me: Member, now: Moment, are_asked: Bool) -> List<(Text, Vote)> {
+  votes_needing_partner(db, me, now).filter(((id, _)) => db.requests.has((id, me.id)) == are_asked)
+}
+
 // ## Pairs
 
 pub fn own_pairs(db: State, me: Member, now: Moment) -> List<(Text, Pair, Vote)> {

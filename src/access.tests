@@ -4,7 +4,8 @@ import server/scenarios { TestClient, anonymous }
 import server/two_worlds
 import ./account { joined, signed_in }
 import ./house {
-  Person, away, days, first_pair, listed_vote, offer, pair_up, sitting_week, vote_ids, vote_on,
+  Person, ask, take_back, away, days, first_pair, listed_vote, offer, pair_up, sitting_week,
+  vote_ids, vote_on,
 }
 import ./main { play }
 import ./people { invited }
@@ -158,6 +159,8 @@ fn negotiate(clerk: TestClient, one: Person, other: Person, day: Int) {
   )
   away(other, day, day)
 
+  ask(one, [first])
+  take_back(one, [first])
   offer(one, other, [first])
   one.client.send(Server.offers.withdraw(Seen.of(one.client.send(Server.offers.list()).sent[0])))
   offer(one, other, [first])

@@ -2,10 +2,11 @@
 import calls { CallError, Edit, Seen }
 import test_tabs { BrowserTab, css }
 import time
-import server/scenarios { TestClient }
+import server/scenarios { TestClient, wait }
 import ../share/sides { Side }
 import ./absences { AbsenceDetails }
 import ./account { UserName }
+import ./favors
 import ./offers { Proposal }
 import ./pairs { OwnPair }
 import ./people { invited }
@@ -71,6 +72,49 @@ pub fn busy_week() -> TestClient {
   office
 }
 
+pub data FavorWeek {
+  office: TestClient,
+  ann: Person,
+  amy: Person,
+  al: Person,
+  bo: Person,
+  ben: Person,
+}
+
+// It's Friday the 5th, and three of the Government face two of the Opposition. Roads is on Tuesday
+// the 9th, and Ferries and the Budget, which allows no pairs, are on Wednesday. Only Ann is away.
+pub fn favor_week() -> FavorWeek {
+  wait(96h, jumps: 4)
+  week = FavorWeek {
+    office: clerk(),
+    ann: member("Ann", :government),
+    amy: member("Amy", :government),
+    al: member("Al", :government),
+    bo: member("Bo", :opposition),
+    ben: member("Ben", :opposition),
+  }
+
+  budget = VoteDetails { ..vote_on("Budget", 10, 19), allows_pairing: false }
+  for vote in [vote_on("Roads", 9), vote_on("Ferries", 10), budget] {
+    _ = week.office.send(Server.votes.add(vote))
+  }
+
+  away(week.ann, 9, 10, "Surgery")
+  week
+}
+
+// Changes the member's first absence to those days.
+pub fn move_absence(person: Person, first: Int, last: Int) {
+  seen = copy person.client.send(Server.absences.mine())[0].absence
+  details = AbsenceDetails { ..seen.details, span: days(first, last) }
+  _ = person.client.send(Server.absences.update(seen.id, Edit.of(seen.details, details)))
+}
+
+pub fn remove_absence(person: Person) {
+  seen = Seen.of(person.client.send(Server.absences.mine())[0].absence)
+  person.client.send(Server.absences.withdraw(seen))
+}
+
 pub fn listed_vote(client: TestClient, title: Str) -> ListedVote {
   entries = client.send(Server.votes.list(false))
   entries.first_where(it => it.vote.details.title == title)?.vote else panic("it isn't listed")
@@ -103,6 +147,23 @@ pub fn accept(to: Person, from: Person, titles: [Str]) {
 pub fn pair_up(one: Person, other: Person, titles: [Str]) {
   offer(one, other, titles)
   accept(other, one, titles)
+}
+
+pub fn listed_votes(person: Person, titles: [Str]) -> List<ListedVote> {
+  titles.map(title => listed_vote(person.client, title))
+}
+
+pub fn ask(asker: Person, titles: [Str]) {
+  asker.client.send(Server.favors.ask(Seen.of(listed_votes(asker, titles))))
+}
+
+pub fn take_back(asker: Person, titles: [Str]) {
+  asker.client.send(Server.favors.withdraw(Seen.of(listed_votes(asker, titles))))
+}
+
+// The titles of the votes on which the member has an open request.
+pub fn asked(asker: Person) -> List<Text> {
+  asker.client.send(Server.favors.mine()).asked.map(vote => Text(vote.details.title))
 }
 
 // The member's pairs on the votes to come, as in "Roads: Bo".

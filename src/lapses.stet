@@ -1,4 +1,5 @@
-// What a clerk's change does to the pairs and offers that depended on the way things were.
+// What a clerk's change does to the pairs, offers and requests that depended on the way things
+// were.
 import server/backend { Tx }
 import ./attendance
 import ./history
@@ -33,6 +34,7 @@ pub fn after_vote_change(edit db: State, edit tx: Tx, vote_id: Str, old_vote: Vo
   }
 
   pairing.drop_dead_offers(edit db, db.offers.all().under(vote_id).keys(), tx.now)
+  pairing.drop_dead_requests(edit db, db.requests.all().under(vote_id).keys(), tx.now)
 }
 
 // Call this once a member has changed sides or lost their seat.
@@ -64,6 +66,7 @@ pub fn after_seat_change(edit db: State, edit tx: Tx, member_id: Str) {
   }
 
   pairing.drop_dead_offers(edit db, pairing.offers_of(db, member_id), tx.now)
+  pairing.drop_dead_requests(edit db, pairing.requests_of(db, member_id), tx.now)
 }
 
 // All that has happened to the pairs is that some unfair ones have ended, and been reported. A vote

@@ -222,6 +222,8 @@ fn add_pair(edit db: State, edit tx: Tx, me: Member, opponent_id: Str, vote_id: 
   title = db.votes.get(vote_id)?.title else panic("can_pair found the vote")
   history.record(edit db, edit tx, pair, title, :paired)
   pairing.drop_dead_offers(edit db, db.offers.all().under(vote_id).keys(), tx.now)
+  db.requests.remove((vote_id, me.id))
+  db.requests.remove((vote_id, opponent_id))
 }
 
 // All that has happened to the pairs is that the member has made some, which were offered to them,

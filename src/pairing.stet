@@ -1,6 +1,6 @@
 // Who can pair with whom. Nothing here tests who is asking, so queries come by way of access.stet.
 import ./attendance
-import ./state { OfferKey, Pair, State, Vote }
+import ./state { OfferKey, Pair, RequestKey, State, Vote }
 
 // The member's pair on this vote, with its id.
 pub fn pair_of(db: State, vote_id: Str, member_id: Str) -> (Text, Pair)? {
@@ -69,5 +69,25 @@ pub fn drop_dead_offers(edit db: State, keys: [OfferKey], now: Moment) {
   for key in keys {
     (vote_id, from_id, to_id) = key
     if not can_pair(db, vote_id, from_id, to_id, now) { db.offers.remove(key) }
+  }
+}
+
+// ## Requests for a favor
+
+pub fn has_open_request(db: State, vote_id: Str, asker_id: Str, now: Moment) -> Bool {
+  request = db.requests.get((vote_id, asker_id)) else return false
+  db.seats.get(asker_id) == request.side and needs_partner(db, vote_id, asker_id, now)
+}
+
+pub fn requests_of(db: State, asker_id: Str) -> List<RequestKey> {
+  db.requests.all_with_key(it => it.asker, asker_id).keys()
+}
+
+// Removes those of the requests that are no longer open, so that they end for good.
+pub fn drop_dead_requests(edit db: State, keys: [RequestKey], now: Moment) {
+  claim identical(db, State { ..old db, requests: db.requests })
+
+  for key in keys {
+    if not has_open_request(db, key.0, key.1, now) { db.requests.remove(key) }
   }
 }

@@ -7,6 +7,7 @@ import server/backend { Now, ServerZone, Staff, Tx, User }
 import server/private_rows { Private }
 import ./absences { AbsenceDetails, OwnAbsence }
 import ./account
+import ./favors
 import ./forecast
 import ./news
 import ./offers { Proposal }
@@ -14,9 +15,10 @@ import ./pairs { OwnPair }
 import ./register
 import ./report
 import ./spans { Span }
-import ./state { OfferKey, Reason, State }
+import ./state { OfferKey, Reason, RequestKey, State }
 import ./unmatched
 import ./votes
+import ./votes { ListedVote }
 
 // A reason that's written, changed or removed.
 pub data Secret { member_id: Text, absence_id: Text, reason: Private<Reason>? }
@@ -40,6 +42,7 @@ pub type MemberQuery =
   | me
   | absences
   | titles_missed(Span?)
+  | own_requests
   | news
   | offers(search: Text)
   | pairs
@@ -61,6 +64,7 @@ pub fn queries_tell_nothing(
     :absences => same_reply(db, secret, it => absences.mine(user, it, now, house))
     :titles_missed(span) =>
       same_reply(db, secret, it => absences.titles_missed(user, it, now, house, span))
+    :own_requests => same_reply(db, secret, it => favors.mine(user, it, now, house))
     :news => same_reply(db, secret, it => news.list(user, it))
     :offers(search) => same_reply(db, secret, it => offers.list(user, it, now, house, search))
     :pairs => same_reply(db, secret, it => pairs.mine(user, it, now, house))
@@ -208,6 +212,25 @@ pub fn pairing_tells_nothing(
   })
 }
 
+pub type FavorMutation = ask(Seen<List<ListedVote>>) | withdraw(Seen<List<ListedVote>>)
+
+pub fn favors_tell_nothing(
+  db: State,
+  tx: Tx,
+  user: User,
+  house: ServerZone,
+  secret: Secret,
+  call: FavorMutation,
+) -> ProofOnly<Bool> fails nothing {
+  claim result
+
+  if secret.member_id == user.id { return proof_only(true) }
+  same_answer(db, tx, secret, (trial, trial_tx) => match call {
+    :ask(seen) => favors.ask(user, edit trial, edit trial_tx, house, seen)
+    :withdraw(seen) => favors.withdraw(user, edit trial, edit trial_tx, house, seen)
+  })
+}
+
 // ## Copies
 
 // The only mutations that have a reason in hand.
@@ -237,14 +260,18 @@ pub fn no_reason_is_copied(
   proof_only(only_saves_absences(before, db))
 }
 
-// Offers can go with an absence, but none is added or edited.
+// Offers and requests can go with an absence, but none is added or edited.
 spec fn only_saves_absences(before: State, after: State) -> Bool {
   identical(after, State {
     ..before,
     absences: after.absences,
     reasons: after.reasons,
     offers: after.offers,
+    requests: after.requests,
   })
+    and (every key: RequestKey {
+      after.requests.row(key) is none or after.requests.row(key) == before.requests.row(key)
+    })
     and every key: OfferKey {
       after.offers.row(key) is none or after.offers.row(key) == before.offers.row(key)
     }

@@ -103,12 +103,13 @@ pub spec fn State.keeps_record_of(self, before: State) -> Bool {
     })
 }
 
-// Only pairs and offers have changed, and the record has only grown.
+// Only pairs, offers and requests have changed, and the record has only grown.
 pub spec fn State.only_differs_in_pairing(self, before: State) -> Bool {
   @keeps_record_of(before) and identical(self, State {
     ..before,
     pairs: @pairs,
     offers: @offers,
+    requests: @requests,
     history: @history,
     notices: @notices,
   })

@@ -4,6 +4,7 @@ import server/http
 import ./absences
 import ./account
 import ./account_mail
+import ./favors
 import ./forecast
 import ./news
 import ./offers
@@ -28,6 +29,7 @@ pub fn config() -> http.Config {
 pub fn add(edit router: backend.Router) {
   absences.add_routes(edit router)
   account.add_routes(edit router)
+  favors.add_routes(edit router)
   forecast.add_routes(edit router)
   news.add_routes(edit router)
   offers.add_routes(edit router)

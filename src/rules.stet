@@ -19,6 +19,7 @@ pub State is saved_state.Stored {
       absences,
       reasons,
       offers,
+      requests,
       pairs,
       history,
       notices,
@@ -113,6 +114,44 @@ pub State is saved_state.Stored {
     ) and seats.all_changes(before.seats, (id, _, _) => after.has_no_new_namesake(before, id))
     kept_distinct = tx.keeps_rule("no change gives two seated members the same name", are_distinct)
     proved require kept_distinct
+
+    // ## Asking for a favor
+
+    own_requests = requests.all_changes(
+      before.requests,
+      (key, _, request) => request is none or key.1 == tx.user_id,
+    )
+    kept_requests = tx.keeps_rule("nobody asks for a favor in another's name", own_requests)
+    proved require kept_requests
+
+    // One that was left behind would come back to life if, say, a pair was canceled.
+    none_left_behind = requests.all_changes(
+      before.requests,
+      (key, _, _) => after.has_no_dead_request([copy key], tx.now),
+    )
+      and votes.all_changes(
+        before.votes,
+        (id, _, _) => after.has_no_dead_request(requests.all().under(id).keys(), tx.now),
+      )
+      and seats.all_changes(before.seats, (id, _, _) => after.has_no_dead_request_by(id, tx.now))
+      and absences.all_old_rows(
+        before.absences,
+        absence => after.has_no_dead_request_by(absence.member_id, tx.now),
+      )
+      and pairs.all_new_values(
+        before.pairs,
+        pair => pair.terms(),
+        terms => {
+          after.has_no_dead_request(
+            [
+              (copy terms.vote_id, copy terms.government_id),
+              (copy terms.vote_id, copy terms.opposition_id),
+            ],
+            tx.now,
+          )
+        },
+      )
+    tx.guard_rule("a request ends when its asker no longer needs a partner", none_left_behind)
 
     // ## Making a pair
 
@@ -222,6 +261,24 @@ fn State.are_namesakes(self, id: Str, other_id: Str) -> Bool {
 fn State.has_no_new_namesake(self, before: State, id: Str) -> Bool {
   if not @seats.has(id) { return true }
   @seats.all().keys().all(other => not @are_namesakes(id, other) or before.are_namesakes(id, other))
+}
+
+// A request on a vote that has been held can't come back, so it doesn't matter whether it's
+// removed.
+fn State.has_no_dead_request(self, keys: [RequestKey], now: Moment) -> Bool {
+  keys.all(key => {
+    request = @requests.get(key) else return true
+    vote = @votes.get(key.0) else return false
+    vote.at <= now
+      or (vote.allows_pairing
+        and @seats.get(key.1) == request.side
+        and @has_absence(key.1, vote.at)
+        and @pairs.count_by(it => it.place, key) == 0)
+  })
+}
+
+fn State.has_no_dead_request_by(self, asker_id: Str, now: Moment) -> Bool {
+  @has_no_dead_request(@requests.all_with_key(it => it.asker, asker_id).keys(), now)
 }
 
 // What two members agree to.

@@ -69,6 +69,18 @@ pub OfferIndexes is store.Indexes<OfferKey, Offer> {
   }
 }
 
+// The vote's id, and the id of the member who asks the other side for a favor on it.
+pub type RequestKey = (Text, Text)
+
+// `side` is the one that the member asked from, since a request doesn't follow them to the other.
+pub data Request { side: Side }
+
+pub data RequestIndexes { asker: store.Index<Text> }
+
+pub RequestIndexes is store.Indexes<RequestKey, Request> {
+  fn add_keys(edit self, key: RequestKey, _request: Request) { @asker.add(key.1) }
+}
+
 // An agreement that two members will both stay away from one vote.
 pub data Pair {
   vote_id: Text,
@@ -142,6 +154,7 @@ pub type State {
   pub votes: store.Table<Text, Vote, store.InMemory, VoteIndexes> = store.Table(),
   pub absences: store.Table<Text, Absence, store.InMemory, AbsenceIndexes> = store.Table(),
   pub offers: store.Table<OfferKey, Offer, store.InMemory, OfferIndexes> = store.Table(),
+  pub requests: store.Table<RequestKey, Request, store.InMemory, RequestIndexes> = store.Table(),
   pub pairs: store.Table<Text, Pair, store.InMemory, PairIndexes> = store.Table(),
   pub history: store.Table<(Text, Text), Event> = store.Table(),   // under the vote's id
   pub notices: store.Table<(Text, Text), Notice> = store.Table(),  // under the member's id

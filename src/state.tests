@@ -345,3 +345,36 @@ test "when a clerk ends a pair, both of its members are told" {
     tell(edit db, told_id)
   }) == "a change to a pair is recorded, and its members are told"
 }
+
+// ## Favors
+
+// Ann has asked for a favor on "later".
+fn asking_house() -> State {
+  var db = house()
+  db.requests.put(("later", "ann"), Request { side: :government })
+  db
+}
+
+test "nobody asks for a favor in another's name" {
+  request = Request { side: :government }
+  expect broken_by("ann", db => db.requests.put(("later", "ann"), request)) == ""
+  expect broken_by(each("bo", "clerk"), db => db.requests.put(("later", "ann"), request))
+    == "nobody asks for a favor in another's name"
+}
+
+test "a request ends when its asker no longer needs a partner" {
+  (rule, asking) = ("a request ends when its asker no longer needs a partner", asking_house())
+  expect broken_by("cy", db => db.requests.put(("later", "cy"), Request { side: :government }))
+    == rule
+  expect broken_by("ann", asking, db => db.absences.put("ann", absence("ann", 0, 49))) == ""
+  expect broken_by("ann", asking, db => db.absences.put("ann", absence("ann", 0, 48))) == rule
+  expect broken_by("clerk", asking, db => db.seats.put("ann", :opposition)) == rule
+  expect broken_by("clerk", asking, db => db.seats.remove("ann")) == rule
+  expect broken_by("clerk", asking, db => db.votes.put("later", vote_at(71))) == ""
+  expect broken_by("clerk", asking, db => db.votes.put("later", vote_at(72))) == rule
+  expect broken_by("clerk", asking, db => db.votes.remove("later")) == rule
+  no_pairing = Vote { ..vote_at(48), allows_pairing: false }
+  expect broken_by("clerk", asking, db => db.votes.put("later", no_pairing)) == rule
+  offered = with_offer("later", "ann", "bo", asking)
+  expect broken_by("bo", offered, db => db.pairs.put("1", pair("later", "ann", "bo"))) == rule
+}
