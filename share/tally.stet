@@ -1,7 +1,7 @@
 // Works out the expected result of a vote from where each member stands on it.
 import ./sides { Side }
 
-// A member who is away is either paired or unmatched.
+// A member who is away is either paired or unmatched. One who stays away as a favor is paired.
 pub type Attendance = voting | paired | unmatched
 
 pub data Attendee { key id: Text, name: Text, side: Side, attendance: Attendance }

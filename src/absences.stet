@@ -109,12 +109,12 @@ fn settle_pairing(edit db: State, me: Member, now: Moment) {
 }
 
 // Refuses the change if the member would be back for a vote on which they're paired, since that
-// would cancel the pair by the back door.
+// would cancel the pair by the back door. A favor doesn't depend on its helper's absences.
 fn check_still_away(db: State, me: Member, now: Moment) {
   claim if succeeds { is_away_when_paired(db, me.id, now) }
 
   for (_, pair, vote) in access.own_pairs(db, me, now) {
-    if attendance.is_away(db, me.id, vote.at) { continue }
+    if pair.part_of(me.id) == :helper or attendance.is_away(db, me.id, vote.at) { continue }
     paired = "You're paired with {account.name_of(db, pair.partner_of(me.id))} on “{vote.title}”"
     if now < vote.cutoff { fail calls.invalid("{paired}. Cancel that pair first.") }
     fail calls.invalid("{paired}, and its cutoff has passed. Ask them to release you first.")
@@ -154,7 +154,7 @@ spec fn is_away_when_paired(db: State, member_id: Str, now: Moment) -> Bool {
     if db.pairs.row(id) is some(pair)
         and pair.has(member_id)
         and db.votes.row(pair.vote_id) is some(vote) {
-      vote.at <= now or db.is_away_at(member_id, vote.at)
+      vote.at <= now or pair.part_of(member_id) == :helper or db.is_away_at(member_id, vote.at)
     }
   }
 }

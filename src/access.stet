@@ -145,6 +145,13 @@ pub fn own_needs(db: State, me: Member, now: Moment, are_asked: Bool) -> List<(T
   votes_needing_partner(db, me, now).filter(((id, _)) => db.requests.has((id, me.id)) == are_asked)
 }
 
+// The votes on which the member could take that opponent's request, soonest first. This is all that
+// a member may learn of someone else's requests.
+pub fn votes_to_help_on(db: State, me: Member, asker_id: Str, now: Moment) -> List<(Text, Vote)> {
+  attendance.votes_to_come(db, now)
+    .filter(((id, _)) => pairing.can_help(db, id, me.id, asker_id, now))
+}
+
 // ## Pairs
 
 pub fn own_pairs(db: State, me: Member, now: Moment) -> List<(Text, Pair, Vote)> {
@@ -209,14 +216,14 @@ pub fn reason_for_clerk(db: State, reader: Clerk, member_id: Str, absence_id: St
 pub fn roll(db: State, _clerk: Clerk, vote_id: Str, vote: Vote) -> List<Attendee> {
   claim margins.is_roll(db, vote_id, vote.at, result)
 
-  away = attendance.away_at(db, vote.at)
+  (away, paired) = (attendance.away_at(db, vote.at), pairing.paired_on(db, vote_id))
   db.seats.all().to_list().map(((id, side)) => {
-    standing: Attendance = if not away.has(id) {
-      :voting
-    } else if pairing.pair_of(db, vote_id, id) is none {
+    standing: Attendance = if paired.has(id) {
+      :paired
+    } else if away.has(id) {
       :unmatched
     } else {
-      :paired
+      :voting
     }
 
     Attendee { id, name: account.name_of(db, id), side, attendance: standing }

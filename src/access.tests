@@ -4,11 +4,11 @@ import server/scenarios { TestClient, anonymous }
 import server/two_worlds
 import ./account { joined, signed_in }
 import ./house {
-  Person, ask, take_back, away, days, first_pair, listed_vote, offer, pair_up, sitting_week,
-  vote_ids, vote_on,
+  Person, ask, take_back, take_up, away, days, first_pair, listed_vote, offer, pair_up,
+  sitting_week, vote_ids, vote_on,
 }
 import ./main { play }
-import ./people { invited }
+import ./people { id_of, invited }
 import ./votes { VoteDetails }
 import ./offers { Proposal }
 import ./pairs
@@ -131,6 +131,8 @@ fn set_up_users(name: Str) -> Customer {
     (invited("clerk-{name}", :clerk), invited("left-{name}", :clerk))
   (one, other) = (house.member(name, :government), house.member("opposite-{name}", :opposition))
   negotiate(clerk, one, other, if name == access_test.names[0] { 20 } else { 25 })
+  admin.send(Server.people.invite(:member, "Guest", "guest-{name}@example.com", none))
+  admin.send(Server.people.withdraw(id_of(admin, "guest-{name}")))
   renewing = Server.account.change_password("a-password", "a-password")
   renewed = other.client.with_login(other.client.post_call(renewing))
   Customer {
@@ -157,10 +159,12 @@ fn negotiate(clerk: TestClient, one: Person, other: Person, day: Int) {
   other.client.send(
     Server.absences.withdraw(Seen.of(other.client.send(Server.absences.mine())[0].absence))
   )
+  ask(one, [first, second])
+  take_back(one, [second])
+  take_up(other, one, [first])
+  one.client.send(Server.pairs.cancel(first_pair(one)))
   away(other, day, day)
 
-  ask(one, [first])
-  take_back(one, [first])
   offer(one, other, [first])
   one.client.send(Server.offers.withdraw(Seen.of(one.client.send(Server.offers.list()).sent[0])))
   offer(one, other, [first])

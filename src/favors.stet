@@ -1,9 +1,13 @@
 // How a member asks the other side for a favor: that an opponent who could attend stays away too.
+// Whoever takes the request is paired with them at once.
 import calls { Seen }
 import zone { Zone }
 import server/backend { Now, ServerZone, Tx, User }
 import ./access
-import ./state { Request, State, Vote }
+import ./house_time
+import ./offers
+import ./offers { Proposal }
+import ./state { Favor, Request, State, Vote }
 import ./votes
 import ./votes { ListedVote }
 
@@ -46,6 +50,27 @@ export mutation withdraw(
   message = "Your request has been taken or has changed since you looked, so nothing was saved."
   seen.check_unchanged(ticked(asked, seen.value), message)
   for vote in seen.value { db.requests.remove((vote.id, me.id)) }
+}
+
+export mutation take_up(
+  user: User,
+  edit db: State,
+  edit tx: Tx,
+  house: ServerZone,
+  seen: Seen<Proposal>,
+) {
+  (me, asker_id) = (access.member(db, user), seen.value.opponent_id)
+  open = listed(access.votes_to_help_on(db, me, asker_id, tx.now), tx.now, house)
+  message = "{seen.value.opponent}'s request has been taken or has changed since you looked, so nothing was saved."
+  if ticked(open, seen.value.votes) != seen.value.votes { fail calls.invalid(message) }
+  for chosen in seen.value.votes {
+    invariant offers.only_accepted(old db, db, me.id, old tx)
+    invariant if (old db).has_one_partner_each() { db.has_one_partner_each() }
+
+    vote = db.votes.get(chosen.id) else panic("it was found above")
+    favor = Favor { helper: me.side, day: house_time.day_of(house, vote.at) }
+    offers.add_pair(edit db, edit tx, me, asker_id, chosen.id, favor)
+  }
 }
 
 fn listed(found: [(Text, Vote)], now: Moment, house: Zone) -> List<ListedVote> {

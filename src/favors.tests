@@ -1,7 +1,12 @@
+import calls { Edit }
+import tasks
 import server/scenarios { kill, start, wait }
+import ./absences { AbsenceDetails }
+import ./spans { Span }
 import ./house {
-  ask, asked, away, edit_vote, favor_week, first_pair, listed_vote, listed_votes, move_absence,
-  pair_up, remove_absence, take_back, vote_on,
+  days, o_clock, ask, asked, counts, member, offer, partners, request_on, take_up, away, edit_vote,
+  favor_week, first_pair, listed_vote, listed_votes, move_absence, pair_up, remove_absence,
+  take_back, vote_on,
 }
 import ./main { play }
 import ./pairs
@@ -112,5 +117,126 @@ test "a request stays open through a move, a cutoff and changes that don't conce
     wait(100h, jumps: 4)
     expect listed_vote(week.office, "Roads").stage is :after_cutoff
     expect asked(week.ann) == ["Roads"]
+  })
+}
+
+// ## Taking a request
+
+const cant_take =
+  "Ann's request has been taken or has changed since you looked, so nothing was saved."
+
+test "a helper takes some of a request's votes, and counts as paired without an absence" {
+  play(() => {
+    week = favor_week()
+    ask(week.ann, ["Roads", "Ferries"])
+    expect counts(week.office) == ["Roads 2–2", "Ferries 2–2", "Budget 2–2"]
+    take_up(week.bo, week.ann, ["Roads"])
+    expect counts(week.office) == ["Roads 2–1", "Ferries 2–2", "Budget 2–2"]
+    expect partners(week.ann) == ["Roads: Bo"] and partners(week.bo) == ["Roads: Ann"]
+    expect asked(week.ann) == ["Ferries"]
+    expect week.bo.client.send(Server.absences.mine()).is_empty()
+  })
+}
+
+test "only an opponent who could attend takes a request, and only on the votes that it's for" {
+  play(() => {
+    week = favor_week()
+    ask(week.ann, ["Roads"])
+    away(week.ben, 9, 9)
+    for other in [week.ann, week.amy, week.ben] {
+      expect take_up(other, week.ann, ["Roads"]) fails e and e.message == cant_take
+    }
+
+    expect week.office.send(Server.favors.take_up(request_on(week.ann, ["Roads"]))) fails e
+      and e.kind is :forbidden
+    expect take_up(week.bo, week.ann, ["Roads", "Ferries"]) fails e and e.message == cant_take
+    expect take_up(week.bo, week.ann, ["Roads", "Roads"]) fails e and e.message == cant_take
+    expect take_up(week.bo, week.ann, []) fails e and e.message == "Tick at least one vote."
+    expect partners(week.ann).is_empty()
+  })
+}
+
+test "nothing is saved if a chosen vote has changed, but another vote's change doesn't matter" {
+  play(() => {
+    week = favor_week()
+    ask(week.ann, ["Roads", "Ferries"])
+    (both, ferries) =
+      (request_on(week.ann, ["Roads", "Ferries"]), request_on(week.ann, ["Ferries"]))
+    match each(0..4) {
+      0 => take_up(week.bo, week.ann, ["Roads"])
+      1 => take_back(week.ann, ["Roads"])
+      2 => edit_vote(week.office, "Roads", vote_on("Roads", 9, 17))
+      else => wait(78h, jumps: 4)  // The cutoff for Roads passes.
+    }
+
+    expect week.ben.client.send(Server.favors.take_up(both)) fails e and e.message == cant_take
+    expect partners(week.ben).is_empty()
+    week.ben.client.send(Server.favors.take_up(ferries))
+    expect partners(week.ben) == ["Ferries: Ann"]
+  })
+}
+
+test "a favor ends its asker's offers on that vote, and can't be taken back" {
+  play(() => {
+    week = favor_week()
+    away(week.ben, 9, 9)
+    offer(week.ann, week.ben, ["Roads"])
+    ask(week.ann, ["Roads"])
+    take_up(week.bo, week.ann, ["Roads"])
+    expect take_back(week.ann, ["Roads"]) fails e
+      and e.message
+        == "Your request has been taken or has changed since you looked, so nothing was saved."
+    week.bo.client.send(Server.pairs.cancel(first_pair(week.bo)))
+    expect week.ben.client.send(Server.offers.list()).received.is_empty()
+    expect asked(week.ann).is_empty()
+  })
+}
+
+test "when three helpers each take two requests at once, each asker gets one of them" {
+  play(() => {
+    week = favor_week()
+    (askers, helpers) = ([week.ann, week.amy], [week.bo, week.ben, member("Bea", :opposition)])
+    away(week.amy, 9, 9)
+    for asker in askers { ask(asker, ["Roads"]) }
+    takings = askers.map(asker => Server.favors.take_up(request_on(asker, ["Roads"])))
+    simulate(only: [], () => {
+      replies = tasks.map_index(6, i => helpers[i / 2].client.post_call(takings[i % 2]))
+      expect replies.count(reply => reply.status() == 200) == 2
+    })
+
+    expect helpers.flat_map(helper => partners(helper)).sorted() == ["Roads: Amy", "Roads: Ann"]
+    expect counts(week.office)[0] == "Roads 1–1"
+  })
+}
+
+test "a request is taken whole and once, even if the server crashes or its disk fails" {
+  play(() => {
+    week = favor_week()
+    ask(week.ann, ["Roads", "Ferries"])
+    taking = Server.favors.take_up(request_on(week.ann, ["Roads", "Ferries"]))
+    same_call = week.bo.client.with_header("idempotency-key", "taking")
+    _ = simulate(() => same_call.post_call(taking))
+    same_call.send(taking)
+    expect partners(week.ann) == ["Roads: Bo", "Ferries: Bo"]
+  })
+}
+
+// ## Keeping a favor
+
+test "a favor lapses if its vote moves to another day, or to when its asker is back" {
+  play(() => {
+    week = favor_week()
+    seen = copy week.ann.client.send(Server.absences.mine())[0].absence
+    span = Span { ..days(8, 9), returns: o_clock(20) }
+    _ = week.ann.client.send(Server.absences.update(seen.id, Edit.of(seen.details, AbsenceDetails {
+      span,
+    })))
+
+    ask(week.ann, ["Roads"])
+    take_up(week.bo, week.ann, ["Roads"])
+    away(week.bo, 8, 10)
+    (day, hour, stands) = each((9, 0, true), (9, 19, true), (9, 20, false), (8, 23, false))
+    edit_vote(week.office, "Roads", vote_on("Roads", day, hour))
+    expect partners(week.ann) == if stands { ["Roads: Bo"] } else { [] }
   })
 }

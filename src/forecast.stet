@@ -15,7 +15,7 @@ export query list(staff: Staff, db: State, now: Now, house: ServerZone) -> List<
   claim if succeeds {
     every forecast in result {
       db.votes.row(forecast.vote.id) is some(vote)
-        and forecast.tally.margin() == margins.margin_at(db, vote.at)
+        and forecast.tally.margin() == margins.margin_at(db, forecast.vote.id, vote.at)
     }
   }
 

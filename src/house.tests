@@ -7,6 +7,7 @@ import ../share/sides { Side }
 import ./absences { AbsenceDetails }
 import ./account { UserName }
 import ./favors
+import ./forecast
 import ./offers { Proposal }
 import ./pairs { OwnPair }
 import ./people { invited }
@@ -159,6 +160,23 @@ pub fn ask(asker: Person, titles: [Str]) {
 
 pub fn take_back(asker: Person, titles: [Str]) {
   asker.client.send(Server.favors.withdraw(Seen.of(listed_votes(asker, titles))))
+}
+
+// The asker's request on those votes, as a helper would see it now.
+pub fn request_on(asker: Person, titles: [Str]) -> Seen<Proposal> {
+  opponent = asker.client.send(Server.account.me()).name
+  Seen.of(Proposal { opponent_id: asker.id, opponent, votes: listed_votes(asker, titles) })
+}
+
+pub fn take_up(helper: Person, asker: Person, titles: [Str]) {
+  helper.client.send(Server.favors.take_up(request_on(asker, titles)))
+}
+
+// Each vote's expected count, as in "Roads 2–1", with the Government first.
+pub fn counts(office: TestClient) -> List<Text> {
+  office.send(Server.forecast.list()).map(it => {
+    "{it.vote.details.title} {it.tally.government.voting}–{it.tally.opposition.voting}"
+  })
 }
 
 // The titles of the votes on which the member has an open request.

@@ -95,9 +95,13 @@ fn stands(db: State, pair: Pair, now: Moment) -> Bool {
 
   vote = db.votes.get(pair.vote_id) else return false
   if vote.at <= now { return true }
+  if pair.favor is some(favor) and not (favor.day.from <= vote.at < favor.day.until) {
+    return false
+  }
+
   vote.allows_pairing
     and db.seats.get(pair.government_id) == :government
     and db.seats.get(pair.opposition_id) == :opposition
-    and attendance.is_away(db, pair.government_id, vote.at)
-    and attendance.is_away(db, pair.opposition_id, vote.at)
+    and (pair.favor?.helper == :government or attendance.is_away(db, pair.government_id, vote.at))
+    and (pair.favor?.helper == :opposition or attendance.is_away(db, pair.opposition_id, vote.at))
 }

@@ -14,20 +14,20 @@ pub spec fn is_roll(db: State, vote_id: Str, at: Moment, roll: [Attendee]) -> Bo
 }
 
 spec fn standing(db: State, member_id: Str, vote_id: Str, at: Moment) -> Attendance {
-  if not db.is_away_at(member_id, at) { return :voting }
-  if db.is_paired(member_id, vote_id) { :paired } else { :unmatched }
+  if db.is_paired(member_id, vote_id) { return :paired }
+  if db.is_away_at(member_id, at) { :unmatched } else { :voting }
 }
 
-// The Government's seats less the Opposition's, leaving out those who are away. It reads no pair.
-pub spec fn margin_at(db: State, at: Moment) -> Int {
-  db.seats.entries().sum(seat => cast(db, seat, at))
+// The Government's seats less the Opposition's, leaving out those who are away or paired.
+pub spec fn margin_at(db: State, vote_id: Str, at: Moment) -> Int {
+  db.seats.entries().sum(seat => cast(db, seat, vote_id, at))
 }
 
 // A member's id, and their side.
 type Seat = (Text, Side)
 
-spec fn cast(db: State, seat: Seat, at: Moment) -> Int {
-  if db.is_away_at(seat.0, at) { 0 } else { sign(seat.1) }
+spec fn cast(db: State, seat: Seat, vote_id: Str, at: Moment) -> Int {
+  if db.is_away_at(seat.0, at) or db.is_paired(seat.0, vote_id) { 0 } else { sign(seat.1) }
 }
 
 spec fn sign(side: Side) -> Int {
@@ -36,7 +36,7 @@ spec fn sign(side: Side) -> Int {
 
 pub proof fn roll_gives_the_margin(db: State, vote_id: Str, at: Moment, roll: [Attendee]) {
   require is_roll(db, vote_id, at, roll)
-  claim Tally.of(roll).margin() == margin_at(db, at)
+  claim Tally.of(roll).margin() == margin_at(db, vote_id, at)
 }
 
 pub proof fn roll_has_each_member_once(db: State, vote_id: Str, at: Moment, roll: [Attendee]) {
@@ -58,7 +58,7 @@ pub proof fn roll_has_each_member_once(db: State, vote_id: Str, at: Moment, roll
 pub proof fn pairs_leave_the_margin(db: State, vote_id: Str, vote: Vote, now: Moment) {
   require db.votes.row(vote_id) == vote and now < vote.at
   require db.has_fair_pairs(now) and db.has_one_partner_each()
-  claim margin_at(db, vote.at)
+  claim margin_at(db, vote_id, vote.at)
     == db.seats.entries().sum(seat => cast_unless_unmatched(db, seat, vote_id, vote.at))
 
   // Take a table of the members against the pairs. A member's row adds up to the vote that their
@@ -78,10 +78,9 @@ pub proof fn pairs_leave_the_margin(db: State, vote_id: Str, vote: Vote, now: Mo
     seat => withheld(db, seat, vote_id),
     _ => 0,
   )
-  prove every (id, _) in seats { db.is_away_at(id, vote.at) or not db.is_paired(id, vote_id) }
   prove every n in 0..=seats.size {
     seats[..n].sum(seat => cast_unless_unmatched(db, seat, vote_id, vote.at))
-      == seats[..n].sum(seat => cast(db, seat, vote.at))
+      == seats[..n].sum(seat => cast(db, seat, vote_id, vote.at))
         + seats[..n].sum(seat => withheld(db, seat, vote_id))
   }
 }

@@ -10,7 +10,7 @@ import ./access { Member }
 import ./account
 import ./history
 import ./pairing
-import ./state { Offer, OfferKey, Pair, State }
+import ./state { Favor, Offer, OfferKey, Pair, RequestKey, State }
 import ./votes
 import ./votes { ListedVote }
 
@@ -83,7 +83,7 @@ export mutation accept(
     invariant if (old db).has_one_partner_each() { db.has_one_partner_each() }
 
     if vote_ids.has(vote.id) {
-      add_pair(edit db, edit tx, me, opponent_id, vote.id)
+      add_pair(edit db, edit tx, me, opponent_id, vote.id, favor: none)
     } else {
       turn_down(edit db, edit tx, me, opponent_id, vote)
     }
@@ -189,8 +189,16 @@ fn turn_down(edit db: State, edit tx: Tx, me: Member, opponent_id: Str, vote: Li
   history.tell(edit db, edit tx, opponent_id, me.id, vote.details.title, :declined)
 }
 
-// Every pair is made here, so this tests all that a pair needs, whatever its caller has.
-fn add_pair(edit db: State, edit tx: Tx, me: Member, opponent_id: Str, vote_id: Str) {
+// Every pair is made here, so this tests all that a pair needs, whatever its caller has. It's
+// a favor if the member is taking the opponent's request, and not accepting their offer.
+pub fn add_pair(
+  edit db: State,
+  edit tx: Tx,
+  me: Member,
+  opponent_id: Str,
+  vote_id: Str,
+  favor: Favor?,
+) {
   proved require db.seats.row(me.id) == me.side
   claim if succeeds { only_accepted(old db, db, me.id, old tx) }
   claim if (old db).has_one_partner_each() { db.has_one_partner_each() }
@@ -198,7 +206,11 @@ fn add_pair(edit db: State, edit tx: Tx, me: Member, opponent_id: Str, vote_id: 
     partner_count(db, place) <= max(1, partner_count(old db, place))
   }
 
-  if not db.offers.has((vote_id, opponent_id, me.id))
+  if favor is some(terms) {
+    if not may_take(db, me, opponent_id, vote_id, terms, tx.now) {
+      fail calls.invalid("That request is no longer open.")
+    }
+  } else if not db.offers.has((vote_id, opponent_id, me.id))
       or not pairing.can_pair(db, vote_id, me.id, opponent_id, tx.now) {
     fail calls.invalid("That offer is no longer open.")
   }
@@ -209,29 +221,42 @@ fn add_pair(edit db: State, edit tx: Tx, me: Member, opponent_id: Str, vote_id: 
       government_id: me.id,
       opposition_id: opponent_id,
       agreed: tx.now,
+      favor,
     }
     :opposition => Pair {
       vote_id,
       government_id: opponent_id,
       opposition_id: me.id,
       agreed: tx.now,
+      favor,
     }
   }
 
   db.pairs.insert(tx.new_id(), pair)
-  title = db.votes.get(vote_id)?.title else panic("can_pair found the vote")
+  title = db.votes.get(vote_id)?.title else panic("the vote was found above")
   history.record(edit db, edit tx, pair, title, :paired)
   pairing.drop_dead_offers(edit db, db.offers.all().under(vote_id).keys(), tx.now)
   db.requests.remove((vote_id, me.id))
   db.requests.remove((vote_id, opponent_id))
 }
 
-// All that has happened to the pairs is that the member has made some, which were offered to them,
-// are fair, have been reported, and give nobody a second partner. No offer has been added.
-spec fn only_accepted(before: State, after: State, member_id: Str, tx: Tx) -> Bool {
+fn may_take(db: State, me: Member, asker_id: Str, vote_id: Str, favor: Favor, now: Moment) -> Bool {
+  pairing.can_help(db, vote_id, me.id, asker_id, now)
+    and favor.helper == me.side
+    and db.votes.get(vote_id) is some(vote)
+    and favor.day.from <= vote.at < favor.day.until
+}
+
+// All that has happened to the pairs is that the member has made some, which were offered to them
+// or asked for, are fair, have been reported, and give nobody a second partner. No offer or request
+// has been added.
+pub spec fn only_accepted(before: State, after: State, member_id: Str, tx: Tx) -> Bool {
   after.only_differs_in_pairing(before)
     and (every key: OfferKey {
       after.offers.row(key) is none or after.offers.row(key) == before.offers.row(key)
+    })
+    and (every key: RequestKey {
+      after.requests.row(key) is none or after.requests.row(key) == before.requests.row(key)
     })
     and every id: Text {
       after.pairs.row(id) == before.pairs.row(id)
@@ -239,14 +264,27 @@ spec fn only_accepted(before: State, after: State, member_id: Str, tx: Tx) -> Bo
           and after.pairs.row(id) is some(pair)
           and pair.has(member_id)
           and pair.release_asked_by is none
-          and before.offers.row((pair.vote_id, pair.partner_of(member_id), member_id)) is not none
           and before.votes.row(pair.vote_id) is some(vote)
+          and was_open(before, pair, member_id, vote.at)
           and tx.now < vote.at
           and before.may_stand(pair, tx.now)
           and after.reports(before, pair, :made, vote.title, tx.user_id, tx.now)
           and partner_count(after, (pair.vote_id, pair.government_id)) <= 1
           and partner_count(after, (pair.vote_id, pair.opposition_id)) <= 1)
     }
+}
+
+// The partner had made the member an offer, or else had asked for a favor that the member could do.
+spec fn was_open(db: State, pair: Pair, member_id: Str, at: Moment) -> Bool {
+  partner_id = pair.partner_of(member_id)
+  if pair.favor is none {
+    return db.offers.row((pair.vote_id, partner_id, member_id)) is not none
+  }
+
+  pair.part_of(member_id) == :helper
+    and db.requests.row((pair.vote_id, partner_id)) is some(request)
+    and db.seats.row(partner_id) == request.side
+    and (if db.has_no_overlaps() { not db.is_away_at(member_id, at) })
 }
 
 spec fn partner_count(db: State, place: (Text, Text)) -> Int {

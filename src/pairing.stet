@@ -17,6 +17,16 @@ pub fn pair_of(db: State, vote_id: Str, member_id: Str) -> (Text, Pair)? {
   db.pairs.find(it => it.place, (vote_id, member_id))
 }
 
+// The ids of the members who have a partner on this vote.
+pub fn paired_on(db: State, vote_id: Str) -> Set<Text> {
+  claim every id: Text { result.has(id) == db.is_paired(id, vote_id) }
+
+  on_vote = db.pairs.all_with_key(it => it.vote, vote_id).values()
+  Set.of(
+    on_vote.map(pair => copy pair.government_id) + on_vote.map(pair => copy pair.opposition_id)
+  )
+}
+
 // The member's pairs on the votes to come, soonest first, each with its id and its vote.
 pub fn pairs_to_come(db: State, member_id: Str, now: Moment) -> List<(Text, Pair, Vote)> {
   claim every (id, pair, vote) in result {
@@ -77,6 +87,22 @@ pub fn drop_dead_offers(edit db: State, keys: [OfferKey], now: Moment) {
 pub fn has_open_request(db: State, vote_id: Str, asker_id: Str, now: Moment) -> Bool {
   request = db.requests.get((vote_id, asker_id)) else return false
   db.seats.get(asker_id) == request.side and needs_partner(db, vote_id, asker_id, now)
+}
+
+// Whether the member would attend the vote, and has no partner on it.
+pub fn is_free(db: State, vote_id: Str, member_id: Str) -> Bool {
+  claim if result { not db.is_paired(member_id, vote_id) }
+
+  vote = db.votes.get(vote_id) else return false
+  not attendance.is_away(db, member_id, vote.at)
+    and db.pairs.count_by(it => it.place, (vote_id, member_id)) == 0
+}
+
+pub fn can_help(db: State, vote_id: Str, helper_id: Str, asker_id: Str, now: Moment) -> Bool {
+  side = db.seats.get(helper_id) else return false
+  db.seats.get(asker_id) != side
+    and has_open_request(db, vote_id, asker_id, now)
+    and is_free(db, vote_id, helper_id)
 }
 
 pub fn requests_of(db: State, asker_id: Str) -> List<RequestKey> {

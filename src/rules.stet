@@ -162,10 +162,28 @@ pub State is saved_state.Stored {
       and pairs.all_new_values(
         before.pairs,
         pair => pair.terms(),
-        terms => before.has_offered(terms, tx.user_id),
+        terms => terms.favor is not none or before.has_offered(terms, tx.user_id),
       )
     kept_consent = tx.keeps_rule("nobody is paired without agreeing", is_agreed)
     proved require kept_consent
+
+    is_taken = pairs.all_new_values(
+      before.pairs,
+      pair => pair.terms(),
+      terms => terms.favor is none or before.has_asked(terms, tx.user_id),
+    )
+    kept_taking = tx.keeps_rule("nobody does a favor unless they took a request", is_taken)
+    proved require kept_taking
+
+    could_attend = pairs.all_new_values(
+      before.pairs,
+      pair => pair.terms(),
+      terms => terms.favor is none or not before.misses(tx.user_id, terms.vote_id),
+    )
+    tx.guard_rule("only someone who could attend takes a request", could_attend)
+    if not tx.skips_proof {
+      proved require if before.has_no_overlaps() { could_attend }
+    }
 
     is_fair = pairs.all_new_values(
       before.pairs,
@@ -173,7 +191,7 @@ pub State is saved_state.Stored {
       terms => after.is_fair(terms, tx.now),
     )
     kept_fairness =
-      tx.keeps_rule("a new pair is of two absent opponents, on a vote that allows it", is_fair)
+      tx.keeps_rule("a new pair is of two opponents who'll miss a vote that allows it", is_fair)
     proved require kept_fairness
 
     // ## Keeping it
@@ -282,19 +300,41 @@ fn State.has_no_dead_request_by(self, asker_id: Str, now: Moment) -> Bool {
 }
 
 // What two members agree to.
-data Terms { vote_id: Text, government_id: Text, opposition_id: Text }
+data Terms { vote_id: Text, government_id: Text, opposition_id: Text, favor: Favor? }
 
 fn Pair.terms(self) -> Terms {
-  Terms { vote_id: @vote_id, government_id: @government_id, opposition_id: @opposition_id }
+  Terms {
+    vote_id: @vote_id,
+    government_id: @government_id,
+    opposition_id: @opposition_id,
+    favor: @favor,
+  }
 }
 
 fn is_held(vote: Vote?, now: Moment) -> Bool { vote is some(listed) and listed.at <= now }
 
 // Whether `user_id` is one of the two, and the other has offered them this pair.
 fn State.has_offered(self, terms: Terms, user_id: Str) -> Bool {
-  Terms { vote_id, government_id, opposition_id } = terms
+  Terms { vote_id, government_id, opposition_id, .. } = terms
   (user_id == government_id and @offers.has((vote_id, opposition_id, government_id)))
     or (user_id == opposition_id and @offers.has((vote_id, government_id, opposition_id)))
+}
+
+// Whether `user_id` is the helper, and the other has asked for a favor on this vote from their
+// side.
+fn State.has_asked(self, terms: Terms, user_id: Str) -> Bool {
+  Terms { vote_id, government_id, opposition_id, .. } = terms
+  match terms.favor?.helper {
+    some(:government) =>
+      user_id == government_id and @requests.get((vote_id, opposition_id))?.side == :opposition
+    some(:opposition) =>
+      user_id == opposition_id and @requests.get((vote_id, government_id))?.side == :government
+    none => false
+  }
+}
+
+fn State.misses(self, member_id: Str, vote_id: Str) -> Bool {
+  @votes.get(vote_id) is some(vote) and @has_absence(member_id, vote.at)
 }
 
 fn State.is_fair(self, terms: Terms, now: Moment) -> Bool {
@@ -303,8 +343,9 @@ fn State.is_fair(self, terms: Terms, now: Moment) -> Bool {
     and now < vote.at
     and @seats.get(terms.government_id) == :government
     and @seats.get(terms.opposition_id) == :opposition
-    and @has_absence(terms.government_id, vote.at)
-    and @has_absence(terms.opposition_id, vote.at)
+    and (terms.favor?.helper == :government or @has_absence(terms.government_id, vote.at))
+    and (terms.favor?.helper == :opposition or @has_absence(terms.opposition_id, vote.at))
+    and (terms.favor is not some(favor) or favor.day.from <= vote.at < favor.day.until)
 }
 
 // What it means to be away, for the proofs of both the rules and the code.
@@ -368,8 +409,9 @@ pub spec fn State.may_stand(self, pair: Pair, now: Moment) -> Bool {
     or (vote.allows_pairing
       and @seats.row(pair.government_id) == :government
       and @seats.row(pair.opposition_id) == :opposition
-      and @is_away_at(pair.government_id, vote.at)
-      and @is_away_at(pair.opposition_id, vote.at))
+      and (pair.favor?.helper == :government or @is_away_at(pair.government_id, vote.at))
+      and (pair.favor?.helper == :opposition or @is_away_at(pair.opposition_id, vote.at))
+      and (pair.favor is not some(favor) or favor.day.from <= vote.at < favor.day.until))
 }
 
 pub spec fn State.has_fair_pairs(self, now: Moment) -> Bool {

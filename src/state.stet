@@ -81,6 +81,13 @@ pub RequestIndexes is store.Indexes<RequestKey, Request> {
   fn add_keys(edit self, key: RequestKey, _request: Request) { @asker.add(key.1) }
 }
 
+// One day by the House's clock, up to but not including `until`.
+pub data Day { from: Moment, until: Moment }
+
+// What makes a pair a favor: the side of the member who could have attended, and the day that they
+// agreed to stay away on. The rules don't know the House's time zone, so it's saved as moments.
+pub data Favor { helper: Side, day: Day }
+
 // An agreement that two members will both stay away from one vote.
 pub data Pair {
   vote_id: Text,
@@ -88,6 +95,7 @@ pub data Pair {
   opposition_id: Text,
   agreed: Moment,
   release_asked_by: Text? = none,
+  favor: Favor? = none,
 } where government_id != opposition_id
 
 pub fn Pair.has(self, member_id: Str) -> Bool {
@@ -99,6 +107,16 @@ pub fn Pair.has(self, member_id: Str) -> Bool {
 
 pub fn Pair.partner_of(self, member_id: Str) -> Text {
   if member_id == @government_id { @opposition_id } else { @government_id }
+}
+
+// What a member is to a favor.
+pub type Part = asker | helper
+
+// This is none for an ordinary pair, and for someone who isn't in it.
+pub fn Pair.part_of(self, member_id: Str) -> Part? {
+  favor = try @favor
+  if not @has(member_id) { return none }
+  if (member_id == @government_id) == (favor.helper is :government) { :helper } else { :asker }
 }
 
 // A `place` is a vote's id and a member's.

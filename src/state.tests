@@ -239,7 +239,7 @@ test "nobody is paired without agreeing" {
     == rule
 }
 
-test "a new pair is of two absent opponents, on a vote that allows it" {
+test "a new pair is of two opponents who'll miss a vote that allows it" {
   var before = house()
   match each(0..8) {
     0 => before.seats.put("bo", :government)
@@ -254,7 +254,7 @@ test "a new pair is of two absent opponents, on a vote that allows it" {
 
   offered = with_offer("later", "ann", "bo", before)
   expect broken_by("bo", offered, db => db.pairs.put("1", pair("later", "ann", "bo")))
-    == "a new pair is of two absent opponents, on a vote that allows it"
+    == "a new pair is of two opponents who'll miss a vote that allows it"
 }
 
 test "nobody has two partners for a vote" {
@@ -377,4 +377,57 @@ test "a request ends when its asker no longer needs a partner" {
   expect broken_by("clerk", asking, db => db.votes.put("later", no_pairing)) == rule
   offered = with_offer("later", "ann", "bo", asking)
   expect broken_by("bo", offered, db => db.pairs.put("1", pair("later", "ann", "bo"))) == rule
+}
+
+// Bo stays away for Ann on "later", and has agreed to hours 40 to 64.
+fn favor(helper: Side = :opposition, from: Int = 40) -> Pair {
+  Pair {
+    ..pair("later", "ann", "bo"),
+    favor: Favor { helper, day: Day { from: hour(from), until: hour(from + 24) } },
+  }
+}
+
+// Returns the rule that's broken if the favor is saved in place of Ann's request.
+fn broken_by_taking(user_id: Str, before: State, saved: Pair) -> Text {
+  broken_by(user_id, before, db => {
+    db.pairs.put("1", saved)
+    db.requests.remove(("later", "ann"))
+  })
+}
+
+fn with_bo_present(take db: State) -> State {
+  db.absences.remove("bo")
+  db
+}
+
+test "nobody does a favor unless they took a request" {
+  (rule, asking) =
+    ("nobody does a favor unless they took a request", with_bo_present(asking_house()))
+  expect broken_by_taking("bo", asking, favor()) == ""
+  expect broken_by_taking(each("ann", "ben", "clerk"), asking, favor()) == rule
+  expect broken_by_taking("bo", asking, favor(helper: :government)) == rule
+  expect broken_by_taking("bo", asking, Pair { ..favor(), vote_id: "soon" }) == rule
+  expect broken_by_taking("bo", with_offer("later", "ann", "bo", with_bo_present(house())), favor())
+    == rule
+  expect broken_by_taking("bo", asking, pair("later", "ann", "bo"))
+    == "nobody is paired without agreeing"
+}
+
+test "only someone who could attend takes a request, and for the vote's own day" {
+  expect broken_by_taking("bo", asking_house(), favor())
+    == "only someone who could attend takes a request"
+  expect broken_by_taking("bo", with_bo_present(asking_house()), favor(from: each(24, 49)))
+    == "a new pair is of two opponents who'll miss a vote that allows it"
+}
+
+test "a favor keeps its day and its asker's absence, but doesn't need its helper's" {
+  rule = "a pair stays fair until its vote"
+  var before = house()
+  before.pairs.put("1", favor())
+  expect broken_by("bo", before, db => db.absences.remove("bo")) == ""
+  expect broken_by("ann", before, db => db.absences.put("ann", absence("ann", 0, 48))) == rule
+  expect broken_by("clerk", before, db => db.votes.put("later", vote_at(each(40, 63)))) == ""
+  expect broken_by("clerk", before, db => db.votes.put("later", vote_at(each(39, 64)))) == rule
+  expect broken_by(each("ann", "bo", "clerk"), before, db => db.pairs.put("1", favor(from: 41)))
+    != ""
 }
