@@ -145,8 +145,22 @@ pub fn own_needs(db: State, me: Member, now: Moment, are_asked: Bool) -> List<(T
   votes_needing_partner(db, me, now).filter(((id, _)) => db.requests.has((id, me.id)) == are_asked)
 }
 
-// The votes on which the member could take that opponent's request, soonest first. This is all that
-// a member may learn of someone else's requests.
+// The opponents whose requests the member could take, each with the time of the soonest such vote.
+// This and the next are all that a member may learn of someone else's requests.
+pub fn askers(db: State, me: Member, now: Moment) -> Map<Text, Moment> {
+  var soonest = Map<Text, Moment>()
+  for (vote_id, vote) in attendance.votes_to_come(db, now) {
+    for (_, asker_id) in db.requests.all().under(vote_id).keys() {
+      if not soonest.has(asker_id) and pairing.can_help(db, vote_id, me.id, asker_id, now) {
+        soonest[asker_id] = vote.at
+      }
+    }
+  }
+
+  soonest
+}
+
+// The votes on which the member could take that opponent's request, soonest first.
 pub fn votes_to_help_on(db: State, me: Member, asker_id: Str, now: Moment) -> List<(Text, Vote)> {
   attendance.votes_to_come(db, now)
     .filter(((id, _)) => pairing.can_help(db, id, me.id, asker_id, now))

@@ -4,8 +4,8 @@ import server/scenarios { TestClient, anonymous }
 import server/two_worlds
 import ./account { joined, signed_in }
 import ./house {
-  Person, ask, take_back, take_up, away, days, first_pair, listed_vote, offer, pair_up,
-  sitting_week, vote_ids, vote_on,
+  Person, ask, take_back, request_on, move_absence, favor_week, take_up, away, days, first_pair,
+  listed_vote, offer, pair_up, sitting_week, vote_ids, vote_on,
 }
 import ./main { play }
 import ./people { id_of, invited }
@@ -13,6 +13,7 @@ import ./votes { VoteDetails }
 import ./offers { Proposal }
 import ./pairs
 import ./absences { AbsenceDetails }
+import ./favors
 
 // This fails if a user can see or change what's another's, or use what's only for staff. It finds
 // each export by itself, so only what the app is meant to share is listed here.
@@ -23,6 +24,7 @@ test "each route keeps users apart" with scenarios {
     :shared("/_calls/reset/*"),
     :shared("/_calls/votes/list"),
     :shared("/_calls/absences/titles_missed"),  // This only picks from the list of votes.
+    :shared("/_calls/favors/list"),  // A request is for many opponents, as a test below checks.
   ])
 }
 
@@ -110,9 +112,43 @@ test "a member can't tell that someone is away unless the two could pair" with s
         _ = asker.client.post_call(Server.offers.accept(forged, vote_ids(asker, ["Roads"])))
         _ = asker.client.post_call(Server.offers.decline(forged))
         _ = asker.client.post_call(Server.offers.withdraw(forged))
+        _ = asker.client.post_call(Server.favors.take_up(forged))
       }
     },
     except: ["POST /_calls/absences/add", "POST /_calls/absences/update"],
+  )
+}
+
+// Amy is on Ann's side, Bo is away for Roads, and Ben is already staying away from it for Al. If Bo
+// or Ben got out of that, they could take the request, so those calls are meant to tell.
+test "a member can't tell that there's a request unless they could take it" with scenarios {
+  set_time_limit(5m)
+  two_worlds.run(
+    play,
+    worlds => {
+      week = favor_week()
+      away(week.bo, 9, 9)
+      away(week.al, 9, 9)
+      ask(week.al, ["Roads"])
+      take_up(week.ben, week.al, ["Roads"])
+      (request, outsiders) =
+        (request_on(week.ann, ["Roads"]), [week.amy.client, week.bo.client, week.ben.client])
+      _ = worlds.secretly(
+        owner: week.ann.client,
+        outsiders: outsiders,
+        () => week.ann.client.post_call(Server.favors.ask(Seen.of(request.value.votes))),
+      )
+
+      for outsider in outsiders {
+        _ = outsider.post_call(Server.favors.take_up(request))
+        _ = outsider.post_call(Server.favors.withdraw(Seen.of(request.value.votes)))
+      }
+    },
+    except: [
+      "POST /_calls/absences/update",
+      "POST /_calls/absences/withdraw",
+      "POST /_calls/pairs/cancel",
+    ],
   )
 }
 
@@ -131,10 +167,10 @@ fn set_up_users(name: Str) -> Customer {
     (invited("clerk-{name}", :clerk), invited("left-{name}", :clerk))
   (one, other) = (house.member(name, :government), house.member("opposite-{name}", :opposition))
   negotiate(clerk, one, other, if name == access_test.names[0] { 20 } else { 25 })
-  admin.send(Server.people.invite(:member, "Guest", "guest-{name}@example.com", none))
-  admin.send(Server.people.withdraw(id_of(admin, "guest-{name}")))
   renewing = Server.account.change_password("a-password", "a-password")
   renewed = other.client.with_login(other.client.post_call(renewing))
+  admin.send(Server.people.invite(:member, "Guest", "guest-{name}@example.com", none))
+  admin.send(Server.people.withdraw(id_of(admin, "guest-{name}")))
   Customer {
     people: [one.client, renewed],
     staff: [copy admin, copy clerk],  // They may see every user's data.
@@ -155,7 +191,8 @@ fn negotiate(clerk: TestClient, one: Person, other: Person, day: Int) {
   _ = clerk.send(Server.votes.add(vote_on(first, day, 10)))
   _ = clerk.send(Server.votes.add(vote_on(second, day, 18)))
   away(one, day, day, "Private to {one.id}")
-  away(other, day + 1, day + 1)
+  away(other, day + 2, day + 2)
+  move_absence(other, day + 1, day + 1)
   other.client.send(
     Server.absences.withdraw(Seen.of(other.client.send(Server.absences.mine())[0].absence))
   )

@@ -1,9 +1,12 @@
 // How a member asks the other side for a favor: that an opponent who could attend stays away too.
 // Whoever takes the request is paired with them at once.
 import calls { Seen }
+import text_search
+import unicode
 import zone { Zone }
 import server/backend { Now, ServerZone, Tx, User }
 import ./access
+import ./account
 import ./house_time
 import ./offers
 import ./offers { Proposal }
@@ -21,6 +24,36 @@ export query mine(user: User, db: State, now: Now, house: ServerZone) -> OwnRequ
     unasked: listed(access.own_needs(db, me, now, are_asked: false), now, house),
   }
 }
+
+// The requests that the caller could take, by asker. `listed` has only the first, out of `count`.
+pub data OpenRequests { listed: List<Proposal>, count: Int }
+
+const max_listed = 12
+
+// `search` narrows them by name.
+export query list(
+  user: User,
+  db: State,
+  now: Now,
+  house: ServerZone,
+  search: Text = "",
+) -> OpenRequests {
+  me = access.member(db, user)
+  askers = access.askers(db, me, now)
+    .map((id, soonest) => Asker { id, name: account.name_of(db, id), soonest })
+    .filter(it => text_search.contains(it.name, search))
+    .sorted_by(it => (it.soonest, unicode.name_key(it.name)))
+  OpenRequests {
+    listed: askers[..min(askers.size, max_listed)].map(it => Proposal {
+      opponent_id: it.id,
+      opponent: it.name,
+      votes: listed(access.votes_to_help_on(db, me, it.id, now), now, house),
+    }),
+    count: askers.size,
+  }
+}
+
+data Asker { id: Text, name: Text, soonest: Moment }
 
 // Each mutation here is given just the votes that the caller ticked, as they saw them.
 export mutation ask(

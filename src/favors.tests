@@ -4,9 +4,9 @@ import server/scenarios { kill, start, wait }
 import ./absences { AbsenceDetails }
 import ./spans { Span }
 import ./house {
-  days, o_clock, ask, asked, counts, member, offer, partners, request_on, take_up, away, edit_vote,
-  favor_week, first_pair, listed_vote, listed_votes, move_absence, pair_up, remove_absence,
-  take_back, vote_on,
+  days, o_clock, ask, asked, counts, member, offer, partners, request_on, requests_for, take_up,
+  away, edit_vote, favor_week, first_pair, listed_vote, listed_votes, move_absence, pair_up,
+  remove_absence, take_back, vote_on,
 }
 import ./main { play }
 import ./pairs
@@ -117,6 +117,42 @@ test "a request stays open through a move, a cutoff and changes that don't conce
     wait(100h, jumps: 4)
     expect listed_vote(week.office, "Roads").stage is :after_cutoff
     expect asked(week.ann) == ["Roads"]
+  })
+}
+
+// ## Who sees a request
+
+test "a request is shown to each opponent who isn't away for that vote and has no partner on it" {
+  play(() => {
+    week = favor_week()
+    away(week.amy, 9, 9)
+    away(week.ben, 10, 10)
+    ask(week.ann, ["Roads", "Ferries"])
+    ask(week.amy, ["Roads"])
+    expect requests_for(week.bo) == ["Amy: Roads", "Ann: Roads, Ferries"]
+    expect requests_for(week.ben) == ["Amy: Roads", "Ann: Roads"]
+    for ally in [week.ann, week.amy, week.al] {
+      expect ally.client.send(Server.favors.list()) == OpenRequests { listed: [], count: 0 }
+    }
+
+    take_up(week.ben, week.amy, ["Roads"])
+    expect requests_for(week.bo) == ["Ann: Roads, Ferries"]
+    expect week.ben.client.send(Server.favors.list()) == OpenRequests { listed: [], count: 0 }
+    expect week.office.send(Server.favors.list()) fails e and e.kind is :forbidden
+  })
+}
+
+test "requests go by the soonest vote that the reader could take, and then by name" {
+  play(() => {
+    week = favor_week()
+    abe = member("abe", :government)
+    for asker in [week.amy, abe] { away(asker, 9, 10) }
+    ask(week.ann, ["Roads", "Ferries"])
+    for asker in [week.amy, abe] { ask(asker, ["Ferries"]) }
+    away(week.ben, 9, 9)
+    expect requests_for(week.bo) == ["Ann: Roads, Ferries", "abe: Ferries", "Amy: Ferries"]
+    expect requests_for(week.ben) == ["abe: Ferries", "Amy: Ferries", "Ann: Ferries"]
+    expect requests_for(week.ben, "AN") == ["Ann: Ferries"]
   })
 }
 

@@ -179,6 +179,13 @@ pub fn counts(office: TestClient) -> List<Text> {
   })
 }
 
+// The requests that the member is shown, as in "Ann: Roads, Ferries".
+pub fn requests_for(person: Person, search: Str = "") -> List<Text> {
+  person.client.send(Server.favors.list(search)).listed.map(it => {
+    "{it.opponent}: {it.votes.map(vote => Text(vote.details.title)).join(", ")}"
+  })
+}
+
 // The titles of the votes on which the member has an open request.
 pub fn asked(asker: Person) -> List<Text> {
   asker.client.send(Server.favors.mine()).asked.map(vote => Text(vote.details.title))

@@ -43,6 +43,7 @@ pub type MemberQuery =
   | absences
   | titles_missed(Span?)
   | own_requests
+  | open_requests(search: Text)
   | news
   | offers(search: Text)
   | pairs
@@ -65,6 +66,7 @@ pub fn queries_tell_nothing(
     :titles_missed(span) =>
       same_reply(db, secret, it => absences.titles_missed(user, it, now, house, span))
     :own_requests => same_reply(db, secret, it => favors.mine(user, it, now, house))
+    :open_requests(search) => same_reply(db, secret, it => favors.list(user, it, now, house, search))
     :news => same_reply(db, secret, it => news.list(user, it))
     :offers(search) => same_reply(db, secret, it => offers.list(user, it, now, house, search))
     :pairs => same_reply(db, secret, it => pairs.mine(user, it, now, house))
