@@ -62,6 +62,7 @@
 .news time { color: var(--muted-foreground); font-size: 0.92em }
 .missed > li { flex-wrap: wrap; row-gap: 0.35rem }
 .missed > li > div:first-child { flex: 1 1 12rem; overflow-wrap: anywhere }
+.badge.favor { height: auto; white-space: normal; overflow-wrap: anywhere }
 .pair-actions { display: flex; flex: 1 1 100%; flex-wrap: wrap; gap: 0.5rem; align-items: center }
 .pair-actions p { flex: 1 1 14rem; color: var(--muted-foreground); font-size: 0.92em }
 .pair-actions.asked { padding: 0.5rem 0.75rem; border-radius: var(--radius); background: var(--warning-soft) }

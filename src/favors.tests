@@ -1,5 +1,6 @@
 import calls { Edit }
 import tasks
+import test_tabs { css }
 import server/scenarios { kill, start, wait }
 import ./absences { AbsenceDetails }
 import ./spans { Span }
@@ -274,5 +275,26 @@ test "a favor lapses if its vote moves to another day, or to when its asker is b
     (day, hour, stands) = each((9, 0, true), (9, 19, true), (9, 20, false), (8, 23, false))
     edit_vote(week.office, "Roads", vote_on("Roads", day, hour))
     expect partners(week.ann) == if stands { ["Roads: Bo"] } else { [] }
+  })
+}
+
+test "a helper's screens say which votes to stay away from, and for whom" with test_tabs {
+  play(() => {
+    week = favor_week()
+    ask(week.ann, ["Roads", "Ferries"])
+    take_up(week.bo, week.ann, ["Roads"])
+    tab = week.bo.client.open_tab("/")
+    expect tab.texts(css(".stats dd")) == ["1", "1", "0", "0"]
+    expect tab.texts(css(".missed strong")) == ["Roads"]
+    expect tab.texts(css(".missed .badge")) == ["Stay away as a favor to Ann"]
+    tab.click("Absences")
+    expect tab.texts(css(".empty p"))
+      == ["You have no absences coming up, but you've agreed to stay away as a favor."]
+    tab.click("Votes")
+    expect tab.texts(css(".sitting li:has(.badge) strong")) == ["Roads"]
+    expect tab.texts(css(".sitting .badge")) == ["Stay away as a favor to Ann"]
+    tab.close()
+    expect week.ann.client.open_tab("/").texts(css(".missed .badge"))
+      == ["Paired with Bo, as a favor to you", "Away, unpaired", "Away, can't pair"]
   })
 }

@@ -1,6 +1,6 @@
 // Records what happens to pairs, for the clerks, and tells the members whom it concerns.
 import server/backend { Tx }
-import ./state { Event, Happening, Notice, Pair, State }
+import ./state { Event, Happening, Notice, Pair, Part, State }
 
 // Each of the pair's members is told, unless they did it themselves.
 pub fn record(edit db: State, edit tx: Tx, pair: Pair, vote_title: Str, what: Happening) {
@@ -16,12 +16,13 @@ pub fn record(edit db: State, edit tx: Tx, pair: Pair, vote_title: Str, what: Ha
     by_id: tx.user_id,
     government_id: pair.government_id,
     opposition_id: pair.opposition_id,
+    helper: pair.favor?.helper,
   }
 
   db.history.insert((pair.vote_id, tx.new_id()), event)
   for member_id in [copy pair.government_id, copy pair.opposition_id] {
     if member_id != tx.user_id {
-      tell(edit db, edit tx, member_id, pair.partner_of(member_id), vote_title, what)
+      tell(edit db, edit tx, member_id, pair.partner_of(member_id), vote_title, what, pair.part_of(member_id))
     }
   }
 }
@@ -33,6 +34,7 @@ pub fn tell(
   partner_id: Str,
   vote_title: Str,
   what: Happening,
+  part: Part?,
 ) {
-  db.notices.insert((member_id, tx.new_id()), Notice { at: tx.now, what, partner_id, vote_title })
+  db.notices.insert((member_id, tx.new_id()), Notice { at: tx.now, what, partner_id, vote_title, part })
 }

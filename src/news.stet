@@ -2,14 +2,15 @@
 import server/backend { User }
 import ./access
 import ./account
-import ./state { Happening, State }
+import ./state { Happening, Part, State }
 
-// The notices that one change made about one partner. `id` is the last one's.
+// The notices that one change made about one partner, and one kind of pair. `id` is the last one's.
 pub data NewsItem {
   key id: Text,
   at: Moment,
   what: Happening,
   partner: Text,
+  part: Part?,
   vote_titles: List<Text>,
 }
 
@@ -20,12 +21,20 @@ export query list(user: User, db: State) -> List<NewsItem> {
     partner = account.name_of(db, notice.partner_id)
     var vote_titles = List<Text>()
     if items.last() is some(last)
-        and (last.at, last.what, last.partner) == (notice.at, notice.what, partner) {
+        and (last.at, last.what, last.partner, last.part)
+          == (notice.at, notice.what, partner, notice.part) {
       vote_titles = (items.pop() else panic("there's a last one")).vote_titles
     }
 
     vote_titles.push(notice.vote_title)
-    items.push(NewsItem { id, at: notice.at, what: notice.what, partner, vote_titles })
+    items.push(NewsItem {
+      id,
+      at: notice.at,
+      what: notice.what,
+      partner,
+      part: notice.part,
+      vote_titles,
+    })
   }
 
   items.reversed()

@@ -2,7 +2,8 @@ import calls { Seen }
 import test_tabs { css }
 import server/scenarios { wait }
 import ./house {
-  Person, accept, edit_vote, first_pair, listed_vote, offer, pair_up, sitting_week, vote_on,
+  Person, accept, ask, away, favor_week, take_up, edit_vote, first_pair, listed_vote, offer,
+  pair_up, sitting_week, vote_on,
 }
 import ./main { play }
 import ./pairs
@@ -11,7 +12,7 @@ import ./votes
 
 with scenarios
 
-fn news_for(person: Person) -> List<Text> {
+pub fn news_for(person: Person) -> List<Text> {
   person.client.open_tab("/pairs").texts(css(".news li > span"))
 }
 
@@ -70,5 +71,33 @@ test "dismissing the news leaves what the member hadn't seen" with test_tabs {
     expect news_for(ann) == ["Bo canceled your pair on “Roads”."]
     ann.client.open_tab("/pairs").click("Dismiss")
     expect news_for(ann).is_empty()
+  })
+}
+
+test "news says which pairs are favors, and whose" with test_tabs {
+  play(() => {
+    week = favor_week()
+    (ann, bo) = (week.ann, week.bo)
+    ask(ann, ["Roads", "Ferries"])
+    take_up(bo, ann, ["Roads", "Ferries"])
+    bo.client.send(Server.pairs.ask_for_release(first_pair(bo)))
+    ann.client.send(Server.pairs.keep(first_pair(ann)))
+    ann.client.send(Server.pairs.cancel(first_pair(ann)))
+    away(bo, 9, 9)
+    pair_up(bo, ann, ["Roads"])
+    week.office.send(Server.seats.move(bo.id, :opposition, :government))
+    expect news_for(ann) == [
+      "A seat changed, so Bo's favor to you on “Ferries” lapsed.",
+      "A seat changed, so your pair with Bo on “Roads” lapsed.",
+      "Bo asked to be released from their favor to you on “Roads”.",
+      "Bo will stay away from “Roads” and “Ferries” as a favor to you.",
+    ]
+    expect news_for(bo) == [
+      "A seat changed, so your favor to Ann on “Ferries” lapsed.",
+      "A seat changed, so your pair with Ann on “Roads” lapsed.",
+      "Ann accepted your offer on “Roads”.",
+      "Ann canceled your favor to them on “Roads”.",
+      "Ann didn't release you on “Roads”, so your favor to them stands.",
+    ]
   })
 }

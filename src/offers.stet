@@ -186,7 +186,7 @@ fn check_choice(seen: Seen<Proposal>, current_proposal: Proposal?, vote_ids: [Te
 
 fn turn_down(edit db: State, edit tx: Tx, me: Member, opponent_id: Str, vote: ListedVote) {
   db.offers.remove((vote.id, opponent_id, me.id))
-  history.tell(edit db, edit tx, opponent_id, me.id, vote.details.title, :declined)
+  history.tell(edit db, edit tx, opponent_id, me.id, vote.details.title, :declined, part: none)
 }
 
 // Every pair is made here, so this tests all that a pair needs, whatever its caller has. It's

@@ -7,7 +7,7 @@ import ./access
 import ./access { Member }
 import ./account
 import ./history
-import ./state { Happening, Pair, State, Vote }
+import ./state { Happening, Pair, Part, State, Vote }
 import ./votes
 import ./votes { ListedVote }
 
@@ -17,7 +17,8 @@ const max_requests = 10
 
 pub type Release = not_asked | asked_by_me | asked_by_partner
 
-pub data OwnPair { key id: Text, vote: ListedVote, partner: Text, release: Release }
+// `part` is the caller's, if the pair is a favor.
+pub data OwnPair { key id: Text, vote: ListedVote, partner: Text, part: Part?, release: Release }
 
 // Those on the votes to come, soonest first.
 export query mine(user: User, db: State, now: Now, house: ServerZone) -> List<OwnPair> {
@@ -127,6 +128,7 @@ fn shown(
     id,
     vote: votes.listed(pair.vote_id, vote, now, house),
     partner: account.name_of(db, pair.partner_of(me.id)),
+    part: pair.part_of(me.id),
     release: release_of(pair, me),
   }
 }

@@ -70,6 +70,7 @@ spec fn State.has_new_line(
       and event.what.effect() == effect
       and event.government_id == pair.government_id
       and event.opposition_id == pair.opposition_id
+      and event.helper == pair.favor?.helper
       and event.by_id == by_id
       and event.at == now
   }

@@ -161,10 +161,11 @@ pub data Event {
   by_id: Text,
   government_id: Text,
   opposition_id: Text,
+  helper: Side? = none,  // if the pair is a favor
 }
 
 // News for one member. It has the vote's title, since the vote may have been withdrawn.
-pub data Notice { at: Moment, what: Happening, partner_id: Text, vote_title: Text }
+pub data Notice { at: Moment, what: Happening, partner_id: Text, vote_title: Text, part: Part? = none }
 
 pub type State {
   pub names: store.Table<Text, UserName> = store.Table(),  // by account id

@@ -9,7 +9,7 @@ import ./attendance
 import ./house_time
 import ./lapses
 import ./pairing
-import ./state { Note, State, Title, Vote }
+import ./state { Note, Part, State, Title, Vote }
 
 pub type CutoffHours = Int where 0 <= it <= 720, "Enter from 0 to 720 hours."
 
@@ -28,15 +28,16 @@ pub type Stage = before_cutoff | after_cutoff | held
 // A vote as anyone in the House sees it.
 pub data ListedVote { key id: Text, details: VoteDetails, cutoff: LocalTime, stage: Stage }
 
-// A vote, and where the caller stands on it.
-pub data VoteEntry { vote: ListedVote, is_away: Bool, partner: Text? }
+// A vote, and where the caller stands on it. `part` is theirs, if their pair is a favor.
+pub data VoteEntry { vote: ListedVote, is_away: Bool, partner: Text?, part: Part? }
 
 pub fn entry(db: State, user: User, id: Str, vote: Vote, now: Moment, house: Zone) -> VoteEntry {
-  partner_id = pairing.pair_of(db, id, user.id).map(((_, pair)) => pair.partner_of(user.id))
+  pair = pairing.pair_of(db, id, user.id).map(found => copy found.1)
   VoteEntry {
     vote: listed(id, vote, now, house),
     is_away: attendance.is_away(db, user.id, vote.at),
-    partner: partner_id.map(it => account.name_of(db, it)),
+    partner: pair.map(it => account.name_of(db, it.partner_of(user.id))),
+    part: pair?.part_of(user.id),
   }
 }
 

@@ -3,6 +3,7 @@ import calls
 import icons { Icon }
 import widgets/dialog
 import ../../src/absences { AbsenceEntry }
+import ../../src/pairs
 import ./absence_form { EditAbsenceDialog, NewAbsenceButton }
 import ./dates
 import ./labels { Standing }
@@ -10,6 +11,7 @@ import ./shell { Shell }
 
 view AbsencesScreen() at "/absences" in Shell {
   live entries = await Server.absences.mine()
+  live own_pairs = await Server.pairs.mine()
   live current = @entries.filter(entry => not entry.has_ended)
   live ended = @entries.filter(entry => entry.has_ended).reversed()
 
@@ -24,7 +26,15 @@ view AbsencesScreen() at "/absences" in Shell {
   if @current.is_empty() {
     <div class="empty">
       <Icon name={icons.calendar_check}/>
-      <p>"You have no absences coming up, so you're expected at every vote."</p>
+      if @own_pairs.is_empty() {
+        <p>"You have no absences coming up, so you're expected at every vote."</p>
+      } else {
+        <p>
+          "You have no absences coming up, but you've agreed to "
+          <a href="/pairs">"stay away as a favor"</a>
+          "."
+        </p>
+      }
     </div>
   }
   <div class="stack">

@@ -8,7 +8,12 @@ pub view SideLabel(side: Side) { <span class="side-label {side.name}">{side.labe
 // Where a member stands on a vote. There's nothing to say if they'll be there.
 pub view Standing(entry: VoteEntry) {
   if entry.partner is some(partner) {
-    <span class="badge success">"Paired with {partner}"</span>
+    match (entry.part, entry.vote.stage) {
+      (none, _) => <span class="badge success">"Paired with {partner}"</span>
+      (some(:asker), _) => <span class="badge success favor">"Paired with {partner}, as a favor to you"</span>
+      (some(:helper), :held) => <span class="badge success favor">"Stayed away as a favor to {partner}"</span>
+      (some(:helper), _) => <span class="badge primary favor">"Stay away as a favor to {partner}"</span>
+    }
   } else if entry.is_away and entry.vote.details.allows_pairing {
     <span class="badge warning">"Away, unpaired"</span>
   } else if entry.is_away {

@@ -31,17 +31,32 @@ fn is_setback(item: NewsItem) -> Bool {
 
 fn sentence(item: NewsItem) -> Text {
   (partner, votes) = (item.partner, locale.list(item.vote_titles.map(title => "“{title}”")))
+  pair = match item.part {
+    none => "your pair with {partner}"
+    some(:asker) => "{partner}'s favor to you"
+    some(:helper) => "your favor to {partner}"
+  }
+
+  // The same, for a sentence that has already named the partner.
+  named = match item.part {
+    none => "your pair"
+    some(:asker) => "their favor to you"
+    some(:helper) => "your favor to them"
+  }
+
   match item.what {
     :declined => "{partner} declined your offer on {votes}."
+    :paired if item.part is not none => "{partner} will stay away from {votes} as a favor to you."
     :paired => "{partner} accepted your offer on {votes}."
-    :canceled => "{partner} canceled your pair on {votes}."
-    :release_asked => "{partner} asked to be released from your pair on {votes}."
+    :canceled => "{partner} canceled {named} on {votes}."
+    :release_asked => "{partner} asked to be released from {named} on {votes}."
     :request_withdrawn => "{partner} no longer asks to be released on {votes}."
-    :release_refused => "{partner} didn't release you on {votes}, so your pair stands."
-    :released => "{partner} released you from your pair on {votes}."
+    :release_refused => "{partner} didn't release you on {votes}, so {named} stands."
+    :released => "{partner} released you from {named} on {votes}."
+    :rescheduled if item.part is not none => "The time or cutoff of {votes} changed, but {pair} stands."
     :rescheduled => "The time or cutoff of {votes} changed. Your pair with {partner} stands."
-    :vote_changed => "A clerk changed {votes}, so your pair with {partner} lapsed."
-    :vote_withdrawn => "{votes} was withdrawn, which ends your pair with {partner}."
-    :seat_changed => "A seat changed, so your pair with {partner} on {votes} lapsed."
+    :vote_changed => "A clerk changed {votes}, so {pair} lapsed."
+    :vote_withdrawn => "{votes} was withdrawn, which ends {pair}."
+    :seat_changed => "A seat changed, so {pair} on {votes} lapsed."
   }
 }

@@ -10,8 +10,11 @@ pub view PairActions(pair: OwnPair) {
 
   fn cancel() {
     question = "Cancel your pair with {pair.partner}?"
-    detail =
+    detail = if pair.part == :helper {
+      "{pair.partner} will be unpaired on “{@title}”, and you'll be expected to vote unless you're away."
+    } else {
       "You'll both be unpaired on “{@title}”. If you now mean to vote, change your absence too."
+    }
     if await dialog.confirm(
       question,
       detail,

@@ -18,7 +18,7 @@ view PairsScreen(edit search: Text = "") at "/pairs" in Shell {
   live entries = await Server.votes.list(false)
   live own_pairs = await Server.pairs.mine()
   live updates = await Server.news.list()
-  live missed = @entries.filter(entry => entry.is_away)
+  live missed = @entries.filter(entry => entry.is_away or entry.partner is not none)
   live paired = @missed.count(entry => entry.partner is not none)
   live unpairable = @missed.count(entry => not entry.vote.details.allows_pairing)
   live unpaired = @missed.size - @paired - @unpairable

@@ -80,7 +80,7 @@ view EditVoteDialog(vote: ListedVote, on.close) {
         } else if @draft.date.value() != vote.details.date
             or @draft.time.value() != vote.details.time {
           <p class="alert warning">
-            "A pair will lapse unless both its members are away at the new time."
+            "A pair will lapse unless both its members are away at the new time. A favor will lapse on another day, or if its asker is back."
           </p>
         }
       }
