@@ -218,6 +218,10 @@ pub fn absences_to_come(db: State, _clerk: Clerk, now: Moment) -> List<(Text, Ab
   db.absences.all_by(it => it.until).after(now).to_list()
 }
 
+pub fn is_asking(db: State, _clerk: Clerk, vote_id: Str, member_id: Str, now: Moment) -> Bool {
+  pairing.has_open_request(db, vote_id, member_id, now)
+}
+
 pub fn reason_for_clerk(db: State, reader: Clerk, member_id: Str, absence_id: Str) -> Note {
   proved require reader.rank >= Role.clerk.rank() and db.seats.row(reader.id) is none
   claim is_reason(db, member_id, absence_id, result)

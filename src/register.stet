@@ -6,6 +6,7 @@ import unicode
 import zone { LocalTime }
 import extra/data_table { Query, ServerPage }
 import server/backend { Now, ServerZone, Staff }
+import ../share/sides { Side }
 import ./access
 import ./account
 import ./state { State }
@@ -20,6 +21,7 @@ pub data RegisterLine {
   government: Text,
   opposition: Text,
   stage: Stage,
+  helper: Side?,  // if the pair is a favor
 }
 
 pub RegisterLine is fields.Fields
@@ -39,6 +41,7 @@ export query page(
     government: account.name_of(db, pair.government_id),
     opposition: account.name_of(db, pair.opposition_id),
     stage: votes.stage_of(vote, now),
+    helper: pair.favor?.helper,
   })
 
   words = query.search_words()

@@ -1,6 +1,6 @@
 import test_tabs
 import server/scenarios { wait }
-import ./house { away, column, member, pair_up, sitting_week }
+import ./house { ask, favor_week, take_up, away, column, member, pair_up, sitting_week }
 import ./main { play }
 
 test "the register has every pair, latest first, and can be searched and sorted"
@@ -26,5 +26,17 @@ test "the register has every pair, latest first, and can be searched and sorted"
     tab.visit("/register?page=2&page_size=2")
     expect column(tab, 1) == ["Roads"]
     expect bo.client.send(Server.register.page(Query {})) fails e and e.kind is :forbidden
+  })
+}
+
+test "the register shows which pairs are favors, and whose" with scenarios, test_tabs {
+  play(() => {
+    week = favor_week()
+    away(week.ben, 10, 10)
+    pair_up(week.ann, week.ben, ["Ferries"])
+    ask(week.ann, ["Roads"])
+    take_up(week.bo, week.ann, ["Roads"])
+    tab = week.office.open_tab("/register")
+    expect column(tab, 1) == ["Ferries", "Roads"] and column(tab, 6) == ["Ordinary", "Favor by Bo"]
   })
 }

@@ -1,6 +1,7 @@
 // All that a clerk may want to know about one vote.
 import zone { LocalTime, Zone }
 import server/backend { Now, ServerZone, Staff }
+import ../share/sides { Side }
 import ../share/tally { Attendee }
 import ./access
 import ./account
@@ -9,7 +10,14 @@ import ./state { Event, Happening, Pair, State }
 import ./votes
 import ./votes { ListedVote }
 
-pub data NamedPair { key id: Text, government: Text, opposition: Text, release_asked_by: Text? }
+// `helper` is the side of whoever does the favor, if it's one.
+pub data NamedPair {
+  key id: Text,
+  government: Text,
+  opposition: Text,
+  helper: Side?,
+  release_asked_by: Text?,
+}
 
 pub data HistoryLine {
   at: LocalTime,
@@ -17,13 +25,15 @@ pub data HistoryLine {
   by: Text,
   government: Text,
   opposition: Text,
+  helper: Side?,
 }
 
 // `roll` is empty once the vote has been held, since seats and absences may have changed since.
-// `history` has the newest first.
+// `asker_ids` are those on it who have an open request. `history` has the newest first.
 pub data Report {
   vote: ListedVote,
   roll: List<Attendee>,
+  asker_ids: List<Text>,
   pairs: List<NamedPair>,
   history: List<HistoryLine>,
 }
@@ -35,9 +45,11 @@ export query on_vote(staff: Staff, db: State, now: Now, house: ServerZone, id: T
 
   clerk = access.clerk(db, staff)
   vote = access.any_vote(db, clerk, id)
+  roll = if now < vote.at { access.roll(db, clerk, id, vote) } else { [] }
   Report {
     vote: votes.listed(id, vote, now, house),
-    roll: if now < vote.at { access.roll(db, clerk, id, vote) } else { [] },
+    asker_ids: roll.filter(it => access.is_asking(db, clerk, id, it.id, now)).map(it => copy it.id),
+    roll,
     pairs: access.pairs_on(db, clerk, id).map(((pair_id, pair)) => named(db, pair_id, pair)),
     history: access.history_of(db, clerk, id).map(event => line_for(db, event, house)),
   }
@@ -48,6 +60,7 @@ pub fn named(db: State, id: Str, pair: Pair) -> NamedPair {
     id,
     government: account.name_of(db, pair.government_id),
     opposition: account.name_of(db, pair.opposition_id),
+    helper: pair.favor?.helper,
     release_asked_by: pair.release_asked_by.map(asker_id => account.name_of(db, asker_id)),
   }
 }
@@ -59,5 +72,6 @@ fn line_for(db: State, event: Event, house: Zone) -> HistoryLine {
     by: account.name_of(db, event.by_id),
     government: account.name_of(db, event.government_id),
     opposition: account.name_of(db, event.opposition_id),
+    helper: event.helper,
   }
 }

@@ -1,6 +1,9 @@
 import test_tabs { css }
 import server/scenarios { wait }
-import ./house { busy_week, edit_vote, first_pair, listed_vote, pair_up, sitting_week, vote_on }
+import ./house {
+  ask, away, favor_week, take_up, busy_week, edit_vote, first_pair, listed_vote, pair_up,
+  sitting_week, vote_on,
+}
 import ./main { play }
 import ./pairs
 
@@ -55,5 +58,29 @@ test "a vote keeps its pairs and their history once it's held" with test_tabs {
       "Bo accepted Ann's offer.",
     ]
     expect ann.client.send(Server.report.on_vote(id)) fails e and e.kind is :forbidden
+  })
+}
+
+test "a vote's screen shows its favors, their helpers and its open requests" with test_tabs {
+  play(() => {
+    week = favor_week()
+    for person in [week.amy, week.ben] { away(person, 9, 9) }
+    for person in [week.ann, week.amy, week.ben] { ask(person, ["Roads"]) }
+    take_up(week.bo, week.ann, ["Roads"])
+    take_up(week.al, week.ben, ["Roads"])
+    week.ann.client.send(Server.pairs.cancel(first_pair(week.ann)))
+
+    tab = week.office.open_tab("/votes/{listed_vote(week.office, "Roads").id}")
+    expect tab.texts(css(".sum")) == [
+      "3 seats − 1 paired − 2 unmatched = 0 voting",
+      "2 seats − 1 paired − 0 unmatched = 1 voting",
+    ]
+    expect tab.texts(css(".unmatched-members div")) == ["Amy Has asked for a favor", "Ann"]
+    expect tab.texts(css(".pairs span")) == ["Al", "Ben", "Favor by Al"]
+    expect tab.texts(css(".history span")) == [
+      "Ann canceled the pair with Bo.", "Favor by Bo",
+      "Al took Ben's request.", "Favor by Al",
+      "Bo took Ann's request.", "Favor by Bo",
+    ]
   })
 }

@@ -8,7 +8,7 @@ import ./pairing
 import ./spans { Span }
 import ./state { State }
 
-pub data MissedVote { key id: Text, title: Text, allows_pairing: Bool }
+pub data MissedVote { key id: Text, title: Text, allows_pairing: Bool, has_request: Bool }
 
 // `paired` and `unmatched` share out the votes to come that fall within the absence.
 pub data AbsenceLine {
@@ -41,6 +41,7 @@ export query absences(staff: Staff, db: State, now: Now, house: ServerZone) -> L
         id: vote_id,
         title: vote.title,
         allows_pairing: vote.allows_pairing,
+        has_request: access.is_asking(db, clerk, vote_id, absence.member_id, now),
       }),
     }
   })

@@ -1,6 +1,6 @@
 import test_tabs { css }
 import server/scenarios { wait }
-import ./house { away, busy_week, column, member, pair_up, sitting_week }
+import ./house { ask, favor_week, away, busy_week, column, member, pair_up, sitting_week }
 import ./main { play }
 import ./seats
 
@@ -39,5 +39,15 @@ test "an absence leaves the list once it's matched, over, or a former member's" 
     tab.click("All (2)")
     expect column(tab, 1) == ["Bo", "Al"]
     expect bo.client.send(Server.unmatched.absences()) fails e and e.kind is :forbidden
+  })
+}
+
+test "the clerk sees which unmatched absences have an open request" with test_tabs {
+  play(() => {
+    week = favor_week()
+    away(week.amy, 10, 10)
+    ask(week.ann, ["Ferries"])
+    expect week.office.open_tab("/unmatched").texts(css(".vote-links li"))
+      == ["Roads", "Ferries (favor asked)", "Budget (no pairing)", "Ferries", "Budget (no pairing)"]
   })
 }

@@ -21,6 +21,12 @@ pub view Standing(entry: VoteEntry) {
   }
 }
 
+// Marks a pair that's a favor, and names its helper.
+pub view FavorBadge(helper: Side?, government: Str, opposition: Str) {
+  side = helper else return
+  <span class="badge favor">"Favor by {if side is :government { government } else { opposition }}"</span>
+}
+
 // One figure in a `<dl class="stats">`.
 pub view Stat(label: Str, figure: Int, ...dd) {<div><dt>{label}</dt><dd ...>"{figure}"</dd></div>}
 

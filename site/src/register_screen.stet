@@ -2,6 +2,7 @@
 import extra/data_table { DataTable, Query }
 import ../../src/register
 import ./dates
+import ./labels { FavorBadge }
 import ./shell { Shell }
 
 const columns = [
@@ -10,6 +11,7 @@ const columns = [
   data_table.column("government", "Government"),
   data_table.column("opposition", "Opposition"),
   data_table.column("stage", "Status", sortable: false),
+  data_table.column("kind", "Kind", sortable: false, has_data: false),
 ]
 
 view RegisterScreen(
@@ -60,6 +62,8 @@ view RegisterScreen(
         "at" => "{dates.with_year(line.at)}"
         "government" => <span class="side-text government">{line.government}</span>
         "opposition" => <span class="side-text opposition">{line.opposition}</span>
+        "kind" if line.helper is none => <span class="muted">"Ordinary"</span>
+        "kind" => <FavorBadge helper={line.helper} government={line.government} opposition={line.opposition}/>
         else => match line.stage {
           :before_cutoff => <span class="badge">"Agreed"</span>
           :after_cutoff => <span class="badge success">"Binding"</span>

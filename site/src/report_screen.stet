@@ -6,7 +6,7 @@ import ../../share/tally { Attendee, Bench, Tally }
 import ../../src/report { HistoryLine, NamedPair }
 import ./chamber { Chamber }
 import ./dates
-import ./labels { Margin, SideLabel, pairing_terms }
+import ./labels { FavorBadge, Margin, SideLabel, pairing_terms }
 import ./shell { Shell }
 import ./vote_form { VoteMenu }
 
@@ -31,7 +31,7 @@ view ReportScreen(id: Text) at "/votes/{id}" in Shell {
     </div>
   }
   <div class="columns">
-    if not @is_held { <UnmatchedMembers roll={@report.roll}/> }
+    if not @is_held { <UnmatchedMembers roll={@report.roll} asker_ids={@report.asker_ids}/> }
     <PairList pairs={@report.pairs}/>
     <History lines={@report.history}/>
   </div>
@@ -66,7 +66,7 @@ view BenchSum(side: Side, bench: Bench) {
   </p>
 }
 
-view UnmatchedMembers(roll: List<Attendee>) {
+view UnmatchedMembers(roll: List<Attendee>, asker_ids: List<Text>) {
   live unmatched = by_side_and_name(roll.filter(member => member.attendance is :unmatched))
 
   <section>
@@ -74,7 +74,13 @@ view UnmatchedMembers(roll: List<Attendee>) {
     if @unmatched.is_empty() { <p class="muted">"Nobody is away without a partner."</p> }
     <ul class="list unmatched-members">
       for member in @unmatched {
-        <li><div>{member.name}</div><SideLabel side={member.side}/></li>
+        <li>
+          <div>
+            {member.name}
+            if asker_ids.has(member.id) { <small>"Has asked for a favor"</small> }
+          </div>
+          <SideLabel side={member.side}/>
+        </li>
       }
     </ul>
   </section>
@@ -100,6 +106,7 @@ view PairList(pairs: List<NamedPair>) {
               <small>"{asker} has asked for a release"</small>
             }
           </div>
+          <FavorBadge helper={pair.helper} government={pair.government} opposition={pair.opposition}/>
         </li>
       }
     </ul>
@@ -114,7 +121,10 @@ view History(lines: List<HistoryLine>) {
     }
     <ul class="list history">
       for i, line in lines key i {
-        <li><div><span>{sentence(line)}</span><small>{dates.moment(line.at)}</small></div></li>
+        <li>
+          <div><span>{sentence(line)}</span><small>{dates.moment(line.at)}</small></div>
+          <FavorBadge helper={line.helper} government={line.government} opposition={line.opposition}/>
+        </li>
       }
     </ul>
   </section>
@@ -125,6 +135,7 @@ fn sentence(line: HistoryLine) -> Text {
   partner = if line.by == line.government { line.opposition } else { line.government }
   match line.what {
     :declined => "{line.by} declined {partner}'s offer."
+    :paired if line.helper is not none => "{line.by} took {partner}'s request."
     :paired => "{line.by} accepted {partner}'s offer."
     :canceled => "{line.by} canceled the pair with {partner}."
     :release_asked => "{line.by} asked {partner} for a release."

@@ -75,6 +75,7 @@ view UnmatchedVotes(votes: List<MissedVote>) {
       <li>
         <a href="/votes/{vote.id}">{vote.title}</a>
         if not vote.allows_pairing { <span class="muted">" (no pairing)"</span> }
+        if vote.has_request { <span class="muted">" (favor asked)"</span> }
       </li>
     }
   </ul>
