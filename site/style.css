@@ -69,7 +69,9 @@
 .pair-actions.asked p { color: var(--foreground) }
 .proposal { display: grid; gap: 0.75rem; max-width: none; margin: 0 }
 .proposal.received { border-color: var(--primary); box-shadow: 0 0 0 1px var(--primary) }
-.proposal.sent { border-style: dashed; background: none }
+.proposal.sent, .proposal.own-request { border-style: dashed; background: none }
+.proposal > p { margin: 0 }
+.requests { display: grid; grid-template-columns: repeat(auto-fill, minmax(min(20rem, 100%), 1fr)); gap: 0.75rem; align-items: start }
 .opponent { display: flex; gap: 0.75rem; align-items: center }
 .opponent hgroup { gap: 0 }
 .opponent p { margin: 0 }

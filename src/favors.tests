@@ -1,7 +1,7 @@
 import calls { Edit }
 import tasks
 import test_tabs { css }
-import server/scenarios { kill, start, wait }
+import server/scenarios { becomes_true, kill, start, wait }
 import ./absences { AbsenceDetails }
 import ./spans { Span }
 import ./house {
@@ -296,5 +296,63 @@ test "a helper's screens say which votes to stay away from, and for whom" with t
     tab.close()
     expect week.ann.client.open_tab("/").texts(css(".missed .badge"))
       == ["Paired with Bo, as a favor to you", "Away, unpaired", "Away, can't pair"]
+  })
+}
+
+// ## Through the page
+
+test "a member asks on some votes, and takes one back" with test_tabs {
+  play(() => {
+    ann = favor_week().ann
+    tab = ann.client.open_tab("/")
+    expect tab.texts(css(".ask .vote-line > span")) == ["Roads", "Ferries"]
+    tab.click("Ask on Roads")
+    tab.click("Ask the other side")
+    expect tab.texts(css(".own-request .vote-line > span")) == ["Ferries"]
+    expect tab.has_text(
+      css(".own-request"),
+      "If it's taken after the cutoff, it will bind you at once.",
+    )
+    tab.click("Ask on Roads")
+    tab.click("Ask the other side")
+    expect asked(ann) == ["Roads", "Ferries"] and tab.count(css(".ask")) == 0
+    tab.click("Take back Ferries")
+    tab.click("Take back request")
+    expect asked(ann) == ["Ferries"]
+  })
+}
+
+test "a change on the screen only stops a helper if it's to a vote that they've ticked"
+    with test_tabs {
+  play(() => {
+    week = favor_week()
+    ask(week.ann, ["Roads", "Ferries"])
+    tab = week.ben.client.open_tab("/")
+    is_roads_ticked = each(true, false)
+    if not is_roads_ticked { tab.click("Help Ann on Roads") }
+    take_up(week.bo, week.ann, ["Roads"])
+    expect becomes_true(15s, () => tab.texts(css(".request .vote-line > span")) == ["Ferries"])
+    tab.click("Stay away for Ann")
+    expect partners(week.ben) == if is_roads_ticked { [] } else { ["Ferries: Ann"] }
+  })
+}
+
+test "twelve requests are listed, and any other can be found by name" with test_tabs {
+  play(() => {
+    week = favor_week()
+    for number in 10..23 {
+      asker = member("Member{number}", :government)
+      away(asker, 9, 9)
+      ask(asker, ["Roads"])
+    }
+
+    tab = week.bo.client.open_tab("/")
+    expect tab.texts(css(".request h3")) == List.filled_by(12, i => "Member{10 + i}")
+    expect tab.is_visible("These are the first 12 of 13. Find any other by name.")
+    tab.type("Find a request", "member22")
+    expect becomes_true(5s, () => tab.texts(css(".request h3")) == ["Member22"])
+    tab.click("Stay away for Member22")
+    expect partners(week.bo) == ["Roads: Member22"]
+    expect tab.is_visible("There's no such request for you to take.")
   })
 }

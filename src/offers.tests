@@ -228,7 +228,7 @@ test "only the best suggestions show at first, with a warning after a cutoff" wi
     expect tab.texts(css(".suggested h3")) == ["Bo", "Cy", "Di"]
     tab.click("Show 1 more")
     expect tab.texts(css(".suggested h3")) == ["Bo", "Cy", "Di", "Ed"]
-    expect tab.texts(css(".vote-line:has(.warning) > span")) == ["Roads"]
+    expect tab.texts(css(".suggested .vote-line:has(.warning) > span")) == ["Roads"]
   })
 }
 

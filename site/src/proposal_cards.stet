@@ -80,7 +80,7 @@ pub view SentCard(proposal: Proposal) {
   </div>
 }
 
-view Opponent(name: Str, children: view()) {
+pub view Opponent(name: Str, children: view()) {
   <div class="opponent">
     <Avatar name={name}/>
     <hgroup>
@@ -107,7 +107,7 @@ view VoteChoices(proposal: Proposal) {
   </fieldset>
 }
 
-view VoteLine(vote: ListedVote) {
+pub view VoteLine(vote: ListedVote) {
   <span class="vote-line">
     <span>{vote.details.title}</span>
     <small>{dates.vote_time(vote)}</small>
