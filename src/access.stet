@@ -166,6 +166,13 @@ pub fn votes_to_help_on(db: State, me: Member, asker_id: Str, now: Moment) -> Li
     .filter(((id, _)) => pairing.can_help(db, id, me.id, asker_id, now))
 }
 
+// The favors that the member has done or received.
+pub fn own_favors(db: State, me: Member, now: Moment) -> List<Pair> {
+  claim every pair in result { pair.has(me.id) }
+
+  db.pairs.all_with_key(it => it.member, me.id).values().filter(pair => pairing.is_favor_done(db, pair, now))
+}
+
 // ## Pairs
 
 pub fn own_pairs(db: State, me: Member, now: Moment) -> List<(Text, Pair, Vote)> {
@@ -207,6 +214,10 @@ pub fn all_pairs(db: State, checked: Clerk) -> List<(Text, Pair, Vote)> {
   db.votes.all_by(it => it.at).to_list().flat_map(((vote_id, vote)) => {
     pairs_on(db, checked, vote_id).map(((id, pair)) => (id, pair, vote))
   })
+}
+
+pub fn all_favors(db: State, _clerk: Clerk, now: Moment) -> List<Pair> {
+  db.pairs.all().values().filter(pair => pairing.is_favor_done(db, pair, now))
 }
 
 // Newest first.

@@ -177,7 +177,7 @@ fn set_up_users(name: Str) -> Customer {
     staff_only: [
       "/_calls/people/*", "/_calls/seats/*", "/_calls/forecast/*", "/_calls/register/*",
       "/_calls/unmatched/*", "/_calls/report/*", "/_calls/votes/add", "/_calls/votes/update",
-      "/_calls/votes/withdraw",
+      "/_calls/votes/withdraw", "/_calls/favor_counts/by_side",
     ],
     refused: [(signed_out, "/_calls/account/me"), (clerk, only_for_admins)],
     leavers: [(leaver, admin.new_call(Server.people.set_disabled(leaver_id, true)))],

@@ -7,6 +7,7 @@ import zone { Zone }
 import server/backend { Now, ServerZone, Tx, User }
 import ./access
 import ./account
+import ./favor_counts
 import ./house_time
 import ./offers
 import ./offers { Proposal }
@@ -30,7 +31,7 @@ pub data OpenRequests { listed: List<Proposal>, count: Int }
 
 const max_listed = 12
 
-// `search` narrows them by name.
+// First come those whom the caller owes most. `search` narrows them by name.
 export query list(
   user: User,
   db: State,
@@ -39,10 +40,11 @@ export query list(
   search: Text = "",
 ) -> OpenRequests {
   me = access.member(db, user)
+  balances = favor_counts.balances(db, me, now)
   askers = access.askers(db, me, now)
     .map((id, soonest) => Asker { id, name: account.name_of(db, id), soonest })
     .filter(it => text_search.contains(it.name, search))
-    .sorted_by(it => (it.soonest, unicode.name_key(it.name)))
+    .sorted_by(it => (-(balances.get(it.id)?.owed() else 0), it.soonest, unicode.name_key(it.name)))
   OpenRequests {
     listed: askers[..min(askers.size, max_listed)].map(it => Proposal {
       opponent_id: it.id,

@@ -82,7 +82,7 @@ pub fn drop_dead_offers(edit db: State, keys: [OfferKey], now: Moment) {
   }
 }
 
-// ## Requests for a favor
+// ## Favors
 
 pub fn has_open_request(db: State, vote_id: Str, asker_id: Str, now: Moment) -> Bool {
   request = db.requests.get((vote_id, asker_id)) else return false
@@ -103,6 +103,11 @@ pub fn can_help(db: State, vote_id: Str, helper_id: Str, asker_id: Str, now: Mom
   db.seats.get(asker_id) != side
     and has_open_request(db, vote_id, asker_id, now)
     and is_free(db, vote_id, helper_id)
+}
+
+// Nothing is counted up as votes are held, since neither a held vote nor its pairs can change.
+pub fn is_favor_done(db: State, pair: Pair, now: Moment) -> Bool {
+  pair.favor is not none and db.votes.get(pair.vote_id) is some(vote) and vote.at <= now
 }
 
 pub fn requests_of(db: State, asker_id: Str) -> List<RequestKey> {

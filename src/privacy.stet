@@ -7,6 +7,7 @@ import server/backend { Now, ServerZone, Staff, Tx, User }
 import server/private_rows { Private }
 import ./absences { AbsenceDetails, OwnAbsence }
 import ./account
+import ./favor_counts
 import ./favors
 import ./forecast
 import ./news
@@ -42,6 +43,7 @@ pub type MemberQuery =
   | me
   | absences
   | titles_missed(Span?)
+  | favor_counts
   | own_requests
   | open_requests(search: Text)
   | news
@@ -65,6 +67,7 @@ pub fn queries_tell_nothing(
     :absences => same_reply(db, secret, it => absences.mine(user, it, now, house))
     :titles_missed(span) =>
       same_reply(db, secret, it => absences.titles_missed(user, it, now, house, span))
+    :favor_counts => same_reply(db, secret, it => favor_counts.mine(user, it, now))
     :own_requests => same_reply(db, secret, it => favors.mine(user, it, now, house))
     :open_requests(search) => same_reply(db, secret, it => favors.list(user, it, now, house, search))
     :news => same_reply(db, secret, it => news.list(user, it))
@@ -75,7 +78,7 @@ pub fn queries_tell_nothing(
 }
 
 // Every query for clerks that takes the State.
-pub type ClerkQuery = forecast | register(data_table.Query) | report(id: Text) | unmatched
+pub type ClerkQuery = favor_counts | forecast | register(data_table.Query) | report(id: Text) | unmatched
 
 // A member would learn nothing even if they had a clerk's role too.
 pub fn clerks_queries_tell_nothing(
@@ -90,6 +93,7 @@ pub fn clerks_queries_tell_nothing(
 
   if not db.seats.has(staff.id) { return proof_only(true) }
   match query {
+    :favor_counts => same_reply(db, secret, it => favor_counts.by_side(staff, it, now))
     :forecast => same_reply(db, secret, it => forecast.list(staff, it, now, house))
     :register(page) => same_reply(db, secret, it => register.page(staff, it, now, house, page))
     :report(id) => same_reply(db, secret, it => report.on_vote(staff, it, now, house, id))

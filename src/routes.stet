@@ -4,6 +4,7 @@ import server/http
 import ./absences
 import ./account
 import ./account_mail
+import ./favor_counts
 import ./favors
 import ./forecast
 import ./news
@@ -29,6 +30,7 @@ pub fn config() -> http.Config {
 pub fn add(edit router: backend.Router) {
   absences.add_routes(edit router)
   account.add_routes(edit router)
+  favor_counts.add_routes(edit router)
   favors.add_routes(edit router)
   forecast.add_routes(edit router)
   news.add_routes(edit router)

@@ -1,6 +1,7 @@
 // A member's first screen: the votes that they'll miss, who they can pair with, and who asks them
 // for a favor.
 import icons { Icon }
+import ../../src/favor_counts
 import ../../src/favors
 import ../../src/news
 import ../../src/offers
@@ -9,6 +10,7 @@ import ../../src/votes { VoteEntry }
 import ./absence_form { NewAbsenceButton }
 import ./dates
 import ./favor_cards { Asking, RequestList }
+import ./favor_counts_panel { FavorCountsPanel }
 import ./labels { Standing, Stat }
 import ./news_panel { NewsPanel }
 import ./pair_actions { PairActions }
@@ -19,6 +21,7 @@ import ./suggestions { Suggestions }
 view PairsScreen(edit search: Text = "", edit asker: Text = "") at "/pairs" in Shell {
   live requests = await Server.favors.list(@asker)
   live own_requests = await Server.favors.mine()
+  live balances = await Server.favor_counts.mine()
   live proposals = await Server.offers.list(@search)
   live entries = await Server.votes.list(false)
   live own_pairs = await Server.pairs.mine()
@@ -81,6 +84,7 @@ view PairsScreen(edit search: Text = "", edit asker: Text = "") at "/pairs" in S
     </div>
   }
   <RequestList requests={@requests} search={edit @asker}/>
+  <FavorCountsPanel balances={@balances}/>
 }
 
 view MissedVote(entry: VoteEntry, pair: OwnPair?) {

@@ -1,8 +1,9 @@
 // The clerks' register of pairs. The search, the order and the page are kept in the address.
 import extra/data_table { DataTable, Query }
+import ../../src/favor_counts
 import ../../src/register
 import ./dates
-import ./labels { FavorBadge }
+import ./labels { FavorBadge, Stat }
 import ./shell { Shell }
 
 const columns = [
@@ -21,6 +22,7 @@ view RegisterScreen(
   edit page: Int = 1,
   edit page_size: Int = 25,
 ) at "/register" in Shell {
+  live favors = await Server.favor_counts.by_side()
   live found = await Server.register.page(Query {
     search: @search,
     filter: @filter,
@@ -55,6 +57,10 @@ view RegisterScreen(
       <p>"Pairs that were canceled or lapsed are in each vote's history."</p>
     </hgroup>
   </header>
+  <dl class="stats">
+    <Stat label="Favors done by the Government" figure={@favors.government}/>
+    <Stat label="Favors done by the Opposition" figure={@favors.opposition}/>
+  </dl>
   <DataTable table={@table} label="Pairs" empty="No pairs have been agreed yet.">
     view cell(line, field) {
       match field {
