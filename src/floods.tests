@@ -5,10 +5,11 @@ import server/backend { Tx, fake_user }
 import server/saved_state { fake_tx }
 import ./absences { AbsenceDetails }
 import ./attendance { hour, small_house }
+import ./favors
 import ./house { days }
 import ./offers
 import ./pairs
-import ./state { Offer, Pair, State }
+import ./state { Absence, Offer, Pair, Request, State }
 
 // Each does nothing if the member's screen has nothing to do it to.
 type Move =
@@ -16,6 +17,9 @@ type Move =
   | withdraw_offer
   | accept
   | decline
+  | ask
+  | take_back
+  | take_up
   | cancel
   | ask_for_release
   | release
@@ -28,6 +32,8 @@ fn make_move(edit db: State, edit tx: Tx, move: Move) {
   proposals = offers.list(ann, db, hour(0), utc)
   (suggested, sent, received) =
     (first_seen(proposals.suggested), first_seen(proposals.sent), first_seen(proposals.received))
+  own = favors.mine(ann, db, hour(0), utc)
+  request = first_seen(favors.list(ann, db, hour(0), utc).listed)
   pair = first_seen(pairs.mine(ann, db, hour(0), utc))
   absence = first_seen(absences.mine(ann, db, hour(0), utc).reversed().map(it => copy it.absence))
   match move {
@@ -35,6 +41,9 @@ fn make_move(edit db: State, edit tx: Tx, move: Move) {
     :withdraw_offer => offers.withdraw(ann, edit db, edit tx, utc, sent else return)
     :accept => offers.accept(ann, edit db, edit tx, utc, received else return, ["2"])
     :decline => offers.decline(ann, edit db, edit tx, utc, received else return)
+    :ask => favors.ask(ann, edit db, edit tx, utc, Seen.of(own.unasked))
+    :take_back => favors.withdraw(ann, edit db, edit tx, utc, Seen.of(own.asked))
+    :take_up => favors.take_up(ann, edit db, edit tx, utc, request else return)
     :cancel => pairs.cancel(ann, edit db, edit tx, utc, pair else return)
     :ask_for_release => pairs.ask_for_release(ann, edit db, edit tx, utc, pair else return)
     :release => pairs.release(ann, edit db, edit tx, utc, pair else return)
@@ -65,6 +74,10 @@ test "whatever a member repeats by themselves, others' news and the history stop
   pair = Pair { vote_id: "1", government_id: "ann", opposition_id: "bo", agreed: hour(0) }
   db.pairs.put("1", pair)
   db.offers.put(("2", "ben", "ann"), Offer { made: hour(0) })
+
+  // Ann could stay away for Bea on the last vote.
+  db.absences.put("ann", Absence { member_id: "ann", from: hour(0), until: hour(30) })
+  db.requests.put(("30", "bea"), Request { side: :opposition })
   moves = [each(Move.all), each(Move.all)]
   expect repeat(edit db, edit tx, moves, 15) == repeat(edit db, edit tx, moves, 3)
 }

@@ -3,7 +3,7 @@
 // title, and a time by the hours since the end of February.
 import ../share/sides { Side }
 import ./roles { Role }
-import ./state { Happening }
+import ./state { Happening, Part }
 
 // Both days are included.
 pub data Days { first: Int, last: Int }
@@ -15,6 +15,9 @@ pub type Action =
   | accept(Text, Text, List<Text>)
   | decline(Text, Text)
   | withdraw_offer(Text, Text)
+  | ask(Text, List<Text>)
+  | take_back(Text, List<Text>)
+  | take_up(Text, Text, List<Text>)
   | cancel(Text, Text)
   | ask_for_release(Text, Text)
   | release(Text, Text)
@@ -34,9 +37,11 @@ pub type Action =
 pub data Vote { title: Text, timing: Timing }
 pub data Absence { name: Text, days: Days }
 pub data Offer { title: Text, from: Text, to: Text }
-pub data Pair { title: Text, government: Text, opposition: Text, asked_by: Text? = none }
+pub data Request { title: Text, asker: Text }
+pub data Favor { helper: Text, day: Int }
+pub data Pair { title: Text, government: Text, opposition: Text, asked_by: Text? = none, favor: Favor? = none }
 pub data Event { pair: Pair, what: Happening, by: Text }
-pub data Notice { name: Text, what: Happening, partner: Text, title: Text }
+pub data Notice { name: Text, what: Happening, partner: Text, title: Text, part: Part? = none }
 
 pub data Model {
   now: Int = 24 + 9,
@@ -47,6 +52,7 @@ pub data Model {
   votes: List<Vote> = [],
   absences: List<Absence> = [],
   offers: List<Offer> = [],
+  requests: List<Request> = [],
   pairs: List<Pair> = [],
   history: List<Event> = [],
   notices: List<Notice> = [],
@@ -59,6 +65,10 @@ pub fn Pair.has(self, name: Str) -> Bool { name == @government or name == @oppos
 
 pub fn Pair.partner_of(self, name: Str) -> Text {
   if name == @government { @opposition } else { @government }
+}
+
+pub fn Pair.part_of(self, name: Str) -> Part? {
+  if (try @favor).helper == name { :helper } else { :asker }
 }
 
 // ## Questions
@@ -92,10 +102,38 @@ pub fn Model.suggested(self, one: Str, other: Str) -> List<Text> {
   titles.filter(title => @can_pair(title, one, other) and not taken.has(title))
 }
 
-fn Model.is_fair(self, title: Str, one: Str, other: Str) -> Bool {
+// The titles of the votes that the member will miss, could pair on and has no partner for.
+pub fn Model.needs(self, name: Str) -> List<Text> {
+  if not @seats.has(name) { return [] }
+  missed = @to_come().filter(vote => vote.timing.allows_pairing and @misses(name, vote))
+  missed.map(it => copy it.title).filter(title => @pair_of(name, title) is none)
+}
+
+pub fn Model.asked(self, asker: Str) -> List<Text> {
+  @to_come().map(it => copy it.title).filter(title => @requests.has(Request { title, asker }))
+}
+
+// The votes on which `name` could take that member's request.
+pub fn Model.could_take(self, name: Str, asker: Str) -> List<Vote> {
+  if not @seats.has(name) or @seats.get(name) == @seats.get(asker) { return [] }
+  @to_come().filter(vote => {
+    @asked(asker).has(vote.title) and not @misses(name, vote) and @pair_of(name, vote.title) is none
+  })
+}
+
+pub fn Model.favors_done(self) -> List<Pair> {
+  @pairs.filter(it => it.favor is not none and @is_held(it.title))
+}
+
+pub fn Model.done_for(self, helper: Str, asker: Str) -> Int {
+  @favors_done().count(it => it.favor?.helper == helper and it.partner_of(helper) == asker)
+}
+
+fn Model.is_fair(self, title: Str, one: Str, other: Str, favor: Favor? = none) -> Bool {
   vote = @vote(title) else return false
   vote.timing.allows_pairing
-    and [one, other].all(name => @seats.has(name) and @misses(name, vote))
+    and (favor is none or favor?.day == vote.timing.day)
+    and [one, other].all(name => @seats.has(name) and (favor?.helper == name or @misses(name, vote)))
     and @seats.get(one) != @seats.get(other)
 }
 
@@ -111,7 +149,7 @@ fn Model.is_held(self, title: Str) -> Bool {
 
 fn Model.unfair_pairs(self) -> List<Pair> {
   @pairs.filter(
-    it => not @is_held(it.title) and not @is_fair(it.title, it.government, it.opposition)
+    it => not @is_held(it.title) and not @is_fair(it.title, it.government, it.opposition, it.favor)
   )
 }
 
@@ -131,6 +169,7 @@ pub fn Model.after(self, action: Action) -> Model? {
   if not next.apply(action) or not next.unfair_pairs().is_empty() { return none }
   if not next.has_fit_benches() { return none }
   next.offers = next.offers.filter(it => next.can_pair(it.title, it.from, it.to))
+  next.requests = next.requests.filter(it => next.needs(it.asker).has(it.title))
   next
 }
 
@@ -146,6 +185,24 @@ fn Model.apply(edit self, action: Action) -> Bool {
     }
     :decline(name, from) => @answer(name, from, [])
     :withdraw_offer(name, to) => @offers.retain(it => it.from != name or it.to != to)
+    :ask(asker, titles) => {
+      if titles.is_empty() { return false }
+      for title in titles {
+        if not @needs(asker).has(title) or @asked(asker).has(title) { return false }
+        @requests.push(Request { title, asker })
+      }
+    }
+    :take_back(asker, titles) => {
+      if titles.is_empty() or not titles.all(title => @asked(asker).has(title)) { return false }
+      @requests.retain(it => it.asker != asker or not titles.has(it.title))
+    }
+    :take_up(name, asker, titles) => {
+      if titles.is_empty() { return false }
+      for title in titles {
+        vote = @could_take(name, asker).first_where(it => it.title == title) else return false
+        @make_pair(name, asker, title, Favor { helper: name, day: vote.timing.day })
+      }
+    }
     :cancel(name, title) => {
       if @vote(title) is some(vote) and vote.timing.cutoff() <= @now { return false }
       @end(@own_pair(name, title), :canceled, name)
@@ -201,6 +258,7 @@ fn Model.apply(edit self, action: Action) -> Bool {
       for pair in @unfair_pairs() { @end(pair, :vote_withdrawn, "Clerk") }
     }
     :seat(name, side) => {
+      if side != @seats.get(name) { @requests.retain(it => it.asker != name) }
       if side is some(new_side) { @seats[name] = new_side } else { _ = @seats.swap_remove(name) }
       for vote in @to_come() {
         pair = @pair_of(name, vote.title) else continue
@@ -231,18 +289,18 @@ fn Model.answer(edit self, name: Str, from: Str, accepted: [Text]) {
   for title in @offered(from, name) {
     @offers.retain(it => it != Offer { title, from, to: name })
     if accepted.has(title) {
-      (government, opposition) = if @seats.get(name) == :government {
-        (name, from)
-      } else {
-        (from, name)
-      }
-
-      @pairs.push(Pair { title, government, opposition })
-      @record(Pair { title, government, opposition }, :paired, name)
+      @make_pair(name, from, title, none)
     } else {
       @notices.push(Notice { name: from, what: :declined, partner: name, title })
     }
   }
+}
+
+fn Model.make_pair(edit self, name: Str, other: Str, title: Str, favor: Favor?) {
+  (government, opposition) = if @seats.get(name) == :government { (name, other) } else { (other, name) }
+  pair = Pair { title, government, opposition, favor }
+  @pairs.push(pair)
+  @record(pair, :paired, name)
 }
 
 fn Model.own_pair(self, name: Str, title: Str) -> Pair {
@@ -263,6 +321,6 @@ fn Model.record(edit self, pair: Pair, what: Happening, by: Str) {
   @history.push(Event { pair, what, by })
   for name in [copy pair.government, copy pair.opposition] {
     if name == by { continue }
-    @notices.push(Notice { name, what, partner: pair.partner_of(name), title: pair.title })
+    @notices.push(Notice { name, what, partner: pair.partner_of(name), title: pair.title, part: pair.part_of(name) })
   }
 }

@@ -7,6 +7,8 @@ import ../share/sides { Side }
 import ../share/tally { Bench, Tally }
 import ./absences { AbsenceDetails, OwnAbsence }
 import ./account { signed_in }
+import ./favor_counts { favors_of }
+import ./favors
 import ./forecast
 import ./house { Person, clerk, days, member, proposal_with, rename, vote_on }
 import ./main { play }
@@ -45,7 +47,7 @@ test "whatever is done, the server answers as the model does" (kinds: [Kind; 24]
   })
 }
 
-// A quick run of the test above tries only a few sessions, so this one takes every kind of action.
+// A quick run of the test above tries only a few sessions, so these two take every kind of action.
 test "a session with every kind of action agrees with the model" with scenarios {
   set_time_limit(5m)
   script: List<(Action, Bool)> = [
@@ -99,19 +101,55 @@ test "a session with every kind of action agrees with the model" with scenarios 
     (:seat("Bo", :opposition), false),
   ]
 
-  play(() => {
-    var session = begin()
-    for (action, is_allowed) in script {
-      expect session.act(action) == is_allowed
-      session.check()
-    }
-  })
+  play(() => follow(script))
+}
+
+test "a session of favors agrees with the model" with scenarios {
+  set_time_limit(5m)
+  script: List<(Action, Bool)> = [
+    (:ask("Ann", ["Water"]), false),
+    (:ask("Amy", ["Water"]), false),
+    (:take_up("Ann", "Amy", ["Water"]), false),
+    (:take_up("Ben", "Amy", ["Water"]), false),
+    (:take_up("Ann", "Ben", ["Mines"]), true),
+    (:cancel("Ann", "Mines"), true),
+    (:take_back("Ben", ["Mines"]), false),
+    (:let_time_pass(5), true),
+    (:ask("Ben", ["Roads", "Schools"]), true),
+    (:take_back("Ben", ["Roads"]), true),
+    (:accept("Ann", "Ben", ["Schools"]), true),
+    (:change_vote("Water", Timing { day: 8, hour: 23 }), true),
+    (:add_absence("Ann", Days { first: 8, last: 9 }), true),
+    (:remove_absence("Ben", Days { first: 8, last: 9 }), false),
+    (:change_vote("Water", Timing { day: 9, hour: 0 }), true),
+    (:ask("Ann", ["Water"]), true),
+    (:take_up("Bo", "Ann", ["Water"]), true),
+    (:seat("Bo", :government), true),
+    (:seat("Amy", :opposition), true),
+    (:ask("Ben", ["Water"]), true),
+    (:ask("Amy", ["Water"]), true),
+    (:take_up("Bo", "Amy", ["Water"]), true),
+    (:let_time_pass(200), true),
+  ]
+
+  play(() => follow(script))
+}
+
+// Each action comes with whether it has to be allowed.
+fn follow(script: [(Action, Bool)]) {
+  var session = begin()
+  for (action, is_allowed) in script {
+    expect session.act(action) == is_allowed
+    session.check()
+  }
 }
 
 const all_week = Days { first: 2, last: 6 }
 
 // Everyone is away all week, and two offers are open. Ann and Bo are paired on Ferries and on
-// Roads, whose cutoff has passed, and from which Ann has asked to be released.
+// Roads, whose cutoff has passed, and from which Ann has asked to be released. Amy and Ben are
+// also away for Mines, which is today, and for Water, and on each one of them has a helper and the
+// other is still asking.
 fn begin() -> Session {
   var session = Session {
     office: clerk(),
@@ -136,6 +174,16 @@ fn begin() -> Session {
     :ask_for_release("Ann", "Roads"),
     :offer("Amy", "Ben", ["Roads", "Ferries", "Schools"]),
     :offer("Ben", "Ann", ["Schools"]),
+    :add_vote("Mines", Timing { day: 1, cutoff_hours: 0 }),
+    :add_vote("Water", Timing { day: 8 }),
+    :add_absence("Amy", Days { first: 1, last: 1 }),
+    :add_absence("Ben", Days { first: 1, last: 1 }),
+    :add_absence("Amy", Days { first: 8, last: 9 }),
+    :add_absence("Ben", Days { first: 8, last: 9 }),
+    :ask("Amy", ["Mines", "Water"]),
+    :ask("Ben", ["Mines", "Water"]),
+    :take_up("Bo", "Amy", ["Mines"]),
+    :take_up("Ann", "Ben", ["Water"]),
   ]
 
   for action in opening { expect session.act(action) }
@@ -149,6 +197,9 @@ type Kind =
   | accept
   | decline
   | withdraw_offer
+  | ask
+  | take_back
+  | take_up
   | cancel
   | ask_for_release
   | release
@@ -159,6 +210,7 @@ type Kind =
   | dismiss_news
   | add_vote
   | move_vote
+  | change_hour
   | change_cutoff
   | switch_pairing
   | withdraw_vote
@@ -177,8 +229,9 @@ fn Session.choices(self, kind: Kind) -> List<Action> {
       .map(name => (copy name, copy vote.title))
   })
 
+  seated = names.filter(name => @model.seats.has(name))
   own_absences = @model.absences.filter(it => @model.seats.has(it.name))
-  week = [1, 2, 3, 4, 5, 6, 7]
+  week = [1, 2, 3, 4, 5, 6, 7, 8, 9]
   spans = week.flat_map(first => [-1, 0, 1, 4].map(more => Days {
     first: first + 1,
     last: first + 1 + more,
@@ -194,6 +247,17 @@ fn Session.choices(self, kind: Kind) -> List<Action> {
     })
     :decline => with_offers.map(((from, to)) => Action.decline(to, from))
     :withdraw_offer => with_offers.map(((from, to)) => Action.withdraw_offer(from, to))
+    :ask =>
+      seated.flat_map(name => ticks(@model.needs(name)).map(titles => Action.ask(name, titles)))
+    :take_back => seated.flat_map(
+      name => ticks(@model.asked(name)).map(titles => Action.take_back(name, titles))
+    )
+    :take_up => couples.filter(it => seated.has(it.0)).flat_map(((name, asker)) => {
+      open = @model.could_take(name, asker).map(it => copy it.title)
+      forged = @model.asked(asker).map(title => [copy title])
+      ticks(open).map(titles => Action.take_up(name, asker, titles))
+        + forged.map(titles => Action.take_up(name, asker, titles))
+    })
     :cancel => places.map(((name, title)) => Action.cancel(name, title))
     :ask_for_release => places.map(((name, title)) => Action.ask_for_release(name, title))
     :release => places.map(((name, title)) => Action.release(name, title))
@@ -207,6 +271,9 @@ fn Session.choices(self, kind: Kind) -> List<Action> {
     :add_vote => week.map(day => Action.add_vote("Bill {@vote_ids.size}", Timing { day }))
     :move_vote => @model.votes.flat_map(it => {
       week.map(day => Action.change_vote(it.title, Timing { ..it.timing, day }))
+    })
+    :change_hour => @model.votes.flat_map(it => {
+      [0, 14, 23].map(hour => Action.change_vote(it.title, Timing { ..it.timing, hour }))
     })
     :change_cutoff => @model.votes.flat_map(it => {
       [0, 24, 60, 720].map(cutoff_hours => Action.change_vote(it.title, Timing {
@@ -266,6 +333,19 @@ fn Session.send(edit self, action: Action) fails CallError {
     :withdraw_offer(name, to) => {
       seen = @card(to, @client(name).send(Server.offers.list()).sent)
       @client(name).send(Server.offers.withdraw(seen))
+    }
+    :ask(name, titles) =>
+      @client(name).send(Server.favors.ask(Seen.of(titles.map(it => @vote(it)))))
+    :take_back(name, titles) =>
+      @client(name).send(Server.favors.withdraw(Seen.of(titles.map(it => @vote(it)))))
+    :take_up(name, asker, titles) => {
+      seen = Proposal {
+        opponent_id: @person(asker).id,
+        opponent: @model.shown(asker),
+        votes: titles.map(it => @vote(it)),
+      }
+
+      @client(name).send(Server.favors.take_up(Seen.of(seen)))
     }
     :cancel(name, title) => @client(name).send(Server.pairs.cancel(@pair(name, title)))
     :ask_for_release(name, title) =>
@@ -345,11 +425,13 @@ fn Session.check(self) {
     }
 
     @check_proposals(name)
+    @check_favors(name)
     @check_pairs(name)
     @check_news(name)
   }
 
   @check_people()
+  @check_side_counts()
   @check_forecast()
   @check_unmatched()
   for vote in @model.votes { @check_report(vote.title) }
@@ -372,6 +454,39 @@ fn Session.ranked(self, titles_with: fn(Str) -> List<Text>) -> List<(Text, List<
   all.filter(it => not it.1.is_empty()).sorted_by(it => (-it.1.size, it.0.trim().lower_ascii()))
 }
 
+fn Session.check_favors(self, name: Str) {
+  own = @client(name).send(Server.favors.mine())
+  expect own.asked.map(it => Text(it.details.title)) == @model.asked(name)
+  expect own.unasked.map(it => Text(it.details.title))
+    == @model.needs(name).filter(it => not @model.asked(name).has(it))
+
+  askers = names.filter(asker => not @model.could_take(name, asker).is_empty()).sorted_by(asker => {
+    owed = max(0, @model.done_for(asker, name) - @model.done_for(name, asker))
+    (-owed, @model.could_take(name, asker)[0].timing.at(), @model.shown(asker).trim().lower_ascii())
+  })
+
+  shown = @client(name).send(Server.favors.list())
+  expect shown.count == askers.size
+  expect cards(shown.listed) == askers.map(
+    asker => (@model.shown(asker), @model.could_take(name, asker).map(it => copy it.title))
+  )
+
+  expect favors_of(@person(name))
+    == names
+      .filter_map(other => {
+        (done, received) = (@model.done_for(name, other), @model.done_for(other, name))
+        if done + received == 0 { return none }
+        "{@model.shown(other)}: {done} done, {received} received"
+      })
+      .sorted()
+}
+
+fn Session.check_side_counts(self) {
+  (shown, done) = (@office.send(Server.favor_counts.by_side()), @model.favors_done())
+  expect shown.government == done.count(it => it.favor?.helper == it.government)
+  expect shown.opposition == done.count(it => it.favor?.helper == it.opposition)
+}
+
 fn Session.check_pairs(self, name: Str) {
   expected = @model.to_come().filter_map(vote => {
     pair = try @model.pair_of(name, vote.title)
@@ -383,13 +498,20 @@ fn Session.check_pairs(self, name: Str) {
     (
       copy vote.title,
       @model.shown(pair.partner_of(name)),
+      pair.part_of(name),
       release,
       vote.timing.cutoff() <= @model.now,
     )
   })
 
   shown = @client(name).send(Server.pairs.mine()).map(it => {
-    (Text(it.vote.details.title), copy it.partner, it.release, it.vote.stage is :after_cutoff)
+    (
+      Text(it.vote.details.title),
+      copy it.partner,
+      it.part,
+      it.release,
+      it.vote.stage is :after_cutoff,
+    )
   })
 
   expect shown == expected
@@ -397,7 +519,13 @@ fn Session.check_pairs(self, name: Str) {
 
 fn Session.check_news(self, name: Str) {
   shown = @client(name).send(Server.news.list()).reversed().flat_map(it => {
-    it.vote_titles.map(title => model.Notice { name, what: it.what, partner: it.partner, title })
+    it.vote_titles.map(title => model.Notice {
+      name,
+      what: it.what,
+      partner: it.partner,
+      title,
+      part: it.part,
+    })
   })
 
   own = @model.notices.filter(it => it.name == name)
@@ -423,13 +551,24 @@ fn Session.check_forecast(self) {
 
   expect shown.map(it => (copy it.vote.details, it.tally)) == expected
   expect shown.all(it => it.tally.government.paired == it.tally.opposition.paired)
+  expect shown.map(it => it.tally.margin())
+    == @model.to_come().map(vote => @margin_if_pairs_vote(vote))
 }
 
-// Who is voting is counted without a look at the pairs, so they can't have changed a margin.
+fn Session.margin_if_pairs_vote(self, vote: Vote) -> Int {
+  voters = names.filter(
+    name => not @model.misses(name, vote) or @model.pair_of(name, vote.title) is not none
+  )
+  Int(voters.count(name => @model.seats.get(name) == :government))
+    - voters.count(name => @model.seats.get(name) == :opposition)
+}
+
 fn Session.bench(self, vote: Vote, side: Side) -> Bench {
   seated = names.filter(name => @model.seats.get(name) == side)
   Bench {
-    voting: seated.count(name => not @model.misses(name, vote)),
+    voting: seated.count(
+      name => not @model.misses(name, vote) and @model.pair_of(name, vote.title) is none
+    ),
     paired: seated.count(name => @model.pair_of(name, vote.title) is not none),
     unmatched: seated.count(name => {
       @model.misses(name, vote) and @model.pair_of(name, vote.title) is none
@@ -451,34 +590,41 @@ fn Session.check_unmatched(self) {
     expect AbsenceDetails { span: line.span, reason: line.reason }
       == absence_details(name, absence.days)
     expect line.paired == missed.size - unmatched.size
-    expect line.unmatched.map(it => (copy it.title, it.allows_pairing))
-      == unmatched.map(it => (copy it.title, it.timing.allows_pairing))
+    expect line.unmatched.map(it => (copy it.title, it.allows_pairing, it.has_request))
+      == unmatched.map(
+        it => (copy it.title, it.timing.allows_pairing, @model.asked(name).has(it.title))
+      )
   }
 }
 
 // This covers the votes that have been held too.
 fn Session.check_report(self, title: Str) {
   shown = @office.send(Server.report.on_vote(@vote_id(title)))
-  expect shown.pairs.map(it => model.Pair {
-    title,
-    government: it.government,
-    opposition: it.opposition,
-    asked_by: it.release_asked_by,
-  }) == @model.pairs.filter(it => it.title == title).map(it => @as_shown(it))
+  expect shown.pairs.map(
+    it => (described(it.government, it.opposition, it.helper), copy it.release_asked_by)
+  )
+    == @model.pairs
+      .filter(it => it.title == title)
+      .map(it => (@as_shown(it), it.asked_by.map(name => @model.shown(name))))
+  askers = names.filter(name => @model.asked(name).has(title))
+  expect shown.asker_ids.sorted() == askers.map(name => copy @person(name).id).sorted()
 
   events = @model.history.filter(it => it.pair.title == title).reversed()
-  expect shown.history.map(it => "{it.what.name} by {it.by}: {it.government}, {it.opposition}")
-    == events.map(it => {
-      pair = @as_shown(it.pair)
-      "{it.what.name} by {@model.shown(it.by)}: {pair.government}, {pair.opposition}"
-    })
+  expect shown.history.map(
+    it => "{it.what.name} by {it.by}: {described(it.government, it.opposition, it.helper)}"
+  ) == events.map(it => "{it.what.name} by {@model.shown(it.by)}: {@as_shown(it.pair)}")
 }
 
-fn Session.as_shown(self, pair: model.Pair) -> model.Pair {
-  model.Pair {
-    ..pair,
-    government: @model.shown(pair.government),
-    opposition: @model.shown(pair.opposition),
-    asked_by: pair.asked_by.map(name => @model.shown(name)),
-  }
+fn described(government: Str, opposition: Str, helper: Side?) -> Text {
+  "{government}, {opposition}, helped by {helper?.name else "neither"}"
+}
+
+fn Session.as_shown(self, pair: model.Pair) -> Text {
+  helper = pair.favor.map(it => if it.helper == pair.government {
+    Side.government
+  } else {
+    Side.opposition
+  })
+
+  described(@model.shown(pair.government), @model.shown(pair.opposition), helper)
 }
