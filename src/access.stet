@@ -148,6 +148,10 @@ pub fn own_needs(db: State, me: Member, now: Moment, are_asked: Bool) -> List<(T
 // The opponents whose requests the member could take, each with the time of the soonest such vote.
 // This and the next are all that a member may learn of someone else's requests.
 pub fn askers(db: State, me: Member, now: Moment) -> Map<Text, Moment> {
+  claim every id, _ in result {
+    attendance.votes_to_come(db, now).any(it => pairing.can_help(db, it.0, me.id, id, now))
+  }
+
   var soonest = Map<Text, Moment>()
   for (vote_id, vote) in attendance.votes_to_come(db, now) {
     for (_, asker_id) in db.requests.all().under(vote_id).keys() {
@@ -170,7 +174,10 @@ pub fn votes_to_help_on(db: State, me: Member, asker_id: Str, now: Moment) -> Li
 pub fn own_favors(db: State, me: Member, now: Moment) -> List<Pair> {
   claim every pair in result { pair.has(me.id) }
 
-  db.pairs.all_with_key(it => it.member, me.id).values().filter(pair => pairing.is_favor_done(db, pair, now))
+  db.pairs
+    .all_with_key(it => it.member, me.id)
+    .values()
+    .filter(pair => pairing.is_favor_done(db, pair, now))
 }
 
 // ## Pairs

@@ -3,6 +3,7 @@ import calls { Seen }
 import test_tabs { BrowserTab, css }
 import time
 import server/scenarios { becomes_true, kill, start, wait }
+import ./absences
 import ./favor_counts { favors_of }
 import ./favors
 import ./house {
@@ -12,11 +13,9 @@ import ./house {
 }
 import ./main { play, play_in }
 import ./news { news_for }
-import ./offers
 import ./pairs
 import ./seats
 import ./votes { VoteDetails }
-import ./absences
 
 with scenarios, test_tabs
 

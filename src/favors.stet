@@ -39,6 +39,14 @@ export query list(
   house: ServerZone,
   search: Text = "",
 ) -> OpenRequests {
+  claim if succeeds {
+    every request in result.listed {
+      not request.votes.is_empty() and every vote in request.votes {
+        db.could_take(user.id, request.opponent_id, vote.id, now)
+      }
+    }
+  }
+
   me = access.member(db, user)
   balances = favor_counts.balances(db, me, now)
   askers = access.askers(db, me, now)
@@ -94,6 +102,9 @@ export mutation take_up(
   house: ServerZone,
   seen: Seen<Proposal>,
 ) {
+  // Each new favor is for the day that its vote is on, by the House's clock.
+  claim if succeeds { has_own_days(old db, db, house) }
+
   (me, asker_id) = (access.member(db, user), seen.value.opponent_id)
   open = listed(access.votes_to_help_on(db, me, asker_id, tx.now), tx.now, house)
   message = "{seen.value.opponent}'s request has been taken or has changed since you looked, so nothing was saved."
@@ -101,6 +112,7 @@ export mutation take_up(
   for chosen in seen.value.votes {
     invariant offers.only_accepted(old db, db, me.id, old tx)
     invariant if (old db).has_one_partner_each() { db.has_one_partner_each() }
+    invariant has_own_days(old db, db, house)
 
     vote = db.votes.get(chosen.id) else panic("it was found above")
     favor = Favor { helper: me.side, day: house_time.day_of(house, vote.at) }
@@ -117,4 +129,13 @@ fn ticked(choices: [ListedVote], chosen: [ListedVote]) -> List<ListedVote> {
   if chosen.is_empty() { fail calls.invalid("Tick at least one vote.") }
   ids = Set.of(chosen.map(vote => copy vote.id))
   choices.filter(vote => ids.has(vote.id))
+}
+
+spec fn has_own_days(before: State, after: State, house: Zone) -> Bool {
+  every id: Text {
+    if before.pairs.row(id) is none and after.pairs.row(id) is some(pair) {
+      before.votes.row(pair.vote_id) is some(vote)
+        and pair.favor?.day == house_time.day_of(house, vote.at)
+    }
+  }
 }

@@ -22,7 +22,15 @@ pub fn record(edit db: State, edit tx: Tx, pair: Pair, vote_title: Str, what: Ha
   db.history.insert((pair.vote_id, tx.new_id()), event)
   for member_id in [copy pair.government_id, copy pair.opposition_id] {
     if member_id != tx.user_id {
-      tell(edit db, edit tx, member_id, pair.partner_of(member_id), vote_title, what, pair.part_of(member_id))
+      tell(
+        edit db,
+        edit tx,
+        member_id,
+        pair.partner_of(member_id),
+        vote_title,
+        what,
+        pair.part_of(member_id),
+      )
     }
   }
 }
@@ -36,5 +44,11 @@ pub fn tell(
   what: Happening,
   part: Part?,
 ) {
-  db.notices.insert((member_id, tx.new_id()), Notice { at: tx.now, what, partner_id, vote_title, part })
+  db.notices.insert((member_id, tx.new_id()), Notice {
+    at: tx.now,
+    what,
+    partner_id,
+    vote_title,
+    part,
+  })
 }

@@ -4,7 +4,7 @@ import server/backend { Tx }
 import ./attendance
 import ./history
 import ./pairing
-import ./state { Happening, OfferKey, Pair, State, Vote }
+import ./state { Happening, OfferKey, Pair, RequestKey, State, Vote }
 
 // Call this once a vote has been edited or withdrawn.
 pub fn after_vote_change(edit db: State, edit tx: Tx, vote_id: Str, old_vote: Vote) {
@@ -42,6 +42,10 @@ pub fn after_seat_change(edit db: State, edit tx: Tx, member_id: Str) {
   claim only_lapsed(old db, db, old tx, "")
   claim every key: OfferKey {
     db.offers.row(key) is none or db.offers.row(key) == (old db).offers.row(key)
+  }
+
+  claim every key: RequestKey {
+    db.requests.row(key) is none or db.requests.row(key) == (old db).requests.row(key)
   }
 
   claim every id: Text {

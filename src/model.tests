@@ -39,7 +39,15 @@ pub data Absence { name: Text, days: Days }
 pub data Offer { title: Text, from: Text, to: Text }
 pub data Request { title: Text, asker: Text }
 pub data Favor { helper: Text, day: Int }
-pub data Pair { title: Text, government: Text, opposition: Text, asked_by: Text? = none, favor: Favor? = none }
+
+pub data Pair {
+  title: Text,
+  government: Text,
+  opposition: Text,
+  asked_by: Text? = none,
+  favor: Favor? = none,
+}
+
 pub data Event { pair: Pair, what: Happening, by: Text }
 pub data Notice { name: Text, what: Happening, partner: Text, title: Text, part: Part? = none }
 
@@ -133,7 +141,9 @@ fn Model.is_fair(self, title: Str, one: Str, other: Str, favor: Favor? = none) -
   vote = @vote(title) else return false
   vote.timing.allows_pairing
     and (favor is none or favor?.day == vote.timing.day)
-    and [one, other].all(name => @seats.has(name) and (favor?.helper == name or @misses(name, vote)))
+    and [one, other].all(
+      name => @seats.has(name) and (favor?.helper == name or @misses(name, vote))
+    )
     and @seats.get(one) != @seats.get(other)
 }
 
@@ -297,7 +307,12 @@ fn Model.answer(edit self, name: Str, from: Str, accepted: [Text]) {
 }
 
 fn Model.make_pair(edit self, name: Str, other: Str, title: Str, favor: Favor?) {
-  (government, opposition) = if @seats.get(name) == :government { (name, other) } else { (other, name) }
+  (government, opposition) = if @seats.get(name) == :government {
+    (name, other)
+  } else {
+    (other, name)
+  }
+
   pair = Pair { title, government, opposition, favor }
   @pairs.push(pair)
   @record(pair, :paired, name)
@@ -321,6 +336,12 @@ fn Model.record(edit self, pair: Pair, what: Happening, by: Str) {
   @history.push(Event { pair, what, by })
   for name in [copy pair.government, copy pair.opposition] {
     if name == by { continue }
-    @notices.push(Notice { name, what, partner: pair.partner_of(name), title: pair.title, part: pair.part_of(name) })
+    @notices.push(Notice {
+      name,
+      what,
+      partner: pair.partner_of(name),
+      title: pair.title,
+      part: pair.part_of(name),
+    })
   }
 }

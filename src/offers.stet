@@ -202,6 +202,12 @@ pub fn add_pair(
   proved require db.seats.row(me.id) == me.side
   claim if succeeds { only_accepted(old db, db, me.id, old tx) }
   claim if (old db).has_one_partner_each() { db.has_one_partner_each() }
+  claim every id: Text {
+    if (old db).pairs.row(id) is none and db.pairs.row(id) is some(pair) {
+      pair.vote_id == vote_id and pair.favor == favor
+    }
+  }
+
   claim every place: (Text, Text) {
     partner_count(db, place) <= max(1, partner_count(old db, place))
   }

@@ -22,9 +22,15 @@ pub fn paired_on(db: State, vote_id: Str) -> Set<Text> {
   claim every id: Text { result.has(id) == db.is_paired(id, vote_id) }
 
   on_vote = db.pairs.all_with_key(it => it.vote, vote_id).values()
-  Set.of(
-    on_vote.map(pair => copy pair.government_id) + on_vote.map(pair => copy pair.opposition_id)
-  )
+  var ids = Set<Text>()
+  for done, pair in on_vote {
+    invariant every id: Text { ids.has(id) == on_vote[..done].any(it => it.has(id)) }
+
+    _ = ids.add(pair.government_id)
+    _ = ids.add(pair.opposition_id)
+  }
+
+  ids
 }
 
 // The member's pairs on the votes to come, soonest first, each with its id and its vote.
@@ -99,6 +105,8 @@ pub fn is_free(db: State, vote_id: Str, member_id: Str) -> Bool {
 }
 
 pub fn can_help(db: State, vote_id: Str, helper_id: Str, asker_id: Str, now: Moment) -> Bool {
+  claim if result { db.could_take(helper_id, asker_id, vote_id, now) }
+
   side = db.seats.get(helper_id) else return false
   db.seats.get(asker_id) != side
     and has_open_request(db, vote_id, asker_id, now)

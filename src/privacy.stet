@@ -16,7 +16,7 @@ import ./pairs { OwnPair }
 import ./register
 import ./report
 import ./spans { Span }
-import ./state { OfferKey, Reason, RequestKey, State }
+import ./state { OfferKey, Reason, Request, RequestKey, State }
 import ./unmatched
 import ./votes
 import ./votes { ListedVote }
@@ -62,23 +62,62 @@ pub fn queries_tell_nothing(
   claim result
 
   if secret.member_id == user.id { return proof_only(true) }
+  same_for_member(db, secret.saved_in(copy db), user, now, house, query)
+}
+
+// Nor does any of them depend on someone else's request for a favor, but for the two in
+// favors.stet. There the list of those that the member could take has a claim of its own.
+pub fn queries_hide_requests(
+  db: State,
+  user: User,
+  now: Now,
+  house: ServerZone,
+  query: MemberQuery,
+  key: RequestKey,
+  request: Request,
+) -> ProofOnly<Bool> fails nothing {
+  claim result
+
+  if key.1 == user.id or query is :open_requests(_) | :own_requests { return proof_only(true) }
+  same_for_member(db, with_request(copy db, key, request), user, now, house, query)
+}
+
+fn with_request(take db: State, key: RequestKey, request: Request) -> State {
+  db.requests.put(key, request)
+  db
+}
+
+fn same_for_member(
+  db: State,
+  other: State,
+  user: User,
+  now: Now,
+  house: ServerZone,
+  query: MemberQuery,
+) -> ProofOnly<Bool> {
   match query {
-    :me => same_reply(db, secret, it => account.me(user, it))
-    :absences => same_reply(db, secret, it => absences.mine(user, it, now, house))
+    :me => same_on_both(db, other, it => account.me(user, it))
+    :absences => same_on_both(db, other, it => absences.mine(user, it, now, house))
     :titles_missed(span) =>
-      same_reply(db, secret, it => absences.titles_missed(user, it, now, house, span))
-    :favor_counts => same_reply(db, secret, it => favor_counts.mine(user, it, now))
-    :own_requests => same_reply(db, secret, it => favors.mine(user, it, now, house))
-    :open_requests(search) => same_reply(db, secret, it => favors.list(user, it, now, house, search))
-    :news => same_reply(db, secret, it => news.list(user, it))
-    :offers(search) => same_reply(db, secret, it => offers.list(user, it, now, house, search))
-    :pairs => same_reply(db, secret, it => pairs.mine(user, it, now, house))
-    :votes(are_held) => same_reply(db, secret, it => votes.list(user, it, now, house, are_held))
+      same_on_both(db, other, it => absences.titles_missed(user, it, now, house, span))
+    :favor_counts => same_on_both(db, other, it => favor_counts.mine(user, it, now))
+    :own_requests => same_on_both(db, other, it => favors.mine(user, it, now, house))
+    :open_requests(search) =>
+      same_on_both(db, other, it => favors.list(user, it, now, house, search))
+    :news => same_on_both(db, other, it => news.list(user, it))
+    :offers(search) => same_on_both(db, other, it => offers.list(user, it, now, house, search))
+    :pairs => same_on_both(db, other, it => pairs.mine(user, it, now, house))
+    :votes(are_held) => same_on_both(db, other, it => votes.list(user, it, now, house, are_held))
   }
 }
 
 // Every query for clerks that takes the State.
-pub type ClerkQuery = favor_counts | forecast | register(data_table.Query) | report(id: Text) | unmatched
+pub type ClerkQuery =
+  | favor_counts
+  | forecast
+  | register(data_table.Query)
+  | report(id: Text)
+  | unmatched
 
 // A member would learn nothing even if they had a clerk's role too.
 pub fn clerks_queries_tell_nothing(
@@ -102,7 +141,10 @@ pub fn clerks_queries_tell_nothing(
 }
 
 fn same_reply<T, E>(db: State, secret: Secret, ask: fn(State) -> T fails E) -> ProofOnly<Bool> {
-  other = secret.saved_in(copy db)
+  same_on_both(db, secret.saved_in(copy db), ask)
+}
+
+fn same_on_both<T, E>(db: State, other: State, ask: fn(State) -> T fails E) -> ProofOnly<Bool> {
   (one, two) = (outcome(() => ask(db)), outcome(() => ask(other)))
   proof_only(identical(one, two))
 }
@@ -182,8 +224,9 @@ pub fn withdrawing_tells_nothing(
   )
 }
 
-// Every other mutation that a member may call on the House's data, but for `offers.accept`. The
-// prover can't tell that its loop fails alike in both runs, so it only has the claims in main.stet.
+// Every other mutation that a member may call on the House's data, but for the two below, and for
+// `offers.accept` and `favors.take_up`. The prover can't tell that their loops fail alike in both
+// runs, so they only have the claims in main.stet.
 pub type PairingMutation =
   | dismiss_news(through_id: Text)
   | make_offer(seen: Seen<Proposal>, vote_ids: List<Text>)
@@ -218,23 +261,42 @@ pub fn pairing_tells_nothing(
   })
 }
 
-pub type FavorMutation = ask(Seen<List<ListedVote>>) | withdraw(Seen<List<ListedVote>>)
-
-pub fn favors_tell_nothing(
+pub fn asking_tells_nothing(
   db: State,
   tx: Tx,
   user: User,
   house: ServerZone,
   secret: Secret,
-  call: FavorMutation,
+  seen: Seen<List<ListedVote>>,
 ) -> ProofOnly<Bool> fails nothing {
   claim result
 
   if secret.member_id == user.id { return proof_only(true) }
-  same_answer(db, tx, secret, (trial, trial_tx) => match call {
-    :ask(seen) => favors.ask(user, edit trial, edit trial_tx, house, seen)
-    :withdraw(seen) => favors.withdraw(user, edit trial, edit trial_tx, house, seen)
-  })
+  same_answer(
+    db,
+    tx,
+    secret,
+    (trial, trial_tx) => favors.ask(user, edit trial, edit trial_tx, house, seen),
+  )
+}
+
+pub fn taking_back_tells_nothing(
+  db: State,
+  tx: Tx,
+  user: User,
+  house: ServerZone,
+  secret: Secret,
+  seen: Seen<List<ListedVote>>,
+) -> ProofOnly<Bool> fails nothing {
+  claim result
+
+  if secret.member_id == user.id { return proof_only(true) }
+  same_answer(
+    db,
+    tx,
+    secret,
+    (trial, trial_tx) => favors.withdraw(user, edit trial, edit trial_tx, house, seen),
+  )
 }
 
 // ## Copies

@@ -426,6 +426,27 @@ pub spec fn State.is_paired(self, member_id: Str, vote_id: Str) -> Bool {
   }
 }
 
+// Whether an opponent has an open request on the vote, and the member would attend it unpaired.
+pub spec fn State.could_take(
+  self,
+  member_id: Str,
+  asker_id: Str,
+  vote_id: Str,
+  now: Moment,
+) -> Bool {
+  @requests.row((vote_id, asker_id)) is some(request)
+    and @votes.row(vote_id) is some(vote)
+    and now < vote.at
+    and vote.allows_pairing
+    and @seats.row(asker_id) == request.side
+    and @is_away_at(asker_id, vote.at)
+    and not @is_paired(asker_id, vote_id)
+    and @seats.row(member_id) is some(side)
+    and side != request.side
+    and not @is_paired(member_id, vote_id)
+    and (if @has_no_overlaps() { not @is_away_at(member_id, vote.at) })
+}
+
 pub spec fn State.has_one_partner_each(self) -> Bool {
   every id: Text {
     every other_id: Text {

@@ -114,6 +114,14 @@ pub type Part = asker | helper
 
 // This is none for an ordinary pair, and for someone who isn't in it.
 pub fn Pair.part_of(self, member_id: Str) -> Part? {
+  // The claims call this too, so it's said again here in another way.
+  claim result == match @favor?.helper {
+    some(:government) if member_id == @government_id => some(Part.helper)
+    some(:opposition) if member_id == @opposition_id => some(Part.helper)
+    some(_) if @has(member_id) => some(Part.asker)
+    else => none
+  }
+
   favor = try @favor
   if not @has(member_id) { return none }
   if (member_id == @government_id) == (favor.helper is :government) { :helper } else { :asker }
@@ -165,7 +173,13 @@ pub data Event {
 }
 
 // News for one member. It has the vote's title, since the vote may have been withdrawn.
-pub data Notice { at: Moment, what: Happening, partner_id: Text, vote_title: Text, part: Part? = none }
+pub data Notice {
+  at: Moment,
+  what: Happening,
+  partner_id: Text,
+  vote_title: Text,
+  part: Part? = none,
+}
 
 pub type State {
   pub names: store.Table<Text, UserName> = store.Table(),  // by account id

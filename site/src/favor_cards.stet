@@ -29,6 +29,7 @@ view AskCard(votes: List<ListedVote>) {
   var unticked = List<Text>()
 
   fn ask() {
+    // allow(unchecked-edit): Taking a request back changes this card, as `Asking` says.
     await Server.favors.ask(Seen.of(ticked(votes, @unticked)))
     toasts.show("Your request is open.", kind: :success)
   }
@@ -47,13 +48,18 @@ view AskCard(votes: List<ListedVote>) {
 view AskedCard(votes: List<ListedVote>) {
   var unticked = List<Text>()
 
+  fn take_back() {
+    // allow(unchecked-edit): Asking changes this card, as `Asking` says.
+    await Server.favors.withdraw(Seen.of(ticked(votes, @unticked)))
+  }
+
   <div class="card proposal own-request">
     <Ticks votes={votes} purpose="Take back" unticked={edit @unticked}/>
     <small class="muted">
       "This stays open if a vote moves or its cutoff passes. If it's taken after the cutoff, it will bind you at once."
     </small>
     <div class="row">
-      <button on.click={await Server.favors.withdraw(Seen.of(ticked(votes, @unticked)))}>"Take back request"</button>
+      <button on.click={await take_back()}>"Take back request"</button>
     </div>
   </div>
 }
@@ -75,7 +81,9 @@ pub view RequestList(requests: OpenRequests, edit search: Text) {
         on.input={@is_searching = true}
       />
     }
-    if requests.count == 0 { <p class="muted">"There's no such request for you to take."</p> }
+    if requests.count == 0 {
+      <p class="muted">"There's no such request for you to take."</p>
+    }
     <div class="requests">
       for request in requests.listed { <RequestCard request={request}/> }
     </div>
@@ -121,7 +129,9 @@ view Ticks(votes: List<ListedVote>, purpose: Str, edit unticked: List<Text>) {
           type="checkbox"
           checked={not @unticked.has(vote.id)}
           aria-label="{purpose} {vote.details.title}"
-          on.change={if checked { @unticked.retain(id => id != vote.id) } else { @unticked.push(vote.id) }}
+          on.change={
+            if checked { @unticked.retain(id => id != vote.id) } else { @unticked.push(vote.id) }
+          }
         />
         <VoteLine vote={vote}/>
       </label>

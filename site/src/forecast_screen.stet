@@ -33,7 +33,9 @@ view ForecastScreen() at "/forecast" in Shell {
   <header>
     <hgroup>
       <h1>"Forecast"</h1>
-      <p>"How each vote will go, if everyone who is neither away nor paired votes with their side."</p>
+      <p>
+        "How each vote will go, if everyone who is neither away nor paired votes with their side."
+      </p>
     </hgroup>
     <NewVoteButton/>
   </header>

@@ -10,9 +10,15 @@ pub view Standing(entry: VoteEntry) {
   if entry.partner is some(partner) {
     match (entry.part, entry.vote.stage) {
       (none, _) => <span class="badge success">"Paired with {partner}"</span>
-      (some(:asker), _) => <span class="badge success favor">"Paired with {partner}, as a favor to you"</span>
-      (some(:helper), :held) => <span class="badge success favor">"Stayed away as a favor to {partner}"</span>
-      (some(:helper), _) => <span class="badge primary favor">"Stay away as a favor to {partner}"</span>
+      (some(:asker), _) => <span class="badge success favor">
+        "Paired with {partner}, as a favor to you"
+      </span>
+      (some(:helper), :held) => <span class="badge success favor">
+        "Stayed away as a favor to {partner}"
+      </span>
+      (some(:helper), _) => <span class="badge primary favor">
+        "Stay away as a favor to {partner}"
+      </span>
     }
   } else if entry.is_away and entry.vote.details.allows_pairing {
     <span class="badge warning">"Away, unpaired"</span>
@@ -24,7 +30,10 @@ pub view Standing(entry: VoteEntry) {
 // Marks a pair that's a favor, and names its helper.
 pub view FavorBadge(helper: Side?, government: Str, opposition: Str) {
   side = helper else return
-  <span class="badge favor">"Favor by {if side is :government { government } else { opposition }}"</span>
+
+  <span class="badge favor">
+    "Favor by {if side is :government { government } else { opposition }}"
+  </span>
 }
 
 // One figure in a `<dl class="stats">`.

@@ -53,7 +53,8 @@ fn sentence(item: NewsItem) -> Text {
     :request_withdrawn => "{partner} no longer asks to be released on {votes}."
     :release_refused => "{partner} didn't release you on {votes}, so {named} stands."
     :released => "{partner} released you from {named} on {votes}."
-    :rescheduled if item.part is not none => "The time or cutoff of {votes} changed, but {pair} stands."
+    :rescheduled if item.part is not none =>
+      "The time or cutoff of {votes} changed, but {pair} stands."
     :rescheduled => "The time or cutoff of {votes} changed. Your pair with {partner} stands."
     :vote_changed => "A clerk changed {votes}, so {pair} lapsed."
     :vote_withdrawn => "{votes} was withdrawn, which ends {pair}."

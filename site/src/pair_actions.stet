@@ -15,6 +15,7 @@ pub view PairActions(pair: OwnPair) {
     } else {
       "You'll both be unpaired on “{@title}”. If you now mean to vote, change your absence too."
     }
+
     if await dialog.confirm(
       question,
       detail,

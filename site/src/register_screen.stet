@@ -69,7 +69,11 @@ view RegisterScreen(
         "government" => <span class="side-text government">{line.government}</span>
         "opposition" => <span class="side-text opposition">{line.opposition}</span>
         "kind" if line.helper is none => <span class="muted">"Ordinary"</span>
-        "kind" => <FavorBadge helper={line.helper} government={line.government} opposition={line.opposition}/>
+        "kind" => <FavorBadge
+          helper={line.helper}
+          government={line.government}
+          opposition={line.opposition}
+        />
         else => match line.stage {
           :before_cutoff => <span class="badge">"Agreed"</span>
           :after_cutoff => <span class="badge success">"Binding"</span>

@@ -31,7 +31,9 @@ view ReportScreen(id: Text) at "/votes/{id}" in Shell {
     </div>
   }
   <div class="columns">
-    if not @is_held { <UnmatchedMembers roll={@report.roll} asker_ids={@report.asker_ids}/> }
+    if not @is_held {
+      <UnmatchedMembers roll={@report.roll} asker_ids={@report.asker_ids}/>
+    }
     <PairList pairs={@report.pairs}/>
     <History lines={@report.history}/>
   </div>
@@ -106,7 +108,11 @@ view PairList(pairs: List<NamedPair>) {
               <small>"{asker} has asked for a release"</small>
             }
           </div>
-          <FavorBadge helper={pair.helper} government={pair.government} opposition={pair.opposition}/>
+          <FavorBadge
+            helper={pair.helper}
+            government={pair.government}
+            opposition={pair.opposition}
+          />
         </li>
       }
     </ul>
@@ -123,7 +129,11 @@ view History(lines: List<HistoryLine>) {
       for i, line in lines key i {
         <li>
           <div><span>{sentence(line)}</span><small>{dates.moment(line.at)}</small></div>
-          <FavorBadge helper={line.helper} government={line.government} opposition={line.opposition}/>
+          <FavorBadge
+            helper={line.helper}
+            government={line.government}
+            opposition={line.opposition}
+          />
         </li>
       }
     </ul>
