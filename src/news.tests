@@ -13,7 +13,10 @@ import ./votes
 with scenarios
 
 pub fn news_for(person: Person) -> List<Text> {
-  person.client.open_tab("/pairs").texts(css(".news li > span"))
+  tab = person.client.open_tab("/pairs")
+  shown = tab.texts(css(".news li > span"))
+  tab.close()  // An open page asks again for each minute that a scene then skips.
+  shown
 }
 
 test "a member is told what their partner does, and not what they did themselves" with test_tabs {

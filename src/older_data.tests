@@ -1,4 +1,4 @@
-// Data that was saved before there were rules about former clerks and about names.
+// Data that was saved before there were favors, or rules about former clerks and about names.
 import test_tabs { BrowserTab }
 import server/members
 import server/password_reset
@@ -9,12 +9,27 @@ import server/scenarios
 import server/store
 import ../share/sides { Side }
 import ./account { signed_in }
-import ./house { Person, column, pair_up, partners, rename }
+import ./favor_counts { favors_of }
+import ./house { Person, column, first_pair, remove_absence, pair_up, partners, rename }
 import ./main { play_after }
+import ./news { news_for }
 import ./people { id_of }
+import ./report
 import ./roles { Role }
 import ./seats
-import ./state { Absence, Event, Notice, Offer, OfferKey, Pair, Reason, UserName, Vote }
+import ./state { Absence, Happening, Offer, OfferKey, Reason, UserName, Vote }
+
+// The rows that have gained a field since.
+data Pair {
+  vote_id: Text,
+  government_id: Text,
+  opposition_id: Text,
+  agreed: Moment,
+  release_asked_by: Text? = none,
+}
+
+data Event { at: Moment, what: Happening, by_id: Text, government_id: Text, opposition_id: Text }
+data Notice { at: Moment, what: Happening, partner_id: Text, vote_title: Text }
 
 // The tables that there were then, with no rules.
 type OldState {
@@ -82,6 +97,21 @@ fn save_old_house(edit db: OldState, edit tx: saved_state.Tx, password: members.
     opposition_id: ids["bo"],
     agreed: tx.now,
   })
+
+  db.history.put(("Roads", "1"), Event {
+    at: tx.now,
+    what: :paired,
+    by_id: ids["bo"],
+    government_id: ids["ann"],
+    opposition_id: ids["bo"],
+  })
+
+  db.notices.put((ids["ann"], "1"), Notice {
+    at: tx.now,
+    what: :paired,
+    partner_id: ids["bo"],
+    vote_title: "Roads",
+  })
 }
 
 fn older_release(_name: Str) -> u8 {
@@ -100,6 +130,23 @@ fn older_release(_name: Str) -> u8 {
 
 fn person(login: Str) -> Person {
   Person { client: signed_in(login), id: id_of(signed_in("admin"), login) }
+}
+
+test "a pair that was made then is an ordinary one" with scenarios, test_tabs {
+  play_after(older_release, () => {
+    (ann, bo) = (person("ann"), person("bo"))
+    for partner in [ann, bo] {
+      expect first_pair(partner).value.part is none
+      expect remove_absence(partner) fails e and e.message.ends_with("Cancel that pair first.")
+    }
+
+    expect news_for(ann) == ["Sam Lee accepted your offer on “Roads”."]
+    roads = signed_in("ed").send(Server.report.on_vote("Roads"))
+    expect roads.pairs.map(it => it.helper) == [none]
+      and roads.history.map(it => it.helper) == [none]
+    scenarios.wait(49h, jumps: 4)
+    expect favors_of(ann).is_empty()
+  })
 }
 
 test "someone who was a clerk then can't be seated" with scenarios {
