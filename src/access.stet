@@ -154,6 +154,7 @@ pub fn askers(db: State, me: Member, now: Moment) -> Map<Text, Moment> {
 
   var soonest = Map<Text, Moment>()
   for (vote_id, vote) in attendance.votes_to_come(db, now) {
+    if not pairing.is_free(db, vote_id, me.id) { continue }
     for (_, asker_id) in db.requests.all().under(vote_id).keys() {
       if not soonest.has(asker_id) and pairing.can_help(db, vote_id, me.id, asker_id, now) {
         soonest[asker_id] = vote.at

@@ -6,10 +6,11 @@ import zone { Zone }
 import server/backend { fake_user }
 import server/saved_state { fake_tx }
 import ./absences { AbsenceDetails }
+import ./favors
 import ./house { days }
 import ./lapses
 import ./offers
-import ./state { Offer }
+import ./state { Offer, Request }
 import ./votes
 
 const vote_count = 30
@@ -58,6 +59,21 @@ fn work_of_suggesting(db: State) -> Int {
 test "suggesting partners is no slower for a member who has a thousand more absences" {
   expect work_of_suggesting(with_pile(small_house(), "ann", 100))
     < 2 * work_of_suggesting(small_house())
+}
+
+fn work_of_listing_requests(db: State) -> Int {
+  sim.bytes_allocated(() => _ = favors.list(fake_user("ann"), db, hour(0), Zone.new_utc()))
+}
+
+test "requests on votes that a member will miss don't slow their first screen" {
+  var asking = small_house()
+  for vote_id in asking.votes.all().keys() {
+    for id in opponent_ids {
+      asking.requests.put((vote_id, id), Request { side: :opposition })
+    }
+  }
+
+  expect work_of_listing_requests(asking) < 2 * work_of_listing_requests(small_house())
 }
 
 // Every call that asks, for each vote or each offer, whether one member is away.
