@@ -1,7 +1,7 @@
 # Notes
 
 ## Open questions
-None.
+- **Should a favor count if its helper is away for the vote after all?** It does, since a helper's absences are free to change. So a member who will be away anyway can put off entering that, take a request, and be owed a favor for what would have been an ordinary pair.
 
 ## Rules that always hold
 
