@@ -144,6 +144,12 @@ fn save(
     fail calls.invalid("You're already away for some of that time. Edit that absence instead.")
   }
 
+  prove every other_id: Text {
+    if other_id != id and db.absences.row(other_id) is some(other) and other.member_id == me.id {
+      other.until <= absence.from or absence.until <= other.from
+    }
+  }
+
   db.absences.put(id, absence)
   db.reasons.put((me.id, id), Private(me.id, Reason { text: details.reason }))
   absence
