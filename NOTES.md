@@ -1,7 +1,7 @@
 # Notes
 
 ## Open questions
-- **Should a favor count if its helper is away for the vote after all?** It does, since a helper's absences are free to change. So a member who will be away anyway can put off entering that, take a request, and be owed a favor for what would have been an ordinary pair.
+- **What should "I'm back" do about a pair whose cutoff has passed?** The ticket has it cancel every pair that depended on the absence, but SPEC.md and rule 5 say that nobody cancels alone from the cutoff on. The rule is kept: nothing is saved, and the member is told whom to ask for a release. Until they're released or that vote is held, the forecast still counts them as away for the later votes too, unless they cancel those pairs and shorten the absence by hand.
 
 ## Rules that always hold
 
@@ -37,6 +37,11 @@ A favor is a pair in which a member who could attend, the helper, stays away for
 13. No change gives two seated members the same name, whatever their sides. Someone without a seat may share a name with anyone.
 14. Changing a name never makes, changes or ends a pair.
 
+### Coming back early
+15. Only a member can end their own absence.
+16. "I'm back" cancels no pair that its confirmation didn't list.
+17. It's one change. Either all of it is saved, or none is and the member is told why.
+
 ## Other rules that a user would notice
 - Every date and time is the House's, wherever the reader is.
 - The margin is the Government's votes less the Opposition's, if everyone who is neither away nor paired votes with their side. An invited member counts from when they're given a seat.
@@ -44,6 +49,10 @@ A favor is a pair in which a member who could attend, the helper, stays away for
 - A reason is optional, and its form says that clerks can read it.
 - A member's absences can't overlap, and one that's entered or changed can't have ended already.
 - A member can keep 2,000 absences, counting those that have ended, and then has to remove one to enter another.
+- An absence has an "I'm back" button from just after it begins until it ends. That ends it at the very moment of confirming, and keeps its reason. The time is shown to the minute, so the next absence can leave from the minute after.
+- "I'm back" cancels the member's pairs on the votes to come within that absence, except for the favors that they're doing. Their offers and requests on those votes end for good, as do the offers made to them.
+- Its confirmation lists those pairs as they were when the button was pressed, each with its vote's title and time, and the partner. Nothing is saved if that list has changed since, even by getting shorter.
+- "I'm back" is refused if one of those pairs is past its cutoff, unless the partner has asked to be released from it. Then both have agreed, so the confirmation says that it releases them, and so do the news and the history.
 - Suggestions are ranked by how many votes the two could still pair on, and then by name. The best 12 are listed, and any other can be found by name.
 - Suggestions show who is away. So a member who enters a long absence that they don't mean learns which unpaired opponents will miss each vote, but never why. They can remove that absence at once, and it leaves no record for the clerks.
 - A member can ask for a favor on a vote whether or not they have suggestions or offers on it, and can take the request back on any of its votes. Neither is news, or goes into the history.
@@ -51,7 +60,7 @@ A favor is a pair in which a member who could attend, the helper, stays away for
 - A helper takes some or all of a request's votes, and the rest stay open. Nothing is saved if a vote that they ticked has been taken, has changed or has passed its cutoff since they looked. A change to one that they didn't tick doesn't stop them.
 - Requests are listed by asker: first those whom the reader owes most (favors received less favors done, and never below zero), then by the soonest vote that the reader could take, and then by name. Twelve are listed, and any other can be found by name.
 - A helper needs no absence, and none is made for them. They can enter, change and remove absences freely. The pair stays a favor, and its asker sees no difference.
-- A favor counts as done once its vote is held with the pair standing, and for the side that the helper then sat on. Later changes of seat don't alter that. A member's counts are on their first screen, and the sides' are on the register.
+- A favor counts as done once its vote is held with the pair standing, and for the side that the helper then sat on. Later changes of seat don't alter that, and nor does an absence that the helper enters for that vote. A member's counts are on their first screen, and the sides' are on the register.
 - A pair can be made after the cutoff, until the vote is held. It binds at once, and both members are warned.
 - An offer stays open when its vote moves or its cutoff passes, and its card says so. So its maker can be bound at once, at a time that they never saw.
 - An offer can be for several votes. Accepting some of them declines the rest.
@@ -64,7 +73,7 @@ A favor is a pair in which a member who could attend, the helper, stays away for
 - A request for a release stays open until it's answered or taken back, even if the vote is postponed.
 - A member can ask for a release 10 times on one vote. After that only their partner can ask.
 - There's no limit on how often two members pair and cancel, though that could make a vote's history too long for a clerk to open. It would name them both.
-- A member has to cancel a pair, or be released from it, before they can remove or shorten the absence that it depends on.
+- A member has to cancel a pair, or be released from it, before they can remove the absence that it depends on, or shorten it by editing.
 - An absence on a vote that allows no pairs counts as unmatched.
 - A vote that has been held keeps its pairs and their history, but has no margin. The Votes screen lists the latest 100 such votes.
 - A withdrawn vote's history is kept, but no screen shows it.
