@@ -1,15 +1,16 @@
 // A member's own absences.
 import calls { Edit, Seen }
-import zone { Zone }
+import zone { LocalTime, Zone }
 import server/backend { Now, ServerZone, Tx, User }
 import server/private_rows { Private }
 import ./access
 import ./access { Member }
 import ./account
 import ./attendance
+import ./history
 import ./pairing
 import ./spans { Span }
-import ./state { Absence, Note, Reason, State, max_absences }
+import ./state { Absence, Happening, Note, Pair, Part, Reason, State, Vote, max_absences }
 import ./votes
 import ./votes { VoteEntry }
 
@@ -101,6 +102,101 @@ export mutation withdraw(
   }
 }
 
+// A pair that would end if the member came back now. `part` is theirs, if it's a favor.
+pub data EndingPair {
+  key id: Text,
+  vote_title: Text,
+  vote_time: LocalTime,
+  partner: Text,
+  part: Part?,
+  is_release: Bool,
+}
+
+// What a member confirms when they say "I'm back". The pairs are in the order of their votes.
+pub data Comeback { absence_id: Text, pairs: List<EndingPair> }
+
+// This is refused whenever `come_back` would be, so that the member needn't confirm to learn why.
+export query plan_comeback(
+  user: User,
+  db: State,
+  now: Now,
+  house: ServerZone,
+  id: Text,
+) -> Comeback {
+  me = access.member(db, user)
+  ending = pairs_to_end(db, me, absence_to_end(db, me, id, now), now)
+  comeback(db, me, id, ending, now, house)
+}
+
+// Ends an absence now, along with the pairs, offers and requests that depended on the rest of it.
+export mutation come_back(
+  user: User,
+  edit db: State,
+  edit tx: Tx,
+  house: ServerZone,
+  seen: Seen<Comeback>,
+) {
+  (me, id) = (access.member(db, user), seen.value.absence_id)
+  absence = absence_to_end(db, me, id, tx.now)
+  ending = pairs_to_end(db, me, absence, tx.now)
+  message = "Your pairs have changed since you looked, so nothing was saved. Press “I'm back” again."
+  seen.check_unchanged(comeback(db, me, id, ending, tx.now, house), message)
+  for (pair_id, pair, vote) in ending {
+    what: Happening = if tx.now < vote.cutoff { :canceled } else { :released }
+    db.pairs.remove(pair_id)
+    history.record(edit db, edit tx, pair, vote.title, what)
+  }
+
+  db.absences.put(id, Absence { ..absence, until: tx.now })
+  settle_pairing(edit db, me, tx.now)
+}
+
+// An absence can't be empty, so it can't be ended at the very moment that it begins.
+fn is_under_way(absence: Absence, now: Moment) -> Bool { absence.from < now < absence.until }
+
+fn absence_to_end(db: State, me: Member, id: Str, now: Moment) -> Absence {
+  absence = access.own_absence(db, me, id)
+  if is_under_way(absence, now) { return absence }
+  if absence.until <= now { fail calls.invalid("That absence has already ended.") }
+  fail calls.invalid("That absence hasn't begun yet.")
+}
+
+// The member's pairs that depend on the rest of the absence. This fails if one of them binds: its
+// cutoff has passed, and the partner hasn't asked to be released.
+fn pairs_to_end(db: State, me: Member, absence: Absence, now: Moment) -> List<(Text, Pair, Vote)> {
+  ending = access.own_pairs(db, me, now).filter(((_, pair, vote)) => {
+    pair.part_of(me.id) != :helper and attendance.covers(absence, vote.at)
+  })
+
+  binding = ending.first_where(((_, pair, vote)) => {
+    vote.cutoff <= now and pair.release_asked_by != pair.partner_of(me.id)
+  })
+
+  if binding is some((_, pair, vote)) { fail still_paired(db, me, pair, vote, now) }
+  ending
+}
+
+fn comeback(
+  db: State,
+  me: Member,
+  absence_id: Str,
+  ending: [(Text, Pair, Vote)],
+  now: Moment,
+  house: Zone,
+) -> Comeback {
+  Comeback {
+    absence_id,
+    pairs: ending.map(((id, pair, vote)) => EndingPair {
+      id,
+      vote_title: vote.title,
+      vote_time: house.to_local(vote.at),
+      partner: account.name_of(db, pair.partner_of(me.id)),
+      part: pair.part_of(me.id),
+      is_release: vote.cutoff <= now,
+    }),
+  }
+}
+
 // Call this once an absence may have shrunk.
 fn settle_pairing(edit db: State, me: Member, now: Moment) {
   check_still_away(db, me, now)
@@ -115,10 +211,14 @@ fn check_still_away(db: State, me: Member, now: Moment) {
 
   for (_, pair, vote) in access.own_pairs(db, me, now) {
     if pair.part_of(me.id) == :helper or attendance.is_away(db, me.id, vote.at) { continue }
-    paired = "You're paired with {account.name_of(db, pair.partner_of(me.id))} on “{vote.title}”"
-    if now < vote.cutoff { fail calls.invalid("{paired}. Cancel that pair first.") }
-    fail calls.invalid("{paired}, and its cutoff has passed. Ask them to release you first.")
+    fail still_paired(db, me, pair, vote, now)
   }
+}
+
+fn still_paired(db: State, me: Member, pair: Pair, vote: Vote, now: Moment) -> calls.CallError {
+  paired = "You're paired with {account.name_of(db, pair.partner_of(me.id))} on “{vote.title}”"
+  if now < vote.cutoff { return calls.invalid("{paired}. Cancel that pair first.") }
+  calls.invalid("{paired}, and its cutoff has passed. Ask them to release you first.")
 }
 
 fn shown(db: State, me: Member, id: Str, absence: Absence, house: Zone) -> OwnAbsence {

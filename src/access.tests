@@ -4,8 +4,8 @@ import server/scenarios { TestClient, anonymous }
 import server/two_worlds
 import ./account { joined, signed_in }
 import ./house {
-  Person, ask, take_back, request_on, move_absence, favor_week, take_up, away, days, first_pair,
-  listed_vote, offer, pair_up, sitting_week, vote_ids, vote_on,
+  Person, ask, come_back, planned_comeback, take_back, request_on, move_absence, favor_week,
+  take_up, away, days, first_pair, listed_vote, offer, pair_up, sitting_week, vote_ids, vote_on,
 }
 import ./main { play }
 import ./people { id_of, invited }
@@ -113,6 +113,8 @@ test "a member can't tell that someone is away unless the two could pair" with s
         _ = asker.client.post_call(Server.offers.decline(forged))
         _ = asker.client.post_call(Server.offers.withdraw(forged))
         _ = asker.client.post_call(Server.favors.take_up(forged))
+        away(asker, 1, 1)
+        come_back(asker)
       }
     },
     except: ["POST /_calls/absences/add", "POST /_calls/absences/update"],
@@ -167,6 +169,8 @@ fn set_up_users(name: Str) -> Customer {
     (invited("clerk-{name}", :clerk), invited("left-{name}", :clerk))
   (one, other) = (house.member(name, :government), house.member("opposite-{name}", :opposition))
   negotiate(clerk, one, other, if name == access_test.names[0] { 20 } else { 25 })
+  away(one, 1, 1)  // This one is under way, so it can be ended.
+  _ = planned_comeback(one)
   renewing = Server.account.change_password("a-password", "a-password")
   renewed = other.client.with_login(other.client.post_call(renewing))
   admin.send(Server.people.invite(:member, "Guest", "guest-{name}@example.com", none))

@@ -4,7 +4,7 @@ import test_tabs { BrowserTab, css }
 import time
 import server/scenarios { TestClient, wait }
 import ../share/sides { Side }
-import ./absences { AbsenceDetails }
+import ./absences { AbsenceDetails, Comeback }
 import ./account { UserName }
 import ./favors
 import ./forecast
@@ -114,6 +114,16 @@ pub fn move_absence(person: Person, first: Int, last: Int) {
 pub fn remove_absence(person: Person) {
   seen = Seen.of(person.client.send(Server.absences.mine())[0].absence)
   person.client.send(Server.absences.withdraw(seen))
+}
+
+// What the member would be asked to confirm for their first absence.
+pub fn planned_comeback(person: Person) -> Comeback {
+  id = copy person.client.send(Server.absences.mine())[0].absence.id
+  person.client.send(Server.absences.plan_comeback(id))
+}
+
+pub fn come_back(person: Person) {
+  person.client.send(Server.absences.come_back(Seen.of(planned_comeback(person))))
 }
 
 pub fn listed_vote(client: TestClient, title: Str) -> ListedVote {

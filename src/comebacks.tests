@@ -1,0 +1,199 @@
+// How a member ends an absence early. Scenes that begin with `sitting_week` have Ann and Bo away
+// from the start, and the cutoff of Roads five hours later.
+import calls { CallError, Seen }
+import tasks
+import test_tabs
+import zone { Zone }
+import server/backend { fake_user }
+import server/saved_state { fake_tx }
+import server/scenarios { wait }
+import ./absences { Comeback }
+import ./attendance { hour, small_house }
+import ./house {
+  Person, ask, asked, away, come_back, counts, edit_vote, first_pair, listed_vote, member, offer,
+  pair_up, partners, planned_comeback, sitting_week, take_up, vote_on,
+}
+import ./main { play }
+import ./news { news_for }
+import ./offers
+import ./pairs
+import ./report
+import ./votes { VoteDetails }
+import ./favors
+
+with scenarios
+
+fn is_back(person: Person) -> Bool { person.client.send(Server.absences.mine())[0].has_ended }
+
+fn confirm(person: Person, plan: Comeback) {
+  person.client.send(Server.absences.come_back(Seen.of(plan)))
+}
+
+const bound =
+  "You're paired with Bo on “Roads”, and its cutoff has passed. Ask them to release you first."
+
+test "an absence can be ended from just after it begins until just before it ends" {
+  (ann, utc) = (fake_user("ann"), Zone.new_utc())
+  (now, refusal) = each<(Moment, Text?)>(
+    (hour(0) - 1ms, some("That absence hasn't begun yet.")),
+    (hour(0), some("That absence hasn't begun yet.")),
+    (hour(0) + 1ms, none),
+    (hour(31) - 1ms, none),
+    (hour(31), some("That absence has already ended.")),
+  )
+
+  var db = small_house(), tx = fake_tx("ann", now)
+  seen = Seen.of(Comeback { absence_id: "ann", pairs: [] })
+  if refusal is some(message) {
+    expect absences.come_back(ann, edit db, edit tx, utc, seen) fails CallError(e)
+      and e.message == message
+  } else {
+    absences.come_back(ann, edit db, edit tx, utc, seen)
+    expect db.absences.get("ann")?.from == hour(0) and db.absences.get("ann")?.until == now
+  }
+}
+
+test "a pair that binds stops a comeback, and nothing is saved until it's released" {
+  play(() => {
+    (office, ann, bo) = sitting_week()
+    pair_up(ann, bo, ["Roads", "Ferries"])
+    ask(ann, ["Schools"])
+    (before_cutoff, expected) = (planned_comeback(ann), counts(office))
+    wait(5h)
+    if each(true, false) {
+      ann.client.send(Server.pairs.ask_for_release(first_pair(ann)))
+    }
+
+    expect planned_comeback(ann) fails e and e.message == bound
+
+    // Nor does it help to have looked earlier, to leave the pair out, or to call it a release.
+    forged = before_cutoff.pairs.map(it => absences.EndingPair {
+      ..it,
+      is_release: it.vote_title == "Roads",
+    })
+
+    for listed in [copy before_cutoff.pairs, [copy forged[1]], copy forged] {
+      expect confirm(ann, Comeback { ..before_cutoff, pairs: listed }) fails e
+        and e.message == bound
+    }
+
+    expect not is_back(ann) and counts(office) == expected and asked(ann) == ["Schools"]
+    expect partners(ann) == ["Roads: Bo", "Ferries: Bo"]
+
+    if first_pair(ann).value.release is :not_asked {
+      ann.client.send(Server.pairs.ask_for_release(first_pair(ann)))
+    }
+
+    bo.client.send(Server.pairs.release(first_pair(bo)))
+    come_back(ann)
+    expect is_back(ann) and partners(ann).is_empty()
+  })
+}
+
+test "a partner who has asked to be released after the cutoff is released" with test_tabs {
+  play(() => {
+    (office, ann, bo) = sitting_week()
+    pair_up(ann, bo, ["Roads", "Ferries"])
+    wait(5h)
+    bo.client.send(Server.pairs.ask_for_release(first_pair(bo)))
+    expect planned_comeback(ann).pairs.map(it => it.is_release) == [true, false]
+    come_back(ann)
+    expect news_for(bo)
+      == ["Ann canceled your pair on “Ferries”.", "Ann released you from your pair on “Roads”."]
+    expect office.send(Server.report.on_vote(listed_vote(office, "Roads").id)).history[0].what
+      is :released
+  })
+}
+
+test "a favor binds its asker after the cutoff, but doesn't keep its helper from coming back" {
+  play(() => {
+    (_, ann, _) = sitting_week()
+    ben = member("Ben", :opposition)
+    ask(ann, ["Roads"])
+    take_up(ben, ann, ["Roads"])
+    away(ben, 1, 5)
+    wait(5h)
+    expect come_back(ann) fails e and e.message == bound.replace("Bo", "Ben")
+    come_back(ben)
+    expect is_back(ben) and partners(ben) == ["Roads: Ann"]
+  })
+}
+
+type Change = pair_added | pair_canceled | pair_made_again | vote_moved
+
+test "any change to the listed pairs stops a comeback" {
+  play(() => {
+    (office, ann, bo) = sitting_week()
+    pair_up(ann, bo, ["Roads", "Ferries"])
+    plan = planned_comeback(ann)
+    match each(Change.all) {
+      :pair_added => pair_up(ann, bo, ["Schools"])
+      :pair_canceled => bo.client.send(Server.pairs.cancel(first_pair(bo)))
+      :pair_made_again => {
+        bo.client.send(Server.pairs.cancel(first_pair(bo)))
+        pair_up(ann, bo, ["Roads"])
+      }
+      :vote_moved => edit_vote(office, "Ferries", vote_on("Ferries", 3, 17))
+    }
+
+    expected = partners(ann)
+    expect confirm(ann, plan) fails e and e.message.starts_with("Your pairs have changed")
+    expect not is_back(ann) and partners(ann) == expected
+  })
+}
+
+test "a change that isn't on the list doesn't stop a comeback, which ends only its own offers" {
+  play(() => {
+    (office, ann, bo) = sitting_week()
+    amy = member("Amy", :government)
+    away(amy, 1, 5)
+    pair_up(ann, bo, ["Ferries"])
+    plan = planned_comeback(ann)
+    edit_vote(office, "Ferries", VoteDetails { ..vote_on("Ferries", 3), note: "Third reading" })
+    for person in [ann, amy] {
+      offer(person, bo, ["Schools"])
+      ask(person, ["Roads"])
+    }
+
+    confirm(ann, plan)
+    expect bo.client.send(Server.offers.list()).received.map(it => copy it.opponent) == ["Amy"]
+    expect asked(ann).is_empty() and asked(amy) == ["Roads"]
+  })
+}
+
+test "if two partners come back at once, one cancels their pair and the other has to look again" {
+  play(() => {
+    (office, ann, bo) = sitting_week()
+    pair_up(ann, bo, ["Ferries"])
+    both = [copy ann, copy bo]
+    comebacks = both.map(person => Server.absences.come_back(Seen.of(planned_comeback(person))))
+    simulate(only: [], () => {
+      replies = tasks.map_index(2, i => both[i].client.post_call(comebacks[i]))
+      expect replies.count(reply => reply.status() == 200) == 1
+    })
+
+    expect is_back(ann) != is_back(bo)
+    history = office.send(Server.report.on_vote(listed_vote(office, "Ferries").id)).history
+    expect history.map(it => it.what) == [:canceled, :paired]
+  })
+}
+
+test "if a request is taken as its asker comes back, just one of the two is saved" {
+  play(() => {
+    (_, ann, _) = sitting_week()
+    ben = member("Ben", :opposition)
+    ask(ann, ["Ferries"])
+    coming = Server.absences.come_back(Seen.of(planned_comeback(ann)))
+    taking = Server.favors.take_up(house.request_on(ann, ["Ferries"]))
+    simulate(only: [], () => {
+      replies = tasks.map_index(2, i => {
+        if i == 0 { ann.client.post_call(coming) } else { ben.client.post_call(taking) }
+      })
+
+      expect replies.count(reply => reply.status() == 200) == 1
+      expect is_back(ann) == (replies[0].status() == 200)
+    })
+
+    expect is_back(ann) == partners(ann).is_empty()
+  })
+}
