@@ -48,6 +48,9 @@
 .absence hgroup { flex: 1; min-width: 12rem }
 .reason { display: flex; gap: 0.4em; align-items: baseline; overflow-wrap: anywhere }
 .reason svg { flex: none; width: 0.85em; height: 0.85em }
+.comeback :is(p, .list) { margin-block: 0 }
+.comeback .list { max-height: 40vh; overflow-y: auto }
+.comeback li :is(strong, small) { white-space: normal; overflow-wrap: anywhere }
 
 /* Pairing */
 .two-columns { display: grid; grid-template-columns: minmax(0, 3fr) minmax(0, 2fr); gap: 2rem 3rem; align-items: start }

@@ -18,7 +18,12 @@ pub data AbsenceDetails { span: Span, reason: Note = "" }
 pub data OwnAbsence { key id: Text, details: AbsenceDetails }
 
 // `missed` has the votes to come that fall within the absence.
-pub data AbsenceEntry { absence: OwnAbsence, has_ended: Bool, missed: List<VoteEntry> }
+pub data AbsenceEntry {
+  absence: OwnAbsence,
+  is_under_way: Bool,
+  has_ended: Bool,
+  missed: List<VoteEntry>,
+}
 
 // Earliest first.
 export query mine(user: User, db: State, now: Now, house: ServerZone) -> List<AbsenceEntry> {
@@ -27,6 +32,7 @@ export query mine(user: User, db: State, now: Now, house: ServerZone) -> List<Ab
     .sorted_by(((_, absence)) => absence.from)
     .map(((id, absence)) => AbsenceEntry {
       absence: shown(db, me, id, absence, house),
+      is_under_way: is_under_way(absence, now),
       has_ended: absence.until <= now,
       missed: attendance.votes_during(db, absence, now)
         .map(((vote_id, vote)) => votes.entry(db, user, vote_id, vote, now, house)),
@@ -139,7 +145,8 @@ export mutation come_back(
   (me, id) = (access.member(db, user), seen.value.absence_id)
   absence = absence_to_end(db, me, id, tx.now)
   ending = pairs_to_end(db, me, absence, tx.now)
-  message = "Your pairs have changed since you looked, so nothing was saved. Press “I'm back” again."
+  message =
+    "Your pairs have changed since you looked, so nothing was saved. Press “I'm back” again."
   seen.check_unchanged(comeback(db, me, id, ending, tx.now, house), message)
   for (pair_id, pair, vote) in ending {
     what: Happening = if tx.now < vote.cutoff { :canceled } else { :released }

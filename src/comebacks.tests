@@ -2,11 +2,11 @@
 // from the start, and the cutoff of Roads five hours later.
 import calls { CallError, Seen }
 import tasks
-import test_tabs
+import test_tabs { css }
 import zone { Zone }
 import server/backend { fake_user }
 import server/saved_state { fake_tx }
-import server/scenarios { wait }
+import server/scenarios { becomes_true, wait }
 import ./absences { Comeback }
 import ./attendance { hour, small_house }
 import ./house {
@@ -195,5 +195,107 @@ test "if a request is taken as its asker comes back, just one of the two is save
     })
 
     expect is_back(ann) == partners(ann).is_empty()
+  })
+}
+
+// ## On the page
+
+test "the confirmation says which pairs are favors, and which are releases" with test_tabs {
+  play(() => {
+    (_, ann, bo) = sitting_week()
+    pair_up(ann, bo, ["Roads", "Schools"])
+    ask(ann, ["Ferries"])
+    take_up(member("Ben", :opposition), ann, ["Ferries"])
+    wait(5h)
+    tab = ann.client.open_tab("/absences")
+    tab.click("I'm back")
+    expect tab.has_text(css("body"), bound) and tab.count(css(".comeback")) == 0
+
+    bo.client.send(Server.pairs.ask_for_release(first_pair(bo)))
+    tab.click("I'm back")
+    expect tab.texts(css(".comeback li")) == [
+      "Roads with Bo Tue, Mar 2, 14:00 Past its cutoff, but Bo has asked to be released. This releases them.",
+      "Ferries with Ben Wed, Mar 3, 14:00 · A favor to you",
+      "Schools with Bo Thu, Mar 4, 14:00",
+    ]
+    tab.click("Yes, I'm back")
+    expect is_back(ann) and partners(ann).is_empty()
+  })
+}
+
+test "a pair that's made before the button is pressed is listed, and stops nothing" with test_tabs {
+  play(() => {
+    (_, ann, bo) = sitting_week()
+    tab = ann.client.open_tab("/absences")
+    pair_up(ann, bo, ["Ferries"])
+    if each(true, false) { wait(15s) }  // The page may or may not have caught up.
+    tab.click("I'm back")
+    expect tab.texts(css(".comeback li strong")) == ["Ferries with Bo"]
+    tab.click("Yes, I'm back")
+    expect is_back(ann)
+  })
+}
+
+test "after a refusal, Escape still backs out, and the next try clears the message" with test_tabs {
+  play(() => {
+    (_, ann, bo) = sitting_week()
+    tab = ann.client.open_tab("/absences")
+    tab.click("I'm back")
+    pair_up(ann, bo, ["Ferries"])
+    tab.click("Yes, I'm back")
+    expect tab.screen().contains("nothing was saved")
+    tab.click("I'm back")
+    tab.press("escape")
+    expect not is_back(ann) and tab.is_focused("I'm back")
+    tab.click("I'm back")
+    tab.click("Yes, I'm back")
+    expect is_back(ann) and not tab.screen().contains("nothing was saved")
+  })
+}
+
+test "a cutoff that passes while the confirmation is open stops the comeback" with test_tabs {
+  play(() => {
+    (_, ann, bo) = sitting_week()
+    pair_up(ann, bo, ["Roads", "Ferries"])
+    wait(4h + 58m)
+    tab = ann.client.open_tab("/absences")
+    tab.click("I'm back")
+    wait(3m)
+    tab.click("Yes, I'm back")
+    expect tab.has_text(css("body"), bound)
+    expect not is_back(ann) and partners(ann) == ["Roads: Bo", "Ferries: Bo"]
+  })
+}
+
+test "the confirmation goes if the absence is ended elsewhere, and ends no other" with test_tabs {
+  play(() => {
+    (_, ann, _) = sitting_week()
+    tab = ann.client.open_tab("/absences")
+    tab.click("I'm back")
+    come_back(ann)
+    expect becomes_true(15s, () => tab.count(css(".comeback")) == 0)
+    away(ann, 2, 2)
+    wait(16h, jumps: 4)
+    expect becomes_true(2m, () => tab.is_visible("I'm back")) and tab.count(css(".comeback")) == 0
+    expect tab.texts(css("main h2")) == ["Tue, Mar 2", "Earlier", "Mon, Mar 1, until 09:00"]
+  })
+}
+
+test "a comeback is saved once, whatever the network does, and can then be removed" with test_tabs {
+  play(() => {
+    (_, ann, bo) = sitting_week()
+    pair_up(ann, bo, ["Roads", "Ferries"])
+    tab = ann.client.open_tab("/absences")
+    tab.click("I'm back")
+    tab.set_network(each(:lost_request(1), :lost_reply(1), :repeat(5s)))
+    tab.click("Yes, I'm back")
+    wait(45s)
+    expect tab.texts(css("main h2")) == ["Earlier", "Mon, Mar 1, until 09:00"]
+    expect not tab.screen().contains("already ended")
+    expect news_for(bo)[0] == "Ann canceled your pair on “Roads” and “Ferries”."
+
+    tab.click("Remove Mon, Mar 1, until 09:00")
+    tab.click("Remove")
+    expect becomes_true(15s, () => tab.count(css(".absence")) == 0)
   })
 }

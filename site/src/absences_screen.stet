@@ -5,6 +5,7 @@ import widgets/dialog
 import ../../src/absences { AbsenceEntry }
 import ../../src/pairs
 import ./absence_form { EditAbsenceDialog, NewAbsenceButton }
+import ./comeback { ComebackButton }
 import ./dates
 import ./labels { Standing }
 import ./shell { Shell }
@@ -69,6 +70,7 @@ view AbsenceCard(entry: AbsenceEntry) {
         }
       </hgroup>
       <div class="row end">
+        if entry.is_under_way { <ComebackButton absence_id={entry.absence.id}/> }
         if not entry.has_ended {
           <button class="ghost" aria-label="Edit {@when}" on.click={@is_editing = true}>
             "Edit"
