@@ -5,7 +5,7 @@ import sim
 import zone { Zone }
 import server/backend { fake_user }
 import server/saved_state { fake_tx }
-import ./absences { AbsenceDetails }
+import ./absences { AbsenceDetails, Comeback }
 import ./favors
 import ./house { days }
 import ./lapses
@@ -77,7 +77,15 @@ test "requests on votes that a member will miss don't slow their first screen" {
 }
 
 // Every call that asks, for each vote or each offer, whether one member is away.
-type Call = list_offers | list_votes | offer | accept | remove_absence | change_vote | change_seat
+type Call =
+  | list_offers
+  | list_votes
+  | offer
+  | accept
+  | remove_absence
+  | come_back
+  | change_vote
+  | change_seat
 
 // On every vote, Bo has made Ann an offer, and she has made one to Ben.
 fn work_of(call: Call, take db: State) -> Int {
@@ -87,7 +95,7 @@ fn work_of(call: Call, take db: State) -> Int {
     db.offers.put((vote_id, "ann", "ben"), Offer { made: hour(0) })
   }
 
-  var tx = fake_tx("ann", hour(0))
+  var tx = fake_tx("ann", hour(0) + 1ms)
   proposals = offers.list(ann, db, hour(0), utc)
   own = absences.mine(ann, db, hour(0), utc).first_where(it => it.absence.id == "ann")
   absence = Seen.of(own?.absence else panic("Ann is away"))
@@ -98,6 +106,10 @@ fn work_of(call: Call, take db: State) -> Int {
     :offer => offers.make(ann, edit db, edit tx, utc, Seen.of(proposals.suggested[0]), vote_ids)
     :accept => offers.accept(ann, edit db, edit tx, utc, Seen.of(proposals.received[0]), vote_ids)
     :remove_absence => absences.withdraw(ann, edit db, edit tx, utc, absence)
+    :come_back => absences.come_back(ann, edit db, edit tx, utc, Seen.of(Comeback {
+      absence_id: "ann",
+      pairs: [],
+    }))
     :change_vote => lapses.after_vote_change(edit db, edit tx, "1", vote)
     :change_seat => lapses.after_seat_change(edit db, edit tx, "ann")
   })

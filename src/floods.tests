@@ -26,6 +26,7 @@ type Move =
   | keep
   | add_absence
   | remove_absence
+  | come_back
 
 fn make_move(edit db: State, edit tx: Tx, move: Move) {
   (ann, utc) = (fake_user("ann"), Zone.new_utc())
@@ -51,6 +52,10 @@ fn make_move(edit db: State, edit tx: Tx, move: Move) {
     :add_absence =>
       _ = absences.add(ann, edit db, edit tx, utc, AbsenceDetails { span: days(1, 1) })
     :remove_absence => absences.withdraw(ann, edit db, edit tx, utc, absence else return)
+    :come_back => {
+      plan = absences.plan_comeback(ann, db, hour(0), utc, "ann")
+      absences.come_back(ann, edit db, edit tx, utc, Seen.of(plan))
+    }
   }
 }
 
@@ -76,7 +81,7 @@ test "whatever a member repeats by themselves, others' news and the history stop
   db.offers.put(("2", "ben", "ann"), Offer { made: hour(0) })
 
   // Ann could stay away for Bea on the last vote.
-  db.absences.put("ann", Absence { member_id: "ann", from: hour(0), until: hour(30) })
+  db.absences.put("ann", Absence { member_id: "ann", from: hour(-1), until: hour(30) })
   db.requests.put(("30", "bea"), Request { side: :opposition })
   moves = [each(Move.all), each(Move.all)]
   expect repeat(edit db, edit tx, moves, 15) == repeat(edit db, edit tx, moves, 3)

@@ -25,6 +25,7 @@ pub type Action =
   | add_absence(Text, Days)
   | change_absence(Text, Days, Days)
   | remove_absence(Text, Days)
+  | come_back(Text, Days)
   | dismiss_news(Text)
   | add_vote(Text, Timing)
   | change_vote(Text, Timing)
@@ -35,7 +36,7 @@ pub type Action =
   | let_time_pass(Int)
 
 pub data Vote { title: Text, timing: Timing }
-pub data Absence { name: Text, days: Days }
+pub data Absence { name: Text, days: Days, back_at: Int? = none }
 pub data Offer { title: Text, from: Text, to: Text }
 pub data Request { title: Text, asker: Text }
 pub data Favor { helper: Text, day: Int }
@@ -84,14 +85,23 @@ pub fn Pair.part_of(self, name: Str) -> Part? {
 pub fn Model.shown(self, name: Str) -> Text { @new_names.get(name) else name }
 pub fn Model.role(self, name: Str) -> Role { @roles.get(name) else :member }
 pub fn Model.vote(self, title: Str) -> Vote? { @votes.first_where(it => it.title == title) }
-pub fn Model.has_ended(self, days: Days) -> Bool { 24 * (days.last + 1) <= @now }
+
+pub fn Model.has_ended(self, absence: Absence) -> Bool {
+  absence.back_at is not none or 24 * (absence.days.last + 1) <= @now
+}
+
+pub fn Model.is_under_way(self, absence: Absence) -> Bool {
+  24 * absence.days.first <= @now and not @has_ended(absence)
+}
 
 pub fn Model.to_come(self) -> List<Vote> {
   @votes.filter(it => @now < it.timing.at()).sorted_by(it => it.timing.at())
 }
 
 pub fn Model.misses(self, name: Str, vote: Vote) -> Bool {
-  @absences.any(it => it.name == name and it.days.cover(vote))
+  @absences.any(it => {
+    it.name == name and it.days.cover(vote) and (it.back_at is not some(at) or vote.timing.at() <= at)
+  })
 }
 
 pub fn Model.pair_of(self, name: Str, title: Str) -> Pair? {
@@ -240,10 +250,11 @@ fn Model.apply(edit self, action: Action) -> Bool {
     }
     :add_absence(name, days) => return @add_absence(name, days)
     :change_absence(name, was, days) => {
-      @absences.retain(it => it != Absence { name, days: was })
+      @absences.retain(it => it.name != name or it.days != was)
       return @add_absence(name, days)
     }
-    :remove_absence(name, days) => @absences.retain(it => it != Absence { name, days })
+    :remove_absence(name, days) => @absences.retain(it => it.name != name or it.days != days)
+    :come_back(name, days) => return @come_back(name, days)
     :dismiss_news(name) => @notices.retain(it => it.name != name)
     :add_vote(title, timing) => {
       if timing.at() <= @now { return false }
@@ -291,8 +302,25 @@ fn Model.add_absence(edit self, name: Str, days: Days) -> Bool {
     it.name == name and it.days.first <= days.last and days.first <= it.days.last
   })
 
-  @absences.push(Absence { name, days })
-  @seats.has(name) and days.first <= days.last and not @has_ended(days) and not overlaps
+  absence = Absence { name, days }
+  @absences.push(absence)
+  @seats.has(name) and days.first <= days.last and not @has_ended(absence) and not overlaps
+}
+
+// The pairs that end are found by shortening the absence, and seeing which that leaves unfair.
+fn Model.come_back(edit self, name: Str, days: Days) -> Bool {
+  at = @absences.find_where(it => it.name == name and it.days == days) else panic("there's none")
+  if not @is_under_way(@absences[at]) { return false }
+  @absences[at] = Absence { name, days: Days { ..days, last: @now / 24 }, back_at: @now }
+  for vote in @to_come() {
+    pair = @pair_of(name, vote.title) else continue
+    if not @unfair_pairs().has(pair) { continue }
+    is_binding = vote.timing.cutoff() <= @now
+    if is_binding and pair.asked_by != pair.partner_of(name) { return false }
+    @end(pair, if is_binding { :released } else { :canceled }, name)
+  }
+
+  true
 }
 
 fn Model.answer(edit self, name: Str, from: Str, accepted: [Text]) {

@@ -10,7 +10,7 @@ import ./account { signed_in }
 import ./favor_counts { favors_of }
 import ./favors
 import ./forecast
-import ./house { Person, clerk, days, member, proposal_with, rename, vote_on }
+import ./house { Person, clerk, days, march, member, proposal_with, rename, vote_on }
 import ./main { play }
 import ./model { Action, Days, Model, Timing, Vote }
 import ./news
@@ -20,6 +20,7 @@ import ./people
 import ./report
 import ./roles { Role }
 import ./seats
+import ./spans { Span }
 import ./unmatched
 import ./votes { CutoffHours, ListedVote, VoteDetails }
 
@@ -47,7 +48,8 @@ test "whatever is done, the server answers as the model does" (kinds: [Kind; 24]
   })
 }
 
-// A quick run of the test above tries only a few sessions, so these two take every kind of action.
+// A quick run of the test above tries only a few sessions, so these three take every kind of
+// action.
 test "a session with every kind of action agrees with the model" with scenarios {
   set_time_limit(5m)
   script: List<(Action, Bool)> = [
@@ -135,6 +137,35 @@ test "a session of favors agrees with the model" with scenarios {
   play(() => follow(script))
 }
 
+test "a session of comebacks agrees with the model" with scenarios {
+  set_time_limit(5m)
+  (monday, next_week) = (Days { first: 1, last: 1 }, Days { first: 8, last: 9 })
+  script: List<(Action, Bool)> = [
+    (:come_back("Ann", all_week), false),
+    (:come_back("Amy", monday), true),
+    (:come_back("Amy", monday), false),
+    (:add_absence("Amy", monday), false),
+    (:change_absence("Amy", monday, monday), true),
+    (:let_time_pass(15), true),
+    (:come_back("Ben", monday), false),
+    (:come_back("Ann", all_week), false),
+    (:come_back("Bo", all_week), true),
+    (:add_absence("Bo", Days { first: 3, last: 6 }), true),
+    (:accept("Ben", "Amy", ["Roads", "Schools"]), true),
+    (:come_back("Amy", all_week), false),
+    (:let_time_pass(8), true),
+    (:come_back("Amy", all_week), true),
+    (:remove_absence("Amy", Days { first: 2, last: 2 }), true),
+    (:add_absence("Ann", next_week), true),
+    (:let_time_pass(140), true),
+    (:come_back("Ann", next_week), true),
+    (:come_back("Ben", next_week), false),
+    (:come_back("Amy", next_week), true),
+  ]
+
+  play(() => follow(script))
+}
+
 // Each action comes with whether it has to be allowed.
 fn follow(script: [(Action, Bool)]) {
   var session = begin()
@@ -207,6 +238,7 @@ type Kind =
   | add_absence
   | change_absence
   | remove_absence
+  | come_back
   | dismiss_news
   | add_vote
   | move_vote
@@ -266,6 +298,11 @@ fn Session.choices(self, kind: Kind) -> List<Action> {
     :change_absence =>
       own_absences.flat_map(it => spans.map(span => Action.change_absence(it.name, it.days, span)))
     :remove_absence => own_absences.map(it => Action.remove_absence(it.name, it.days))
+    :come_back => {
+      // Few absences are under way at once, so each of those gets more chances.
+      under_way = own_absences.filter(it => @model.is_under_way(it))
+      (own_absences + under_way + under_way).map(it => Action.come_back(it.name, it.days))
+    }
     :dismiss_news =>
       @model.notices.filter(it => @model.seats.has(it.name)).map(it => Action.dismiss_news(it.name))
     :add_vote => week.map(day => Action.add_vote("Bill {@vote_ids.size}", Timing { day }))
@@ -361,6 +398,16 @@ fn Session.send(edit self, action: Action) fails CallError {
     }
     :remove_absence(name, span) =>
       @client(name).send(Server.absences.withdraw(Seen.of(@absence(name, span))))
+    :come_back(name, span) => {
+      plan = @client(name).send(Server.absences.plan_comeback(@absence(name, span).id))
+      before = @client(name).send(Server.pairs.mine())
+      @client(name).send(Server.absences.come_back(Seen.of(plan)))
+      after = @client(name).send(Server.pairs.mine())
+      expect plan.pairs.map(it => (copy it.vote_title, copy it.partner))
+        == before
+          .filter(it => not after.has(it))
+          .map(it => (Text(it.vote.details.title), copy it.partner))
+    }
     :dismiss_news(name) =>
       @client(name).send(Server.news.dismiss(@client(name).send(Server.news.list())[0].id))
     :add_vote(title, timing) =>
@@ -399,7 +446,8 @@ fn Session.pair(self, name: Str, title: Str) -> Seen<OwnPair> {
 
 fn Session.absence(self, name: Str, span: Days) -> OwnAbsence {
   own = @client(name).send(Server.absences.mine()).map(it => copy it.absence)
-  own.first_where(it => it.details == absence_details(name, span)) else panic("no such absence")
+  own.first_where(it => it.details.span.first_day == march(span.first))
+    else panic("no such absence")
 }
 
 // Each absence has a reason of its own, so one that's shown in the wrong place is noticed.
@@ -424,6 +472,7 @@ fn Session.check(self) {
       continue
     }
 
+    @check_absences(name)
     @check_proposals(name)
     @check_favors(name)
     @check_pairs(name)
@@ -435,6 +484,20 @@ fn Session.check(self) {
   @check_forecast()
   @check_unmatched()
   for vote in @model.votes { @check_report(vote.title) }
+}
+
+fn Session.check_absences(self, name: Str) {
+  shown = @client(name).send(Server.absences.mine())
+  expected = @model.absences.filter(it => it.name == name).sorted_by(it => it.days.first)
+  expect shown.size == expected.size
+  for i, absence in expected {
+    details = shown[i].absence.details
+    expect AbsenceDetails { ..details, span: Span { ..details.span, returns: none } }
+      == absence_details(name, absence.days)
+    expect details.span.returns.map(it => Int(it.hour)) == absence.back_at.map(it => it % 24)
+    expect shown[i].is_under_way == @model.is_under_way(absence)
+    expect shown[i].has_ended == @model.has_ended(absence)
+  }
 }
 
 fn Session.check_proposals(self, name: Str) {
@@ -579,7 +642,7 @@ fn Session.bench(self, vote: Vote, side: Side) -> Bench {
 fn Session.check_unmatched(self) {
   shown = @office.send(Server.unmatched.absences()).sorted_by(it => (copy it.member, it.from))
   expected = @model.absences
-    .filter(it => @model.seats.has(it.name) and not @model.has_ended(it.days))
+    .filter(it => @model.seats.has(it.name) and not @model.has_ended(it))
     .sorted_by(it => (@model.shown(it.name), it.days.first))
   expect shown.size == expected.size
   for i, absence in expected {
