@@ -142,20 +142,46 @@ export mutation come_back(
   house: ServerZone,
   seen: Seen<Comeback>,
 ) {
+  // No pair changes unless the member was shown it.
+  claim every pair_id: Text {
+    db.pairs.row(pair_id) == (old db).pairs.row(pair_id)
+      or seen.value.pairs.any(line => describes(line, old db, user.id, pair_id))
+  }
+
+  claim if succeeds {
+    has_come_back(old db, db, user.id, seen.value.absence_id, tx.now)
+  }
+
+  // It writes to other members, so it mustn't have a reason in hand.
+  claim never uses access.own_reason
+
   (me, id) = (access.member(db, user), seen.value.absence_id)
   absence = absence_to_end(db, me, id, tx.now)
   ending = pairs_to_end(db, me, absence, tx.now)
   message =
     "Your pairs have changed since you looked, so nothing was saved. Press “I'm back” again."
   seen.check_unchanged(comeback(db, me, id, ending, tx.now, house), message)
-  for (pair_id, pair, vote) in ending {
-    what: Happening = if tx.now < vote.cutoff { :canceled } else { :released }
-    db.pairs.remove(pair_id)
-    history.record(edit db, edit tx, pair, vote.title, what)
+  end_pairs(edit db, edit tx, ending)
+  db.absences.put(id, Absence { ..absence, until: tx.now })
+  drop_dead_offers_and_requests(edit db, me, tx.now)
+}
+
+fn end_pairs(edit db: State, edit tx: Tx, ending: [(Text, Pair, Vote)]) {
+  proved require every (id, pair, vote) in ending {
+    db.pairs.row(id) == pair and db.votes.row(pair.vote_id) == vote
   }
 
-  db.absences.put(id, Absence { ..absence, until: tx.now })
-  settle_pairing(edit db, me, tx.now)
+  claim only_ended(old db, db, ending, old tx)
+  claim every (id, _, _) in ending { db.pairs.row(id) is none }
+
+  for done, (id, pair, vote) in ending {
+    invariant only_ended(old db, db, ending, old tx)
+    invariant every i in 0..done { db.pairs.row(ending[i].0) is none }
+
+    what: Happening = if tx.now < vote.cutoff { :canceled } else { :released }
+    db.pairs.remove(id)
+    history.record(edit db, edit tx, pair, vote.title, what)
+  }
 }
 
 // An absence can't be empty, so it can't be ended at the very moment that it begins.
@@ -207,6 +233,10 @@ fn comeback(
 // Call this once an absence may have shrunk.
 fn settle_pairing(edit db: State, me: Member, now: Moment) {
   check_still_away(db, me, now)
+  drop_dead_offers_and_requests(edit db, me, now)
+}
+
+fn drop_dead_offers_and_requests(edit db: State, me: Member, now: Moment) {
   pairing.drop_dead_offers(edit db, pairing.offers_of(db, me.id), now)
   pairing.drop_dead_requests(edit db, pairing.requests_of(db, me.id), now)
 }
@@ -270,6 +300,59 @@ spec fn is_away_when_paired(db: State, member_id: Str, now: Moment) -> Bool {
       vote.at <= now or pair.part_of(member_id) == :helper or db.is_away_at(member_id, vote.at)
     }
   }
+}
+
+// All that has happened is that some of those pairs have ended, and been reported.
+spec fn only_ended(before: State, after: State, ending: [(Text, Pair, Vote)], tx: Tx) -> Bool {
+  after.only_differs_in_pairing(before)
+    and identical(after.offers, before.offers)
+    and identical(after.requests, before.requests)
+    and every id: Text {
+      after.pairs.row(id) == before.pairs.row(id)
+        or (after.pairs.row(id) is none
+          and ending.any(it => it.0 == id)
+          and before.pairs.row(id) is some(pair)
+          and before.votes.row(pair.vote_id) is some(vote)
+          and after.reports(before, pair, :ended, vote.title, tx.user_id, tx.now))
+    }
+}
+
+// Whether that line of a confirmation is for this pair, and names its vote and the partner.
+spec fn describes(line: EndingPair, db: State, member_id: Str, pair_id: Text) -> Bool {
+  line.id == pair_id
+    and db.pairs.row(pair_id) is some(pair)
+    and db.votes.row(pair.vote_id)?.title == line.vote_title
+    and line.partner == account.name_of(db, pair.partner_of(member_id))
+}
+
+// The member's own absence was under way, and now ends at this moment. Exactly the pairs that
+// depended on the rest of it have gone, and every other absence, reason and pair is as it was.
+spec fn has_come_back(
+  before: State,
+  after: State,
+  member_id: Str,
+  absence_id: Text,
+  now: Moment,
+) -> Bool {
+  before.absences.row(absence_id) is some(absence)
+    and absence.member_id == member_id
+    and absence.from < now < absence.until
+    and after.absences.row(absence_id) == Absence { ..absence, until: now }
+    and (every id: Text {
+      id == absence_id or after.absences.row(id) == before.absences.row(id)
+    })
+    and identical(after.reasons, before.reasons)
+    and every id: Text {
+      if before.pairs.row(id) is some(pair)
+          and pair.has(member_id)
+          and pair.part_of(member_id) != :helper
+          and before.votes.row(pair.vote_id) is some(vote)
+          and now < vote.at < absence.until {
+        after.pairs.row(id) is none
+      } else {
+        after.pairs.row(id) == before.pairs.row(id)
+      }
+    }
 }
 
 // A change to one of a member's absences can only upset that member's own pairs.

@@ -100,7 +100,9 @@ pub fn Model.to_come(self) -> List<Vote> {
 
 pub fn Model.misses(self, name: Str, vote: Vote) -> Bool {
   @absences.any(it => {
-    it.name == name and it.days.cover(vote) and (it.back_at is not some(at) or vote.timing.at() <= at)
+    it.name == name
+      and it.days.cover(vote)
+      and (it.back_at is not some(at) or vote.timing.at() <= at)
   })
 }
 

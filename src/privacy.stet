@@ -5,7 +5,7 @@ import calls { Edit, Seen }
 import extra/data_table
 import server/backend { Now, ServerZone, Staff, Tx, User }
 import server/private_rows { Private }
-import ./absences { AbsenceDetails, OwnAbsence }
+import ./absences { AbsenceDetails, Comeback, OwnAbsence }
 import ./account
 import ./favor_counts
 import ./favors
@@ -43,6 +43,7 @@ pub type MemberQuery =
   | me
   | absences
   | titles_missed(Span?)
+  | plan_comeback(id: Text)
   | favor_counts
   | own_requests
   | open_requests(search: Text)
@@ -100,6 +101,8 @@ fn same_for_member(
     :absences => same_on_both(db, other, it => absences.mine(user, it, now, house))
     :titles_missed(span) =>
       same_on_both(db, other, it => absences.titles_missed(user, it, now, house, span))
+    :plan_comeback(id) =>
+      same_on_both(db, other, it => absences.plan_comeback(user, it, now, house, id))
     :favor_counts => same_on_both(db, other, it => favor_counts.mine(user, it, now))
     :own_requests => same_on_both(db, other, it => favors.mine(user, it, now, house))
     :open_requests(search) =>
@@ -224,7 +227,7 @@ pub fn withdrawing_tells_nothing(
   )
 }
 
-// Every other mutation that a member may call on the House's data, but for the two below, and for
+// Every other mutation that a member may call on the House's data, but for the three below, and for
 // `offers.accept` and `favors.take_up`. The prover can't tell that their loops fail alike in both
 // runs, so they only have the claims in main.stet.
 pub type PairingMutation =
@@ -296,6 +299,25 @@ pub fn taking_back_tells_nothing(
     tx,
     secret,
     (trial, trial_tx) => favors.withdraw(user, edit trial, edit trial_tx, house, seen),
+  )
+}
+
+pub fn coming_back_tells_nothing(
+  db: State,
+  tx: Tx,
+  user: User,
+  house: ServerZone,
+  secret: Secret,
+  seen: Seen<Comeback>,
+) -> ProofOnly<Bool> fails nothing {
+  claim result
+
+  if secret.member_id == user.id { return proof_only(true) }
+  same_answer(
+    db,
+    tx,
+    secret,
+    (trial, trial_tx) => absences.come_back(user, edit trial, edit trial_tx, house, seen),
   )
 }
 

@@ -258,8 +258,13 @@ pub State is saved_state.Stored {
     kept_one_partner = checks.keeps_rule("nobody has two partners for a vote", has_one_partner)
     proved require kept_one_partner
 
-    are_apart = after.absences.all_changes(before.absences, (id, _, absence) => {
-      absence is not some(saved) or not after.overlaps_another(id, saved)
+    // An absence that only ends sooner than it did can't have come to overlap another.
+    are_apart = after.absences.all_changes(before.absences, (id, old_absence, absence) => {
+      saved = absence else return true
+      (old_absence is some(was)
+          and saved.until < was.until
+          and saved == Absence { ..was, until: saved.until })
+        or not after.overlaps_another(id, saved)
     })
 
     kept_apart = checks.keeps_rule("a member's absences don't overlap", are_apart)

@@ -189,6 +189,16 @@ test "a member's absences don't overlap" {
     == "a member's absences don't overlap"
 }
 
+test "an absence can end sooner, but no edit can make it overlap another" {
+  var busy = house()
+  busy.absences.put("second", absence("ann", 80, 90))
+  busy.absences.put("third", absence("ann", 90, 100))
+  expect broken_by("ann", busy, db => db.absences.put("second", absence("ann", 80, 85))) == ""
+  (from, until) = each((80, 91), (71, 90), (71, 85))
+  expect broken_by("ann", busy, db => db.absences.put("second", absence("ann", from, until)))
+    == "a member's absences don't overlap"
+}
+
 test "no member has too many absences" {
   var full = house()
   for number in 1..max_absences {
