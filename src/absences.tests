@@ -1,7 +1,7 @@
 import test_tabs { css }
 import server/scenarios { wait }
 import ./account { joined }
-import ./house { away, clerk, days, march, member, o_clock, vote_on }
+import ./house { away, clerk, days, march, member, move_absence, o_clock, vote_on }
 import ./main { play }
 import ./votes { VoteDetails }
 
@@ -103,6 +103,15 @@ test "an absence can't overlap another, or be over already" {
       and e.message == "Those dates have already passed."
     expect ann.client.send(Server.absences.mine()).map(it => it.absence.details.span.first_day)
       == [march(2), march(3), march(6)]
+  })
+}
+
+test "an absence can be moved to before it began" {
+  play(() => {
+    ann = member("Ann", :government)
+    away(ann, 8, 9)
+    move_absence(ann, 2, 3)
+    expect ann.client.send(Server.absences.mine())[0].absence.details.span == days(2, 3)
   })
 }
 

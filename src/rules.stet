@@ -261,10 +261,11 @@ pub State is saved_state.Stored {
     // An absence that only ends sooner than it did can't have come to overlap another.
     are_apart = after.absences.all_changes(before.absences, (id, old_absence, absence) => {
       saved = absence else return true
-      (old_absence is some(was)
-          and saved.until < was.until
-          and saved == Absence { ..was, until: saved.until })
-        or not after.overlaps_another(id, saved)
+      only_ends_sooner = old_absence is some(was)
+        and saved.member_id == was.member_id
+        and saved.from == was.from
+        and saved.until < was.until
+      only_ends_sooner or not after.overlaps_another(id, saved)
     })
 
     kept_apart = checks.keeps_rule("a member's absences don't overlap", are_apart)

@@ -194,7 +194,8 @@ test "an absence can end sooner, but no edit can make it overlap another" {
   busy.absences.put("second", absence("ann", 80, 90))
   busy.absences.put("third", absence("ann", 90, 100))
   expect broken_by("ann", busy, db => db.absences.put("second", absence("ann", 80, 85))) == ""
-  (from, until) = each((80, 91), (71, 90), (71, 85))
+  expect broken_by("ann", busy, db => db.absences.put("second", absence("ann", 73, 75))) == ""
+  (from, until) = each((80, 91), (71, 90), (71, 85), (71, 75))
   expect broken_by("ann", busy, db => db.absences.put("second", absence("ann", from, until)))
     == "a member's absences don't overlap"
 }
