@@ -33,3 +33,45 @@ README.md or NOTES.md already names each of these. I tried each, and it could hu
 - **Names that look the same can both be seated.** "Аnn" with a Cyrillic А, and "Ann" with a zero-width space, were both seated while Ann had a seat. A name is all that an opponent sees.
 
 The owner has already accepted that a favor counts even if its helper later enters an absence, and it does.
+
+## 2027-01-09, a second look (21211be)
+Six small bugs, none of which breaks a rule on pairs or privacy, or loses data. The code hasn't changed since the review above, so its bugs still stand.
+
+**What I tried,** where that review didn't. It was on the built server, over HTTP and in Chromium, except that scenes moved the clock.
+- The searches and the orders, with odd names, and the register with odd addresses. Readers in another time zone and with other languages, and the main screens on a phone.
+- Double clicks, unticked votes through a refusal and a reload, a half-typed time, one absence edited from two places, and a vote that moves while a clerk edits or withdraws it.
+- A session that ends with a reason on the screen, and another member signing in there or in a second tab.
+- Invitations that have expired, are disabled or outrank the clerk, joining under an invited address, a member who becomes a clerk, and a member's address as ADMIN_EMAIL.
+- A mail relay that's down, stalls or refuses one address, a data file cut short, a second server on the same folder, and a misspelled TZ.
+- 1,000 votes with the longest titles and notes, all accepted at one go, and a register of 18,000 pairs. No call that I timed took over 0.3 s.
+
+### Bugs
+1. **An extra space makes a member's search say that an opponent isn't there.**
+   - *Input:* Zoe Young could pair with Ann. Ann types "Zoe Young " in "Find an opponent", with a space at the end, as a phone's keyboard adds. Or a member's name was saved as "Sam  Lee", with two spaces, and Ann types "Sam Lee", which is how the page shows it.
+   - *Right answer:* Their card. NOTES.md says that any opponent can be found by name, and that names which differ only in such spaces are the same.
+   - *What it did:* "Nobody of that name can be offered a pair." When Zoe had a request that Ann could take, "Zoe Young " in "Find a request" gave "There's no such request for you to take."
+2. **An opponent whose name is part of twelve others can't be found.** It takes a very short name.
+   - *Input:* Al will miss one of Ann's votes. Twelve other opponents will miss three, and have "al" in their names, such as Alan Roy, Sally Day and Tom Hall. Ann searches for "Al".
+   - *Right answer:* Al can be reached, since NOTES.md says that any opponent beyond the best 12 can be found by name.
+   - *What it did:* It listed the other twelve, and said "These are the best 12 of 13. Find any other by name." She had typed his whole name, so she had no way to offer him a pair.
+3. **The time of a piece of news is the reader's, and not the House's.**
+   - *Input:* The House is in Europe/London, and Ann's browser is in Pacific/Honolulu. Her offer is accepted on January 9 at 09:07. She points at the "now" beside that news.
+   - *Right answer:* January 9, 09:07, as in the vote's history. NOTES.md says that every date and time is the House's, wherever the reader is.
+   - *What it did:* The tooltip is "Jan 8, 2027, 11:07 PM", with no zone, on a screen whose cutoffs are in the House's time.
+4. **A clerk who used to be a member is shown as "Away, unpaired".**
+   - *Input:* Amy is away from January 12 to 14. Her seat is vacated, she's made a clerk, and she opens Votes.
+   - *Right answer:* No badge, since she has no seat and can't vote or pair. The forecast rightly leaves her out.
+   - *What it did:* All three votes on those days said "Away, unpaired", with no name, which a clerk could take for the state of the vote. She can't remove the absence, since her own Absences screen refuses her.
+5. **A name that begins with an accented letter is put after Z.**
+   - *Input:* Alan Roy, Émile Roy and Zoe Young each have a pair, and a clerk sorts the register by "Opposition".
+   - *Right answer:* Alan, Émile, Zoe, as People has them.
+   - *What it did:* Alan, Zoe, Émile. Tied suggestions also put Émile and Łukasz after Zoe.
+6. **A long name runs off the screen.**
+   - *Input:* Ann is paired with "The Rt Hon. Sir Alexander Montgomery-Featherstonehaugh KC", which is well within the limit of 100 characters.
+   - *Right answer:* The name wraps, as it does in the news.
+   - *What it did:* At 390 pixels wide, her Pairs, Absences and Votes screens scroll sideways, and "Paired with …" is cut off. On the clerks' screen for that vote the name does the same, and at 1,280 pixels it runs into the History column.
+
+### For the owner to decide
+README.md already names both of these. I tried each, and it could hurt someone.
+- **Setting the server's clock back undoes a cutoff, or a vote.** Bo refused to release Ann, the clock went back two hours to before the cutoff, and she canceled alone. In another run Bo crossed the floor after their vote, and the clock went back to before it. The two were then paired from the same side on a vote to come, and the forecast was a tie where the Government would lead by 2 if both voted.
+- **Changing TZ once votes are listed moves every time that's shown,** and no screen warns of it. After a restart from Europe/London to America/New_York, the votes at 14:00 were at 09:00, and an absence of whole days ran from 19:00 on the day before. That's what an owner would get by setting TZ late, after starting in a container's UTC.
