@@ -2,7 +2,7 @@
 import calls { CallError, Edit, Seen }
 import test_tabs { BrowserTab, css }
 import time
-import server/scenarios { TestClient, wait }
+import server/scenarios { TestClient, move_clock, wait }
 import ../share/sides { Side }
 import ./absences { AbsenceDetails, Comeback }
 import ./account { UserName }
@@ -33,6 +33,9 @@ pub fn march(day: Int) -> time.Date { time.Date.of(2027, 3, day) else panic("no 
 pub fn o_clock(hour: Int) -> time.TimeOfDay {
   time.TimeOfDay.of(hour, 0, 0) else panic("no such hour")
 }
+
+// Moves the server's clock to a time such as "2027-01-09T09:00:00Z".
+pub fn set_clock(to: Str) { move_clock((time.parse(to) else panic("no such time")) - Clock.now()) }
 
 // A vote on that day of March, whose cutoff is 24 hours before it.
 pub fn vote_on(title: Str, day: Int, hour: Int = 14) -> VoteDetails {
