@@ -4,7 +4,7 @@ import test_tabs { BrowserTab, css }
 import time
 import server/scenarios { TestClient }
 import ./absences { AbsenceDetails }
-import ./house { Person, ask, asked, clerk, counts, member, o_clock, set_clock }
+import ./house { Person, ask, asked, away, clerk, counts, march, member, o_clock, set_clock }
 import ./main { play }
 import ./spans { Span }
 import ./votes { VoteDetails }
@@ -64,5 +64,58 @@ test "a new absence's last day follows the first until the member enters one" {
     tab.type("First day", "2027-04-03")
     tab.click("Add absence")
     expect saved_days(ann) == ["2027-04-03 to 2027-04-10"]
+  })
+}
+
+// There are few days, so that entries often tie or cross.
+type DayOfMarch = Int where 3 <= it <= 6
+type Entry = first(DayOfMarch) | last(DayOfMarch) | clear_first | clear_last
+
+fn field_text(number: Int?) -> Text { number.map(it => "{march(it)}") else "" }
+
+test "whatever is typed, the form shows and saves the days that the member chose" (
+  entries: [Entry; 8],
+) {
+  play(() => {
+    (ann, is_new) = (member("Ann", :government), each(true, false))
+    var first: Int? = none, last: Int? = none, has_chosen_last = not is_new
+    if not is_new {
+      away(ann, 4, 5)
+      first = 4
+      last = 5
+    }
+
+    before = saved_days(ann)
+    tab = ann.client.open_tab("/absences")
+    tab.click(if is_new { "Enter an absence" } else { "Edit Thu, Mar 4 – Fri, Mar 5" })
+    for entry in entries {
+      match entry {
+        :first(number) => first = number
+        :clear_first => first = none
+        :last(number) => last = number
+        :clear_last if last is none => continue
+        :clear_last => last = none
+      }
+
+      if entry is :last(_) | :clear_last {
+        tab.type("Last day", field_text(last))
+        has_chosen_last = true
+      } else {
+        tab.type("First day", field_text(first))
+        if not has_chosen_last and first is not none { last = first }
+      }
+
+      expect tab.value("First day") == field_text(first)
+      expect tab.value("Last day") == field_text(last)
+    }
+
+    tab.click(if is_new { "Add absence" } else { "Save" })
+    (some(from), some(to)) = (first, last) else {
+      expect saved_days(ann) == before
+      return
+    }
+
+    expect tab.is_visible("An absence has to end after it begins.") == (to < from)
+    expect saved_days(ann) == if to < from { before } else { ["{march(from)} to {march(to)}"] }
   })
 }

@@ -23,3 +23,13 @@ test "any span is either refused or can be read back" (span: Span) {
   absence = span.to_absence("ann", london()) catch _ { return }
   expect Span.of(absence, london()).to_absence("ann", london()) == absence
 }
+
+// In Nuuk, the clocks skip the last hour of March 27.
+test "a first day that's after the last is refused, whatever the times" {
+  house = tzdata.load(each("Europe/London", "America/Nuuk")) else panic("it's a zone")
+  times = [none, time.TimeOfDay.of(0, 0, 0), time.TimeOfDay.of(23, 30, 0)]
+  last = each(26..=28)
+  span = Span { ..days(last + 1, last), leaves: each(times), returns: each(times) }
+  expect span.to_absence("ann", house) fails e
+    and e.message == "An absence has to end after it begins."
+}
