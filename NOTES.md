@@ -42,10 +42,14 @@ A favor is a pair in which a member who could attend, the helper, stays away for
 16. "I'm back" cancels no pair that its confirmation didn't list.
 17. It's one change. Either all of it is saved, or none is and the member is told why.
 
+### Days and times
+18. An absence is saved with the days that the member chose.
+
 ## Other rules that a user would notice
 - Every date and time is the House's, wherever the reader is.
 - The margin is the Government's votes less the Opposition's, if everyone who is neither away nor paired votes with their side. An invited member counts from when they're given a seat.
 - An absence covers whole days, unless it has a time of leaving or of return. A vote at the very time of leaving is missed, and one at the time of return isn't.
+- In a new absence, the last day follows the first until the member enters or clears it. After that, and in a saved absence, only the member changes it. A first day that's after the last is refused.
 - A reason is optional, and its form says that clerks can read it.
 - A member's absences can't overlap, and one that's entered or changed can't have ended already.
 - A member can keep 2,000 absences, counting those that have ended, and then has to remove one to enter another.

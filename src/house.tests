@@ -35,7 +35,9 @@ pub fn o_clock(hour: Int) -> time.TimeOfDay {
 }
 
 // Moves the server's clock to a time such as "2027-01-09T09:00:00Z".
-pub fn set_clock(to: Str) { move_clock((time.parse(to) else panic("no such time")) - Clock.now()) }
+pub fn set_clock(to: Str) {
+  move_clock((time.parse(to) else panic("no such time")) - Clock.now())
+}
 
 // A vote on that day of March, whose cutoff is 24 hours before it.
 pub fn vote_on(title: Str, day: Int, hour: Int = 14) -> VoteDetails {

@@ -25,7 +25,11 @@ pub fn Span.to_absence(self, member_id: Str, house: Zone) -> Absence {
       house.start_of_day(@last_day.plus_days(1) else fail calls.invalid("That's too far ahead."))
   }
 
-  if until <= from { fail calls.invalid("An absence has to end after it begins.") }
+  // The days are compared too, since a time that the clocks skip can move on into the next day.
+  if @last_day < @first_day or until <= from {
+    fail calls.invalid("An absence has to end after it begins.")
+  }
+
   Absence { member_id, from, until }
 }
 

@@ -1,7 +1,6 @@
 // How a member enters an absence, and changes it.
 import editing { Draft }
 import icons { Icon }
-import time
 import widgets/dialog
 import ../../src/absences { AbsenceDetails, OwnAbsence }
 import ./layout { Field }
@@ -28,7 +27,7 @@ view NewAbsenceDialog(on.close) {
       }
     >
       <h2>"When will you be away?"</h2>
-      <AbsenceFields absence={edit @draft}/>
+      <AbsenceFields absence={edit @draft} is_new={true}/>
       <footer>
         <button class="primary">"Add absence"</button>
         <button type="button" on.click={on.close()}>"Cancel"</button>
@@ -50,7 +49,7 @@ pub view EditAbsenceDialog(absence: OwnAbsence, on.close) {
       }
     >
       <h2>"Edit your absence"</h2>
-      <AbsenceFields absence={edit @draft}/>
+      <AbsenceFields absence={edit @draft} is_new={false}/>
       <footer>
         <button class="primary">"Save"</button>
         <button type="button" on.click={on.close()}>"Cancel"</button>
@@ -59,20 +58,16 @@ pub view EditAbsenceDialog(absence: OwnAbsence, on.close) {
   </dialog.Dialog>
 }
 
-view AbsenceFields(edit absence: Draft<AbsenceDetails>) {
+view AbsenceFields(edit absence: Draft<AbsenceDetails>, is_new: Bool) {
   live missed = Server.absences.titles_missed(@absence.span.value())
-  var filled_in: time.Date? = none
+  var is_last_day_chosen = not is_new
 
-  // Most absences last a day, so the last day follows the first until the member chooses a later
-  // one.
+  // Most absences last a day, so the last day follows the first until the member chooses one. The
+  // dates can't tell whether they have, since one that's being typed passes through others.
   fn follow_first_day() {
-    first = @absence.span.first_day.value() else return
-    if @absence.span.last_day.value() is some(last) and last >= first and last != @filled_in {
-      return
+    if not @is_last_day_chosen and @absence.span.first_day.value() is some(first) {
+      @absence.span.last_day.set(first)
     }
-
-    @filled_in = first
-    @absence.span.last_day.set(first)
   }
 
   <div class="field-pair">
@@ -84,7 +79,13 @@ view AbsenceFields(edit absence: Draft<AbsenceDetails>) {
       required
       autofocus
     />
-    <Field label="Last day" type="date" value={edit @absence.span.last_day} required/>
+    <Field
+      label="Last day"
+      type="date"
+      value={edit @absence.span.last_day}
+      on.input={@is_last_day_chosen = true}
+      required
+    />
     <Field label="Leaving at (optional)" type="time" value={edit @absence.span.leaves}/>
     <Field label="Back at (optional)" type="time" value={edit @absence.span.returns}/>
   </div>
