@@ -1,7 +1,7 @@
 # Notes
 
 ## Open questions
-- **What should "I'm back" do about a pair whose cutoff has passed?** The ticket has it cancel every pair that depended on the absence, but SPEC.md and rule 5 say that nobody cancels alone from the cutoff on. The rule is kept: nothing is saved, and the member is told whom to ask for a release. Until they're released or that vote is held, the forecast still counts them as away for the later votes too, unless they cancel those pairs and shorten the absence by hand.
+None.
 
 ## Rules that always hold
 
