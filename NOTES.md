@@ -52,8 +52,9 @@ A favor is a pair in which a member who could attend, the helper, stays away for
 - In a new absence, the last day follows the first until the member enters or clears it. After that, and in a saved absence, only the member changes it. A first day that's after the last is refused.
 - A reason is optional, and its form says that clerks can read it.
 - A member's absences can't overlap, and one that's entered or changed can't have ended already.
+- If an absence overlaps only ones that have ended, its refusal says so, and gives the day and the first whole minute at which the member can leave after them. Any other overlap is refused with the advice to edit the absence that's in the way.
 - A member can keep 2,000 absences, counting those that have ended, and then has to remove one to enter another.
-- An absence has an "I'm back" button from just after it begins until it ends. That ends it at the very moment of confirming, and keeps its reason. The time is shown to the minute, so the next absence can leave from the minute after.
+- An absence has an "I'm back" button from just after it begins until it ends. That ends it at the very moment of confirming, and keeps its reason. The time is shown to the minute, so the next absence can leave from the minute after, except as the clocks go back (README.md).
 - "I'm back" cancels the member's pairs on the votes to come within that absence, except for the favors that they're doing. Their offers and requests on those votes end for good, as do the offers made to them.
 - Its confirmation lists those pairs as they were when the button was pressed, each with its vote's title and time, and the partner. Nothing is saved if that list has changed since, even by getting shorter.
 - "I'm back" is refused if one of those pairs is past its cutoff, unless the partner has asked to be released from it. Then both have agreed, so the confirmation says that it releases them, and so do the news and the history.

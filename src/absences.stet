@@ -8,6 +8,7 @@ import ./access { Member }
 import ./account
 import ./attendance
 import ./history
+import ./house_time
 import ./pairing
 import ./spans { Span }
 import ./state { Absence, Happening, Note, Pair, Part, Reason, State, Vote, max_absences }
@@ -273,12 +274,12 @@ fn save(
 ) -> Absence {
   absence = details.span.to_absence(me.id, house)
   if absence.until <= tx.now { fail calls.invalid("Those dates have already passed.") }
-  overlaps = access.own_absences(db, me).any(((other_id, other)) => {
+  overlapped = access.own_absences(db, me).filter(((other_id, other)) => {
     other_id != id and other.from < absence.until and absence.from < other.until
   })
 
-  if overlaps {
-    fail calls.invalid("You're already away for some of that time. Edit that absence instead.")
+  if overlapped.map(((_, other)) => other.until).max() is some(last_end) {
+    fail already_away(last_end, tx.now, house)
   }
 
   prove every other_id: Text {
@@ -290,6 +291,16 @@ fn save(
   db.absences.put(id, absence)
   db.reasons.put((me.id, id), Private(me.id, Reason { text: details.reason }))
   absence
+}
+
+// `until` is when the last of the absences in the way ends. One that has ended has no Edit button.
+fn already_away(until: Moment, now: Moment, house: Zone) -> calls.CallError {
+  if now < until {
+    return calls.invalid("You're already away for some of that time. Edit that absence instead.")
+  }
+
+  earliest = house.format("%H:%M on %B %-d, %Y", house_time.first_minute_from(house, until))
+  calls.invalid("That overlaps an absence that has already ended. You can leave from {earliest}.")
 }
 
 spec fn is_away_when_paired(db: State, member_id: Str, now: Moment) -> Bool {

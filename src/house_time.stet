@@ -11,6 +11,17 @@ pub fn moment(house: Zone, date: time.Date, of_day: time.TimeOfDay) -> Moment {
   }
 }
 
+// The first whole minute that isn't before `at`, and that someone could enter. They can't enter the
+// second of a time that comes twice.
+pub fn first_minute_from(house: Zone, at: Moment) -> Moment {
+  var minute = at.round_up(1m)
+  while house.to_moment(house.to_local(minute)) is :ambiguous(first, _) and first < minute {
+    minute += 1m
+  }
+
+  minute
+}
+
 pub fn day_of(house: Zone, at: Moment) -> Day {
   date = house.to_local(at).date
   from = house.start_of_day(date)
