@@ -1,9 +1,16 @@
 // The two searches by name: for an opponent to pair with, and for a request to take.
 import test_tabs { BrowserTab, css }
+import text_search
+import zone { Zone }
+import server/backend { fake_user }
 import server/scenarios { TestClient, wait }
 import ../share/sides { Side }
+import ./attendance { hour, small_house }
+import ./favors
 import ./house { Person, ask, away, clerk, member, rename, vote_on }
 import ./main { play }
+import ./offers
+import ./state { Absence, Request, State, UserName }
 import ./votes
 
 // `member` makes an address from the name, so that can't have spaces.
@@ -57,4 +64,72 @@ test "extra spaces hide nobody from either search" with scenarios, test_tabs {
       expect tab.texts(css(".request h3")) == found
     }
   })
+}
+
+// ## Drawn names
+
+// What names and searches are made of. `plain` is what a search has to take each for.
+table Piece   | typed: Str | plain: Str {
+  al          | "Al"       | "al"
+  sal         | "SAL"      | "sal"
+  e_acute     | "é"        | "e"
+  accent      | "\u{301}"  | ""
+  space       | " "        | " "
+  two_spaces  | "  "       | " "
+  fixed_space | "\u{a0}"   | " "
+  tab         | "\t"       | " "
+}
+
+type Spelling = List<Piece> where it.size <= 5
+
+fn spelled(pieces: [Piece]) -> Text { pieces.map(it => it.typed).join("") }
+fn plain(pieces: [Piece]) -> Text { pieces.map(it => it.plain).join("").words().list().join(" ") }
+
+// Ann could pair with everyone who has one of these names, or take their request, and both lists
+// rank them in this order. Each has two namesakes whom she mustn't be shown: an opponent who isn't
+// away, and a colleague who is.
+fn house_of(names: [Text]) -> State {
+  var db = State { votes: small_house().votes }
+  db.seats.put("ann", :government)
+  db.absences.put("ann", Absence { member_id: "ann", from: hour(0), until: hour(16) })
+  for rank, name in names {
+    seats: List<(Text, Side)> = [
+      ("{rank}", :opposition),
+      ("present {rank}", :opposition),
+      ("colleague {rank}", :government),
+    ]
+    for (id, side) in seats {
+      db.seats.put(id, side)
+      db.names.put(id, UserName(name))
+      if id.starts_with("present") { continue }
+      db.absences.put(id, Absence { member_id: id, from: hour(1 + rank), until: hour(31) })
+      db.requests.put(("{16 + rank}", id), Request { side })
+    }
+  }
+
+  db
+}
+
+// The ranks of those whom a search lists, and how many it found. Both searches have to agree.
+fn found_by(db: State, typed: Str) -> (List<Int>, Int) {
+  (ann, utc) = (fake_user("ann"), Zone.new_utc())
+  proposals = offers.list(ann, db, hour(0), utc, typed)
+  requests = favors.list(ann, db, hour(0), utc, typed)
+  ids = proposals.suggested.map(it => copy it.opponent_id)
+  expect requests.listed.map(it => copy it.opponent_id) == ids
+  expect requests.count == proposals.suggested_count
+  (ids.map(id => id.to_int() else panic("she was shown {id}")), requests.count)
+}
+
+test "a search finds exactly those whose names have it, however either is spaced" (
+  drawn: [Spelling; 6],
+  wanted: Spelling,
+) {
+  names = drawn.filter(it => not spelled(it).is_blank())
+  (ranks, count) = found_by(house_of(names.map(it => spelled(it))), spelled(wanted))
+  expect count == ranks.size
+  for rank, name in names {
+    expect ranks.has(rank) == plain(name).contains(plain(wanted))
+    if text_search.contains(spelled(name), spelled(wanted)) { expect ranks.has(rank) }
+  }
 }
