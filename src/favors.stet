@@ -1,7 +1,6 @@
 // How a member asks the other side for a favor: that an opponent who could attend stays away too.
 // Whoever takes the request is paired with them at once.
 import calls { Seen }
-import text_search
 import unicode
 import zone { Zone }
 import server/backend { Now, ServerZone, Tx, User }
@@ -9,6 +8,7 @@ import ./access
 import ./account
 import ./favor_counts
 import ./house_time
+import ./names
 import ./offers
 import ./offers { Proposal }
 import ./state { Favor, Request, State, Vote }
@@ -49,10 +49,10 @@ export query list(
 
   me = access.member(db, user)
   balances = favor_counts.balances(db, me, now)
-  askers = access.askers(db, me, now)
+  ranked = access.askers(db, me, now)
     .map((id, soonest) => Asker { id, name: account.name_of(db, id), soonest })
-    .filter(it => text_search.contains(it.name, search))
     .sorted_by(it => (-(balances.get(it.id)?.owed() else 0), it.soonest, unicode.name_key(it.name)))
+  askers = names.search(ranked, search, it => copy it.name)
   OpenRequests {
     listed: askers[..min(askers.size, max_listed)].map(it => Proposal {
       opponent_id: it.id,

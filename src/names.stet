@@ -1,6 +1,8 @@
 // People's names. A name is all that a member is shown of an opponent, so no change may give two
 // seated members the same one.
 import calls
+import text_search
+import unicode
 import ./account
 import ./state { State, UserName, name_key }
 
@@ -39,3 +41,14 @@ pub fn namesakes(db: State) -> Set<Text> {
 
   Set.of(ids_by_key.values().filter(ids => ids.size > 1).flat_map(ids => copy ids))
 }
+
+// ## Searching
+
+// Returns the people whose names have what was typed, in the order that they're given.
+pub fn search<T: Copy>(people: [T], typed: Str, name_of: fn(T) -> Text) -> List<T> {
+  wanted = searchable(typed)
+  people.filter(it => searchable(name_of(it)).contains(wanted))
+}
+
+// It's without capitals, accents or extra spaces. Spaces go last, since a stray accent can part two.
+fn searchable(text: Str) -> Text { unicode.words(text_search.fold(text)).join(" ") }

@@ -1,7 +1,6 @@
 // How two members come to a pair. The app suggests opponents, one member offers, and the other
 // accepts.
 import calls { Seen }
-import text_search
 import unicode
 import zone { Zone }
 import server/backend { Now, ServerZone, Tx, User }
@@ -9,6 +8,7 @@ import ./access
 import ./access { Member }
 import ./account
 import ./history
+import ./names
 import ./pairing
 import ./state { Favor, Offer, OfferKey, Pair, RequestKey, State }
 import ./votes
@@ -42,8 +42,7 @@ export query list(
   search: Text = "",
 ) -> Proposals {
   me = access.member(db, user)
-  suggested =
-    ranked(db, me, :suggested, now, house).filter(it => text_search.contains(it.opponent, search))
+  suggested = names.search(ranked(db, me, :suggested, now, house), search, it => copy it.opponent)
   Proposals {
     received: ranked(db, me, :received, now, house),
     sent: ranked(db, me, :sent, now, house),

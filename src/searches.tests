@@ -66,6 +66,14 @@ test "extra spaces hide nobody from either search" with scenarios, test_tabs {
   })
 }
 
+test "a search of spaces alone isn't taken for a name" with scenarios, test_tabs {
+  play(() => {
+    (_, ann) = (four_votes(), member("Ann", :government))
+    away(ann, 2, 2)
+    expect ann.client.open_tab("/pairs?search=%20").has_text(css("main"), "nobody else to ask yet")
+  })
+}
+
 // ## Drawn names
 
 // What names and searches are made of. `plain` is what a search has to take each for.

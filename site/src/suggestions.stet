@@ -27,7 +27,7 @@ pub view Suggestions(proposals: Proposals, edit search: Text, unpaired: Int) {
     }
     if unpaired == 0 {
       <p class="muted">"You don't need another partner."</p>
-    } else if @best.is_empty() and not @search.is_empty() {
+    } else if @best.is_empty() and not @search.is_blank() {
       <p class="muted">"Nobody of that name can be offered a pair."</p>
     } else if @best.is_empty() {
       <p class="muted">
