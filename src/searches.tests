@@ -74,6 +74,39 @@ test "a search of spaces alone isn't taken for a name" with scenarios, test_tabs
   })
 }
 
+test "a short name comes first in both searches, ahead of twelve that contain it"
+    with scenarios, test_tabs {
+  play(() => {
+    (office, al) = (four_votes(), member("Al", :government))
+    (bo, ben) = (member("Bo", :opposition), member("Ben", :opposition))
+    away(bo, 2, 4)
+    away(al, 4, 4)
+    ask(al, ["Schools"])
+    sallys = "A B C D E F G H I J K L".words().list().map(initial => "Sally {initial}")
+    for name in sallys {
+      sally = named(office, name, :government)
+      away(sally, 2, 4)
+      ask(sally, ["Roads"])
+    }
+
+    (bos, bens) = (bo.client.open_tab("/pairs"), ben.client.open_tab("/pairs"))
+    bos.click("Show 9 more")
+    expect bos.texts(css(".suggested h3")) == sallys and bens.texts(css(".request h3")) == sallys
+    al_first: List<Text> = ["Al"] + sallys[..11]
+    for typed in ["Al", "al "] {
+      search(bos, "Find an opponent", typed)
+      expect bos.texts(css(".suggested h3")) == al_first
+      expect bos.is_visible("These are the best 12 of 13. Find any other by name.")
+      search(bens, "Find a request", typed)
+      expect bens.texts(css(".request h3")) == al_first
+      expect bens.is_visible("These are the first 12 of 13. Find any other by name.")
+    }
+
+    bos.click("Offer to pair with Al")
+    expect bos.texts(css(".sent h3")) == ["Al"]
+  })
+}
+
 // ## Drawn names
 
 // What names and searches are made of. `plain` is what a search has to take each for.
