@@ -1,6 +1,7 @@
 // The two searches by name: for an opponent to pair with, and for a request to take.
 import test_tabs { BrowserTab, css }
 import text_search
+import unicode
 import zone { Zone }
 import server/backend { fake_user }
 import server/scenarios { TestClient, wait }
@@ -10,7 +11,7 @@ import ./favors
 import ./house { Person, ask, away, clerk, member, rename, vote_on }
 import ./main { play }
 import ./offers
-import ./state { Absence, Request, State, UserName }
+import ./state { Absence, Request, State, UserName, name_key }
 import ./votes
 
 // `member` makes an address from the name, so that can't have spaces.
@@ -173,4 +174,38 @@ test "a search finds exactly those whose names have it, however either is spaced
     expect ranks.has(rank) == plain(name).contains(plain(wanted))
     if text_search.contains(spelled(name), spelled(wanted)) { expect ranks.has(rank) }
   }
+}
+
+type Rank = Int where 0 <= it < 15
+
+// Every name has one stem, so that a search for it finds more than are listed.
+test "anyone's whole name puts them first, and the rest keep their order" (
+  stem: Spelling,
+  additions: [(Piece?, Piece?); 15],
+  chosen: Rank,
+) {
+  if spelled(stem).is_blank() { return }
+  names = additions.map(((before, after)) => {
+    [before].filter_map(it => it) + stem + [after].filter_map(it => it)
+  })
+
+  typed = " {unicode.upper(spelled(names[chosen]))}  "
+  ranks = List.filled_by(names.size, rank => Int(rank))
+  same = ranks.filter(rank => name_key(spelled(names[rank])) == name_key(typed))
+  rest =
+    ranks.filter(rank => not same.has(rank) and plain(names[rank]).contains(plain(names[chosen])))
+  expected = same + rest
+  (listed, count) = found_by(house_of(names.map(it => spelled(it))), typed)
+  expect same.has(chosen) and count == expected.size
+  expect listed == expected[..min(count, 12)]
+}
+
+// text_search doesn't know that these are the same: a rare capital, and Korean typed in parts.
+test "a whole name is found in any spelling that counts as the same name" {
+  (name, typed) = each(("Ɫa", "ɫa"), ("한", "\u{1112}\u{1161}\u{11ab}"))
+  expect found_by(house_of(["Bo", name]), typed).0 == [1]
+}
+
+test "a name that differs by an accent is found, but doesn't come first" {
+  expect found_by(house_of(["Renée", "René", "Rene"]), "rene").0 == [2, 0, 1]
 }
