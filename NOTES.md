@@ -45,6 +45,9 @@ A favor is a pair in which a member who could attend, the helper, stays away for
 ### Days and times
 18. An absence is saved with the days that the member chose.
 
+### Searches
+19. A member can find, by their whole name, any opponent whom they could pair with or help, and no search shows anyone else.
+
 ## Other rules that a user would notice
 - Every date and time is the House's, wherever the reader is.
 - The margin is the Government's votes less the Opposition's, if everyone who is neither away nor paired votes with their side. An invited member counts from when they're given a seat.
@@ -59,7 +62,7 @@ A favor is a pair in which a member who could attend, the helper, stays away for
 - Its confirmation lists those pairs as they were when the button was pressed, each with its vote's title and time, and the partner. Nothing is saved if that list has changed since, even by getting shorter.
 - "I'm back" is refused if one of those pairs is past its cutoff, unless the partner has asked to be released from it. Then both have agreed, so the confirmation says that it releases them, and so do the news and the history.
 - Suggestions are ranked by how many votes the two could still pair on, and then by name. The best 12 are listed, and any other can be found by name.
-- The searches for an opponent and for a request find any part of a name. They ignore capitals, accents, spaces at either end and how many part the words, so spaces alone list everyone.
+- The searches for an opponent and for a request find any part of a name. They ignore capitals, accents, spaces at either end and how many part the words, so spaces alone list everyone. Anyone whose whole name is the same as the search comes first, and the rest keep their order.
 - Suggestions show who is away. So a member who enters a long absence that they don't mean learns which unpaired opponents will miss each vote, but never why. They can remove that absence at once, and it leaves no record for the clerks.
 - A member can ask for a favor on a vote whether or not they have suggestions or offers on it, and can take the request back on any of its votes. Neither is news, or goes into the history.
 - A request stays open when its vote moves, even to another day, or its cutoff passes, and its card says so.

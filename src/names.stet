@@ -44,10 +44,16 @@ pub fn namesakes(db: State) -> Set<Text> {
 
 // ## Searching
 
-// Returns the people whose names have what was typed, in the order that they're given.
+// Returns the people whose names have what was typed. Only the first few are listed, so anyone whose
+// whole name it is comes first. The rest keep their order.
 pub fn search<T: Copy>(people: [T], typed: Str, name_of: fn(T) -> Text) -> List<T> {
-  wanted = searchable(typed)
-  people.filter(it => searchable(name_of(it)).contains(wanted))
+  (key, wanted) = (name_key(typed), searchable(typed))
+  whole = people.filter(it => name_key(name_of(it)) == key)
+  partial = people.filter(it => {
+    searchable(name_of(it)).contains(wanted) and name_key(name_of(it)) != key
+  })
+
+  whole + partial
 }
 
 // It's without capitals, accents or extra spaces. Spaces go last, since a stray accent can part two.
