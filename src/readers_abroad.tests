@@ -3,26 +3,16 @@ import test_tabs { BrowserTab, css, open_blank_tab }
 import time
 import server/scenarios
 import ./absences { AbsenceDetails }
-import ./account { sign_in_by_form }
-import ./house { accept, clerk, listed_vote, member, o_clock, offer, set_clock }
+import ./account { sign_in_by_form, signed_in }
+import ./house { accept, busy_week, clerk, listed_vote, member, o_clock, offer, set_clock }
 import ./main { play_in }
 import ./spans { Span }
 import ./votes { VoteDetails }
 
 with scenarios, test_tabs
 
-const london = "GMT0BST,M3.5.0/1,M10.5.0"
-
-fn tab_in(time_zone: Str, name: Str) -> BrowserTab {
-  tab = open_blank_tab(browser: "{name} in {time_zone}")
-  tab.set_time_zone(time_zone)
-  tab.visit("/")
-  sign_in_by_form(tab, name, "a-password")
-  tab
-}
-
 test "pointing at news gives the House's time, as the vote's history does" {
-  play_in(london, () => {
+  play_in("GMT0BST,M3.5.0/1,M10.5.0", () => {
     set_clock("2027-01-09T09:00:00Z")
     (office, amy, bo) = (clerk(), member("Amy", :government), member("Bo", :opposition))
     date = time.Date.of(2027, 1, 12) else panic("it's a date")
@@ -33,7 +23,10 @@ test "pointing at news gives the House's time, as the vote's history does" {
     set_clock("2027-01-09T09:19:00Z")
     accept(bo, amy, ["Roads"])
 
-    tab = tab_in("Pacific/Honolulu", "amy")
+    tab = open_blank_tab()
+    tab.set_time_zone("Pacific/Honolulu")
+    tab.visit("/pairs")
+    sign_in_by_form(tab, "amy", "a-password")
     expect tab.attribute(css(".news time"), "title") == "Sat, Jan 9, 09:19"
     for hers in ["Jan 8", "11:19"] {
       expect not tab.screen().contains(hers) and tab.count(css("[title*='{hers}']")) == 0
@@ -42,4 +35,46 @@ test "pointing at news gives the House's time, as the vote's history does" {
     history = office.open_tab("/votes/{listed_vote(office, "Roads").id}")
     expect history.has_text(css("main"), "Sat, Jan 9, 09:19")
   })
+}
+
+// The reader stays in UTC and the House moves, so this also finds a time that's left in UTC.
+test "every screen shows the same week alike, however far the House is from the reader" {
+  set_time_limit(2m)
+  at_home = screens_in("UTC0", "2027-03-01T09:00:00Z")
+  expect screens_in("HST10", "2027-03-01T19:00:00Z") == at_home
+  expect screens_in("LINT-14", "2027-02-28T19:00:00Z") == at_home
+}
+
+// `start` is 09:00 on March 1 in that House.
+fn screens_in(house_zone: Str, start: Str) -> List<Text> {
+  var shown = List<Text>()
+  play_in(house_zone, () => {
+    set_clock(start)
+    office = busy_week()
+    (ann, vote) = (signed_in("ann"), "/votes/{listed_vote(office, "Roads").id}")
+    for address in ["/pairs", "/absences", "/votes", "/account"] {
+      shown += shown_by(ann.open_tab(address))
+    }
+
+    for address in ["/forecast", "/unmatched", "/votes", vote, "/register", "/people"] {
+      shown += shown_by(office.open_tab(address))
+    }
+  })
+
+  shown
+}
+
+// The screen's text without its address, and how many tooltips and labels give each hour and day.
+fn shown_by(tab: BrowserTab) -> List<Text> {
+  var shown = tab.screen().lines()[1..].map(line => Text(line))
+  for number in 0..32 {
+    for mention in ["{number}:", "Feb {number}", "Mar {number}"] {
+      hints = ["title", "data-tip", "aria-label"].map(name => "[{name}*='{mention}']")
+      count = tab.count(css(hints.join(", ")))
+      if count > 0 { shown.push("{count} with {mention}") }
+    }
+  }
+
+  tab.close()
+  shown
 }
