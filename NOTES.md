@@ -44,12 +44,12 @@ A favor is a pair in which a member who could attend, the helper, stays away for
 
 ### Days and times
 18. An absence is saved with the days that the member chose.
+19. Every date and time that's shown is the House's, wherever the reader is.
 
 ### Searches
-19. A member can find, by their whole name, any opponent whom they could pair with or help, and no search shows anyone else.
+20. A member can find, by their whole name, any opponent whom they could pair with or help, and no search shows anyone else.
 
 ## Other rules that a user would notice
-- Every date and time is the House's, wherever the reader is.
 - The margin is the Government's votes less the Opposition's, if everyone who is neither away nor paired votes with their side. An invited member counts from when they're given a seat.
 - An absence covers whole days, unless it has a time of leaving or of return. A vote at the very time of leaving is missed, and one at the time of return isn't.
 - In a new absence, the last day follows the first until the member enters or clears it. After that, and in a saved absence, only the member changes it. A first day that's after the last is refused.
@@ -75,7 +75,7 @@ A favor is a pair in which a member who could attend, the helper, stays away for
 - An offer can be for several votes. Accepting some of them declines the rest.
 - An offer ends when it can no longer be accepted, as when either member pairs with someone else. It just leaves both their screens.
 - A member who changes sides, gives up their seat or is disabled loses their pairs on the votes to come. One who has no seat only sees that news if they're seated again.
-- A member is told on their first screen when someone else answers their offer, takes their request, or changes or ends their pair. That isn't mailed.
+- A member is told on their first screen when someone else answers their offer, takes their request, or changes or ends their pair. That isn't mailed. Each piece of news says how long ago it was, and pointing at that gives its day and time.
 - A cutoff is a whole number of hours before its vote, from 0 to 720, and 24 unless the clerk changes it. A pair binds from that very moment.
 - A pair lapses, even after the cutoff, if its vote is withdrawn, stops allowing pairs, or moves to a time when a member who has to be away isn't. A favor also lapses if its vote moves to another day, even one on which both are away. Otherwise a pair stands, under the new cutoff.
 - A clerk can reopen a cutoff that has passed, by postponing the vote or shortening its cutoff. Both members are told of the change, and either can then cancel alone.

@@ -1,13 +1,16 @@
 // What other people have done to a member's pairs and offers, until the member dismisses it.
-import server/backend { User }
+import zone { LocalTime }
+import server/backend { ServerZone, User }
 import ./access
 import ./account
 import ./state { Happening, Part, State }
 
 // The notices that one change made about one partner, and one kind of pair. `id` is the last one's.
+// `at` is only for saying how long ago that was, and `house_time` is what's shown.
 pub data NewsItem {
   key id: Text,
   at: Moment,
+  house_time: LocalTime,
   what: Happening,
   partner: Text,
   part: Part?,
@@ -15,7 +18,7 @@ pub data NewsItem {
 }
 
 // Newest first.
-export query list(user: User, db: State) -> List<NewsItem> {
+export query list(user: User, db: State, house: ServerZone) -> List<NewsItem> {
   var items = List<NewsItem>()
   for (id, notice) in access.own_notices(db, access.member(db, user)) {
     partner = account.name_of(db, notice.partner_id)
@@ -30,6 +33,7 @@ export query list(user: User, db: State) -> List<NewsItem> {
     items.push(NewsItem {
       id,
       at: notice.at,
+      house_time: house.to_local(notice.at),
       what: notice.what,
       partner,
       part: notice.part,

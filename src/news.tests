@@ -77,6 +77,21 @@ test "dismissing the news leaves what the member hadn't seen" with test_tabs {
   })
 }
 
+test "news says how long ago it was, and keeps up with the clock" with test_tabs {
+  play(() => {
+    (_, ann, bo) = sitting_week()
+    tab = ann.client.open_tab("/pairs")
+    wait(3m)
+    pair_up(ann, bo, ["Roads"])
+    wait(5s)
+    expect tab.texts(css(".news time")) == ["now"]
+    wait(150s)
+    bo.client.send(Server.pairs.cancel(first_pair(bo)))
+    wait(5s)
+    expect tab.texts(css(".news time")) == ["now", "2 minutes ago"]
+  })
+}
+
 test "news says which pairs are favors, and whose" with test_tabs {
   play(() => {
     week = favor_week()

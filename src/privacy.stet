@@ -107,7 +107,7 @@ fn same_for_member(
     :own_requests => same_on_both(db, other, it => favors.mine(user, it, now, house))
     :open_requests(search) =>
       same_on_both(db, other, it => favors.list(user, it, now, house, search))
-    :news => same_on_both(db, other, it => news.list(user, it))
+    :news => same_on_both(db, other, it => news.list(user, it, house))
     :offers(search) => same_on_both(db, other, it => offers.list(user, it, now, house, search))
     :pairs => same_on_both(db, other, it => pairs.mine(user, it, now, house))
     :votes(are_held) => same_on_both(db, other, it => votes.list(user, it, now, house, are_held))

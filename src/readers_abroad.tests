@@ -8,6 +8,8 @@ import ./house { accept, busy_week, clerk, listed_vote, member, o_clock, offer, 
 import ./main { play_in }
 import ./spans { Span }
 import ./votes { VoteDetails }
+import ./report
+import ./news
 
 with scenarios, test_tabs
 
@@ -32,8 +34,8 @@ test "pointing at news gives the House's time, as the vote's history does" {
       expect not tab.screen().contains(hers) and tab.count(css("[title*='{hers}']")) == 0
     }
 
-    history = office.open_tab("/votes/{listed_vote(office, "Roads").id}")
-    expect history.has_text(css("main"), "Sat, Jan 9, 09:19")
+    history = office.send(Server.report.on_vote(listed_vote(office, "Roads").id)).history
+    expect history.map(it => it.at) == amy.client.send(Server.news.list()).map(it => it.house_time)
   })
 }
 

@@ -1,9 +1,20 @@
 // Tells a member what other people have done to their pairs and offers.
 import locale
-import widgets/relative_time { RelativeTime }
 import ../../src/news { NewsItem }
+import ./dates
 
 pub view NewsPanel(items: List<NewsItem>) {
+  var now = Clock.now()
+
+  task keep_time {
+    run while not items.is_empty()
+
+    loop {
+      @now = Clock.now()
+      await sleep(15s)
+    }
+  }
+
   newest = items.first() else return
 
   <aside class="card news" aria-label="News">
@@ -17,7 +28,11 @@ pub view NewsPanel(items: List<NewsItem>) {
       for item in items {
         <li class.setback={is_setback(item)}>
           <span>{sentence(item)}</span>
-          <RelativeTime at={item.at} is_past={true}/>
+          // widgets/relative_time would give the reader's time as the title. A device's clock can
+          // be behind the server's, and news is never in the future.
+          <time datetime="{item.at}" title={dates.moment(item.house_time)}>
+            {locale.relative_time(item.at, max(@now, item.at))}
+          </time>
         </li>
       }
     </ul>
