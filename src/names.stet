@@ -44,9 +44,16 @@ pub fn namesakes(db: State) -> Set<Text> {
 
 // ## Searching
 
-// Returns the people whose names have what was typed. Only the first few are listed, so anyone whose
-// whole name it is comes first. The rest keep their order.
+// Returns the people whose names have what was typed. Only the first few are listed, so anyone
+// whose whole name it is comes first. The rest keep their order.
 pub fn search<T: Copy>(people: [T], typed: Str, name_of: fn(T) -> Text) -> List<T> {
+  claim every person in result { people.has(person) }
+  claim every person in people {
+    if name_key(name_of(person)) == name_key(typed) {
+      result.has(person) and name_key(name_of(result[0])) == name_key(typed)
+    }
+  }
+
   (key, wanted) = (name_key(typed), searchable(typed))
   whole = people.filter(it => name_key(name_of(it)) == key)
   partial = people.filter(it => {
@@ -56,5 +63,5 @@ pub fn search<T: Copy>(people: [T], typed: Str, name_of: fn(T) -> Text) -> List<
   whole + partial
 }
 
-// It's without capitals, accents or extra spaces. Spaces go last, since a stray accent can part two.
+// Drops capitals and accents, and only then extra spaces, since a stray accent can part two spaces.
 fn searchable(text: Str) -> Text { unicode.words(text_search.fold(text)).join(" ") }

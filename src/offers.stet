@@ -41,6 +41,10 @@ export query list(
   house: ServerZone,
   search: Text = "",
 ) -> Proposals {
+  claim if succeeds {
+    every it in result.suggested { is_possible(db, user.id, it, now) }
+  }
+
   me = access.member(db, user)
   suggested = names.search(ranked(db, me, :suggested, now, house), search, it => copy it.opponent)
   Proposals {
@@ -154,6 +158,8 @@ fn proposal(
   open_votes: [ListedVote],
   now: Moment,
 ) -> Proposal? {
+  claim if result is some(found) { is_possible(db, me.id, found, now) }
+
   shared = open_votes.filter(vote => {
     kind_of(db, me, opponent_id, vote.id) == kind
       and access.can_pair_with(db, me, opponent_id, vote.id, now)
@@ -166,6 +172,12 @@ fn proposal(
 fn kind_of(db: State, me: Member, opponent_id: Str, vote_id: Str) -> Kind {
   if db.offers.has((vote_id, opponent_id, me.id)) { return :received }
   if db.offers.has((vote_id, me.id, opponent_id)) { :sent } else { :suggested }
+}
+
+spec fn is_possible(db: State, member_id: Str, proposed: Proposal, now: Moment) -> Bool {
+  not proposed.votes.is_empty() and every vote in proposed.votes {
+    db.could_pair(member_id, proposed.opponent_id, vote.id, now)
+  }
 }
 
 // ## Acting on one

@@ -432,6 +432,20 @@ pub spec fn State.is_paired(self, member_id: Str, vote_id: Str) -> Bool {
   }
 }
 
+// Whether the two are opponents who will both miss the vote, and could still pair on it.
+pub spec fn State.could_pair(self, one_id: Str, other_id: Str, vote_id: Str, now: Moment) -> Bool {
+  @votes.row(vote_id) is some(vote)
+    and now < vote.at
+    and vote.allows_pairing
+    and @seats.row(one_id) is some(side)
+    and @seats.row(other_id) is some(other_side)
+    and side != other_side
+    and @is_away_at(one_id, vote.at)
+    and @is_away_at(other_id, vote.at)
+    and not @is_paired(one_id, vote_id)
+    and not @is_paired(other_id, vote_id)
+}
+
 // Whether an opponent has an open request on the vote, and the member would attend it unpaired.
 pub spec fn State.could_take(
   self,
