@@ -7,39 +7,11 @@ import server/backend { fake_user }
 import server/saved_state { fake_tx }
 import ./absences { AbsenceDetails, Comeback }
 import ./favors
-import ./house { days }
+import ./house { days, hour, small_house, small_opposition }
 import ./lapses
 import ./offers
 import ./state { Offer, Request }
 import ./votes
-
-const vote_count = 30
-const opponent_ids: List<Text> = ["bo", "ben", "bea"]
-
-pub fn hour(number: Int) -> Moment { Moment.epoch() + 1h * number }
-
-// It's hour 0, and there's a vote on each hour after that. Ann and her opponents will miss them
-// all.
-pub fn small_house() -> State {
-  var db = State {}
-  for number in 1..=vote_count {
-    at = hour(number)
-    db.votes.put("{number}", Vote {
-      title: "Roads",
-      note: "",
-      at,
-      cutoff: at,
-      allows_pairing: true,
-    })
-  }
-
-  for id in opponent_ids + ["ann"] {
-    db.seats.put(id, if id == "ann" { :government } else { :opposition })
-    db.absences.put(id, Absence { member_id: id, from: hour(0), until: hour(vote_count + 1) })
-  }
-
-  db
-}
 
 // Gives the member a thousand more absences, of an hour each.
 fn with_pile(take db: State, member_id: Str, first_hour: Int) -> State {
@@ -68,7 +40,7 @@ fn work_of_listing_requests(db: State) -> Int {
 test "requests on votes that a member will miss don't slow their first screen" {
   var asking = small_house()
   for vote_id in asking.votes.all().keys() {
-    for id in opponent_ids {
+    for id in small_opposition {
       asking.requests.put((vote_id, id), Request { side: :opposition })
     }
   }

@@ -3,37 +3,20 @@ import calls { Seen }
 import test_tabs { BrowserTab, css }
 import server/scenarios { kill, start, wait }
 import ./absences { Comeback }
-import ./favor_counts { favors_of }
 import ./house {
-  FavorWeek, Person, ask, asked, away, clerk, column, counts, listed_vote, march, member, o_clock,
-  offer, pair_up, partners, requests_for, take_up, vote_on,
+  FavorWeek, Person, ask, asked, away, column, counts, favor_week, favors_of, listed_vote, march,
+  news_for, o_clock, offer, pair_up, partners, requests_for, take_up, vote_on,
 }
 import ./main { play }
-import ./news { news_for }
 import ./offers
 import ./unmatched
-import ./votes
 
 with scenarios, test_tabs
 
 // It's Friday the 5th. Roads, Ferries and Schools are from Tuesday to Thursday, and Ann is away
 // from Monday to Wednesday.
-fn begin() -> FavorWeek {
-  wait(96h, jumps: 4)
-  week = FavorWeek {
-    office: clerk(),
-    ann: member("Ann", :government),
-    amy: member("Amy", :government),
-    al: member("Al", :government),
-    bo: member("Bo", :opposition),
-    ben: member("Ben", :opposition),
-  }
-
-  for vote in [vote_on("Roads", 9), vote_on("Ferries", 10), vote_on("Schools", 11)] {
-    _ = week.office.send(Server.votes.add(vote))
-  }
-
-  away(week.ann, 8, 10, "Surgery")
+fn comeback_week() -> FavorWeek {
+  week = favor_week(third_vote: vote_on("Schools", 11), ann_leaves_on: 8)
   expect counts(week.office) == ["Roads 2–2", "Ferries 2–2", "Schools 3–2"]
   week
 }
@@ -72,7 +55,7 @@ fn expect_ann_is_back(week: FavorWeek) {
 
 test "only Ann can end her absence, once it has begun, and it stays ended after a restart" {
   play(() => {
-    week = begin()
+    week = comeback_week()
     FavorWeek { office, ann, amy, .. } = week
     tab = ann.client.open_tab("/absences")
     expect tab.is_visible("Surgery") and not tab.is_visible("I'm back")
@@ -98,7 +81,7 @@ test "only Ann can end her absence, once it has begun, and it stays ended after 
 
 test "a pair and a favor are listed, kept if Ann backs out, and canceled if she confirms" {
   play(() => {
-    week = begin()
+    week = comeback_week()
     FavorWeek { office, ann, bo, ben, .. } = week
     away(bo, 9, 9)
     pair_up(bo, ann, ["Roads"])
@@ -130,7 +113,7 @@ test "a pair and a favor are listed, kept if Ann backs out, and canceled if she 
 
 test "a request and an offer end for good" {
   play(() => {
-    FavorWeek { ann, bo, ben, .. } = begin()
+    FavorWeek { ann, bo, ben, .. } = comeback_week()
     ask(ann, ["Roads"])
     away(bo, 10, 10)
     offer(bo, ann, ["Ferries"])
@@ -150,7 +133,7 @@ test "a request and an offer end for good" {
 
 test "another absence stays as it is, and so does its pair" {
   play(() => {
-    FavorWeek { office, ann, bo, .. } = begin()
+    FavorWeek { office, ann, bo, .. } = comeback_week()
     away(ann, 11, 11, "Check-up")
     away(bo, 10, 11)
     pair_up(bo, ann, ["Ferries", "Schools"])
@@ -167,7 +150,7 @@ test "another absence stays as it is, and so does its pair" {
 
 test "a helper who comes back still does their favor" {
   play(() => {
-    FavorWeek { office, ann, ben, .. } = begin()
+    FavorWeek { office, ann, ben, .. } = comeback_week()
     ask(ann, ["Ferries"])
     take_up(ben, ann, ["Ferries"])
     away(ben, 8, 10)
@@ -184,7 +167,7 @@ test "a helper who comes back still does their favor" {
 
 test "a request that's taken while the confirmation is open stops it" {
   play(() => {
-    FavorWeek { office, ann, ben, .. } = begin()
+    FavorWeek { office, ann, ben, .. } = comeback_week()
     ask(ann, ["Ferries"])
     wait_until(8, 10)
     tab = press(ann)
@@ -205,7 +188,7 @@ test "a request that's taken while the confirmation is open stops it" {
 
 test "a favor on a vote that has been held stays on the register, and counts" {
   play(() => {
-    FavorWeek { office, ann, ben, .. } = begin()
+    FavorWeek { office, ann, ben, .. } = comeback_week()
     ask(ann, ["Roads"])
     take_up(ben, ann, ["Roads"])
     wait_until(9, 16)
@@ -220,7 +203,7 @@ test "a favor on a vote that has been held stays on the register, and counts" {
 
 test "a favor counts even if its helper later enters an absence for the vote" {
   play(() => {
-    FavorWeek { ann, ben, .. } = begin()
+    FavorWeek { ann, ben, .. } = comeback_week()
     ask(ann, ["Roads"])
     take_up(ben, ann, ["Roads"])
     away(ben, 9, 9)

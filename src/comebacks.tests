@@ -8,13 +8,11 @@ import server/backend { fake_user }
 import server/saved_state { fake_tx }
 import server/scenarios { becomes_true, wait }
 import ./absences { Comeback }
-import ./attendance { hour, small_house }
 import ./house {
-  Person, ask, asked, away, come_back, counts, edit_vote, first_pair, listed_vote, member, offer,
-  pair_up, partners, planned_comeback, sitting_week, take_up, vote_on,
+  Person, ask, asked, away, come_back, counts, edit_vote, first_pair, hour, listed_vote, member,
+  news_for, offer, pair_up, partners, planned_comeback, sitting_week, small_house, take_up, vote_on,
 }
 import ./main { play }
-import ./news { news_for }
 import ./offers
 import ./pairs
 import ./report

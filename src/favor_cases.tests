@@ -4,18 +4,17 @@ import test_tabs { BrowserTab, css }
 import time
 import server/scenarios { becomes_true, kill, start, wait }
 import ./absences
-import ./favor_counts { favors_of }
 import ./favors
 import ./house {
-  FavorWeek, Person, ask, asked, away, column, counts, edit_vote, favor_week, first_pair,
-  listed_vote, move_absence, pair_up, partners, remove_absence, request_on, requests_for, take_back,
-  take_up, vote_on,
+  FavorWeek, Person, ask, asked, away, column, counts, edit_vote, favor_week, favors_of, first_pair,
+  listed_vote, move_absence, news_for, pair_up, partners, remove_absence, request_on, requests_for,
+  take_back, take_up, vote_on,
 }
 import ./main { play, play_in }
-import ./news { news_for }
 import ./pairs
 import ./seats
 import ./votes { VoteDetails }
+import ./favor_counts
 
 with scenarios, test_tabs
 

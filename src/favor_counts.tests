@@ -1,19 +1,14 @@
 import test_tabs { css }
 import server/scenarios { wait }
 import ./house {
-  FavorWeek, Person, ask, away, column, favor_week, member, requests_for, take_up, vote_on,
+  FavorWeek, Person, ask, away, column, favor_week, favors_of, member, requests_for, take_up,
+  vote_on,
 }
 import ./main { play }
 import ./seats
 import ./votes
 
 with scenarios
-
-// The member's counts, as in "Bo: 1 done, 0 received".
-pub fn favors_of(person: Person) -> List<Text> {
-  shown = person.client.send(Server.favor_counts.mine())
-  shown.map(it => "{it.name}: {it.done} done, {it.received} received").sorted()
-}
 
 // By Friday the 12th, Ann has had two favors from Bo and done him one, has had one from Bea, and
 // has done Ben two.

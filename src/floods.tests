@@ -4,9 +4,8 @@ import zone { Zone }
 import server/backend { Tx, fake_user }
 import server/saved_state { fake_tx }
 import ./absences { AbsenceDetails }
-import ./attendance { hour, small_house }
 import ./favors
-import ./house { days }
+import ./house { days, hour, small_house }
 import ./offers
 import ./pairs
 import ./state { Absence, Offer, Pair, Request, State }

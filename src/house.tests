@@ -1,4 +1,5 @@
-// What the scenes share. Each begins on Monday, March 1, 2027, just after 09:00.
+// What the tests of the House share. Each scene begins on Monday, March 1, 2027, just after 09:00.
+// Starting the server is in main.tests, and accounts are in account.tests and people.tests.
 import calls { CallError, Edit, Seen }
 import test_tabs { BrowserTab, css }
 import time
@@ -6,13 +7,17 @@ import server/scenarios { TestClient, move_clock, wait }
 import ../share/sides { Side }
 import ./absences { AbsenceDetails, Comeback }
 import ./account { UserName }
+import ./favor_counts
 import ./favors
 import ./forecast
 import ./offers { Proposal }
 import ./pairs { OwnPair }
 import ./people { invited }
 import ./spans { Span }
+import ./state { Absence, State, Vote }
 import ./votes { ListedVote, VoteDetails }
+
+// ## People
 
 pub data Person { client: TestClient, id: Text }
 
@@ -27,6 +32,8 @@ pub fn rename(office: TestClient, id: Str, name: Str) fails CallError {
   seen = office.send(Server.people.list()).first_where(it => it.id == id) else panic("not listed")
   _ = office.send(Server.people.rename(id, Edit.of(UserName(seen.name), UserName(name))))
 }
+
+// ## Days and times
 
 pub fn march(day: Int) -> time.Date { time.Date.of(2027, 3, day) else panic("no such day") }
 
@@ -48,9 +55,7 @@ pub fn days(first: Int, last: Int) -> Span {
   Span { first_day: march(first), last_day: march(last) }
 }
 
-pub fn away(person: Person, first: Int, last: Int, reason: Str = "") {
-  _ = person.client.send(Server.absences.add(AbsenceDetails { span: days(first, last), reason }))
-}
+// ## Where a scene starts from
 
 // Returns a clerk, Ann of the Government and Bo of the Opposition, who are both away all week.
 // There are votes at 14:00 from Tuesday to Friday, and the last, the Budget, allows no pairs.
@@ -88,8 +93,9 @@ pub data FavorWeek {
 }
 
 // It's Friday the 5th, and three of the Government face two of the Opposition. Roads is on Tuesday
-// the 9th, and Ferries and the Budget, which allows no pairs, are on Wednesday. Only Ann is away.
-pub fn favor_week() -> FavorWeek {
+// the 9th, and Ferries on Wednesday. So is the Budget, which allows no pairs, unless the scene has
+// another third vote. Only Ann is away, until Wednesday night.
+pub fn favor_week(third_vote: VoteDetails? = none, ann_leaves_on: Int = 9) -> FavorWeek {
   wait(96h, jumps: 4)
   week = FavorWeek {
     office: clerk(),
@@ -101,12 +107,18 @@ pub fn favor_week() -> FavorWeek {
   }
 
   budget = VoteDetails { ..vote_on("Budget", 10, 19), allows_pairing: false }
-  for vote in [vote_on("Roads", 9), vote_on("Ferries", 10), budget] {
+  for vote in [vote_on("Roads", 9), vote_on("Ferries", 10), third_vote else budget] {
     _ = week.office.send(Server.votes.add(vote))
   }
 
-  away(week.ann, 9, 10, "Surgery")
+  away(week.ann, ann_leaves_on, 10, "Surgery")
   week
+}
+
+// ## What people do
+
+pub fn away(person: Person, first: Int, last: Int, reason: Str = "") {
+  _ = person.client.send(Server.absences.add(AbsenceDetails { span: days(first, last), reason }))
 }
 
 // Changes the member's first absence to those days.
@@ -187,6 +199,8 @@ pub fn take_up(helper: Person, asker: Person, titles: [Str]) {
   helper.client.send(Server.favors.take_up(request_on(asker, titles)))
 }
 
+// ## What they're shown
+
 // Each vote's expected count, as in "Roads 2–1", with the Government first.
 pub fn counts(office: TestClient) -> List<Text> {
   office.send(Server.forecast.list()).map(it => {
@@ -194,11 +208,14 @@ pub fn counts(office: TestClient) -> List<Text> {
   })
 }
 
-// The requests that the member is shown, as in "Ann: Roads, Ferries".
+// A line for each, as in "Ann: Roads, Ferries".
+pub fn summary(proposals: [Proposal]) -> List<Text> {
+  proposals.map(it => "{it.opponent}: {it.votes.map(vote => Text(vote.details.title)).join(", ")}")
+}
+
+// The requests that the member could take.
 pub fn requests_for(person: Person, search: Str = "") -> List<Text> {
-  person.client.send(Server.favors.list(search)).listed.map(it => {
-    "{it.opponent}: {it.votes.map(vote => Text(vote.details.title)).join(", ")}"
-  })
+  summary(person.client.send(Server.favors.list(search)).listed)
 }
 
 // The titles of the votes on which the member has an open request.
@@ -216,7 +233,51 @@ pub fn first_pair(person: Person) -> Seen<OwnPair> {
   Seen.of(person.client.send(Server.pairs.mine())[0])
 }
 
+// The member's counts, as in "Bo: 1 done, 0 received".
+pub fn favors_of(person: Person) -> List<Text> {
+  shown = person.client.send(Server.favor_counts.mine())
+  shown.map(it => "{it.name}: {it.done} done, {it.received} received").sorted()
+}
+
+// Newest first.
+pub fn news_for(person: Person) -> List<Text> {
+  tab = person.client.open_tab("/pairs")
+  shown = tab.texts(css(".news li > span"))
+  tab.close()  // An open page asks again for each minute that a scene then skips.
+  shown
+}
+
 // The cells in one column of the table, counting from 1.
 pub fn column(tab: BrowserTab, number: Int) -> List<Text> {
   tab.texts(css("tbody td:nth-child({number})"))
+}
+
+// ## Without a server
+// Some tests call the exports on a State of their own, which can have any time, and more rows than
+// a scene could enter.
+
+pub fn hour(number: Int) -> Moment { Moment.epoch() + 1h * number }
+
+pub const small_opposition: List<Text> = ["bo", "ben", "bea"]
+
+// It's hour 0, and there's a vote on each of the next 30. Ann and her opponents will miss them all.
+pub fn small_house() -> State {
+  var db = State {}
+  for number in 1..=30 {
+    at = hour(number)
+    db.votes.put("{number}", Vote {
+      title: "Roads",
+      note: "",
+      at,
+      cutoff: at,
+      allows_pairing: true,
+    })
+  }
+
+  for id in small_opposition + ["ann"] {
+    db.seats.put(id, if id == "ann" { :government } else { :opposition })
+    db.absences.put(id, Absence { member_id: id, from: hour(0), until: hour(31) })
+  }
+
+  db
 }

@@ -2,8 +2,8 @@ import calls { Seen }
 import test_tabs { css }
 import server/scenarios { wait }
 import ./house {
-  Person, accept, ask, away, favor_week, take_up, edit_vote, first_pair, listed_vote, offer,
-  pair_up, sitting_week, vote_on,
+  accept, ask, away, edit_vote, favor_week, first_pair, listed_vote, news_for, offer, pair_up,
+  sitting_week, take_up, vote_on,
 }
 import ./main { play }
 import ./pairs
@@ -11,13 +11,6 @@ import ./seats
 import ./votes
 
 with scenarios
-
-pub fn news_for(person: Person) -> List<Text> {
-  tab = person.client.open_tab("/pairs")
-  shown = tab.texts(css(".news li > span"))
-  tab.close()  // An open page asks again for each minute that a scene then skips.
-  shown
-}
 
 test "a member is told what their partner does, and not what they did themselves" with test_tabs {
   play(() => {

@@ -3,16 +3,12 @@ import test_tabs { css }
 import server/scenarios { becomes_true, kill, start, wait }
 import ./house {
   Person, accept, away, clerk, edit_vote, first_pair, member, offer, partners, proposal_with,
-  sitting_week, vote_ids, vote_on,
+  sitting_week, summary, vote_ids, vote_on,
 }
 import ./main { play }
 import ./votes { VoteDetails }
 
 with scenarios
-
-fn summary(proposals: [Proposal]) -> List<Text> {
-  proposals.map(it => "{it.opponent}: {it.votes.map(vote => Text(vote.details.title)).join(", ")}")
-}
 
 fn proposals_for(person: Person) -> Proposals { person.client.send(Server.offers.list()) }
 

@@ -9,10 +9,10 @@ import server/scenarios
 import server/store
 import ../share/sides { Side }
 import ./account { signed_in }
-import ./favor_counts { favors_of }
-import ./house { Person, column, first_pair, remove_absence, pair_up, partners, rename }
+import ./house {
+  Person, column, favors_of, first_pair, news_for, pair_up, partners, remove_absence, rename,
+}
 import ./main { play_after }
-import ./news { news_for }
 import ./people { id_of }
 import ./report
 import ./roles { Role }

@@ -4,7 +4,7 @@ import test_tabs { css }
 import server/scenarios { becomes_true, wait }
 import ./absences { AbsenceDetails }
 import ./house {
-  Person, away, days, edit_vote, first_pair, march, member, o_clock, offer, pair_up, partners,
+  away, edit_vote, first_pair, march, member, move_absence, o_clock, offer, pair_up, partners,
   sitting_week, vote_on,
 }
 import ./main { play }
@@ -164,12 +164,6 @@ test "a member can't get out of a pair by changing their absence" {
     move_absence(ann, 2, 3)
     expect partners(ann) == ["Roads: Bo", "Ferries: Bo"]
   })
-}
-
-fn move_absence(person: Person, first: Int, last: Int) {
-  seen = copy person.client.send(Server.absences.mine())[0].absence
-  moved = AbsenceDetails { span: days(first, last) }
-  _ = person.client.send(Server.absences.update(seen.id, Edit.of(seen.details, moved)))
 }
 
 test "an offer that has ended doesn't come back" {

@@ -7,12 +7,13 @@ import ./people
 import ./reset
 import ./roles { Role }
 
-// Returns someone whom the admin has invited, and their account's id.
+// Returns someone whom the admin has invited, and their account's id. They sign in by their name
+// without its spaces.
 pub fn invited(name: Str, role: Role = :member, side: Side? = none) -> (TestClient, Text) {
-  (admin, since) = (signed_in("admin"), checkpoint())
-  admin.send(Server.people.invite(role, name, "{name.lower_ascii()}@example.com", side))
-  anonymous().send(Server.reset.set_password(mailed_code(name, since), "a-password"))
-  (signed_in(name), id_of(admin, name))
+  (admin, since, login) = (signed_in("admin"), checkpoint(), name.replace(" ", ""))
+  admin.send(Server.people.invite(role, name, "{login.lower_ascii()}@example.com", side))
+  anonymous().send(Server.reset.set_password(mailed_code(login, since), "a-password"))
+  (signed_in(login), id_of(admin, login))
 }
 
 pub fn id_of(clerk: TestClient, name: Str) -> Text {

@@ -4,31 +4,21 @@ import text_search
 import unicode
 import zone { Zone }
 import server/backend { fake_user }
-import server/scenarios { TestClient, wait }
+import server/scenarios { wait }
 import ../share/sides { Side }
-import ./attendance { hour, small_house }
 import ./favors
-import ./house { Person, ask, away, clerk, member, rename, vote_on }
+import ./house { ask, away, clerk, hour, member, small_house, vote_on }
 import ./main { play }
 import ./offers
 import ./state { Absence, Request, State, UserName, name_key }
 import ./votes
 
-// `member` makes an address from the name, so that can't have spaces.
-fn named(office: TestClient, name: Str, side: Side) -> Person {
-  person = member(name.replace(" ", ""), side)
-  rename(office, person.id, name)
-  person
-}
-
-// Returns a clerk, who has listed votes from Tuesday to Friday.
-fn four_votes() -> TestClient {
+// They're from Tuesday to Friday.
+fn list_four_votes() {
   office = clerk()
   for i, title in ["Roads", "Ferries", "Schools", "Water"] {
     _ = office.send(Server.votes.add(vote_on(title, 2 + i)))
   }
-
-  office
 }
 
 fn search(tab: BrowserTab, field: Str, typed: Str) {
@@ -38,15 +28,16 @@ fn search(tab: BrowserTab, field: Str, typed: Str) {
 
 test "extra spaces hide nobody from either search" with scenarios, test_tabs {
   play(() => {
-    (office, ann) = (four_votes(), member("Ann", :government))
+    list_four_votes()
+    ann = member("Ann", :government)
     away(ann, 2, 2)
     for name in ["Zoe Young", "Sam  Lee"] {
-      opponent = named(office, name, :opposition)
+      opponent = member(name, :opposition)
       away(opponent, 2, 3)
       ask(opponent, ["Ferries"])
     }
 
-    _ = named(office, "Zoe Adams", :opposition)
+    _ = member("Zoe Adams", :opposition)
 
     // Lists this short only have their fields once they've been searched.
     tab = ann.client.open_tab("/pairs?search=z&asker=z")
@@ -69,7 +60,8 @@ test "extra spaces hide nobody from either search" with scenarios, test_tabs {
 
 test "a search of spaces alone isn't taken for a name" with scenarios, test_tabs {
   play(() => {
-    (_, ann) = (four_votes(), member("Ann", :government))
+    list_four_votes()
+    ann = member("Ann", :government)
     away(ann, 2, 2)
     expect ann.client.open_tab("/pairs?search=%20").has_text(css("main"), "nobody else to ask yet")
   })
@@ -78,14 +70,15 @@ test "a search of spaces alone isn't taken for a name" with scenarios, test_tabs
 test "a short name comes first in both searches, ahead of twelve that contain it"
     with scenarios, test_tabs {
   play(() => {
-    (office, al) = (four_votes(), member("Al", :government))
+    list_four_votes()
+    al = member("Al", :government)
     (bo, ben) = (member("Bo", :opposition), member("Ben", :opposition))
     away(bo, 2, 4)
     away(al, 4, 4)
     ask(al, ["Schools"])
     sallys = "A B C D E F G H I J K L".words().list().map(initial => "Sally {initial}")
     for name in sallys {
-      sally = named(office, name, :government)
+      sally = member(name, :government)
       away(sally, 2, 4)
       ask(sally, ["Roads"])
     }

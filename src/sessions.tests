@@ -7,10 +7,9 @@ import ../share/sides { Side }
 import ../share/tally { Bench, Tally }
 import ./absences { AbsenceDetails, OwnAbsence }
 import ./account { signed_in }
-import ./favor_counts { favors_of }
 import ./favors
 import ./forecast
-import ./house { Person, clerk, days, march, member, proposal_with, rename, vote_on }
+import ./house { Person, clerk, days, favors_of, march, member, proposal_with, rename, vote_on }
 import ./main { play }
 import ./model { Action, Days, Model, Timing, Vote }
 import ./news
@@ -23,6 +22,7 @@ import ./seats
 import ./spans { Span }
 import ./unmatched
 import ./votes { CutoffHours, ListedVote, VoteDetails }
+import ./favor_counts
 
 const names: List<Text> = ["Amy", "Ann", "Ben", "Bo"]
 const new_names: List<Text> = ["Ann", "BO", "Sam Lee", " sam  LEE ", "SamLee"]

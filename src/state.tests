@@ -1,9 +1,10 @@
 // These tests break each rule on purpose. The mutations never do, so nothing else would notice if a
 // rule were weakened or removed.
+import ./house { hour }
 
 // Ann and Amy sit with the Government, and Bo and Ben with the Opposition. All four are away
 // for three days, and the time is hour 0.
-fn house() -> State {
+fn starting_house() -> State {
   var db = State {}
   for id in ["ann", "amy"] { db.seats.put(id, :government) }
   for id in ["bo", "ben"] { db.seats.put(id, :opposition) }
@@ -19,8 +20,6 @@ fn absence(member_id: Str, from: Int, until: Int) -> Absence {
   Absence { member_id, from: hour(from), until: hour(until) }
 }
 
-fn hour(number: Int) -> Moment { Moment.epoch() + 1h * number }
-
 // Its cutoff is 24 hours before it.
 fn vote_at(number: Int) -> Vote {
   Vote {
@@ -34,7 +33,7 @@ fn vote_at(number: Int) -> Vote {
 
 // Returns the name of the rule that `user_id` would break by this edit, or "" if it's allowed.
 // "clerk" has a clerk's role, and so has Amy, who shouldn't.
-fn broken_by(user_id: Str, before: State = house(), make_edit: fn(edit State)) -> Text {
+fn broken_by(user_id: Str, before: State = starting_house(), make_edit: fn(edit State)) -> Text {
   broken_unreported(user_id, before, db => {
     make_edit(edit db)
     for (id, changed) in before.pairs.all().to_list() + db.pairs.all().to_list() {
@@ -91,9 +90,9 @@ fn broken_by_account(role: Role, side: Side?, is_seat_new: Bool) -> Text {
   var tx = saved_state.fake_tx("admin", hour(0), Role.admin.rank())
   id = members.add_account(edit tx, "cy@example.com", members.no_password(), database).id
   members.set_role(edit tx, id, role.rank(), members.allowed_by_app(), database)
-  var after = house()
+  var after = starting_house()
   if side is some(taken) { after.seats.put(id, taken) }
-  saved_state.run_rules(if is_seat_new { house() } else { copy after }, after, edit tx)
+  saved_state.run_rules(if is_seat_new { starting_house() } else { copy after }, after, edit tx)
   tx.broken_rule.map(error => "{error.text()}") else ""
 }
 
@@ -106,7 +105,7 @@ test "nobody is both a clerk and a member" {
 }
 
 test "no former clerk is given a seat" {
-  var before = house()
+  var before = starting_house()
   before.former_clerks.put("cy", ())
   side = each(Side.all)
   expect broken_by("clerk", before, db => db.seats.put("di", side)) == ""
@@ -119,7 +118,7 @@ test "only a clerk records a former clerk, for good" {
   expect broken_by("clerk", db => db.former_clerks.put("cy", ())) == ""
   expect broken_by(each("ann", "amy"), db => db.former_clerks.put("cy", ())) == rule
 
-  var before = house()
+  var before = starting_house()
   before.former_clerks.put("cy", ())
   expect broken_by(each("cy", "clerk"), before, db => db.former_clerks.remove("cy")) == rule
 }
@@ -127,7 +126,7 @@ test "only a clerk records a former clerk, for good" {
 const distinct_names = "no change gives two seated members the same name"
 
 test "no change gives two seated members the same name" {
-  var before = house()
+  var before = starting_house()
   for (id, name) in [("bo", "Sam Lee"), ("cy", "sam  LEE"), ("di", "Di")] {
     before.names.put(id, name)
   }
@@ -140,7 +139,7 @@ test "no change gives two seated members the same name" {
 }
 
 test "two members who already share a name may change sides, but a third can't join them" {
-  var before = house()
+  var before = starting_house()
   for id in ["bo", "ben", "cy"] { before.names.put(id, "Sam Lee") }
   expect broken_by("clerk", before, db => db.seats.put("bo", :government)) == ""
   expect broken_by("clerk", before, db => db.seats.put("cy", :government)) == distinct_names
@@ -190,7 +189,7 @@ test "a member's absences don't overlap" {
 }
 
 test "an absence can end sooner, but no edit can make it overlap another" {
-  var busy = house()
+  var busy = starting_house()
   busy.absences.put("second", absence("ann", 80, 90))
   busy.absences.put("third", absence("ann", 90, 100))
   expect broken_by("ann", busy, db => db.absences.put("second", absence("ann", 80, 85))) == ""
@@ -201,7 +200,7 @@ test "an absence can end sooner, but no edit can make it overlap another" {
 }
 
 test "no member has too many absences" {
-  var full = house()
+  var full = starting_house()
   for number in 1..max_absences {
     full.absences.put("{number}", absence("ann", 100 + number, 101 + number))
   }
@@ -218,7 +217,7 @@ test "a reason is removed with its absence" {
 
 test "nobody rewrites history, or dismisses another's news" {
   rule = "nobody rewrites history, or dismisses another's news"
-  var before = house()
+  var before = starting_house()
   add_line(edit before, "soon")
   tell(edit before, "ann")
   expect broken_by(each("bo", "clerk"), before, db => db.history.remove(("soon", "1"))) == rule
@@ -232,7 +231,7 @@ fn pair(vote_id: Str, government_id: Str, opposition_id: Str) -> Pair {
   Pair { vote_id, government_id, opposition_id, agreed: hour(0) }
 }
 
-fn with_offer(vote_id: Str, from_id: Str, to_id: Str, take db: State = house()) -> State {
+fn with_offer(vote_id: Str, from_id: Str, to_id: Str, take db: State = starting_house()) -> State {
   db.offers.put((vote_id, from_id, to_id), Offer { made: hour(0) })
   db
 }
@@ -251,7 +250,7 @@ test "nobody is paired without agreeing" {
 }
 
 test "a new pair is of two opponents who'll miss a vote that allows it" {
-  var before = house()
+  var before = starting_house()
   match each(0..8) {
     0 => before.seats.put("bo", :government)
     1 => before.seats.put("ann", :opposition)
@@ -279,7 +278,7 @@ test "nobody has two partners for a vote" {
 
 // Ann and Bo are paired on each vote. "held" is being held, and "soon" has just reached its cutoff.
 fn paired_house(release_asked_by: Text? = none) -> State {
-  var db = house()
+  var db = starting_house()
   for id in ["held", "soon", "later"] {
     db.pairs.put(id, Pair { ..pair(id, "ann", "bo"), release_asked_by })
   }
@@ -361,7 +360,7 @@ test "when a clerk ends a pair, both of its members are told" {
 
 // Ann has asked for a favor on "later".
 fn asking_house() -> State {
-  var db = house()
+  var db = starting_house()
   db.requests.put(("later", "ann"), Request { side: :government })
   db
 }
@@ -418,8 +417,11 @@ test "nobody does a favor unless they took a request" {
   expect broken_by_taking(each("ann", "ben", "clerk"), asking, favor()) == rule
   expect broken_by_taking("bo", asking, favor(helper: :government)) == rule
   expect broken_by_taking("bo", asking, Pair { ..favor(), vote_id: "soon" }) == rule
-  expect broken_by_taking("bo", with_offer("later", "ann", "bo", with_bo_present(house())), favor())
-    == rule
+  expect broken_by_taking(
+    "bo",
+    with_offer("later", "ann", "bo", with_bo_present(starting_house())),
+    favor(),
+  ) == rule
   expect broken_by_taking("bo", asking, pair("later", "ann", "bo"))
     == "nobody is paired without agreeing"
 }
@@ -433,7 +435,7 @@ test "only someone who could attend takes a request, and for the vote's own day"
 
 test "a favor keeps its day and its asker's absence, but doesn't need its helper's" {
   rule = "a pair stays fair until its vote"
-  var before = house()
+  var before = starting_house()
   before.pairs.put("1", favor())
   expect broken_by("bo", before, db => db.absences.remove("bo")) == ""
   expect broken_by("ann", before, db => db.absences.put("ann", absence("ann", 0, 48))) == rule
