@@ -2,33 +2,101 @@
 // from the start, and the cutoff of Roads five hours later.
 import calls { CallError, Seen }
 import tasks
-import test_tabs { css }
+import test_tabs { BrowserTab, css }
 import zone { Zone }
 import server/backend { fake_user }
 import server/saved_state { fake_tx }
-import server/scenarios { becomes_true, wait }
+import server/scenarios { becomes_true, kill, start, wait }
 import ./absences { Comeback }
 import ./house {
-  Person, ask, asked, away, come_back, counts, edit_vote, first_pair, hour, listed_vote, member,
-  news_for, offer, pair_up, partners, planned_comeback, sitting_week, small_house, take_up, vote_on,
+  FavorWeek, Person, ask, asked, away, column, come_back, counts, edit_vote, favor_week, favors_of,
+  first_pair, hour, listed_vote, member, news_for, offer, pair_up, partners, planned_comeback,
+  requests_for, sitting_week, small_house, take_up, vote_on, wait_until,
 }
 import ./main { play }
 import ./offers
 import ./pairs
 import ./report
+import ./unmatched
 import ./votes { VoteDetails }
 import ./favors
 
-with scenarios
+with scenarios, test_tabs
+
+// It's Friday the 5th. Roads, Ferries and Schools are from Tuesday to Thursday, and Ann is away
+// from Monday to Wednesday.
+fn comeback_week() -> FavorWeek {
+  week = favor_week(third_vote: vote_on("Schools", 11), ann_leaves_on: 8)
+  expect counts(week.office) == ["Roads 2–2", "Ferries 2–2", "Schools 3–2"]
+  week
+}
 
 fn is_back(person: Person) -> Bool { person.client.send(Server.absences.mine())[0].has_ended }
 
-fn confirm(person: Person, plan: Comeback) {
+fn send_comeback(person: Person, plan: Comeback) {
   person.client.send(Server.absences.come_back(Seen.of(plan)))
+}
+
+// Returns the member's screen, with the confirmation open.
+fn press(person: Person) -> BrowserTab {
+  tab = person.client.open_tab("/absences")
+  tab.click("I'm back")
+  tab
+}
+
+fn listed(tab: BrowserTab) -> List<Text> {
+  lines = tab.texts(css(".comeback li strong"))
+  expect tab.is_visible("No pair will be canceled.") == lines.is_empty()
+  lines
+}
+
+fn confirm(tab: BrowserTab) {
+  tab.click("Yes, I'm back")
+  tab.close()
+}
+
+fn vote_screen(week: FavorWeek, title: Str) -> BrowserTab {
+  week.office.open_tab("/votes/{listed_vote(week.office, title).id}")
 }
 
 const bound =
   "You're paired with Bo on “Roads”, and its cutoff has passed. Ask them to release you first."
+
+// ## Who can come back, and when
+
+fn expect_ann_is_back(week: FavorWeek) {
+  expect counts(week.office) == ["Roads 3–2", "Ferries 3–2", "Schools 3–2"]
+  tab = week.ann.client.open_tab("/absences")
+  expect tab.texts(css("main h2")) == ["Earlier", "Mon, Mar 8, until 10:00"]
+  expect tab.is_visible("Surgery") and not tab.is_visible("I'm back")
+  expect week.office.send(Server.unmatched.absences()).is_empty()
+}
+
+test "only Ann can end her absence, once it has begun, and it stays ended after a restart" {
+  play(() => {
+    week = comeback_week()
+    FavorWeek { office, ann, amy, .. } = week
+    tab = ann.client.open_tab("/absences")
+    expect tab.is_visible("Surgery") and not tab.is_visible("I'm back")
+    tab.close()
+    id = copy ann.client.send(Server.absences.mine())[0].absence.id
+    ending = Server.absences.come_back(Seen.of(Comeback { absence_id: id, pairs: [] }))
+    expect ann.client.send(ending) fails e and e.message == "That absence hasn't begun yet."
+
+    wait_until(8, 10)
+    expect amy.client.send(ending) fails e and e.kind is :not_found
+    expect amy.client.send(Server.absences.plan_comeback(id)) fails e and e.kind is :not_found
+    expect office.send(ending) fails e and e.kind is :forbidden
+    expect office.send(Server.absences.plan_comeback(id)) fails e and e.kind is :forbidden
+    expect office.send(Server.unmatched.absences()).size == 1
+
+    confirm(press(ann))
+    expect_ann_is_back(week)
+    kill()
+    start([])
+    expect_ann_is_back(week)
+  })
+}
 
 test "an absence can be ended from just after it begins until just before it ends" {
   (ann, utc) = (fake_user("ann"), Zone.new_utc())
@@ -51,6 +119,111 @@ test "an absence can be ended from just after it begins until just before it end
   }
 }
 
+// ## What it ends, and what it leaves
+
+test "a pair and a favor are listed, kept if Ann backs out, and canceled if she confirms" {
+  play(() => {
+    week = comeback_week()
+    FavorWeek { office, ann, bo, ben, .. } = week
+    away(bo, 9, 9)
+    pair_up(bo, ann, ["Roads"])
+    ask(ann, ["Ferries"])
+    take_up(ben, ann, ["Ferries"])
+    wait_until(8, 10)
+    tab = press(ann)
+    expect listed(tab) == ["Roads with Bo", "Ferries with Ben"]
+    tab.click("Not yet")
+    expect counts(office) == ["Roads 2–1", "Ferries 2–1", "Schools 3–2"]
+    expect tab.texts(css("main h2")) == ["Mon, Mar 8 – Wed, Mar 10"]
+
+    tab.click("I'm back")
+    confirm(tab)
+    expect counts(office) == ["Roads 3–1", "Ferries 3–2", "Schools 3–2"]
+    expect news_for(bo)[0] == "Ann canceled your pair on “Roads”."
+    expect news_for(ben) == ["Ann canceled your favor to them on “Ferries”."]
+    (roads, ferries) = (vote_screen(week, "Roads"), vote_screen(week, "Ferries"))
+    expect roads.texts(css(".unmatched-members li div")) == ["Bo"]
+    expect roads.texts(css(".history span"))[0] == "Ann canceled the pair with Bo."
+    expect ferries.texts(css(".history span"))[0] == "Ann canceled the pair with Ben."
+    for open in [roads, ferries] { open.close() }
+
+    wait_until(10, 15)
+    expect favors_of(ann).is_empty() and favors_of(ben).is_empty()
+    expect office.open_tab("/register").texts(css(".stats dd")) == ["0", "0"]
+  })
+}
+
+test "a request and an offer end for good" {
+  play(() => {
+    FavorWeek { ann, bo, ben, .. } = comeback_week()
+    ask(ann, ["Roads"])
+    away(bo, 10, 10)
+    offer(bo, ann, ["Ferries"])
+    wait_until(8, 10)
+    expect requests_for(ben) == ["Ann: Roads"]
+    tab = press(ann)
+    expect listed(tab).is_empty()
+    confirm(tab)
+    for is_away_again in [false, true] {
+      if is_away_again { away(ann, 9, 10) }
+      expect asked(ann).is_empty() and requests_for(bo).is_empty() and requests_for(ben).is_empty()
+      expect ann.client.send(Server.offers.list()).received.is_empty()
+      expect bo.client.send(Server.offers.list()).sent.is_empty()
+    }
+  })
+}
+
+test "another absence stays as it is, and so does its pair" {
+  play(() => {
+    FavorWeek { office, ann, bo, .. } = comeback_week()
+    away(ann, 11, 11, "Check-up")
+    away(bo, 10, 11)
+    pair_up(bo, ann, ["Ferries", "Schools"])
+    wait_until(8, 10)
+    second = copy ann.client.send(Server.absences.mine())[1]
+    tab = press(ann)
+    expect listed(tab) == ["Ferries with Bo"]
+    confirm(tab)
+    expect counts(office) == ["Roads 3–2", "Ferries 3–1", "Schools 2–1"]
+    expect partners(ann) == ["Schools: Bo"]
+    expect ann.client.send(Server.absences.mine())[1] == second
+  })
+}
+
+test "a helper who comes back still does their favor" {
+  play(() => {
+    FavorWeek { office, ann, ben, .. } = comeback_week()
+    ask(ann, ["Ferries"])
+    take_up(ben, ann, ["Ferries"])
+    away(ben, 8, 10)
+    expect counts(office) == ["Roads 2–1", "Ferries 2–1", "Schools 3–2"]
+    wait_until(8, 10)
+    anns_news = news_for(ann)
+    tab = press(ben)
+    expect listed(tab).is_empty()
+    confirm(tab)
+    expect counts(office) == ["Roads 2–2", "Ferries 2–1", "Schools 3–2"]
+    expect partners(ann) == ["Ferries: Ben"] and news_for(ann) == anns_news
+  })
+}
+
+test "a favor on a vote that has been held stays on the register, and counts" {
+  play(() => {
+    FavorWeek { office, ann, ben, .. } = comeback_week()
+    ask(ann, ["Roads"])
+    take_up(ben, ann, ["Roads"])
+    wait_until(9, 16)
+    tab = press(ann)
+    expect listed(tab).is_empty()
+    confirm(tab)
+    expect counts(office) == ["Ferries 3–2", "Schools 3–2"]
+    expect column(office.open_tab("/register"), 1) == ["Roads"]
+    expect favors_of(ben) == ["Ann: 1 done, 0 received"]
+  })
+}
+
+// ## After a cutoff
+
 test "a pair that binds stops a comeback, and nothing is saved until it's released" {
   play(() => {
     (office, ann, bo) = sitting_week()
@@ -71,7 +244,7 @@ test "a pair that binds stops a comeback, and nothing is saved until it's releas
     })
 
     for listed in [copy before_cutoff.pairs, [copy forged[1]], copy forged] {
-      expect confirm(ann, Comeback { ..before_cutoff, pairs: listed }) fails e
+      expect send_comeback(ann, Comeback { ..before_cutoff, pairs: listed }) fails e
         and e.message == bound
     }
 
@@ -88,7 +261,7 @@ test "a pair that binds stops a comeback, and nothing is saved until it's releas
   })
 }
 
-test "a partner who has asked to be released after the cutoff is released" with test_tabs {
+test "a partner who has asked to be released after the cutoff is released" {
   play(() => {
     (office, ann, bo) = sitting_week()
     pair_up(ann, bo, ["Roads", "Ferries"])
@@ -117,6 +290,8 @@ test "a favor binds its asker after the cutoff, but doesn't keep its helper from
   })
 }
 
+// ## When things change before it's confirmed
+
 type Change = pair_added | pair_canceled | pair_made_again | vote_moved
 
 test "any change to the listed pairs stops a comeback" {
@@ -135,8 +310,29 @@ test "any change to the listed pairs stops a comeback" {
     }
 
     expected = partners(ann)
-    expect confirm(ann, plan) fails e and e.message.starts_with("Your pairs have changed")
+    expect send_comeback(ann, plan) fails e and e.message.starts_with("Your pairs have changed")
     expect not is_back(ann) and partners(ann) == expected
+  })
+}
+
+test "a request that's taken while the confirmation is open stops it" {
+  play(() => {
+    FavorWeek { office, ann, ben, .. } = comeback_week()
+    ask(ann, ["Ferries"])
+    wait_until(8, 10)
+    tab = press(ann)
+    take_up(ben, ann, ["Ferries"])
+    if each(true, false) { wait(15s) }  // The page may or may not have caught up.
+    expect listed(tab).is_empty()
+    tab.click("Yes, I'm back")
+    expect tab.screen().contains("Your pairs have changed since you looked, so nothing was saved.")
+    expect tab.texts(css("main h2")) == ["Mon, Mar 8 – Wed, Mar 10"]
+    expect counts(office)[1] == "Ferries 2–1"
+
+    tab.click("I'm back")
+    expect listed(tab) == ["Ferries with Ben"]
+    confirm(tab)
+    expect counts(office)[1] == "Ferries 3–2"
   })
 }
 
@@ -153,7 +349,7 @@ test "a change that isn't on the list doesn't stop a comeback, which ends only i
       ask(person, ["Roads"])
     }
 
-    confirm(ann, plan)
+    send_comeback(ann, plan)
     expect bo.client.send(Server.offers.list()).received.map(it => copy it.opponent) == ["Amy"]
     expect asked(ann).is_empty() and asked(amy) == ["Roads"]
   })
@@ -198,7 +394,7 @@ test "if a request is taken as its asker comes back, just one of the two is save
 
 // ## On the page
 
-test "the confirmation says which pairs are favors, and which are releases" with test_tabs {
+test "the confirmation says which pairs are favors, and which are releases" {
   play(() => {
     (_, ann, bo) = sitting_week()
     pair_up(ann, bo, ["Roads", "Schools"])
@@ -221,7 +417,7 @@ test "the confirmation says which pairs are favors, and which are releases" with
   })
 }
 
-test "a pair that's made before the button is pressed is listed, and stops nothing" with test_tabs {
+test "a pair that's made before the button is pressed is listed, and stops nothing" {
   play(() => {
     (_, ann, bo) = sitting_week()
     tab = ann.client.open_tab("/absences")
@@ -234,7 +430,7 @@ test "a pair that's made before the button is pressed is listed, and stops nothi
   })
 }
 
-test "after a refusal, Escape still backs out, and the next try clears the message" with test_tabs {
+test "after a refusal, Escape still backs out, and the next try clears the message" {
   play(() => {
     (_, ann, bo) = sitting_week()
     tab = ann.client.open_tab("/absences")
@@ -251,7 +447,7 @@ test "after a refusal, Escape still backs out, and the next try clears the messa
   })
 }
 
-test "a cutoff that passes while the confirmation is open stops the comeback" with test_tabs {
+test "a cutoff that passes while the confirmation is open stops the comeback" {
   play(() => {
     (_, ann, bo) = sitting_week()
     pair_up(ann, bo, ["Roads", "Ferries"])
@@ -265,7 +461,7 @@ test "a cutoff that passes while the confirmation is open stops the comeback" wi
   })
 }
 
-test "the confirmation goes if the absence is ended elsewhere, and ends no other" with test_tabs {
+test "the confirmation goes if the absence is ended elsewhere, and ends no other" {
   play(() => {
     (_, ann, _) = sitting_week()
     tab = ann.client.open_tab("/absences")
@@ -279,7 +475,7 @@ test "the confirmation goes if the absence is ended elsewhere, and ends no other
   })
 }
 
-test "a comeback is saved once, whatever the network does, and can then be removed" with test_tabs {
+test "a comeback is saved once, whatever the network does, and can then be removed" {
   play(() => {
     (_, ann, bo) = sitting_week()
     pair_up(ann, bo, ["Roads", "Ferries"])

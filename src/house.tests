@@ -46,6 +46,10 @@ pub fn set_clock(to: Str) {
   move_clock((time.parse(to) else panic("no such time")) - Clock.now())
 }
 
+pub fn wait_until(day: Int, at_hour: Int) {
+  wait(march(day).at(o_clock(at_hour)) - Clock.now(), jumps: 4)
+}
+
 // A vote on that day of March, whose cutoff is 24 hours before it.
 pub fn vote_on(title: Str, day: Int, hour: Int = 14) -> VoteDetails {
   VoteDetails { title, date: march(day), time: o_clock(hour) }
