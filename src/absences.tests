@@ -1,7 +1,12 @@
+import calls { CallError }
 import test_tabs { css }
+import server/backend { fake_user }
+import server/saved_state { fake_tx }
 import server/scenarios { wait }
 import ./account { joined }
-import ./house { away, clerk, days, march, member, move_absence, o_clock, vote_on }
+import ./house {
+  away, clerk, days, hour, march, member, move_absence, o_clock, small_house, vote_on, with_pile,
+}
 import ./main { play }
 import ./votes { VoteDetails }
 
@@ -104,6 +109,28 @@ test "an absence can't overlap another, or be over already" {
     expect ann.client.send(Server.absences.mine()).map(it => it.absence.details.span.first_day)
       == [march(2), march(3), march(6)]
   })
+}
+
+test "a member can keep 2,000 absences, and then has to remove one to enter another" {
+  (ann, utc) = (fake_user("ann"), Zone.new_utc())
+  var db = with_pile(with_pile(small_house(), "ann", -2000), "ann", 100)
+  var tx = fake_tx("ann", hour(0))
+  db.absences.remove("ann")
+  db.absences.remove("ann 100")
+
+  id = add(ann, edit db, edit tx, utc, AbsenceDetails { span: days(1, 1) })
+  expect add(ann, edit db, edit tx, utc, AbsenceDetails { span: days(2, 2) }) fails CallError(e)
+    and e.message == "You can keep up to 2,000 absences. Remove an earlier one first."
+
+  // What they have can still be changed, and nobody else is affected.
+  moved = AbsenceDetails { span: days(1, 5) }
+  change = Edit.of(AbsenceDetails { span: days(1, 1) }, moved)
+  expect update(ann, edit db, edit tx, utc, id, change) == moved
+  _ = add(fake_user("bo"), edit db, edit tx, utc, moved)
+
+  ended = mine(ann, db, hour(0), utc)[0].absence
+  withdraw(ann, edit db, edit tx, utc, Seen.of(ended))
+  _ = add(ann, edit db, edit tx, utc, AbsenceDetails { span: days(8, 8) })
 }
 
 test "an absence can be moved to before it began" {

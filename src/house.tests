@@ -285,3 +285,13 @@ pub fn small_house() -> State {
 
   db
 }
+
+// Gives the member a thousand more absences, of an hour each.
+pub fn with_pile(take db: State, member_id: Str, first_hour: Int) -> State {
+  for number in first_hour..first_hour + 1000 {
+    absence = Absence { member_id, from: hour(number), until: hour(number + 1) }
+    db.absences.put("{member_id} {number}", absence)
+  }
+
+  db
+}

@@ -1,27 +1,16 @@
-// These call the exports on a State of their own, which can have more rows than a scene could
-// enter.
-import calls { CallError, Edit, Seen }
+// A member's calls mustn't get slower because of rows that don't concern them.
+import calls { Seen }
 import sim
 import zone { Zone }
 import server/backend { fake_user }
 import server/saved_state { fake_tx }
-import ./absences { AbsenceDetails, Comeback }
+import ./absences { Comeback }
 import ./favors
-import ./house { days, hour, small_house, small_opposition }
+import ./house { hour, small_house, small_opposition, with_pile }
 import ./lapses
 import ./offers
-import ./state { Offer, Request }
+import ./state { Offer, Request, State }
 import ./votes
-
-// Gives the member a thousand more absences, of an hour each.
-fn with_pile(take db: State, member_id: Str, first_hour: Int) -> State {
-  for number in first_hour..first_hour + 1000 {
-    absence = Absence { member_id, from: hour(number), until: hour(number + 1) }
-    db.absences.put("{member_id} {number}", absence)
-  }
-
-  db
-}
 
 // Each row that's read is copied, so the bytes that are allocated measure the work.
 fn work_of_suggesting(db: State) -> Int {
@@ -91,28 +80,4 @@ test "no call on the votes is slowed by anyone's earlier or later absences" {
   (call, member_id, first_hour) = (each(Call.all), each("ann", "bo"), each(-2000, 100))
   expect work_of(call, with_pile(small_house(), member_id, first_hour))
     < 2 * work_of(call, small_house())
-}
-
-test "a member can keep 2,000 absences, and then has to remove one to enter another" {
-  (ann, utc) = (fake_user("ann"), Zone.new_utc())
-  var db = with_pile(with_pile(small_house(), "ann", -2000), "ann", 100)
-  var tx = fake_tx("ann", hour(0))
-  db.absences.remove("ann")
-  db.absences.remove("ann 100")
-
-  id = absences.add(ann, edit db, edit tx, utc, AbsenceDetails { span: days(1, 1) })
-  expect absences.add(ann, edit db, edit tx, utc, AbsenceDetails {
-    span: days(2, 2),
-  }) fails CallError(e)
-    and e.message == "You can keep up to 2,000 absences. Remove an earlier one first."
-
-  // What they have can still be changed, and nobody else is affected.
-  moved = AbsenceDetails { span: days(1, 5) }
-  change = Edit.of(AbsenceDetails { span: days(1, 1) }, moved)
-  expect absences.update(ann, edit db, edit tx, utc, id, change) == moved
-  _ = absences.add(fake_user("bo"), edit db, edit tx, utc, moved)
-
-  ended = absences.mine(ann, db, hour(0), utc)[0].absence
-  absences.withdraw(ann, edit db, edit tx, utc, Seen.of(ended))
-  _ = absences.add(ann, edit db, edit tx, utc, AbsenceDetails { span: days(8, 8) })
 }
