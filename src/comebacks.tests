@@ -11,7 +11,7 @@ import ./absences { Comeback }
 import ./house {
   FavorWeek, Person, ask, asked, away, column, come_back, counts, edit_vote, favor_week, favors_of,
   first_pair, hour, listed_vote, member, news_for, offer, pair_up, partners, planned_comeback,
-  requests_for, sitting_week, small_house, take_up, vote_on, wait_until,
+  remove_absence, requests_for, short_week, sitting_week, small_house, take_up, vote_on, wait_until,
 }
 import ./main { play }
 import ./offers
@@ -273,6 +273,41 @@ test "a partner who has asked to be released after the cutoff is released" {
       == ["Ann canceled your pair on “Ferries”.", "Ann released you from your pair on “Roads”."]
     expect office.send(Server.report.on_vote(listed_vote(office, "Roads").id)).history[0].what
       is :released
+  })
+}
+
+test "each pair that binds stops a comeback until that partner has asked to be released" {
+  play(() => {
+    (office, ann, bo) = short_week()
+    ben = member("Ben", :opposition)
+    away(ben, 3, 3)
+    pair_up(ann, bo, ["Roads"])
+    pair_up(ann, ben, ["Ferries"])
+
+    // With the usual cutoff, Roads would be held just as Ferries began to bind.
+    edit_vote(office, "Ferries", VoteDetails { ..vote_on("Ferries", 3), cutoff_hours: 25 })
+    wait_until(2, 13)
+    expect come_back(ann) fails e and e.message == bound
+    bo.client.send(Server.pairs.ask_for_release(first_pair(bo)))
+    expect come_back(ann) fails e
+      and e.message == bound.replace("Bo", "Ben").replace("Roads", "Ferries")
+    ben.client.send(Server.pairs.ask_for_release(first_pair(ben)))
+    expect remove_absence(ann) fails e and e.message == bound
+
+    come_back(ann)
+    expect news_for(bo)[0] == "Ann released you from your pair on “Roads”."
+    expect news_for(ben)[0] == "Ann released you from your pair on “Ferries”."
+  })
+}
+
+test "before the cutoff a comeback cancels a pair, even if the partner has asked for a release" {
+  play(() => {
+    (_, ann, bo) = short_week()
+    pair_up(ann, bo, ["Ferries"])
+    bo.client.send(Server.pairs.ask_for_release(first_pair(bo)))
+    expect planned_comeback(ann).pairs.map(it => it.is_release) == [false]
+    come_back(ann)
+    expect news_for(bo) == ["Ann canceled your pair on “Ferries”."]
   })
 }
 

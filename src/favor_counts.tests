@@ -3,7 +3,7 @@ import test_tabs { css }
 import server/scenarios { kill, start, wait }
 import ./house {
   FavorWeek, Person, ask, asked, away, column, counts, favor_week, favors_of, first_pair,
-  listed_vote, member, pair_up, requests_for, take_up, vote_on, wait_until,
+  listed_vote, member, pair_up, requests_for, short_week, take_up, vote_on, wait_until,
 }
 import ./main { play }
 import ./pairs
@@ -85,6 +85,24 @@ test "a favor counts even if its helper later enters an absence for the vote" {
     take_up(ben, ann, ["Roads"])
     away(ben, 9, 9)
     wait_until(9, 16)
+    expect favors_of(ben) == ["Ann: 1 done, 0 received"]
+  })
+}
+
+test "a favor still counts once its vote is too old to be listed" {
+  play(() => {
+    (office, ann, _) = short_week()
+    ben = member("Ben", :opposition)
+    ask(ann, ["Roads"])
+    take_up(ben, ann, ["Roads"])
+    later = List.filled_by(99, i => vote_on("Bill {i}", 4 + i / 20, i % 20))  // after Ferries
+    for vote in later { _ = office.send(Server.votes.add(vote)) }
+    wait_until(9, 0)
+
+    expect ben.client.open_tab("/votes?held=true").texts(css(".sitting strong"))
+      == later.reversed().map(vote => Text(vote.title)) + ["Ferries"]
+    register = office.open_tab("/register")
+    expect column(register, 1) == ["Roads"] and column(register, 6) == ["Favor by Ben"]
     expect favors_of(ben) == ["Ann: 1 done, 0 received"]
   })
 }

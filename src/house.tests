@@ -62,16 +62,24 @@ pub fn days(first: Int, last: Int) -> Span {
 // ## Where a scene starts from
 
 // Returns a clerk, Ann of the Government and Bo of the Opposition, who are both away all week.
-// There are votes at 14:00 from Tuesday to Friday, and the last, the Budget, allows no pairs.
-pub fn sitting_week() -> (TestClient, Person, Person) {
-  (office, ann, bo) = (clerk(), member("Ann", :government), member("Bo", :opposition))
-  budget = VoteDetails { ..vote_on("Budget", 5), allows_pairing: false }
-  for vote in [vote_on("Roads", 2), vote_on("Ferries", 3), vote_on("Schools", 4), budget] {
+// Roads is on Tuesday and Ferries on Wednesday, at 14:00.
+pub fn short_week(clerk_name: Str = "Clerk") -> (TestClient, Person, Person) {
+  office = invited(clerk_name, :clerk).0
+  (ann, bo) = (member("Ann", :government), member("Bo", :opposition))
+  for vote in [vote_on("Roads", 2), vote_on("Ferries", 3)] {
     _ = office.send(Server.votes.add(vote))
   }
 
   away(ann, 1, 5, "Surgery")
   away(bo, 1, 5, "Trade mission")
+  (office, ann, bo)
+}
+
+// The same, with Schools on Thursday and the Budget, which allows no pairs, on Friday.
+pub fn sitting_week() -> (TestClient, Person, Person) {
+  (office, ann, bo) = short_week()
+  budget = VoteDetails { ..vote_on("Budget", 5), allows_pairing: false }
+  for vote in [vote_on("Schools", 4), budget] { _ = office.send(Server.votes.add(vote)) }
   (office, ann, bo)
 }
 

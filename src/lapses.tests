@@ -1,10 +1,14 @@
 import calls { Seen }
+import test_tabs { css }
 import server/scenarios { wait }
+import ./account { signed_in }
 import ./house {
-  away, edit_vote, listed_vote, member, offer, pair_up, partners, sitting_week, vote_on,
+  Person, accept, away, edit_vote, first_pair, listed_vote, member, news_for, offer, pair_up,
+  partners, short_week, sitting_week, summary, vote_on,
 }
 import ./main { play }
 import ./offers
+import ./pairs
 import ./people
 import ./seats
 import ./votes { VoteDetails }
@@ -66,6 +70,36 @@ test "a member who crosses the floor or leaves loses their pairs to come, but no
     )
     expect partners(ann).is_empty()
     expect ann.client.send(Server.votes.list(true))[0].partner == "Bo"
+  })
+}
+
+test "a member who is disabled and seated again is told of the lapse, and can pair afresh"
+    with test_tabs {
+  play(() => {
+    (cleo, ann, bo) = short_week(clerk_name: "Cleo")
+    offer(ann, bo, ["Roads"])
+    wait(5h)
+    accept(bo, ann, ["Roads"])
+    for keeper in [copy ann, copy bo] {
+      ann.client.send(Server.pairs.ask_for_release(first_pair(ann)))
+      keeper.client.send(Server.pairs.keep(first_pair(keeper)))
+    }
+
+    for is_disabled in [true, false] { cleo.send(Server.people.set_disabled(bo.id, is_disabled)) }
+    cleo.send(Server.seats.move(bo.id, none, :opposition))
+    expect cleo.open_tab("/votes/{listed_vote(cleo, "Roads").id}").texts(css(".history span")) == [
+      "Cleo changed a seat, so the pair of Ann and Bo lapsed.",
+      "Bo didn't release Ann.",
+      "Ann asked Bo for a release.",
+      "Ann no longer asks Bo for a release.",
+      "Ann asked Bo for a release.",
+      "Bo accepted Ann's offer.",
+    ]
+
+    returned = Person { ..bo, client: signed_in("Bo") }
+    expect news_for(returned)[0] == "A seat changed, so your pair with Ann on “Roads” lapsed."
+    expect partners(returned).is_empty()
+    expect summary(returned.client.send(Server.offers.list()).suggested) == ["Ann: Roads, Ferries"]
   })
 }
 

@@ -2,8 +2,8 @@ import tasks
 import test_tabs { css }
 import server/scenarios { becomes_true, kill, start, wait }
 import ./house {
-  Person, accept, away, clerk, edit_vote, first_pair, member, offer, partners, proposal_with,
-  sitting_week, summary, vote_ids, vote_on,
+  Person, accept, away, clerk, edit_vote, first_pair, member, news_for, offer, partners,
+  proposal_with, short_week, sitting_week, summary, vote_ids, vote_on,
 }
 import ./main { play }
 import ./votes { VoteDetails }
@@ -123,6 +123,25 @@ test "a pair can be made after the cutoff by someone who knows that, but not aft
     expect bo.client.send(Server.offers.accept(before_vote, roads)) fails _
     accept(bo, ann, ["Ferries"])
     expect partners(bo) == ["Ferries: Ann"]
+  })
+}
+
+test "an offer can't be accepted if any of its votes has moved, even one that isn't ticked"
+    with test_tabs {
+  play(() => {
+    (office, ann, bo) = short_week()
+    offer(ann, bo, ["Roads", "Ferries"])
+    before_move = Seen.of(proposal_with(ann, proposals_for(bo).received))
+    edit_vote(office, "Roads", vote_on("Roads", 2, 17))
+    expect bo.client.send(Server.offers.accept(before_move, vote_ids(bo, ["Ferries"]))) fails e
+      and e.message
+        == "Things have changed between you and Ann since you looked, so nothing was saved."
+    expect partners(ann).is_empty()
+
+    accept(bo, ann, ["Ferries"])
+    expect partners(ann) == ["Ferries: Bo"]
+    expect news_for(ann)
+      == ["Bo accepted your offer on “Ferries”.", "Bo declined your offer on “Roads”."]
   })
 }
 

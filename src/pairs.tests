@@ -4,8 +4,8 @@ import test_tabs { css }
 import server/scenarios { becomes_true, wait }
 import ./absences { AbsenceDetails }
 import ./house {
-  away, edit_vote, first_pair, march, member, move_absence, o_clock, offer, pair_up, partners,
-  sitting_week, vote_on,
+  ask, away, edit_vote, first_pair, march, member, move_absence, o_clock, offer, pair_up, partners,
+  short_week, sitting_week, take_up, vote_on,
 }
 import ./main { play }
 import ./offers
@@ -146,6 +146,27 @@ test "a member can ask for ten releases on a vote, and their partner can still a
     ann.client.send(Server.pairs.release(first_pair(ann)))
     expect partners(ann) == ["Ferries: Bo"]
     ann.client.send(Server.pairs.ask_for_release(first_pair(ann)))
+  })
+}
+
+test "the limit on releases doesn't stop a request for a favor, and outlasts the pair" {
+  play(() => {
+    (_, ann, bo) = short_week()
+    ben = member("Ben", :opposition)
+    pair_up(ann, bo, ["Roads"])
+    wait(5h)
+    for count in 1..=10 {
+      ann.client.send(Server.pairs.ask_for_release(first_pair(ann)))
+      seen = first_pair(bo)
+      bo.client.send(if count < 10 { Server.pairs.keep(seen) } else { Server.pairs.release(seen) })
+    }
+
+    ask(ann, ["Roads"])
+    take_up(ben, ann, ["Roads"])
+    expect ann.client.send(Server.pairs.ask_for_release(first_pair(ann))) fails e
+      and e.message == "You've asked 10 times on this vote, so now it's for Ben to ask."
+    ben.client.send(Server.pairs.ask_for_release(first_pair(ben)))
+    expect first_pair(ann).value.release is :asked_by_partner
   })
 }
 

@@ -7,7 +7,7 @@ import server/backend { fake_user }
 import server/scenarios { wait }
 import ../share/sides { Side }
 import ./favors
-import ./house { ask, away, clerk, hour, member, small_house, vote_on }
+import ./house { ask, away, clerk, hour, member, offer, short_week, small_house, vote_on }
 import ./main { play }
 import ./offers
 import ./state { Absence, Request, State, UserName, name_key }
@@ -98,6 +98,21 @@ test "a short name comes first in both searches, ahead of twelve that contain it
 
     bos.click("Offer to pair with Al")
     expect bos.texts(css(".sent h3")) == ["Al"]
+  })
+}
+
+test "a search narrows the suggestions, and not the offers" with scenarios, test_tabs {
+  play(() => {
+    (_, ann, bo) = short_week()
+    (ben, zoe) = (member("Ben", :opposition), member("Zoe", :opposition))
+    for opponent in [ben, zoe] { away(opponent, 2, 3) }
+    offer(bo, ann, ["Roads"])
+    offer(ann, ben, ["Roads"])
+    expect ann.client.open_tab("/pairs").texts(css(".suggested h3")) == ["Zoe", "Ben", "Bo"]
+
+    tab = ann.client.open_tab("/pairs?search=zoe")
+    expect tab.texts(css(".suggested h3")) == ["Zoe"]
+    expect tab.texts(css(".received h3")) == ["Bo"] and tab.texts(css(".sent h3")) == ["Ben"]
   })
 }
 
