@@ -9,11 +9,12 @@ import ./access
 import ./access { Member }
 import ./account
 import ./attendance
-import ./history
 import ./house_time
 import ./pairing
+import ./pairs
+import ./pairs { WayOut }
 import ./spans { Span }
-import ./state { Absence, Happening, Note, Pair, Part, Reason, State, Vote, max_absences }
+import ./state { Absence, Note, Pair, Part, Reason, State, Vote, max_absences }
 import ./votes
 import ./votes { VoteEntry }
 
@@ -173,14 +174,8 @@ fn check_still_away(db: State, me: Member, now: Moment) {
 
   for (_, pair, vote) in access.own_pairs(db, me, now) {
     if pair.part_of(me.id) == :helper or attendance.is_away(db, me.id, vote.at) { continue }
-    fail still_paired(db, me, pair, vote, now)
+    fail pairs.still_paired(db, me, pair, vote, now)
   }
-}
-
-fn still_paired(db: State, me: Member, pair: Pair, vote: Vote, now: Moment) -> calls.CallError {
-  paired = "You're paired with {account.name_of(db, pair.partner_of(me.id))} on “{vote.title}”"
-  if now < vote.cutoff { return calls.invalid("{paired}. Cancel that pair first.") }
-  calls.invalid("{paired}, and its cutoff has passed. Ask them to release you first.")
 }
 
 // ## For the proofs

@@ -25,7 +25,7 @@ export query plan_comeback(
 ) -> Comeback {
   me = access.member(db, user)
   ending = pairs_to_end(db, me, absence_to_end(db, me, id, now), now)
-  comeback(db, me, id, ending, now, house)
+  comeback(db, me, id, ending, house)
 }
 
 // Ends an absence now, along with the pairs, offers and requests that depended on the rest of it.
@@ -54,7 +54,7 @@ export mutation come_back(
   ending = pairs_to_end(db, me, absence, tx.now)
   message =
     "Your pairs have changed since you looked, so nothing was saved. Press “I'm back” again."
-  seen.check_unchanged(comeback(db, me, id, ending, tx.now, house), message)
+  seen.check_unchanged(comeback(db, me, id, ending, house), message)
   end_pairs(edit db, edit tx, ending)
   db.absences.put(id, Absence { ..absence, until: tx.now })
   drop_dead_offers_and_requests(edit db, me, tx.now)
@@ -70,71 +70,61 @@ fn absence_to_end(db: State, me: Member, id: Str, now: Moment) -> Absence {
   fail calls.invalid("That absence hasn't begun yet.")
 }
 
-// The member's pairs that depend on the rest of the absence. This fails if one of them binds: its
-// cutoff has passed, and the partner hasn't asked to be released.
-fn pairs_to_end(db: State, me: Member, absence: Absence, now: Moment) -> List<(Text, Pair, Vote)> {
-  ending = access.own_pairs(db, me, now).filter(((_, pair, vote)) => {
-    pair.part_of(me.id) != :helper and attendance.covers(absence, vote.at)
-  })
+data Ending { id: Text, pair: Pair, vote: Vote, way: WayOut }
 
-  binding = ending.first_where(((_, pair, vote)) => {
-    vote.cutoff <= now and pair.release_asked_by != pair.partner_of(me.id)
-  })
-
-  if binding is some((_, pair, vote)) { fail still_paired(db, me, pair, vote, now) }
-  ending
+// The member's pairs that depend on the rest of the absence. This fails at the first that binds.
+fn pairs_to_end(db: State, me: Member, absence: Absence, now: Moment) -> List<Ending> {
+  access.own_pairs(db, me, now)
+    .filter(((_, pair, vote)) => {
+      pair.part_of(me.id) != :helper and attendance.covers(absence, vote.at)
+    })
+    .map(((id, pair, vote)) => {
+      way = pairs.way_out(pair, vote, me, now) else fail pairs.still_paired(db, me, pair, vote, now)
+      Ending { id, pair, vote, way }
+    })
 }
 
-fn comeback(
-  db: State,
-  me: Member,
-  absence_id: Str,
-  ending: [(Text, Pair, Vote)],
-  now: Moment,
-  house: Zone,
-) -> Comeback {
+fn comeback(db: State, me: Member, absence_id: Str, ending: [Ending], house: Zone) -> Comeback {
   Comeback {
     absence_id,
-    pairs: ending.map(((id, pair, vote)) => EndingPair {
-      id,
-      vote_title: vote.title,
-      vote_time: house.to_local(vote.at),
-      partner: account.name_of(db, pair.partner_of(me.id)),
-      part: pair.part_of(me.id),
-      is_release: vote.cutoff <= now,
+    pairs: ending.map(it => EndingPair {
+      id: it.id,
+      vote_title: it.vote.title,
+      vote_time: house.to_local(it.vote.at),
+      partner: account.name_of(db, it.pair.partner_of(me.id)),
+      part: it.pair.part_of(me.id),
+      is_release: it.way is :release,
     }),
   }
 }
 
-fn end_pairs(edit db: State, edit tx: Tx, ending: [(Text, Pair, Vote)]) {
-  proved require every (id, pair, vote) in ending {
-    db.pairs.row(id) == pair and db.votes.row(pair.vote_id) == vote
+fn end_pairs(edit db: State, edit tx: Tx, ending: [Ending]) {
+  proved require every it in ending {
+    db.pairs.row(it.id) == it.pair and db.votes.row(it.pair.vote_id) == it.vote
   }
 
   claim only_ended(old db, db, ending, old tx)
-  claim every (id, _, _) in ending { db.pairs.row(id) is none }
+  claim every it in ending { db.pairs.row(it.id) is none }
 
-  for done, (id, pair, vote) in ending {
+  for done, it in ending {
     invariant only_ended(old db, db, ending, old tx)
-    invariant every i in 0..done { db.pairs.row(ending[i].0) is none }
+    invariant every i in 0..done { db.pairs.row(ending[i].id) is none }
 
-    what: Happening = if tx.now < vote.cutoff { :canceled } else { :released }
-    db.pairs.remove(id)
-    history.record(edit db, edit tx, pair, vote.title, what)
+    pairs.end(edit db, edit tx, it.id, it.pair, it.vote, it.way)
   }
 }
 
 // ## For the proofs
 
 // All that has happened is that some of those pairs have ended, and been reported.
-spec fn only_ended(before: State, after: State, ending: [(Text, Pair, Vote)], tx: Tx) -> Bool {
+spec fn only_ended(before: State, after: State, ending: [Ending], tx: Tx) -> Bool {
   after.only_differs_in_pairing(before)
     and identical(after.offers, before.offers)
     and identical(after.requests, before.requests)
     and every id: Text {
       after.pairs.row(id) == before.pairs.row(id)
         or (after.pairs.row(id) is none
-          and ending.any(it => it.0 == id)
+          and ending.any(it => it.id == id)
           and before.pairs.row(id) is some(pair)
           and before.votes.row(pair.vote_id) is some(vote)
           and after.reports(before, pair, :ended, vote.title, tx.user_id, tx.now))

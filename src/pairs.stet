@@ -35,7 +35,7 @@ export mutation cancel(
 ) {
   (me, id) = (access.member(db, user), seen.value.id)
   (pair, vote) = access.own_pair(db, me, id, tx.now)
-  if tx.now >= vote.cutoff {
+  if not may_cancel(vote, tx.now) {
     partner = account.name_of(db, pair.partner_of(me.id))
     fail calls.invalid(
       "The cutoff has passed, so you can't cancel alone. Ask {partner} to release you."
@@ -43,8 +43,7 @@ export mutation cancel(
   }
 
   seen.check_unchanged(shown(db, me, id, pair, vote, tx.now, house))
-  db.pairs.remove(id)
-  history.record(edit db, edit tx, pair, vote.title, :canceled)
+  end(edit db, edit tx, id, pair, vote, :cancel)
 }
 
 export mutation ask_for_release(
@@ -80,12 +79,11 @@ export mutation release(
 ) {
   me = access.member(db, user)
   (pair, vote) = as_seen(db, me, seen, tx.now, house)
-  if release_of(pair, me) is not :asked_by_partner {
+  if not may_release(pair, me) {
     fail calls.invalid("Your partner hasn't asked to be released.")
   }
 
-  db.pairs.remove(seen.value.id)
-  history.record(edit db, edit tx, pair, vote.title, :released)
+  end(edit db, edit tx, seen.value.id, pair, vote, :release)
 }
 
 // Turns down the partner's request for a release, or takes back the caller's own.
@@ -136,4 +134,33 @@ fn shown(
 fn release_of(pair: Pair, me: Member) -> Release {
   asker_id = pair.release_asked_by else return :not_asked
   if asker_id == me.id { :asked_by_me } else { :asked_by_partner }
+}
+
+// ## The ways out of a pair
+// The mutations above go by these, and so does a change to an absence that a pair depends on.
+
+pub table WayOut | recorded_as: Happening {
+  cancel         | :canceled
+  release        | :released
+}
+
+fn may_cancel(vote: Vote, now: Moment) -> Bool { now < vote.cutoff }
+fn may_release(pair: Pair, me: Member) -> Bool { release_of(pair, me) is :asked_by_partner }
+
+// How the member can end the pair now. This is none if it binds them.
+pub fn way_out(pair: Pair, vote: Vote, me: Member, now: Moment) -> WayOut? {
+  if may_cancel(vote, now) { return :cancel }
+  if may_release(pair, me) { :release } else { none }
+}
+
+pub fn end(edit db: State, edit tx: Tx, id: Str, pair: Pair, vote: Vote, way: WayOut) {
+  db.pairs.remove(id)
+  history.record(edit db, edit tx, pair, vote.title, way.recorded_as)
+}
+
+// The refusal of a change that the pair stands in the way of.
+pub fn still_paired(db: State, me: Member, pair: Pair, vote: Vote, now: Moment) -> calls.CallError {
+  paired = "You're paired with {account.name_of(db, pair.partner_of(me.id))} on “{vote.title}”"
+  if may_cancel(vote, now) { return calls.invalid("{paired}. Cancel that pair first.") }
+  calls.invalid("{paired}, and its cutoff has passed. Ask them to release you first.")
 }
