@@ -5,13 +5,15 @@ import unicode
 import zone { Zone }
 import server/backend { Now, ServerZone, Tx, User }
 import ./access
+import ./access { Member }
 import ./account
+import ./agreements
 import ./favor_counts
 import ./house_time
 import ./names
-import ./offers
 import ./offers { Proposal }
-import ./state { Favor, Request, State, Vote }
+import ./pairing
+import ./state { Favor, Request, State }
 import ./votes
 import ./votes { ListedVote }
 
@@ -21,8 +23,8 @@ pub data OwnRequests { asked: List<ListedVote>, unasked: List<ListedVote> }
 export query mine(user: User, db: State, now: Now, house: ServerZone) -> OwnRequests {
   me = access.member(db, user)
   OwnRequests {
-    asked: listed(access.own_needs(db, me, now, are_asked: true), now, house),
-    unasked: listed(access.own_needs(db, me, now, are_asked: false), now, house),
+    asked: votes.all_listed(access.own_needs(db, me, now, are_asked: true), now, house),
+    unasked: votes.all_listed(access.own_needs(db, me, now, are_asked: false), now, house),
   }
 }
 
@@ -57,7 +59,7 @@ export query list(
     listed: askers[..min(askers.size, max_listed)].map(it => Proposal {
       opponent_id: it.id,
       opponent: it.name,
-      votes: listed(access.votes_to_help_on(db, me, it.id, now), now, house),
+      votes: votes.all_listed(access.votes_to_help_on(db, me, it.id, now), now, house),
     }),
     count: askers.size,
   }
@@ -74,7 +76,7 @@ export mutation ask(
   seen: Seen<List<ListedVote>>,
 ) {
   me = access.member(db, user)
-  unasked = listed(access.own_needs(db, me, tx.now, are_asked: false), tx.now, house)
+  unasked = votes.all_listed(access.own_needs(db, me, tx.now, are_asked: false), tx.now, house)
   message = "You can't ask on those votes as they now stand, so nothing was saved."
   seen.check_unchanged(ticked(unasked, seen.value), message)
   for vote in seen.value { db.requests.put((vote.id, me.id), Request { side: me.side }) }
@@ -89,7 +91,7 @@ export mutation withdraw(
   seen: Seen<List<ListedVote>>,
 ) {
   me = access.member(db, user)
-  asked = listed(access.own_needs(db, me, tx.now, are_asked: true), tx.now, house)
+  asked = votes.all_listed(access.own_needs(db, me, tx.now, are_asked: true), tx.now, house)
   message = "Your request has been taken or has changed since you looked, so nothing was saved."
   seen.check_unchanged(ticked(asked, seen.value), message)
   for vote in seen.value { db.requests.remove((vote.id, me.id)) }
@@ -106,22 +108,26 @@ export mutation take_up(
   claim if succeeds { has_own_days(old db, db, house) }
 
   (me, asker_id) = (access.member(db, user), seen.value.opponent_id)
-  open = listed(access.votes_to_help_on(db, me, asker_id, tx.now), tx.now, house)
+  open = votes.all_listed(access.votes_to_help_on(db, me, asker_id, tx.now), tx.now, house)
   message = "{seen.value.opponent}'s request has been taken or has changed since you looked, so nothing was saved."
   if ticked(open, seen.value.votes) != seen.value.votes { fail calls.invalid(message) }
   for chosen in seen.value.votes {
-    invariant offers.only_accepted(old db, db, me.id, old tx)
+    invariant agreements.only_agreed(old db, db, me.id, old tx)
     invariant if (old db).has_one_partner_each() { db.has_one_partner_each() }
     invariant has_own_days(old db, db, house)
 
     vote = db.votes.get(chosen.id) else panic("it was found above")
     favor = Favor { helper: me.side, day: house_time.day_of(house, vote.at) }
-    offers.add_pair(edit db, edit tx, me, asker_id, chosen.id, favor)
+    check_may_take(db, me, asker_id, chosen.id, favor, tx.now)
+    agreements.add_pair(edit db, edit tx, me, asker_id, chosen.id, favor)
   }
 }
 
-fn listed(found: [(Text, Vote)], now: Moment, house: Zone) -> List<ListedVote> {
-  found.map(((id, vote)) => votes.listed(id, vote, now, house))
+fn check_may_take(db: State, me: Member, asker_id: Str, vote_id: Str, favor: Favor, now: Moment) {
+  is_open = pairing.can_help(db, vote_id, me.id, asker_id, now)
+    and db.votes.get(vote_id) is some(vote)
+    and favor.day.from <= vote.at < favor.day.until
+  if not is_open { fail calls.invalid("That request is no longer open.") }
 }
 
 // The chosen votes as they are now, leaving out any that can no longer be chosen.

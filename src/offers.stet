@@ -7,10 +7,11 @@ import server/backend { Now, ServerZone, Tx, User }
 import ./access
 import ./access { Member }
 import ./account
+import ./agreements
 import ./history
 import ./names
 import ./pairing
-import ./state { Favor, Offer, OfferKey, Pair, RequestKey, State }
+import ./state { Offer, State }
 import ./votes
 import ./votes { ListedVote }
 
@@ -82,11 +83,12 @@ export mutation accept(
   (me, opponent_id) = (access.member(db, user), seen.value.opponent_id)
   check_choice(seen, current(db, me, opponent_id, :received, tx.now, house), vote_ids)
   for vote in seen.value.votes {
-    invariant only_accepted(old db, db, me.id, old tx)
+    invariant agreements.only_agreed(old db, db, me.id, old tx)
     invariant if (old db).has_one_partner_each() { db.has_one_partner_each() }
 
     if vote_ids.has(vote.id) {
-      add_pair(edit db, edit tx, me, opponent_id, vote.id, favor: none)
+      check_may_accept(db, me, opponent_id, vote.id, tx.now)
+      agreements.add_pair(edit db, edit tx, me, opponent_id, vote.id, favor: none)
     } else {
       turn_down(edit db, edit tx, me, opponent_id, vote)
     }
@@ -123,7 +125,7 @@ export mutation withdraw(
 
 // Those with the most votes come first.
 fn ranked(db: State, me: Member, kind: Kind, now: Moment, house: Zone) -> List<Proposal> {
-  open_votes = open_votes_of(db, me, now, house)
+  open_votes = votes.all_listed(access.votes_needing_partner(db, me, now), now, house)
   candidates = if kind is :suggested {
     access.opponents(db, me)
   } else {
@@ -143,11 +145,8 @@ fn current(
   now: Moment,
   house: Zone,
 ) -> Proposal? {
-  proposal(db, me, opponent_id, kind, open_votes_of(db, me, now, house), now)
-}
-
-fn open_votes_of(db: State, me: Member, now: Moment, house: Zone) -> List<ListedVote> {
-  access.votes_needing_partner(db, me, now).map(((id, vote)) => votes.listed(id, vote, now, house))
+  open_votes = votes.all_listed(access.votes_needing_partner(db, me, now), now, house)
+  proposal(db, me, opponent_id, kind, open_votes, now)
 }
 
 fn proposal(
@@ -195,115 +194,13 @@ fn check_choice(seen: Seen<Proposal>, current_proposal: Proposal?, vote_ids: [Te
   }
 }
 
+fn check_may_accept(db: State, me: Member, opponent_id: Str, vote_id: Str, now: Moment) {
+  is_open = db.offers.has((vote_id, opponent_id, me.id))
+    and pairing.can_pair(db, vote_id, me.id, opponent_id, now)
+  if not is_open { fail calls.invalid("That offer is no longer open.") }
+}
+
 fn turn_down(edit db: State, edit tx: Tx, me: Member, opponent_id: Str, vote: ListedVote) {
   db.offers.remove((vote.id, opponent_id, me.id))
   history.tell(edit db, edit tx, opponent_id, me.id, vote.details.title, :declined, part: none)
-}
-
-// Every pair is made here, so this tests all that a pair needs, whatever its caller has. It's
-// a favor if the member is taking the opponent's request, and not accepting their offer.
-pub fn add_pair(
-  edit db: State,
-  edit tx: Tx,
-  me: Member,
-  opponent_id: Str,
-  vote_id: Str,
-  favor: Favor?,
-) {
-  proved require db.seats.row(me.id) == me.side
-  claim if succeeds { only_accepted(old db, db, me.id, old tx) }
-  claim if (old db).has_one_partner_each() { db.has_one_partner_each() }
-  claim every id: Text {
-    if (old db).pairs.row(id) is none and db.pairs.row(id) is some(pair) {
-      pair.vote_id == vote_id and pair.favor == favor
-    }
-  }
-
-  claim every place: (Text, Text) {
-    partner_count(db, place) <= max(1, partner_count(old db, place))
-  }
-
-  if favor is some(terms) {
-    if not may_take(db, me, opponent_id, vote_id, terms, tx.now) {
-      fail calls.invalid("That request is no longer open.")
-    }
-  } else if not db.offers.has((vote_id, opponent_id, me.id))
-      or not pairing.can_pair(db, vote_id, me.id, opponent_id, tx.now) {
-    fail calls.invalid("That offer is no longer open.")
-  }
-
-  pair = match me.side {
-    :government => Pair {
-      vote_id,
-      government_id: me.id,
-      opposition_id: opponent_id,
-      agreed: tx.now,
-      favor,
-    }
-    :opposition => Pair {
-      vote_id,
-      government_id: opponent_id,
-      opposition_id: me.id,
-      agreed: tx.now,
-      favor,
-    }
-  }
-
-  db.pairs.insert(tx.new_id(), pair)
-  title = db.votes.get(vote_id)?.title else panic("the vote was found above")
-  history.record(edit db, edit tx, pair, title, :paired)
-  pairing.drop_dead_offers(edit db, db.offers.all().under(vote_id).keys(), tx.now)
-  db.requests.remove((vote_id, me.id))
-  db.requests.remove((vote_id, opponent_id))
-}
-
-fn may_take(db: State, me: Member, asker_id: Str, vote_id: Str, favor: Favor, now: Moment) -> Bool {
-  pairing.can_help(db, vote_id, me.id, asker_id, now)
-    and favor.helper == me.side
-    and db.votes.get(vote_id) is some(vote)
-    and favor.day.from <= vote.at < favor.day.until
-}
-
-// All that has happened to the pairs is that the member has made some, which were offered to them
-// or asked for, are fair, have been reported, and give nobody a second partner. No offer or request
-// has been added.
-pub spec fn only_accepted(before: State, after: State, member_id: Str, tx: Tx) -> Bool {
-  after.only_differs_in_pairing(before)
-    and (every key: OfferKey {
-      after.offers.row(key) is none or after.offers.row(key) == before.offers.row(key)
-    })
-    and (every key: RequestKey {
-      after.requests.row(key) is none or after.requests.row(key) == before.requests.row(key)
-    })
-    and every id: Text {
-      after.pairs.row(id) == before.pairs.row(id)
-        or (before.pairs.row(id) is none
-          and after.pairs.row(id) is some(pair)
-          and pair.has(member_id)
-          and pair.release_asked_by is none
-          and before.votes.row(pair.vote_id) is some(vote)
-          and was_open(before, pair, member_id, vote.at)
-          and tx.now < vote.at
-          and before.may_stand(pair, tx.now)
-          and after.reports(before, pair, :made, vote.title, tx.user_id, tx.now)
-          and partner_count(after, (pair.vote_id, pair.government_id)) <= 1
-          and partner_count(after, (pair.vote_id, pair.opposition_id)) <= 1)
-    }
-}
-
-// The partner had made the member an offer, or else had asked for a favor that the member could do.
-spec fn was_open(db: State, pair: Pair, member_id: Str, at: Moment) -> Bool {
-  partner_id = pair.partner_of(member_id)
-  if pair.favor is none {
-    return db.offers.row((pair.vote_id, partner_id, member_id)) is not none
-  }
-
-  pair.part_of(member_id) == :helper
-    and db.requests.row((pair.vote_id, partner_id)) is some(request)
-    and db.seats.row(partner_id) == request.side
-    and (if db.has_no_overlaps() { not db.is_away_at(member_id, at) })
-}
-
-spec fn partner_count(db: State, place: (Text, Text)) -> Int {
-  db.pairs.rows_with(it => it.place, place).size()
 }

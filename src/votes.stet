@@ -50,6 +50,10 @@ pub fn listed(id: Str, vote: Vote, now: Moment, house: Zone) -> ListedVote {
   }
 }
 
+pub fn all_listed(found: [(Text, Vote)], now: Moment, house: Zone) -> List<ListedVote> {
+  found.map(((id, vote)) => listed(id, vote, now, house))
+}
+
 pub fn stage_of(vote: Vote, now: Moment) -> Stage {
   if now >= vote.at { :held } else if now >= vote.cutoff { :after_cutoff } else { :before_cutoff }
 }
