@@ -6,7 +6,8 @@ import widgets/toasts
 import ../../src/favors { OpenRequests, OwnRequests }
 import ../../src/offers { Proposal }
 import ../../src/votes { ListedVote }
-import ./proposal_cards { Opponent, VoteLine }
+import ./proposal_cards { Opponent }
+import ./vote_ticks { Tick, VoteTicks }
 
 // Each of these two cards changes the other, which `deciding_on` would take for someone else's
 // change. So they have only the server's check.
@@ -38,7 +39,13 @@ view AskCard(votes: List<ListedVote>) {
     <p class="muted">
       "An opponent who could attend can stay away too. They'll see only your name and these votes, and you'll be paired as soon as one agrees."
     </p>
-    <Ticks votes={votes} purpose="Ask on" unticked={edit @unticked}/>
+    <VoteTicks
+      votes={votes}
+      label="Ask on these votes"
+      prefix="Ask on "
+      unticked={@unticked}
+      on.tick={follow(edit @unticked, value)}
+    />
     <div class="row">
       <button on.click={await ask()}><Icon name={icons.hand_helping}/>"Ask the other side"</button>
     </div>
@@ -54,7 +61,13 @@ view AskedCard(votes: List<ListedVote>) {
   }
 
   <div class="card proposal own-request">
-    <Ticks votes={votes} purpose="Take back" unticked={edit @unticked}/>
+    <VoteTicks
+      votes={votes}
+      label="Take back these votes"
+      prefix="Take back "
+      unticked={@unticked}
+      on.tick={follow(edit @unticked, value)}
+    />
     <small class="muted">
       "This stays open if a vote moves or its cutoff passes. If it's taken after the cutoff, it will bind you at once."
     </small>
@@ -107,7 +120,13 @@ view RequestCard(request: Proposal) {
 
   <div class="card proposal request">
     <Opponent name={request.opponent}>"Asks you to stay away too"</Opponent>
-    <Ticks votes={request.votes} purpose="Help {request.opponent} on" unticked={edit @unticked}/>
+    <VoteTicks
+      votes={request.votes}
+      label="Help {request.opponent} on these votes"
+      prefix="Help {request.opponent} on "
+      unticked={@unticked}
+      on.tick={follow(edit @unticked, value)}
+    />
     <div class="row">
       <button aria-label="Stay away for {request.opponent}" on.click={await take_up()}>
         <Icon name={icons.hand_helping}/>"Stay away"
@@ -120,21 +139,10 @@ fn ticked(votes: [ListedVote], unticked: [Text]) -> List<ListedVote> {
   votes.filter(vote => not unticked.has(vote.id))
 }
 
-// `purpose` begins each box's label.
-view Ticks(votes: List<ListedVote>, purpose: Str, edit unticked: List<Text>) {
-  <fieldset class="choices" aria-label="{purpose} these votes">
-    for vote in votes {
-      <label>
-        <input
-          type="checkbox"
-          checked={not @unticked.has(vote.id)}
-          aria-label="{purpose} {vote.details.title}"
-          on.change={
-            if checked { @unticked.retain(id => id != vote.id) } else { @unticked.push(vote.id) }
-          }
-        />
-        <VoteLine vote={vote}/>
-      </label>
-    }
-  </fieldset>
+fn follow(edit unticked: List<Text>, tick: Tick) {
+  if tick.is_ticked {
+    unticked.retain(id => id != tick.vote_id)
+  } else {
+    unticked.push(tick.vote_id)
+  }
 }

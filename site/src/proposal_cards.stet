@@ -4,8 +4,7 @@ import calls
 import icons { Icon }
 import widgets/toasts
 import ../../src/offers { Proposal }
-import ../../src/votes { ListedVote }
-import ./dates
+import ./vote_ticks { VoteLine, VoteTicks }
 
 // `unpaired` is how many votes the member still needs a partner for.
 pub view SuggestionCard(proposal: Proposal, unpaired: Int) {
@@ -22,7 +21,11 @@ pub view SuggestionCard(proposal: Proposal, unpaired: Int) {
     <Opponent name={proposal.opponent}>
       "Matches {proposal.votes.size} of your {unpaired.with_noun("unpaired vote", "unpaired votes")}"
     </Opponent>
-    <VoteChoices proposal={proposal}/>
+    <VoteTicks
+      votes={proposal.votes}
+      label="Votes to pair on with {proposal.opponent}"
+      suffix=" with {proposal.opponent}"
+    />
     <div class="row">
       <button aria-label="Offer to pair with {proposal.opponent}">
         <Icon name={icons.handshake}/>"Offer to pair"
@@ -43,7 +46,11 @@ pub view ReceivedCard(proposal: Proposal) {
   // allow(unchecked-edit): The ticks replace nothing, and the server checks the proposal as seen.
   <form class="card proposal received" on.submit={await accept(form)}>
     <Opponent name={proposal.opponent}>"Offers to pair with you"</Opponent>
-    <VoteChoices proposal={proposal}/>
+    <VoteTicks
+      votes={proposal.votes}
+      label="Votes to pair on with {proposal.opponent}"
+      suffix=" with {proposal.opponent}"
+    />
     <div class="row">
       <button class="primary" aria-label="Accept {proposal.opponent}'s offer">"Accept"</button>
       <button
@@ -88,31 +95,4 @@ pub view Opponent(name: Str, children: view()) {
       <p>children()</p>
     </hgroup>
   </div>
-}
-
-view VoteChoices(proposal: Proposal) {
-  <fieldset class="choices" name="vote_ids" aria-label="Votes to pair on with {proposal.opponent}">
-    for vote in proposal.votes {
-      <label>
-        <input
-          type="checkbox"
-          name="vote_ids"
-          value={vote.id}
-          checked
-          aria-label="{vote.details.title} with {proposal.opponent}"
-        />
-        <VoteLine vote={vote}/>
-      </label>
-    }
-  </fieldset>
-}
-
-pub view VoteLine(vote: ListedVote) {
-  <span class="vote-line">
-    <span>{vote.details.title}</span>
-    <small>{dates.vote_time(vote)}</small>
-    if vote.stage is :after_cutoff {
-      <small class="warning">"Past its cutoff, so this pair would bind you at once"</small>
-    }
-  </span>
 }
