@@ -197,7 +197,7 @@ pub fn own_pair(db: State, me: Member, id: Str, now: Moment) -> (Pair, Vote) {
 }
 
 // How many times the member has asked for a release on this vote.
-pub fn own_requests(db: State, me: Member, vote_id: Str) -> Int {
+pub fn releases_asked_for(db: State, me: Member, vote_id: Str) -> Int {
   events = db.history.all().under(vote_id).values()
   events.count(event => event.what is :release_asked and event.by_id == me.id)
 }

@@ -233,7 +233,7 @@ fn Model.apply(edit self, action: Action) -> Bool {
       requests = @history.filter(it => it.what == :release_asked and it.pair.title == title)
       if @own_pair(name, title).asked_by is not none { return false }
       if requests.count(it => it.by == name) == 10 { return false }
-      @set_request(@own_pair(name, title), name, :release_asked, name)
+      @set_release_asker(@own_pair(name, title), name, :release_asked, name)
     }
     :release(name, title) => {
       pair = @own_pair(name, title)
@@ -243,7 +243,7 @@ fn Model.apply(edit self, action: Action) -> Bool {
     :keep(name, title) => {
       pair = @own_pair(name, title)
       asker = pair.asked_by else return true
-      @set_request(
+      @set_release_asker(
         pair,
         none,
         if asker == name { :request_withdrawn } else { :release_refused },
@@ -357,7 +357,7 @@ fn Model.end(edit self, pair: Pair, what: Happening, by: Str) {
   @record(pair, what, by)
 }
 
-fn Model.set_request(edit self, pair: Pair, asker: Str?, what: Happening, by: Str) {
+fn Model.set_release_asker(edit self, pair: Pair, asker: Str?, what: Happening, by: Str) {
   @pairs[@pairs.find(pair) else panic("it has ended")].asked_by = asker.map(it => Text(it))
   @record(pair, what, by)
 }

@@ -11,9 +11,9 @@ import ./state { Happening, Pair, Part, State, Vote }
 import ./votes
 import ./votes { ListedVote }
 
-// For each member and vote. A request adds to the partner's news and to the vote's history, and
-// needs nobody's consent.
-const max_requests = 10
+// For each member and vote. Asking adds to the partner's news and to the vote's history, and needs
+// nobody's consent.
+const max_release_asks = 10
 
 pub type Release = not_asked | asked_by_me | asked_by_partner
 
@@ -59,10 +59,10 @@ export mutation ask_for_release(
     fail calls.invalid("A release has already been asked for.")
   }
 
-  if access.own_requests(db, me, pair.vote_id) >= max_requests {
+  if access.releases_asked_for(db, me, pair.vote_id) >= max_release_asks {
     partner = account.name_of(db, pair.partner_of(me.id))
     fail calls.invalid(
-      "You've asked {max_requests} times on this vote, so now it's for {partner} to ask."
+      "You've asked {max_release_asks} times on this vote, so now it's for {partner} to ask."
     )
   }
 

@@ -148,7 +148,8 @@ pub PairIndexes is store.Indexes<Text, Pair> {
   }
 }
 
-// What can happen to an offer or a pair. The last three make a pair lapse.
+// What can happen to an offer or a pair. The last three make a pair lapse. `request_withdrawn` is
+// about a release and not a favor, but keeps its name because it's saved.
 pub type Happening =
   | declined
   | paired
