@@ -1,5 +1,6 @@
 // The rules that every change has to keep. They read the tables for themselves, and don't ask the
-// code that the mutations use, so that one slip can't change both.
+// code that the mutations use, so that one slip can't change both. The helpers here run as each
+// change is saved, and those that only the proofs use are in rule_specs.stet and record_rules.stet.
 part of state
 
 pub State is saved_state.Stored {
@@ -207,19 +208,19 @@ pub State is saved_state.Stored {
     kept_binding = tx.keeps_rule("nobody ends a pair alone after the cutoff", is_binding)
     proved require kept_binding
 
-    only_lapses =
-      not is_clerk or pairs.all_old_rows(before.pairs, pair => not after.is_sound(pair, tx.now))
+    only_lapses = not is_clerk
+      or pairs.all_old_rows(before.pairs, pair => not after.is_held_or_fair(pair, tx.now))
     tx.guard_rule("a clerk only ends a pair that's no longer fair", only_lapses)
     if not tx.skips_proof {
       proved require if before.has_no_overlaps() { only_lapses }
     }
 
     // The guard only reads the pairs that a change could have upset. The proof is of all of them.
-    stays_fair = votes.all_changes(before.votes, (id, _, _) => after.has_sound_pairs_on(id, tx.now))
-      and seats.all_changes(before.seats, (id, _, _) => after.has_sound_pairs_of(id, tx.now))
+    stays_fair = votes.all_changes(before.votes, (id, _, _) => after.has_fair_pairs_on(id, tx.now))
+      and seats.all_changes(before.seats, (id, _, _) => after.has_fair_pairs_of(id, tx.now))
       and absences.all_old_rows(
         before.absences,
-        absence => after.has_sound_pairs_of(absence.member_id, tx.now),
+        absence => after.has_fair_pairs_of(absence.member_id, tx.now),
       )
     tx.guard_rule("a pair stays fair until its vote", stays_fair)
     if not tx.skips_proof {
@@ -273,6 +274,8 @@ pub State is saved_state.Stored {
   }
 }
 
+// ## Names
+
 fn State.are_namesakes(self, id: Str, other_id: Str) -> Bool {
   id != other_id
     and @seats.has(id)
@@ -286,6 +289,28 @@ fn State.has_no_new_namesake(self, before: State, id: Str) -> Bool {
   if not @seats.has(id) { return true }
   @seats.all().keys().all(other => not @are_namesakes(id, other) or before.are_namesakes(id, other))
 }
+
+// ## Absences
+
+fn State.overlaps_another(self, id: Str, absence: Absence) -> Bool {
+  own = @absences.all_with_key(it => it.member, absence.member_id).to_list()
+  own.any(((other_id, other)) => {
+    other_id != id and max(absence.from, other.from) < min(absence.until, other.until)
+  })
+}
+
+fn State.has_absence(self, member_id: Str, at: Moment) -> Bool {
+  claim result == @is_away_at(member_id, at)
+
+  absences = @absences.all_with_key(it => it.member, member_id).values()
+  absences.any(absence => absence.from <= at and at < absence.until)
+}
+
+fn State.misses(self, member_id: Str, vote_id: Str) -> Bool {
+  @votes.get(vote_id) is some(vote) and @has_absence(member_id, vote.at)
+}
+
+// ## Requests for favors
 
 // A request on a vote that has been held can't come back, so it doesn't matter whether it's
 // removed.
@@ -305,6 +330,10 @@ fn State.has_no_dead_request_by(self, asker_id: Str, now: Moment) -> Bool {
   @has_no_dead_request(@requests.all_with_key(it => it.asker, asker_id).keys(), now)
 }
 
+// ## Making, changing and ending a pair
+
+fn is_held(vote: Vote?, now: Moment) -> Bool { vote is some(listed) and listed.at <= now }
+
 // What two members agree to.
 data Terms { vote_id: Text, government_id: Text, opposition_id: Text, favor: Favor? }
 
@@ -316,8 +345,6 @@ fn Pair.terms(self) -> Terms {
     favor: @favor,
   }
 }
-
-fn is_held(vote: Vote?, now: Moment) -> Bool { vote is some(listed) and listed.at <= now }
 
 // Whether `user_id` is one of the two, and the other has offered them this pair.
 fn State.has_offered(self, terms: Terms, user_id: Str) -> Bool {
@@ -339,59 +366,6 @@ fn State.has_asked(self, terms: Terms, user_id: Str) -> Bool {
   }
 }
 
-fn State.misses(self, member_id: Str, vote_id: Str) -> Bool {
-  @votes.get(vote_id) is some(vote) and @has_absence(member_id, vote.at)
-}
-
-fn State.is_fair(self, terms: Terms, now: Moment) -> Bool {
-  vote = @votes.get(terms.vote_id) else return false
-  vote.allows_pairing
-    and now < vote.at
-    and @seats.get(terms.government_id) == :government
-    and @seats.get(terms.opposition_id) == :opposition
-    and (terms.favor?.helper == :government or @has_absence(terms.government_id, vote.at))
-    and (terms.favor?.helper == :opposition or @has_absence(terms.opposition_id, vote.at))
-    and (terms.favor is not some(favor) or favor.day.from <= vote.at < favor.day.until)
-}
-
-// What it means to be away, for the proofs of both the rules and the code.
-pub spec fn State.is_away_at(self, member_id: Str, at: Moment) -> Bool {
-  any id: Text {
-    @absences.row(id) is some(absence)
-      and absence.member_id == member_id
-      and absence.from <= at < absence.until
-  }
-}
-
-pub spec fn State.has_no_overlaps(self) -> Bool {
-  every id: Text {
-    every other_id: Text {
-      if @absences.row(id) is some(absence)
-          and @absences.row(other_id) is some(other)
-          and absence.member_id == other.member_id {
-        id == other_id or absence.until <= other.from or other.until <= absence.from
-      }
-    }
-  }
-}
-
-// Every change keeps that true, so with this it always is.
-pub proof fn absences_start_apart() { claim State {}.has_no_overlaps() }
-
-fn State.overlaps_another(self, id: Str, absence: Absence) -> Bool {
-  own = @absences.all_with_key(it => it.member, absence.member_id).to_list()
-  own.any(((other_id, other)) => {
-    other_id != id and max(absence.from, other.from) < min(absence.until, other.until)
-  })
-}
-
-fn State.has_absence(self, member_id: Str, at: Moment) -> Bool {
-  claim result == @is_away_at(member_id, at)
-
-  absences = @absences.all_with_key(it => it.member, member_id).values()
-  absences.any(absence => absence.from <= at and at < absence.until)
-}
-
 // All that a member can change is whether a release is asked for, and they only ask for themselves.
 fn State.may_edit(self, pair: Pair, edited: Pair, user_id: Str, now: Moment) -> Bool {
   not is_held(@votes.get(pair.vote_id), now)
@@ -408,93 +382,34 @@ fn State.may_end(self, pair: Pair, user_id: Str, now: Moment) -> Bool {
     and (now < vote.cutoff or is_released)
 }
 
-// A pair on a vote that has been held is only a record, so it stands whatever has changed since.
-pub spec fn State.may_stand(self, pair: Pair, now: Moment) -> Bool {
-  vote = @votes.row(pair.vote_id) else return false
-  vote.at <= now
-    or (vote.allows_pairing
-      and @seats.row(pair.government_id) == :government
-      and @seats.row(pair.opposition_id) == :opposition
-      and (pair.favor?.helper == :government or @is_away_at(pair.government_id, vote.at))
-      and (pair.favor?.helper == :opposition or @is_away_at(pair.opposition_id, vote.at))
-      and (pair.favor is not some(favor) or favor.day.from <= vote.at < favor.day.until))
-}
+// ## Fairness
+// - `is_fair` is what a new pair has to be. It's false once the vote has been held.
+// - `is_held_or_fair` is what a saved pair has to stay.
+// - `may_stand`, in rule_specs.stet, says that again for the proofs, and never runs. The claim on
+//   `is_held_or_fair` checks both of these against it, and those on `lapses.stands` check the
+//   mutations' own version. So it has to stay written out by itself.
 
-pub spec fn State.has_fair_pairs(self, now: Moment) -> Bool {
-  every id: Text {
-    if @pairs.row(id) is some(pair) { @may_stand(pair, now) }
-  }
-}
-
-pub spec fn State.is_paired(self, member_id: Str, vote_id: Str) -> Bool {
-  any id: Text {
-    @pairs.row(id) is some(pair) and pair.vote_id == vote_id and pair.has(member_id)
-  }
-}
-
-// Whether the two are opponents who will both miss the vote, and could still pair on it.
-pub spec fn State.could_pair(self, one_id: Str, other_id: Str, vote_id: Str, now: Moment) -> Bool {
-  @votes.row(vote_id) is some(vote)
+fn State.is_fair(self, terms: Terms, now: Moment) -> Bool {
+  vote = @votes.get(terms.vote_id) else return false
+  vote.allows_pairing
     and now < vote.at
-    and vote.allows_pairing
-    and @seats.row(one_id) is some(side)
-    and @seats.row(other_id) is some(other_side)
-    and side != other_side
-    and @is_away_at(one_id, vote.at)
-    and @is_away_at(other_id, vote.at)
-    and not @is_paired(one_id, vote_id)
-    and not @is_paired(other_id, vote_id)
+    and @seats.get(terms.government_id) == :government
+    and @seats.get(terms.opposition_id) == :opposition
+    and (terms.favor?.helper == :government or @has_absence(terms.government_id, vote.at))
+    and (terms.favor?.helper == :opposition or @has_absence(terms.opposition_id, vote.at))
+    and (terms.favor is not some(favor) or favor.day.from <= vote.at < favor.day.until)
 }
 
-// Whether an opponent has an open request on the vote, and the member would attend it unpaired.
-pub spec fn State.could_take(
-  self,
-  member_id: Str,
-  asker_id: Str,
-  vote_id: Str,
-  now: Moment,
-) -> Bool {
-  @requests.row((vote_id, asker_id)) is some(request)
-    and @votes.row(vote_id) is some(vote)
-    and now < vote.at
-    and vote.allows_pairing
-    and @seats.row(asker_id) == request.side
-    and @is_away_at(asker_id, vote.at)
-    and not @is_paired(asker_id, vote_id)
-    and @seats.row(member_id) is some(side)
-    and side != request.side
-    and not @is_paired(member_id, vote_id)
-    and (if @has_no_overlaps() { not @is_away_at(member_id, vote.at) })
-}
-
-pub spec fn State.has_one_partner_each(self) -> Bool {
-  every id: Text {
-    every other_id: Text {
-      if @pairs.row(id) is some(pair)
-          and @pairs.row(other_id) is some(other)
-          and pair.vote_id == other.vote_id {
-        id == other_id or not (other.has(pair.government_id) or other.has(pair.opposition_id))
-      }
-    }
-  }
-}
-
-// Every change keeps both of those true, so with these claims they always are.
-pub proof fn pairs_start_fair_and_stay_so(db: State, now: Moment, later: Moment) {
-  claim State {}.has_fair_pairs(now) and State {}.has_one_partner_each()
-  claim if db.has_fair_pairs(now) and now <= later { db.has_fair_pairs(later) }
-}
-
-fn State.is_sound(self, pair: Pair, now: Moment) -> Bool {
+fn State.is_held_or_fair(self, pair: Pair, now: Moment) -> Bool {
   claim result == @may_stand(pair, now)
 
   is_held(@votes.get(pair.vote_id), now) or @is_fair(pair.terms(), now)
 }
 
-fn State.has_sound_pairs_on(self, vote_id: Str, now: Moment) -> Bool {
-  @pairs.all_with_key(it => it.vote, vote_id).values().all(pair => @is_sound(pair, now))
+fn State.has_fair_pairs_on(self, vote_id: Str, now: Moment) -> Bool {
+  @pairs.all_with_key(it => it.vote, vote_id).values().all(pair => @is_held_or_fair(pair, now))
 }
 
-fn State.has_sound_pairs_of(self, member_id: Str, now: Moment) -> Bool {
-  @pairs.all_with_key(it => it.member, member_id).values().all(pair => @is_sound(pair, now))
+fn State.has_fair_pairs_of(self, member_id: Str, now: Moment) -> Bool {
+  @pairs.all_with_key(it => it.member, member_id).values().all(pair => @is_held_or_fair(pair, now))
 }

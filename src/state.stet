@@ -1,6 +1,7 @@
 // What the server saves. Rows are held in memory, and each change is synced to a log on disk before
 // the reply is sent. rules.stet says what every change has to keep.
 part rules
+part rule_specs
 part record_rules
 
 import unicode
