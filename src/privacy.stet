@@ -1,6 +1,8 @@
-// Proves that nothing a member is sent depends on another member's reason. Each proof makes one
-// call on two States that differ only in a reason, and compares what comes of it, refusals
-// included. Nothing calls this code.
+// Proves what's kept from a member. Nothing calls this code.
+// - Under Queries and Mutations, a proof makes one call on two States that differ in one secret,
+//   and compares what comes of it, refusals included. The secret is another member's reason, or in
+//   `queries_hide_requests` their request for a favor.
+// - Under Copies, it makes the call once, and shows that the reason is saved nowhere else.
 import calls { Edit, Seen }
 import extra/data_table
 import server/backend { Now, ServerZone, Staff, Tx, User }
@@ -154,176 +156,89 @@ fn same_on_both<T, E>(db: State, other: State, ask: fn(State) -> T fails E) -> P
 
 // ## Mutations
 
-fn same_answer<T, E>(
-  db: State,
-  tx: Tx,
-  secret: Secret,
-  change: fn(edit State, edit Tx) -> T fails E,
-) -> ProofOnly<Bool> {
-  same_reply(db, secret, it => {
-    var trial = copy it, trial_tx = copy tx
-
-    // allow(lost-edit): only the reply is compared.
-    change(edit trial, edit trial_tx)
-  })
-}
-
-// These three edit the table of reasons, which makes them too slow to prove as one.
-pub fn adding_tells_nothing(
-  db: State,
-  tx: Tx,
-  user: User,
-  house: ServerZone,
-  secret: Secret,
-  details: AbsenceDetails,
-) -> ProofOnly<Bool> fails nothing {
-  claim result
-
-  if secret.member_id == user.id { return proof_only(true) }
-  same_answer(
-    db,
-    tx,
-    secret,
-    (trial, trial_tx) => absences.add(user, edit trial, edit trial_tx, house, details),
-  )
-}
-
-pub fn updating_tells_nothing(
-  db: State,
-  tx: Tx,
-  user: User,
-  house: ServerZone,
-  secret: Secret,
-  id: Text,
-  change: Edit<AbsenceDetails>,
-) -> ProofOnly<Bool> fails nothing {
-  claim result
-
-  if secret.member_id == user.id { return proof_only(true) }
-  same_answer(
-    db,
-    tx,
-    secret,
-    (trial, trial_tx) => absences.update(user, edit trial, edit trial_tx, house, id, change),
-  )
-}
-
-pub fn withdrawing_tells_nothing(
-  db: State,
-  tx: Tx,
-  user: User,
-  house: ServerZone,
-  secret: Secret,
-  seen: Seen<OwnAbsence>,
-) -> ProofOnly<Bool> fails nothing {
-  claim result
-
-  if secret.member_id == user.id { return proof_only(true) }
-  same_answer(
-    db,
-    tx,
-    secret,
-    (trial, trial_tx) => absences.withdraw(user, edit trial, edit trial_tx, house, seen),
-  )
-}
-
-// Every other mutation that a member may call on the House's data, but for the three below, and for
-// `offers.accept` and `favors.take_up`. The prover can't tell that their loops fail alike in both
-// runs, so they only have the claims in main.stet.
-pub type PairingMutation =
-  | dismiss_news(through_id: Text)
+// Every mutation that a member may call on the House's data. Add a case for each new one. Only
+// `offers.accept` and `favors.take_up` are left out. The prover can't tell that their loops fail
+// alike in both runs, so they only have the claims in main.stet.
+pub type MemberMutation =
+  | add_absence(AbsenceDetails)
+  | update_absence(id: Text, change: Edit<AbsenceDetails>)
+  | withdraw_absence(Seen<OwnAbsence>)
+  | come_back(Seen<Comeback>)
   | make_offer(seen: Seen<Proposal>, vote_ids: List<Text>)
   | decline_offer(Seen<Proposal>)
   | withdraw_offer(Seen<Proposal>)
+  | ask_for_favor(Seen<List<ListedVote>>)
+  | withdraw_request(Seen<List<ListedVote>>)
   | cancel(Seen<OwnPair>)
   | ask_for_release(Seen<OwnPair>)
   | release(Seen<OwnPair>)
   | keep(Seen<OwnPair>)
+  | dismiss_news(through_id: Text)
 
-pub fn pairing_tells_nothing(
-  db: State,
-  tx: Tx,
-  user: User,
+// All that a mutation starts from, and the reason that mustn't affect its answer.
+pub data Attempt { user: User, db: State, tx: Tx, secret: Secret }
+
+pub fn mutations_tell_nothing(
+  attempt: Attempt,
   house: ServerZone,
-  secret: Secret,
-  call: PairingMutation,
+  call: MemberMutation,
 ) -> ProofOnly<Bool> fails nothing {
   claim result
 
-  if secret.member_id == user.id { return proof_only(true) }
-  same_answer(db, tx, secret, (trial, trial_tx) => match call {
-    :dismiss_news(through_id) => news.dismiss(user, edit trial, through_id)
-    :make_offer(seen, vote_ids) =>
-      offers.make(user, edit trial, edit trial_tx, house, seen, vote_ids)
-    :decline_offer(seen) => offers.decline(user, edit trial, edit trial_tx, house, seen)
-    :withdraw_offer(seen) => offers.withdraw(user, edit trial, edit trial_tx, house, seen)
-    :cancel(seen) => pairs.cancel(user, edit trial, edit trial_tx, house, seen)
-    :ask_for_release(seen) => pairs.ask_for_release(user, edit trial, edit trial_tx, house, seen)
-    :release(seen) => pairs.release(user, edit trial, edit trial_tx, house, seen)
-    :keep(seen) => pairs.keep(user, edit trial, edit trial_tx, house, seen)
+  match call {
+    :add_absence(details) =>
+      attempt.same_answer((user, db, tx) => absences.add(user, edit db, edit tx, house, details))
+    :update_absence(id, change) => attempt.same_answer(
+      (user, db, tx) => absences.update(user, edit db, edit tx, house, id, change)
+    )
+    :withdraw_absence(seen) =>
+      attempt.same_answer((user, db, tx) => absences.withdraw(user, edit db, edit tx, house, seen))
+    :come_back(seen) =>
+      attempt.same_answer((user, db, tx) => absences.come_back(user, edit db, edit tx, house, seen))
+    :make_offer(seen, vote_ids) => attempt.same_answer(
+      (user, db, tx) => offers.make(user, edit db, edit tx, house, seen, vote_ids)
+    )
+    :decline_offer(seen) =>
+      attempt.same_answer((user, db, tx) => offers.decline(user, edit db, edit tx, house, seen))
+    :withdraw_offer(seen) =>
+      attempt.same_answer((user, db, tx) => offers.withdraw(user, edit db, edit tx, house, seen))
+    :ask_for_favor(seen) =>
+      attempt.same_answer((user, db, tx) => favors.ask(user, edit db, edit tx, house, seen))
+    :withdraw_request(seen) =>
+      attempt.same_answer((user, db, tx) => favors.withdraw(user, edit db, edit tx, house, seen))
+    :cancel(seen) =>
+      attempt.same_answer((user, db, tx) => pairs.cancel(user, edit db, edit tx, house, seen))
+    :ask_for_release(seen) => attempt.same_answer(
+      (user, db, tx) => pairs.ask_for_release(user, edit db, edit tx, house, seen)
+    )
+    :release(seen) =>
+      attempt.same_answer((user, db, tx) => pairs.release(user, edit db, edit tx, house, seen))
+    :keep(seen) =>
+      attempt.same_answer((user, db, tx) => pairs.keep(user, edit db, edit tx, house, seen))
+    :dismiss_news(through_id) =>
+      attempt.same_answer((user, db, _) => news.dismiss(user, edit db, through_id))
+  }
+}
+
+fn Attempt.same_answer<T, E>(
+  self,
+  change: fn(User, edit State, edit Tx) -> T fails E,
+) -> ProofOnly<Bool> {
+  // This is proved for each case above in turn. They're too slow to prove as one.
+  claim result
+
+  if @secret.member_id == @user.id { return proof_only(true) }
+  same_reply(@db, @secret, it => {
+    var trial = copy it, trial_tx = copy @tx
+
+    // allow(lost-edit): only the reply is compared.
+    change(@user, edit trial, edit trial_tx)
   })
-}
-
-pub fn asking_tells_nothing(
-  db: State,
-  tx: Tx,
-  user: User,
-  house: ServerZone,
-  secret: Secret,
-  seen: Seen<List<ListedVote>>,
-) -> ProofOnly<Bool> fails nothing {
-  claim result
-
-  if secret.member_id == user.id { return proof_only(true) }
-  same_answer(
-    db,
-    tx,
-    secret,
-    (trial, trial_tx) => favors.ask(user, edit trial, edit trial_tx, house, seen),
-  )
-}
-
-pub fn taking_back_tells_nothing(
-  db: State,
-  tx: Tx,
-  user: User,
-  house: ServerZone,
-  secret: Secret,
-  seen: Seen<List<ListedVote>>,
-) -> ProofOnly<Bool> fails nothing {
-  claim result
-
-  if secret.member_id == user.id { return proof_only(true) }
-  same_answer(
-    db,
-    tx,
-    secret,
-    (trial, trial_tx) => favors.withdraw(user, edit trial, edit trial_tx, house, seen),
-  )
-}
-
-pub fn coming_back_tells_nothing(
-  db: State,
-  tx: Tx,
-  user: User,
-  house: ServerZone,
-  secret: Secret,
-  seen: Seen<Comeback>,
-) -> ProofOnly<Bool> fails nothing {
-  claim result
-
-  if secret.member_id == user.id { return proof_only(true) }
-  same_answer(
-    db,
-    tx,
-    secret,
-    (trial, trial_tx) => absences.come_back(user, edit trial, edit trial_tx, house, seen),
-  )
 }
 
 // ## Copies
 
-// The only mutations that have a reason in hand.
+// The only mutations that have a reason in hand. A new one goes here as well as above.
 pub type AbsenceMutation =
   | add(AbsenceDetails)
   | update(id: Text, change: Edit<AbsenceDetails>)
