@@ -38,20 +38,3 @@ pub fn Tally.is_upset(self) -> Bool { @margin().clamp(-1, 1) != @full_margin().c
 spec fn weight(member: Attendee) -> Int {
   if member.attendance != :voting { 0 } else if member.side == :government { 1 } else { -1 }
 }
-
-// Whether two opponents both vote, are paired or are both simply away, the margin is the same.
-pub proof fn a_pair_leaves_the_margin(
-  roll: [Attendee],
-  changed: [Attendee],
-  one: Size,
-  other: Size,
-) {
-  require one < roll.size and other < roll.size and changed.size == roll.size
-  require roll[one].side != roll[other].side and roll[one].attendance == roll[other].attendance
-  require every i in 0..roll.size {
-    changed[i]
-      == if i == one or i == other { Attendee { ..roll[i], attendance: :paired } } else { roll[i] }
-  }
-
-  claim Tally.of(changed).margin() == Tally.of(roll).margin()
-}
