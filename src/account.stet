@@ -6,9 +6,7 @@ import ../share/sides { Side }
 import ./account_mail
 import ./names
 import ./roles { Role }
-import ./state { database, State }
-
-pub type UserName = state.UserName
+import ./state { database, State, UserName }
 
 pub fn name_of(db: State, user_id: Str) -> Text { db.names.get(user_id) else "" }
 

@@ -6,7 +6,6 @@ import time
 import server/scenarios { TestClient, move_clock, wait }
 import ../share/sides { Side }
 import ./absences { AbsenceDetails, Comeback }
-import ./account { UserName }
 import ./favor_counts
 import ./favors
 import ./forecast
@@ -14,8 +13,9 @@ import ./offers { Proposal }
 import ./pairs { OwnPair }
 import ./people { invited }
 import ./spans { Span }
-import ./state { Absence, State, Vote }
+import ./state { Absence, State, UserName, Vote }
 import ./votes { ListedVote, VoteDetails }
+import ./account
 
 // ## People
 

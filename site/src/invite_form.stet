@@ -2,9 +2,9 @@
 import widgets/dialog
 import widgets/toasts
 import ../../share/sides { Side }
-import ../../src/account { UserName }
 import ../../src/people { Person }
 import ../../src/roles { Role }
+import ../../src/state { UserName }
 import ./layout { Field }
 
 pub view InviteDialog(everyone: List<Person>, is_admin: Bool, on.close) {

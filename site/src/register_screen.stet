@@ -23,21 +23,10 @@ view RegisterScreen(
   edit page_size: Int = 25,
 ) at "/register" in Shell {
   live favors = await Server.favor_counts.by_side()
-  live found = await Server.register.page(Query {
-    search: @search,
-    filter: @filter,
-    sort: @sort,
-    page: @page,
-    page_size: @page_size,
-  })
+  live query = query_of(@search, @filter, @sort, @page, @page_size)
 
-  live query = Query {
-    search: @search,
-    filter: @filter,
-    sort: @sort,
-    page: @page,
-    page_size: @page_size,
-  }
+  // An awaited query can only use the screen's parameters, so this can't say `@query`.
+  live found = await Server.register.page(query_of(@search, @filter, @sort, @page, @page_size))
 
   live table = data_table.table(
     @found.rows,
@@ -82,4 +71,8 @@ view RegisterScreen(
       }
     }
   </DataTable>
+}
+
+fn query_of(search: Text, filter: Text, sort: Text, page: Int, page_size: Int) -> Query {
+  Query { search, filter, sort, page, page_size }
 }

@@ -1,8 +1,8 @@
 // The form with which a clerk changes someone's name.
 import editing { Draft }
 import widgets/dialog
-import ../../src/account { UserName }
 import ../../src/people { Person }
+import ../../src/state { UserName }
 import ./layout { Field }
 
 pub view RenameDialog(person: Person, on.close) {
